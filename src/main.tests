@@ -1,0 +1,100 @@
+// These tests run the real server on a simulated network, disk and clock.
+import tasks
+import server/access_test { Customer }
+import server/request_search
+import server/scenarios { Reply, TestClient, anonymous, as_user, day, kill, start, wait }
+import server/two_worlds
+
+with scenarios
+
+fn with_server(scenario: fn()) { scenarios.run(main, scenario) }
+
+data Person { client: TestClient, id: Text }
+
+fn sign_up(name: Str) -> Person {
+  joined = anonymous().post("/join", "name={name}&password={name}+password", :form)
+  Person { client: as_user(name).with_login(joined), id: joined.text_at("id") }
+}
+
+fn log_in(name: Str) -> TestClient {
+  as_user(name)
+    .with_login(anonymous().post("/login", "name={name}&password={name}+password", :form))
+}
+
+// A path in this person's own studio.
+fn Person.at(self, path: Str) -> Text { "/studios/{@id}/{path}" }
+
+fn Person.draft(self, path: Str, body: Str) -> Reply { @client.put(@at("draft/{path}"), body) }
+
+const camera = `{"width":1280,"height":720}`
+
+test "each edit makes a new revision, which survives a crash" {
+  with_server(() => {
+    ann = sign_up("ann")
+    expect ann.draft("sources/camera", camera).int_at("revision") == 1
+    kill()
+    start([])
+    expect ann.client.get(ann.at("draft")).json_at("design.sources.camera") == camera
+    expect ann.draft("sources/camera", camera).int_at("revision") == 2
+  })
+}
+
+test "a bad name or size is refused" {
+  with_server(() => {
+    ann = sign_up("ann")
+    expect ann.draft("sources/Camera", camera).status() == 404
+    expect ann.draft("sources/camera", `{"width":0,"height":720}`).status() == 400
+  })
+}
+
+test "whatever fails, a retried edit is made once" {
+  with_server(() => {
+    ann = sign_up("ann")
+    _ = simulate(() => tasks.map_index(2, i => add_camera(ann, i)))
+    expect tasks.map_index(2, i => add_camera(ann, i).int_at("revision")).sorted() == [1, 2]
+  })
+}
+
+fn add_camera(person: Person, number: Int) -> Reply {
+  client = person.client.with_header("idempotency-key", "key-{number}")
+  client.put(person.at("draft/sources/camera-{number}"), camera)
+}
+
+// The tests below find each route by themselves. This sends the requests that they can't make up.
+fn set_up_customer(name: Str) -> Customer {
+  (streamer, spare) = (sign_up(name), log_in(name))
+  _ = streamer.draft("sources/{name}-camera", camera)
+  Customer {
+    people: [streamer.client],
+    leavers: [(spare, spare.new_request("POST", "/logout", ""))],
+  }
+}
+
+test "each route keeps studios apart" {
+  set_time_limit(5m)
+  access_test.run(with_server, set_up_customer)
+}
+
+test "no sequence of requests breaks a rule" (seed: request_search.Seed) {
+  request_search.run(with_server, seed, set_up_customer)
+}
+
+test "nobody else can tell what's in Ann's draft" {
+  two_worlds.run(with_server, worlds => {
+    (ann, bo) = (sign_up("ann"), sign_up("bo"))
+    _ = worlds.secretly(
+      owner: ann.client,
+      outsiders: [bo.client, anonymous()],
+      () => ann.draft("sources/camera", camera),
+    )
+  })
+}
+
+test "an old session needs the password to delete the account" {
+  with_server(() => {
+    ann = sign_up("ann").client
+    wait(day)
+    expect ann.delete("/me").status() == 403
+    expect ann.call("DELETE", "/me", `{"password":"ann password"}`).status() == 204
+  })
+}

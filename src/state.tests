@@ -1,0 +1,38 @@
+// These tests break each rule in `State.rules` on purpose. The routes never do, so nothing else
+// would notice if a rule were weakened or removed.
+
+fn put_draft(edit state: State, studio: Str, revision: Int) {
+  state.drafts.put(studio, Private(studio, Draft { revision }))
+}
+
+fn two_studios() -> State {
+  var state = State {}
+  for studio in ["ann", "bo"] { put_draft(edit state, studio, 1) }
+  state
+}
+
+fn is_allowed(user_id: Str, make_edit: fn(edit State)) -> Bool {
+  before = two_studios()
+  var after = copy before, tx = saved_state.fake_tx(user_id, Moment.epoch())
+  make_edit(edit after)
+  saved_state.run_rules(before, after, edit tx)
+  tx.broken_rule is none
+}
+
+test "only a studio's crew changes its draft" {
+  expect is_allowed("ann", state => put_draft(edit state, "ann", 2))
+  expect not is_allowed("bo", state => put_draft(edit state, "ann", 2))
+  expect not is_allowed("bo", state => state.drafts.remove("ann"))
+}
+
+test "a row is private to its own studio" {
+  expect not is_allowed("ann", state => state.drafts.put("ann", Private("bo", Draft {
+    revision: 2,
+  })))
+}
+
+test "a removed member's studio is deleted, and nobody else's is" {
+  var state = two_studios(), tx = saved_state.fake_tx("ann", Moment.epoch())
+  state.remove_member(edit tx, "ann")
+  expect state.drafts.all().keys() == ["bo"]
+}
