@@ -1,14 +1,20 @@
 // The routes for editing a studio's draft. Nothing here changes what's live.
+import error
 import json { Json }
 import server/http { Request, Response, SignedIn }
 import server/verbs { Verbs }
 import ./access
-import ./design { Design, Name, Source }
+import ./design { Design, Layout, Name, Scene, Source }
 import ./state { database }
 
 pub fn add_routes(edit router: http.Router<Text>) {
   router.read("GET /studios/:studio/draft", show)
   router.write("PUT /studios/:studio/draft/sources/:name", put_source)
+  router.write("PUT /studios/:studio/draft/scenes/:name", put_scene)
+  router.write("PUT /studios/:studio/draft/layouts/:name", put_layout)
+  router.write("DELETE /studios/:studio/draft/sources/:name", delete_source)
+  router.write("DELETE /studios/:studio/draft/scenes/:name", delete_scene)
+  router.write("DELETE /studios/:studio/draft/layouts/:name", delete_layout)
 }
 
 data DraftReply is Json { revision: Int, design: Design }
@@ -20,18 +26,43 @@ fn show(caller: SignedIn<Text>, request: Request, studio: Str) -> DraftReply {
   })
 }
 
+// A part's new value, or none to delete it.
+type Edit = source(Source?) | scene(Scene?) | layout(Layout?)
+
+fn apply(edit design: Design, name: Name, change: Edit) {
+  match change {
+    :source(source) => put_or_delete(edit design.sources, name, source)
+    :scene(scene) => put_or_delete(edit design.scenes, name, scene)
+    :layout(layout) => put_or_delete(edit design.layouts, name, layout)
+  }
+
+  if not design.is_within_quota() {
+    fail error.conflict("The draft has as many of those as it can hold.", code: "over_quota")
+  }
+}
+
+fn put_or_delete<T: Copy + Owned>(edit parts: Map<Name, T>, name: Name, part: T?) {
+  if part is some(value) {
+    parts[name] = value
+  } else {
+    if not parts.has(name) { fail error.not_found() }
+    parts.retain((other, _) => other != name)
+  }
+}
+
 data Saved is Json { revision: Int }
 
-fn save_edit(
+fn save(
   caller: SignedIn<Text>,
   request: Request,
   studio: Str,
-  change: fn(edit Design),
+  name: Name,
+  change: Edit,
 ) -> Response {
   database.write(request, caller, (state, tx) => {
     crew = access.crew_in_change(tx, studio)
     var draft = crew.draft(state)
-    change(edit draft.design)
+    apply(edit draft.design, name, change)
     draft.revision += 1
     saved = Saved { revision: draft.revision }
     crew.save_draft(edit state, draft)
@@ -46,5 +77,37 @@ fn put_source(
   name: Name,
   source: Source,
 ) -> Response {
-  save_edit(caller, request, studio, design => design.sources[name] = source)
+  save(caller, request, studio, name, :source(source))
+}
+
+fn put_scene(
+  caller: SignedIn<Text>,
+  request: Request,
+  studio: Str,
+  name: Name,
+  scene: Scene,
+) -> Response {
+  save(caller, request, studio, name, :scene(scene))
+}
+
+fn put_layout(
+  caller: SignedIn<Text>,
+  request: Request,
+  studio: Str,
+  name: Name,
+  layout: Layout,
+) -> Response {
+  save(caller, request, studio, name, :layout(layout))
+}
+
+fn delete_source(caller: SignedIn<Text>, request: Request, studio: Str, name: Name) -> Response {
+  save(caller, request, studio, name, :source(none))
+}
+
+fn delete_scene(caller: SignedIn<Text>, request: Request, studio: Str, name: Name) -> Response {
+  save(caller, request, studio, name, :scene(none))
+}
+
+fn delete_layout(caller: SignedIn<Text>, request: Request, studio: Str, name: Name) -> Response {
+  save(caller, request, studio, name, :layout(none))
 }

@@ -1,9 +1,11 @@
 // These tests run the real server on a simulated network, disk and clock.
+import json
 import tasks
 import server/access_test { Customer }
 import server/request_search
 import server/scenarios { Reply, TestClient, anonymous, as_user, day, kill, start, wait }
 import server/two_worlds
+import ./geometry { Rect }
 
 with scenarios
 
@@ -28,6 +30,26 @@ fn Person.draft(self, path: Str, body: Str) -> Reply { @client.put(@at("draft/{p
 
 const camera = `{"width":1280,"height":720}`
 
+fn area(x: Int, y: Int, width: Int, height: Int) -> Text {
+  json.encode(Rect { x, y, width, height })
+}
+
+// `kind` is source, scene or cover, and `more` is any other members, after a comma.
+fn layer(name: Str, kind: Str, content: Str, at: Str, more: Str = "") -> Text {
+  "\{\"name\":\"{name}\",\"shows\":\{\"{kind}\":\"{content}\"},\"at\":{at}{more}}"
+}
+
+fn scene(layers: [Text]) -> Text {
+  "\{\"width\":1920,\"height\":1080,\"layers\":[{layers.join(",")}]}"
+}
+
+fn layout(scene_name: Str) -> Text {
+  view = json.object().put("scene", scene_name)
+  json.object().object("wide", view).object("vertical", view).finish()
+}
+
+const whole = area(0, 0, 1920, 1080)
+
 test "each edit makes a new revision, which survives a crash" {
   with_server(() => {
     ann = sign_up("ann")
@@ -44,6 +66,53 @@ test "a bad name or size is refused" {
     ann = sign_up("ann")
     expect ann.draft("sources/Camera", camera).status() == 404
     expect ann.draft("sources/camera", `{"width":0,"height":720}`).status() == 400
+  })
+}
+
+test "scenes and layouts are saved, replaced and deleted" {
+  with_server(() => {
+    ann = sign_up("ann")
+    _ = ann.draft("scenes/talk", scene([]))
+    _ = ann.draft("scenes/talk", scene([layer("face", "source", "camera", whole)]))
+    _ = ann.draft("layouts/talk", layout("talk"))
+    saved = ann.client.get(ann.at("draft"))
+    expect saved.text_at("design.scenes.talk.layers.0.shows.source") == "camera"
+    expect saved.int_at("design.scenes.talk.layers.0.opacity") == 100
+    expect saved.text_at("design.layouts.talk.vertical.scene") == "talk"
+
+    expect ann.client.delete(ann.at("draft/scenes/talk")).int_at("revision") == 4
+    expect ann.client.delete(ann.at("draft/scenes/talk")).status() == 404
+    expect ann.client.get(ann.at("draft")).json_at("design.scenes") == "\{}"
+  })
+}
+
+test "a scene that can't be drawn is refused" {
+  with_server(() => {
+    ann = sign_up("ann")
+    face = layer("face", "source", "camera", whole)
+    for bad in [
+      scene([face, face]),
+      scene([layer("face", "source", "camera", area(0, 0, 0, 10))]),
+      scene([layer("face", "source", "camera", area(16_385, 0, 10, 10))]),
+      scene([layer("face", "source", "camera", whole, `,"opacity":101`)]),
+      scene([layer("face", "source", "camera", whole, `,"opactiy":50`)]),
+      scene([layer("lid", "cover", "#00000080", whole)]),
+      scene([layer("lid", "cover", "#000000", whole, ",\"crop\":{whole}")]),
+    ] {
+      expect ann.draft("scenes/talk", bad).status() == 400
+    }
+  })
+}
+
+test "a full draft takes no new layout, but its own can be replaced" {
+  with_server(() => {
+    ann = sign_up("ann")
+    for i in 0..50 {
+      expect ann.draft("layouts/l{i}", layout("talk")).status() == 200
+    }
+
+    expect ann.draft("layouts/more", layout("talk")).text_at("error") == "over_quota"
+    expect ann.draft("layouts/l0", layout("game")).int_at("revision") == 51
   })
 }
 
@@ -64,6 +133,8 @@ fn add_camera(person: Person, number: Int) -> Reply {
 fn set_up_customer(name: Str) -> Customer {
   (streamer, spare) = (sign_up(name), log_in(name))
   _ = streamer.draft("sources/{name}-camera", camera)
+  _ = streamer.draft("scenes/{name}-talk", scene([layer("face", "source", "{name}-camera", whole)]))
+  _ = streamer.draft("layouts/{name}-talk", layout("{name}-talk"))
   Customer {
     people: [streamer.client],
     leavers: [(spare, spare.new_request("POST", "/logout", ""))],
