@@ -6,21 +6,45 @@ import server/private_rows { Private, Reader }
 import server/saved_state { Tx }
 import ./state { Draft, State }
 
-// Someone who works in a studio.
-pub check Crew { reader: Reader }
+// Someone who works in a studio: its streamer or a helper.
+pub check Crew { reader: Reader, member: Text }
 
 // Anyone else gets 404, as if the studio didn't exist.
-fn admit(member: Str, studio: Str) -> Crew {
-  claim if succeeds { result.reader.owner == studio and studio == member }
+fn admit(state: State, member: Str, studio: Str) -> Crew {
+  claim succeeds == (member == studio or state.helpers.has((studio, member)))
+  claim if succeeds { result.reader.owner == studio and result.member == member }
 
-  if studio != member { fail error.not_found() }
-  Crew { reader: private_rows.read_as(studio) }
+  if not state.is_crew(member, studio) { fail error.not_found() }
+  Crew { reader: private_rows.read_as(studio), member }
 }
 
-pub fn crew_for(caller: SignedIn<Text>, studio: Str) -> Crew { admit(caller.id, studio) }
+pub fn crew_for(state: State, caller: SignedIn<Text>, studio: Str) -> Crew {
+  admit(state, caller.id, studio)
+}
 
 // Inside a change, this goes by whom the change is for, as the rules do.
-pub fn crew_in_change(tx: Tx, studio: Str) -> Crew { admit(tx.user_id, studio) }
+pub fn crew_in_change(state: State, tx: Tx, studio: Str) -> Crew {
+  admit(state, tx.user_id, studio)
+}
+
+pub fn Crew.studio(self) -> Str { @reader.owner }
+
+// What only the streamer may do. The whole crew may read and edit the draft.
+pub type Privilege = choose_helpers
+
+pub fn Crew.permit(self, privilege: Privilege) {
+  claim succeeds == (@member == @reader.owner)
+
+  if @member == @studio() { return }
+  fail match privilege {
+    :choose_helpers => error.forbidden("Only the streamer chooses helpers.", code: "streamer_only")
+  }
+}
+
+// A helper may leave.
+pub fn Crew.permit_removal_of(self, helper: Str) {
+  if helper != @member { @permit(:choose_helpers) }
+}
 
 // A studio starts with an empty draft, which isn't stored.
 pub fn Crew.draft(self, state: State) -> Draft {

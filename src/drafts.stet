@@ -21,7 +21,7 @@ data DraftReply is Json { revision: Int, design: Design }
 
 fn show(caller: SignedIn<Text>, request: Request, studio: Str) -> DraftReply {
   database.read(request, state => {
-    draft = access.crew_for(caller, studio).draft(state)
+    draft = access.crew_for(state, caller, studio).draft(state)
     DraftReply { revision: draft.revision, design: draft.design }
   })
 }
@@ -60,7 +60,7 @@ fn save(
   change: Edit,
 ) -> Response {
   database.write(request, caller, (state, tx) => {
-    crew = access.crew_in_change(tx, studio)
+    crew = access.crew_in_change(state, tx, studio)
     var draft = crew.draft(state)
     apply(edit draft.design, name, change)
     draft.revision += 1

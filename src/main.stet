@@ -13,6 +13,7 @@ import server/saved_state
 import ./access
 import ./accounts
 import ./drafts
+import ./helpers
 import ./state { database }
 
 // A studio's rows can only be read for those whom these functions let in.
@@ -20,6 +21,7 @@ claim never uses private_rows.read_as except [access.crew_for, access.crew_in_ch
 
 fn add_routes(edit router: http.Router<Text>) {
   accounts.add_routes(edit router)
+  helpers.add_routes(edit router)
   drafts.add_routes(edit router)
   router.health("/healthz", () => true)
 }

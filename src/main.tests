@@ -11,11 +11,12 @@ with scenarios
 
 fn with_server(scenario: fn()) { scenarios.run(main, scenario) }
 
-data Person { client: TestClient, id: Text }
+data Person { client: TestClient, id: Text, studio: Text }
 
 fn sign_up(name: Str) -> Person {
   joined = anonymous().post("/join", "name={name}&password={name}+password", :form)
-  Person { client: as_user(name).with_login(joined), id: joined.text_at("id") }
+  id = joined.text_at("id")
+  Person { client: as_user(name).with_login(joined), id, studio: id }
 }
 
 fn log_in(name: Str) -> TestClient {
@@ -23,10 +24,16 @@ fn log_in(name: Str) -> TestClient {
     .with_login(anonymous().post("/login", "name={name}&password={name}+password", :form))
 }
 
-// A path in this person's own studio.
-fn Person.at(self, path: Str) -> Text { "/studios/{@id}/{path}" }
+fn Person.at(self, path: Str) -> Text { "/studios/{@studio}/{path}" }
 
 fn Person.draft(self, path: Str, body: Str) -> Reply { @client.put(@at("draft/{path}"), body) }
+
+// Signs up a helper for this person's studio. The result's paths and edits are in that studio.
+fn Person.add_helper(self, name: Str) -> Person {
+  helper = sign_up(name)
+  expect @client.post(@at("helpers"), json.object().put("name", name).finish()).status() == 201
+  Person { ..helper, studio: @studio }
+}
 
 const camera = `{"width":1280,"height":720}`
 
@@ -116,6 +123,47 @@ test "a full draft takes no new layout, but its own can be replaced" {
   })
 }
 
+test "a helper drafts until they're removed" {
+  with_server(() => {
+    ann = sign_up("ann")
+    hal = ann.add_helper("hal")
+    expect hal.client.get("/helping").text_at("studios.0.id") == ann.studio
+    expect ann.client.get(ann.at("helpers")).text_at("helpers.0.name") == "hal"
+    expect hal.draft("sources/camera", camera).status() == 200
+
+    expect ann.client.delete(ann.at("helpers/{hal.id}")).status() == 204
+    expect hal.draft("sources/camera", camera).status() == 404
+    expect hal.client.get(hal.at("draft")).status() == 404
+    expect hal.client.get("/helping").int_at("studios.size") == 0
+  })
+}
+
+test "a helper can leave, but can't add or remove another" {
+  with_server(() => {
+    ann = sign_up("ann")
+    (hal, ivy) = (ann.add_helper("hal"), ann.add_helper("ivy"))
+    _ = sign_up("bo")
+    expect hal.client.post(hal.at("helpers"), `{"name":"bo"}`).status() == 403
+    expect hal.client.delete(hal.at("helpers/{ivy.id}")).status() == 403
+    expect hal.client.delete(hal.at("helpers/{hal.id}")).status() == 204
+
+    expect ann.client.post(ann.at("helpers"), `{"name":"ivy"}`).status() == 409
+    expect ann.client.post(ann.at("helpers"), `{"name":"ann"}`).status() == 409
+    expect ann.client.post(ann.at("helpers"), `{"name":"nobody"}`).status() == 422
+  })
+}
+
+test "edits that are made at the same time are all kept" {
+  with_server(() => {
+    ann = sign_up("ann")
+    crew = [ann, ann.add_helper("hal"), ann.add_helper("ivy")]
+    replies = simulate(only: [], () => tasks.map_index(3, i => add_camera(crew[i], i)))
+    expect replies.map(reply => reply.int_at("revision")).sorted() == [1, 2, 3]
+    draft = ann.client.get(ann.at("draft"))
+    for i in 0..3 { expect draft.json_at("design.sources.camera-{i}") == camera }
+  })
+}
+
 test "whatever fails, a retried edit is made once" {
   with_server(() => {
     ann = sign_up("ann")
@@ -132,18 +180,27 @@ fn add_camera(person: Person, number: Int) -> Reply {
 // The tests below find each route by themselves. This sends the requests that they can't make up.
 fn set_up_customer(name: Str) -> Customer {
   (streamer, spare) = (sign_up(name), log_in(name))
+  (helper, dismissed) = (streamer.add_helper("{name}-helper"), streamer.add_helper("{name}-spare"))
   _ = streamer.draft("sources/{name}-camera", camera)
-  _ = streamer.draft("scenes/{name}-talk", scene([layer("face", "source", "{name}-camera", whole)]))
+  _ = streamer.draft("scenes/{name}-face", scene([layer("face", "source", "{name}-camera", whole)]))
+  _ = streamer.draft("scenes/{name}-blank", scene([layer("lid", "cover", "#000000", whole)]))
+  _ = streamer.draft("scenes/{name}-talk", scene([layer("all", "scene", "{name}-face", whole)]))
   _ = streamer.draft("layouts/{name}-talk", layout("{name}-talk"))
+  dismissal = streamer.client.new_request("DELETE", streamer.at("helpers/{dismissed.id}"), "")
   Customer {
-    people: [streamer.client],
-    leavers: [(spare, spare.new_request("POST", "/logout", ""))],
+    people: [streamer.client, helper.client],
+    leavers: [(spare, spare.new_request("POST", "/logout", "")), (dismissed.client, dismissal)],
+    refused: [(helper.client, "POST /studios/:studio/helpers")],
   }
 }
 
 test "each route keeps studios apart" {
   set_time_limit(5m)
-  access_test.run(with_server, set_up_customer)
+
+  // A streamer may pick any member as a helper, even one who also works in another studio.
+  access_test.run(with_server, set_up_customer, [
+    :shared_input("POST /studios/:studio/helpers", "name"),
+  ])
 }
 
 test "no sequence of requests breaks a rule" (seed: request_search.Seed) {

@@ -5,9 +5,11 @@ fn put_draft(edit state: State, studio: Str, revision: Int) {
   state.drafts.put(studio, Private(studio, Draft { revision }))
 }
 
+// Hal helps Ann, and Ann helps Bo.
 fn two_studios() -> State {
   var state = State {}
   for studio in ["ann", "bo"] { put_draft(edit state, studio, 1) }
+  for key in [("ann", "hal"), ("bo", "ann")] { state.helpers.put(key, Moment.epoch()) }
   state
 }
 
@@ -21,8 +23,19 @@ fn is_allowed(user_id: Str, make_edit: fn(edit State)) -> Bool {
 
 test "only a studio's crew changes its draft" {
   expect is_allowed("ann", state => put_draft(edit state, "ann", 2))
+  expect is_allowed("hal", state => put_draft(edit state, "ann", 2))
+  expect not is_allowed("hal", state => put_draft(edit state, "bo", 2))
   expect not is_allowed("bo", state => put_draft(edit state, "ann", 2))
   expect not is_allowed("bo", state => state.drafts.remove("ann"))
+}
+
+test "only the streamer chooses helpers, though one may leave" {
+  expect is_allowed("ann", state => state.helpers.put(("ann", "cy"), Moment.epoch()))
+  expect is_allowed("ann", state => state.helpers.remove(("ann", "hal")))
+  expect is_allowed("hal", state => state.helpers.remove(("ann", "hal")))
+  expect not is_allowed("hal", state => state.helpers.put(("ann", "cy"), Moment.epoch()))
+  expect not is_allowed("cy", state => state.helpers.put(("ann", "cy"), Moment.epoch()))
+  expect not is_allowed("bo", state => state.helpers.remove(("ann", "hal")))
 }
 
 test "a row is private to its own studio" {
@@ -34,5 +47,5 @@ test "a row is private to its own studio" {
 test "a removed member's studio is deleted, and nobody else's is" {
   var state = two_studios(), tx = saved_state.fake_tx("ann", Moment.epoch())
   state.remove_member(edit tx, "ann")
-  expect state.drafts.all().keys() == ["bo"]
+  expect state.drafts.all().keys() == ["bo"] and state.helpers.size() == 0
 }
