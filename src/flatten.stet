@@ -1,0 +1,125 @@
+// Turns nested scenes into a flat list of things to draw. All rounding happens before the checks,
+// which look at the same numbers that the broadcasting client gets.
+import json { Json }
+import ./design { Color, Design, Layer, Name, Opacity, Scene, View, max_layers, opaque }
+import ./geometry { Rect, Scaling }
+
+pub data Picture { name: Name, crop: Rect }
+pub type Paint = source(Picture) | cover(Color)
+
+// One source or cover on the screen. It's stretched over `to`, and drawn only inside `clip`.
+// `layer` is the names of the layers that lead to it, as in "desk/lid".
+pub data Piece is Json { layer: Text, shows: Paint, to: Rect, clip: Rect, opacity: Opacity }
+
+pub type FlawKind =
+  | unknown_scene
+  | unknown_source
+  | crop_outside_content
+  | contains_itself
+  | nested_too_deeply
+  | too_many_layers
+  | scaled_too_far
+
+// Why something can't be drawn at all. `name` is what the layer shows. The layer is "" if the
+// fault is in the layout itself.
+pub data Flaw is Json { kind: FlawKind, name: Text, layer: Text = "" }
+
+const max_scene_depth = 8
+
+// Each level of nesting can magnify 16,384 times, so without this the numbers could overflow.
+const reach = geometry.between(-1_000_000, -1_000_000, 1_000_000, 1_000_000)
+
+// Where a scene is on the screen, and what the layers around it do to it.
+data Group { path: Text, scenes: List<Name>, scaling: Scaling, clip: Rect, opacity: Opacity }
+
+// Returns the pieces from the bottom to the top, including those that are clipped to nothing.
+pub fn pieces_of(design: Design, view: View, screen: Rect) -> List<Piece> {
+  scene = design.scenes.get(view.scene) else fail Flaw { kind: :unknown_scene, name: view.scene }
+  crop = crop_within(view.crop, scene.width, scene.height)
+    else fail Flaw { kind: :crop_outside_content, name: view.scene }
+
+  scaling = Scaling { crop, to: screen }
+  group = Group { path: "", scenes: [view.scene], scaling, clip: screen, opacity: opaque }
+  var layer_count = 0
+  scene_pieces(design, scene, group, edit layer_count)
+}
+
+fn crop_within(wanted: Rect?, width: Int, height: Int) -> Rect? {
+  whole = geometry.of_size(width, height)
+  crop = wanted else whole
+  if whole.encloses(crop) { crop } else { none }
+}
+
+fn scene_pieces(design: Design, scene: Scene, group: Group, edit layer_count: Int) -> List<Piece> {
+  claim if succeeds {
+    every piece in result { piece.opacity <= group.opacity }
+  }
+
+  var pieces = List<Piece>()
+  for layer in scene.layers {
+    pieces.append(layer_pieces(design, layer, group, edit layer_count))
+  }
+
+  pieces
+}
+
+fn layer_pieces(design: Design, layer: Layer, group: Group, edit layer_count: Int) -> List<Piece> {
+  // Nothing inside a translucent layer is opaque, so nothing inside one counts as a cover.
+  claim if succeeds {
+    every piece in result { piece.opacity <= min(layer.opacity, group.opacity) }
+  }
+
+  path = if group.path.is_empty() { copy layer.name } else { "{group.path}/{layer.name}" }
+
+  // Scenes count too, or a few that nest each other many times could take forever.
+  layer_count += 1
+  if layer_count > max_layers { fail flaw(:too_many_layers, layer, path) }
+
+  // A cover grows to whole pixels, as a private region does, so that one which fits still does.
+  to = if layer.shows is :cover(_) {
+    group.scaling.outward(layer.at)
+  } else {
+    group.scaling.nearest(layer.at)
+  }
+
+  if not reach.encloses(to) { fail flaw(:scaled_too_far, layer, path) }
+
+  clip = to.intersection(group.clip)
+  opacity = combined(layer.opacity, group.opacity)
+  match layer.shows {
+    :cover(color) => [Piece { layer: path, shows: :cover(color), to, clip, opacity }]
+    :source(name) => {
+      source = design.sources.get(name) else fail flaw(:unknown_source, layer, path)
+      crop = crop_within(layer.crop, source.width, source.height)
+        else fail flaw(:crop_outside_content, layer, path)
+
+      [Piece { layer: path, shows: :source(Picture { name, crop }), to, clip, opacity }]
+    }
+    :scene(name) => {
+      scene = design.scenes.get(name) else fail flaw(:unknown_scene, layer, path)
+      if group.scenes.has(name) { fail flaw(:contains_itself, layer, path) }
+      if group.scenes.size >= max_scene_depth { fail flaw(:nested_too_deeply, layer, path) }
+      crop = crop_within(layer.crop, scene.width, scene.height)
+        else fail flaw(:crop_outside_content, layer, path)
+
+      scenes = group.scenes + [name]
+      inner = Group { path, scenes, scaling: Scaling { crop, to }, clip, opacity }
+      scene_pieces(design, scene, inner, edit layer_count)
+    }
+  }
+}
+
+fn combined(inner: Opacity, outer: Opacity) -> Opacity {
+  claim result <= min(inner, outer)
+
+  (inner * outer).ceil_div(opaque)
+}
+
+fn flaw(kind: FlawKind, layer: Layer, path: Str) -> Flaw {
+  name = match layer.shows {
+    :source(name) | :scene(name) => name[..]
+    :cover(color) => color[..]
+  }
+
+  Flaw { kind, name, layer: path }
+}
