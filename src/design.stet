@@ -17,6 +17,7 @@ pub type Color = Text
 pub const max_length = 16_384
 pub const max_layers = 128
 pub const opaque = 100
+const max_marks = 16
 
 pub type Length = Int where 1 <= it <= max_length
 pub type Opacity = Int where 1 <= it <= opaque
@@ -29,8 +30,16 @@ pub type Area = Rect
       and 1 <= it.height <= max_length,
     "must have an x and a y from -16384 to 16384, and a width and a height from 1 to 16384"
 
-// Something that the broadcasting client can draw, such as a screen capture or a camera.
-pub data Source is Json { width: Length, height: Length }
+pub data Region { name: Name, area: Area }
+pub type Regions = List<Region> where it.size <= max_marks
+
+// Something that the broadcasting client can draw, such as a screen capture or a camera. Marks are
+// on the source and not on a layer, so that they follow it into every layer that shows it.
+pub data Source { width: Length, height: Length, private: Regions = [] }
+  where private.all(region => geometry.of_size(width, height).encloses(region.area)),
+    "a marked area must be inside its source"
+
+pub Source is Json
 
 pub type Content = source(Name) | scene(Name) | cover(Color)
 

@@ -37,6 +37,23 @@ pub fn Rect.encloses(self, other: Rect) -> Bool {
   @x <= other.x and @y <= other.y and other.right() <= @right() and other.bottom() <= @bottom()
 }
 
+// The smallest rectangle around all of these.
+pub fn bounds(rects: [Rect]) -> Rect? {
+  claim (result is none) == rects.is_empty()
+
+  var all = try rects.first()
+  for rect in rects {
+    all = between(
+      min(all.x, rect.x),
+      min(all.y, rect.y),
+      max(all.right(), rect.right()),
+      max(all.bottom(), rect.bottom()),
+    )
+  }
+
+  all
+}
+
 pub spec fn any_has(rects: [Rect], x: Int, y: Int) -> Bool {
   any rect in rects { rect.has(x, y) }
 }

@@ -35,7 +35,7 @@ fn Person.add_helper(self, name: Str) -> Person {
   Person { ..helper, studio: @studio }
 }
 
-const camera = `{"width":1280,"height":720}`
+const camera = `{"width":1280,"height":720,"private":[]}`
 
 fn area(x: Int, y: Int, width: Int, height: Int) -> Text {
   json.encode(Rect { x, y, width, height })
@@ -73,6 +73,11 @@ test "a bad name or size is refused" {
     ann = sign_up("ann")
     expect ann.draft("sources/Camera", camera).status() == 404
     expect ann.draft("sources/camera", `{"width":0,"height":720}`).status() == 400
+    panel = `[{"name":"mail","area":{"x":1,"y":0,"width":9,"height":9}}]`
+    expect ann.draft("sources/desk", "\{\"width\":10,\"height\":9,\"private\":{panel}}").status()
+      == 200
+    expect ann.draft("sources/desk", "\{\"width\":9,\"height\":9,\"private\":{panel}}").status()
+      == 400
   })
 }
 
