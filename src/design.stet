@@ -20,6 +20,7 @@ pub const opaque = 100
 const max_marks = 16
 
 pub type Length = Int where 1 <= it <= max_length
+pub type Scale = Int where 1 <= it <= 1_000
 pub type Opacity = Int where 1 <= it <= opaque
 
 // A rectangle that someone drew.
@@ -33,10 +34,15 @@ pub type Area = Rect
 pub data Region { name: Name, area: Area }
 pub type Regions = List<Region> where it.size <= max_marks
 
+// An area that must stay readable. It may be shrunk to `min_scale` percent of its size.
+pub data Caption { name: Name, area: Area, min_scale: Scale = 50 }
+pub type Captions = List<Caption> where it.size <= max_marks
+
 // Something that the broadcasting client can draw, such as a screen capture or a camera. Marks are
 // on the source and not on a layer, so that they follow it into every layer that shows it.
-pub data Source { width: Length, height: Length, private: Regions = [] }
-  where private.all(region => geometry.of_size(width, height).encloses(region.area)),
+pub data Source { width: Length, height: Length, private: Regions = [], readable: Captions = [] }
+  where private.all(region => geometry.of_size(width, height).encloses(region.area))
+      and readable.all(caption => geometry.of_size(width, height).encloses(caption.area)),
     "a marked area must be inside its source"
 
 pub Source is Json

@@ -35,7 +35,7 @@ fn Person.add_helper(self, name: Str) -> Person {
   Person { ..helper, studio: @studio }
 }
 
-const camera = `{"width":1280,"height":720,"private":[]}`
+const camera = `{"width":1280,"height":720,"private":[],"readable":[]}`
 
 fn area(x: Int, y: Int, width: Int, height: Int) -> Text {
   json.encode(Rect { x, y, width, height })

@@ -1,17 +1,26 @@
 // The checks on one frame. The spec functions say pixel by pixel what it is to be safe, and the
 // code is proved against them.
 import json { Json }
-import ./design { Name, Region, Source, opaque }
+import ./design { Caption, Name, Source, opaque }
 import ./flatten { Picture, Piece }
 import ./geometry { Rect, Scaling, any_has }
 
-// What the audience sees at one moment, from the bottom piece to the top.
-pub data Frame { screen: Rect, pieces: List<Piece> }
+// What the audience sees at one moment, from the bottom piece to the top. `must_read` is the
+// sources whose captions they have to be able to read.
+pub data Frame { screen: Rect, pieces: List<Piece>, must_read: List<Name> = [] }
 
-pub type FaultKind = exposed
+// The first is about a private region, and the rest are about a caption.
+pub type FaultKind = exposed | not_shown | cut_off | translucent | too_small | obscured
 
-// `at` surrounds the pixels of the screen that are at fault.
-pub data Fault is Json { kind: FaultKind, source: Name, region: Name, layer: Text, at: Rect }
+// `layer` shows the region, or for `obscured` it's the one in the way. `at` surrounds the pixels of
+// the screen that are exposed or obscured.
+pub data Fault is Json {
+  kind: FaultKind,
+  source: Name,
+  region: Name,
+  layer: Text? = none,
+  at: Rect? = none,
+}
 
 spec fn paints(piece: Piece, x: Int, y: Int) -> Bool { piece.to.has(x, y) and piece.clip.has(x, y) }
 
@@ -46,7 +55,53 @@ pub spec fn hides_private(sources: Map<Name, Source>, frame: Frame) -> Bool {
   every index in 0..frame.pieces.size { piece_hides_private(sources, frame.pieces, index) }
 }
 
+// The piece draws all of the caption on the screen, opaque and large enough, and nothing at all is
+// drawn over it.
+spec fn shows_caption(frame: Frame, index: Int, source: Name, caption: Caption) -> Bool {
+  0 <= index < frame.pieces.size and frame.pieces[index].shows is :source(picture) and {
+    piece = frame.pieces[index]
+    picture.name == source
+      and piece.opacity == 100
+      and piece.to.width * 100 >= picture.crop.width * caption.min_scale
+      and piece.to.height * 100 >= picture.crop.height * caption.min_scale
+      and (every u: Int, v: Int {
+        if caption.area.has(u, v) { picture.crop.has(u, v) }
+      })
+      and every u: Int, v: Int, x: Int, y: Int {
+        if caption.area.has(u, v)
+            and Scaling { crop: picture.crop, to: piece.to }.draws(u, v, x, y) {
+          frame.screen.has(x, y) and paints(piece, x, y) and is_on_top(frame.pieces, index, x, y)
+        }
+      }
+  }
+}
+
+spec fn is_on_top(pieces: [Piece], index: Int, x: Int, y: Int) -> Bool {
+  every above in 0..pieces.size {
+    if above > index { not paints(pieces[above], x, y) }
+  }
+}
+
+spec fn is_readable(frame: Frame, source: Name, caption: Caption) -> Bool {
+  any index in 0..frame.pieces.size { shows_caption(frame, index, source, caption) }
+}
+
+pub spec fn shows_captions(sources: Map<Name, Source>, frame: Frame) -> Bool {
+  every name in frame.must_read {
+    sources.get(name) is some(source)
+      and every caption in source.readable { is_readable(frame, name, caption) }
+  }
+}
+
 pub fn faults(sources: Map<Name, Source>, frame: Frame) -> List<Fault> {
+  claim if result.is_empty() {
+    hides_private(sources, frame) and shows_captions(sources, frame)
+  }
+
+  privacy_faults(sources, frame) + caption_faults(sources, frame)
+}
+
+fn privacy_faults(sources: Map<Name, Source>, frame: Frame) -> List<Fault> {
   claim if result.is_empty() { hides_private(sources, frame) }
 
   var found = List<Fault>()
@@ -110,6 +165,65 @@ fn leaks(sources: Map<Name, Source>, pieces: [Piece], index: Size) -> List<Fault
   }
 
   found
+}
+
+fn caption_faults(sources: Map<Name, Source>, frame: Frame) -> List<Fault> {
+  claim if result.is_empty() { shows_captions(sources, frame) }
+
+  var found = List<Fault>()
+  for name in frame.must_read {
+    source = sources.get(name) else panic("only known sources are flattened")
+    for caption in source.readable {
+      if caption_fault(frame, name, caption) is some(fault) { found.push(fault) }
+    }
+  }
+
+  found
+}
+
+// One readable copy is enough, so another layer may zoom in on some other part of the source. If
+// there's none, this says what's wrong with the top one.
+fn caption_fault(frame: Frame, source: Name, caption: Caption) -> Fault? {
+  claim if result is none { is_readable(frame, source, caption) }
+
+  var fault = Fault { kind: :not_shown, source, region: caption.name }
+  for index, piece in frame.pieces {
+    if piece.shows is :source(picture) and picture.name == source {
+      fault = try fault_of_copy(frame, index, picture, caption)
+    }
+  }
+
+  fault
+}
+
+fn fault_of_copy(frame: Frame, index: Size, picture: Picture, caption: Caption) -> Fault? {
+  require index < frame.pieces.size
+  claim if result is none and frame.pieces[index].shows == :source(picture) {
+    shows_caption(frame, index, picture.name, caption)
+  }
+
+  piece = frame.pieces[index]
+  drawn = Scaling { crop: picture.crop, to: piece.to }.footprint(caption.area)
+  is_whole =
+    picture.crop.encloses(caption.area) and piece.clip.intersection(frame.screen).encloses(drawn)
+  is_shrunk = piece.to.width * 100 < picture.crop.width * caption.min_scale
+    or piece.to.height * 100 < picture.crop.height * caption.min_scale
+
+  if not is_whole { return fault_in(piece, picture, caption, :cut_off) }
+  if piece.opacity != opaque { return fault_in(piece, picture, caption, :translucent) }
+  if is_shrunk { return fault_in(piece, picture, caption, :too_small) }
+  for above in index + 1..frame.pieces.size {
+    overlap = painted(frame.pieces[above]).intersection(drawn)
+    if not overlap.is_empty() {
+      return Fault { ..fault_in(frame.pieces[above], picture, caption, :obscured), at: overlap }
+    }
+  }
+
+  none
+}
+
+fn fault_in(piece: Piece, picture: Picture, caption: Caption, kind: FaultKind) -> Fault {
+  Fault { kind, source: picture.name, region: caption.name, layer: piece.layer }
 }
 
 // The pixels where a piece is drawn and isn't covered. It may show through other layers there.

@@ -1,3 +1,4 @@
+import ./design { Region }
 import ./flatten { Paint }
 import ./grid { Small, is_in, pixels, rect, samples }
 
@@ -24,7 +25,7 @@ fn lid(to: Rect, opacity: Int = 100) -> Piece {
 
 // The private panel is the desktop's (4, 4) to (8, 8).
 fn exposed(take pieces: List<Piece>) -> List<Rect> {
-  faults(desktop([rect(4, 4, 4, 4)]), Frame { screen, pieces }).map(fault => fault.at)
+  faults(desktop([rect(4, 4, 4, 4)]), Frame { screen, pieces }).filter_map(fault => fault.at)
 }
 
 test "only an opaque cover above a private panel hides it" {
@@ -89,4 +90,50 @@ test "a leak is reported just when painting the frame shows one" (strokes: Strok
 
   frame = Frame { screen, pieces: strokes.map(stroke => stroke.piece()) }
   expect faults(desktop([inside(panel)]), frame).is_empty() == not is_leaking
+}
+
+fn caption_kinds(area: Rect, take pieces: List<Piece>) -> List<FaultKind> {
+  source = Source { width: 100, height: 100, readable: [Caption { name: "line", area }] }
+  frame = Frame { screen, pieces, must_read: ["desktop"] }
+  faults(Map.of_pairs([("desktop", source)]), frame).map(fault => fault.kind)
+}
+
+test "a caption has to be whole, opaque, large enough and on top" {
+  (desk, line) = (picture(screen, screen), rect(2, 8, 8, 2))
+  expect caption_kinds(line, [lid(screen), desk, lid(rect(0, 0, 12, 8))]).is_empty()
+  expect caption_kinds(line, [picture(screen, rect(0, 0, 6, 6))]).is_empty()
+  expect caption_kinds(line, []) == [:not_shown]
+  expect caption_kinds(line, [picture(rect(3, 0, 12, 12), screen)]) == [:cut_off]
+  expect caption_kinds(line, [picture(screen, rect(3, 0, 12, 12))]) == [:cut_off]
+  expect caption_kinds(line, [Piece { ..desk, clip: rect(0, 0, 12, 9) }]) == [:cut_off]
+  expect caption_kinds(line, [Piece { ..desk, opacity: 99 }]) == [:translucent]
+  expect caption_kinds(line, [picture(screen, rect(0, 0, 5, 6))]) == [:too_small]
+  expect caption_kinds(line, [picture(screen, rect(0, 0, 6, 5))]) == [:too_small]
+  expect caption_kinds(line, [desk, lid(rect(9, 9, 1, 1), 1)]) == [:obscured]
+}
+
+test "one readable copy of a caption is enough" {
+  zoom = picture(rect(50, 50, 2, 2), rect(0, 0, 4, 4))
+  expect caption_kinds(rect(2, 8, 8, 2), [zoom, picture(screen, screen), zoom]).is_empty()
+}
+
+test "a caption passes just when painting the frame shows it" (strokes: Strokes, line: Small) {
+  area = Rect { ..inside(line), width: line.width.ceil_div(3), height: line.height.ceil_div(3) }
+  var is_shown = false
+  for index, stroke in strokes {
+    :desktop(crop) = stroke.ink else continue
+    is_large = stroke.to.width * 2 >= crop.width and stroke.to.height * 2 >= crop.height
+    is_whole = pixels(area).all(((u, v)) => is_in(crop.rect(), u, v))
+    is_clear = pixels(stroke.to.rect()).all(((x, y)) => {
+      is_seen = is_in(screen, x, y)
+        and stroke.reaches(x, y)
+        and not strokes[index + 1..].any(above => above.reaches(x, y))
+
+      is_seen or not stroke.samples_at(x, y).any(((u, v)) => is_in(area, u, v))
+    })
+
+    if is_large and is_whole and is_clear { is_shown = true }
+  }
+
+  expect caption_kinds(area, strokes.map(stroke => stroke.piece())).is_empty() == is_shown
 }
