@@ -14,6 +14,7 @@ import ./access
 import ./accounts
 import ./drafts
 import ./helpers
+import ./previews
 import ./state { database }
 
 // A studio's rows can only be read for those whom these functions let in.
@@ -23,6 +24,7 @@ fn add_routes(edit router: http.Router<Text>) {
   accounts.add_routes(edit router)
   helpers.add_routes(edit router)
   drafts.add_routes(edit router)
+  previews.add_routes(edit router)
   router.health("/healthz", () => true)
 }
 

@@ -56,6 +56,35 @@ fn layout(scene_name: Str) -> Text {
 }
 
 const whole = area(0, 0, 1920, 1080)
+const mail = area(1500, 0, 420, 300)
+
+// The desktop, with a cover that may hide its private mail.
+fn desk(lid_at: Str = mail, more: Str = "") -> Text {
+  scene([
+    layer("desktop", "source", "desktop", whole),
+    layer("lid", "cover", "#000000", lid_at, more),
+  ])
+}
+
+// Drafts two safe layouts, "work" and "chat", which share the scene "desk".
+fn Person.draft_show(self) {
+  desktop = "\{\"width\":1920,\"height\":1080,\"private\":[\{\"name\":\"mail\",\"area\":{mail}}]}"
+  line = "\{\"name\":\"line\",\"area\":{area(0, 0, 800, 100)}}"
+  captions = layer("captions", "source", "captions", area(560, 960, 800, 100))
+  for (path, body) in [
+    ("sources/desktop", desktop),
+    ("sources/captions", "\{\"width\":800,\"height\":100,\"readable\":[{line}]}"),
+    ("scenes/desk", desk()),
+    ("scenes/work", scene([layer("desk", "scene", "desk", whole), captions])),
+    ("scenes/chat", scene([layer("desk", "scene", "desk", area(0, 0, 960, 540)), captions])),
+    ("layouts/work", layout("work")),
+    ("layouts/chat", layout("chat")),
+  ] {
+    expect @draft(path, body).status() == 200
+  }
+}
+
+fn Person.get(self, path: Str) -> Reply { @client.get(@at(path)) }
 
 test "each edit makes a new revision, which survives a crash" {
   with_server(() => {
@@ -63,7 +92,7 @@ test "each edit makes a new revision, which survives a crash" {
     expect ann.draft("sources/camera", camera).int_at("revision") == 1
     kill()
     start([])
-    expect ann.client.get(ann.at("draft")).json_at("design.sources.camera") == camera
+    expect ann.get("draft").json_at("design.sources.camera") == camera
     expect ann.draft("sources/camera", camera).int_at("revision") == 2
   })
 }
@@ -87,14 +116,14 @@ test "scenes and layouts are saved, replaced and deleted" {
     _ = ann.draft("scenes/talk", scene([]))
     _ = ann.draft("scenes/talk", scene([layer("face", "source", "camera", whole)]))
     _ = ann.draft("layouts/talk", layout("talk"))
-    saved = ann.client.get(ann.at("draft"))
+    saved = ann.get("draft")
     expect saved.text_at("design.scenes.talk.layers.0.shows.source") == "camera"
     expect saved.int_at("design.scenes.talk.layers.0.opacity") == 100
     expect saved.text_at("design.layouts.talk.vertical.scene") == "talk"
 
     expect ann.client.delete(ann.at("draft/scenes/talk")).int_at("revision") == 4
     expect ann.client.delete(ann.at("draft/scenes/talk")).status() == 404
-    expect ann.client.get(ann.at("draft")).json_at("design.scenes") == "\{}"
+    expect ann.get("draft").json_at("design.scenes") == "\{}"
   })
 }
 
@@ -133,12 +162,12 @@ test "a helper drafts until they're removed" {
     ann = sign_up("ann")
     hal = ann.add_helper("hal")
     expect hal.client.get("/helping").text_at("studios.0.id") == ann.studio
-    expect ann.client.get(ann.at("helpers")).text_at("helpers.0.name") == "hal"
+    expect ann.get("helpers").text_at("helpers.0.name") == "hal"
     expect hal.draft("sources/camera", camera).status() == 200
 
     expect ann.client.delete(ann.at("helpers/{hal.id}")).status() == 204
     expect hal.draft("sources/camera", camera).status() == 404
-    expect hal.client.get(hal.at("draft")).status() == 404
+    expect hal.get("draft").status() == 404
     expect hal.client.get("/helping").int_at("studios.size") == 0
   })
 }
@@ -164,8 +193,50 @@ test "edits that are made at the same time are all kept" {
     crew = [ann, ann.add_helper("hal"), ann.add_helper("ivy")]
     replies = simulate(only: [], () => tasks.map_index(3, i => add_camera(crew[i], i)))
     expect replies.map(reply => reply.int_at("revision")).sorted() == [1, 2, 3]
-    draft = ann.client.get(ann.at("draft"))
+    draft = ann.get("draft")
     for i in 0..3 { expect draft.json_at("design.sources.camera-{i}") == camera }
+  })
+}
+
+test "a preview shows what's visible, and where a panel leaks" {
+  with_server(() => {
+    ann = sign_up("ann")
+    ann.draft_show()
+    seen = ann.get("draft/layouts/chat/wide")
+    expect seen.json_at("safe") == "true" and seen.text_at("pieces.0.layer") == "desk/desktop"
+    expect seen.json_at("pieces.0.visible") == "[{area(0, 0, 750, 150)},{area(0, 150, 960, 390)}]"
+
+    _ = ann.draft("scenes/desk", desk(area(1500, 0, 420, 298)))
+    leaking = ann.get("draft/layouts/chat/wide")
+    expect leaking.json_at("safe") == "false" and leaking.text_at("faults.0.region") == "mail"
+    expect leaking.json_at("faults.0.at") == area(750, 149, 210, 1)
+  })
+}
+
+test "the vertical edition is checked by itself" {
+  with_server(() => {
+    ann = sign_up("ann")
+    ann.draft_show()
+    for (x, fault) in [(656, "cut_off"), (1400, "not_shown")] {
+      vertical = "\{\"scene\":\"work\",\"crop\":{area(x, 0, 520, 1080)}}"
+      _ = ann.draft("layouts/work", "\{\"wide\":\{\"scene\":\"work\"},\"vertical\":{vertical}}")
+      expect ann.get("draft/layouts/work/wide").int_at("faults.size") == 0
+      expect ann.get("draft/layouts/work/vertical").text_at("faults.0.kind") == fault
+    }
+  })
+}
+
+test "a preview says why a layout can't be drawn" {
+  with_server(() => {
+    ann = sign_up("ann")
+    ann.draft_show()
+    _ = ann.client.delete(ann.at("draft/sources/desktop"))
+    broken = ann.get("draft/layouts/work/wide")
+    expect broken.status() == 422
+    expect broken.json_at("flaw")
+      == `{"kind":"unknown_source","name":"desktop","layer":"desk/desktop"}`
+    expect ann.get("draft/layouts/game/wide").status() == 404
+    expect ann.get("draft/layouts/work/square").status() == 404
   })
 }
 
