@@ -70,13 +70,26 @@ pub data View { scene: Name, crop: Area? = none }
 
 pub data Layout is Json { wide: View, vertical: View }
 
+pub table Direction | dx: Int | dy: Int {
+  left              | -1      | 0
+  right             | 1       | 0
+  up                | 0       | -1
+  down              | 0       | 1
+}
+
+pub type Steps = Int where 1 <= it <= 120
+
+// Frame 0 is the layout `from`, and frame `steps` is the layout `to`. One step is a cut.
+pub data Transition is Json { from: Name, to: Name, direction: Direction, steps: Steps }
+
 // Its parts refer to each other by name. A draft is work in progress, so a name may lead nowhere.
 pub data Design is Json {
   sources: Map<Name, Source> = Map(),
   scenes: Map<Name, Scene> = Map(),
   layouts: Map<Name, Layout> = Map(),
+  transitions: Map<Name, Transition> = Map(),
 }
 
 pub fn Design.is_within_quota(self) -> Bool {
-  @sources.size <= 100 and @scenes.size <= 100 and @layouts.size <= 50
+  @sources.size <= 100 and @scenes.size <= 100 and @layouts.size <= 50 and @transitions.size <= 200
 }

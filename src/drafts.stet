@@ -4,7 +4,7 @@ import json { Json }
 import server/http { Request, Response, SignedIn }
 import server/verbs { Verbs }
 import ./access
-import ./design { Design, Layout, Name, Scene, Source }
+import ./design { Design, Layout, Name, Scene, Source, Transition }
 import ./state { database }
 
 pub fn add_routes(edit router: http.Router<Text>) {
@@ -12,9 +12,11 @@ pub fn add_routes(edit router: http.Router<Text>) {
   router.write("PUT /studios/:studio/draft/sources/:name", put_source)
   router.write("PUT /studios/:studio/draft/scenes/:name", put_scene)
   router.write("PUT /studios/:studio/draft/layouts/:name", put_layout)
+  router.write("PUT /studios/:studio/draft/transitions/:name", put_transition)
   router.write("DELETE /studios/:studio/draft/sources/:name", delete_source)
   router.write("DELETE /studios/:studio/draft/scenes/:name", delete_scene)
   router.write("DELETE /studios/:studio/draft/layouts/:name", delete_layout)
+  router.write("DELETE /studios/:studio/draft/transitions/:name", delete_transition)
 }
 
 data DraftReply is Json { revision: Int, design: Design }
@@ -27,13 +29,14 @@ fn show(caller: SignedIn<Text>, request: Request, studio: Str) -> DraftReply {
 }
 
 // A part's new value, or none to delete it.
-type Edit = source(Source?) | scene(Scene?) | layout(Layout?)
+type Edit = source(Source?) | scene(Scene?) | layout(Layout?) | transition(Transition?)
 
 fn apply(edit design: Design, name: Name, change: Edit) {
   match change {
     :source(source) => put_or_delete(edit design.sources, name, source)
     :scene(scene) => put_or_delete(edit design.scenes, name, scene)
     :layout(layout) => put_or_delete(edit design.layouts, name, layout)
+    :transition(transition) => put_or_delete(edit design.transitions, name, transition)
   }
 
   if not design.is_within_quota() {
@@ -100,6 +103,16 @@ fn put_layout(
   save(caller, request, studio, name, :layout(layout))
 }
 
+fn put_transition(
+  caller: SignedIn<Text>,
+  request: Request,
+  studio: Str,
+  name: Name,
+  transition: Transition,
+) -> Response {
+  save(caller, request, studio, name, :transition(transition))
+}
+
 fn delete_source(caller: SignedIn<Text>, request: Request, studio: Str, name: Name) -> Response {
   save(caller, request, studio, name, :source(none))
 }
@@ -110,4 +123,13 @@ fn delete_scene(caller: SignedIn<Text>, request: Request, studio: Str, name: Nam
 
 fn delete_layout(caller: SignedIn<Text>, request: Request, studio: Str, name: Name) -> Response {
   save(caller, request, studio, name, :layout(none))
+}
+
+fn delete_transition(
+  caller: SignedIn<Text>,
+  request: Request,
+  studio: Str,
+  name: Name,
+) -> Response {
+  save(caller, request, studio, name, :transition(none))
 }

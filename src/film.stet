@@ -1,9 +1,10 @@
-// The frames that the audience would see of a layout.
+// The frames that the audience would see of a layout or a transition.
 import json { Json }
-import ./design { Design, Layout, Name }
-import ./flatten { Piece }
+import ./design { Design, Layout, Name, Transition }
+import ./flatten { Flaw, Piece }
 import ./geometry { Rect }
 import ./safety { Frame }
+import ./slide { Progress }
 
 pub table Edition | width: Int | height: Int {
   wide            | 1920       | 1080
@@ -18,6 +19,36 @@ pub fn Edition.screen(self) -> Rect { geometry.of_size(@width, @height) }
 pub fn still(design: Design, layout: Layout, edition: Edition) -> Frame {
   pieces = pieces_of(design, layout, edition)
   frame_of(edition.screen(), pieces, source_names(pieces))
+}
+
+// Captions that both layouts have must be readable all the way. Any others are on their way in or
+// out.
+pub fn transition_frames(design: Design, transition: Transition, edition: Edition) -> List<Frame> {
+  claim if succeeds { result.size == transition.steps + 1 }
+
+  (from, to) = (layout_named(design, transition.from), layout_named(design, transition.to))
+  (first, last) = (still(design, from, edition), still(design, to, edition))
+  in_both = first.must_read.filter(name => last.must_read.has(name))
+  screen = edition.screen()
+  tracks = slide.tracks(
+    pieces_of(design, from, edition),
+    pieces_of(design, to, edition),
+    transition.direction,
+    screen,
+  )
+
+  var frames: List<Frame> = [first]
+  for step in 1..transition.steps {
+    progress = Progress { step, steps: transition.steps }
+    frames.push(frame_of(screen, tracks.map(track => track.at(progress)), in_both))
+  }
+
+  frames.push(last)
+  frames
+}
+
+fn layout_named(design: Design, name: Name) -> Layout {
+  design.layouts.get(name) else fail Flaw { kind: :unknown_layout, name }
 }
 
 fn pieces_of(design: Design, layout: Layout, edition: Edition) -> List<Piece> {
@@ -40,7 +71,7 @@ pub fn source_names(pieces: [Piece]) -> List<Name> {
 
 // Leaves out whatever is off the screen.
 fn frame_of(screen: Rect, take pieces: List<Piece>, must_read: [Name]) -> Frame {
-  for edit piece in pieces { piece.clip = piece.clip.intersection(screen) }
+  for edit piece in pieces { piece.clip = piece.painted().intersection(screen) }
   pieces.retain(piece => not piece.clip.is_empty())
   Frame { screen, pieces, must_read }
 }

@@ -11,7 +11,10 @@ pub type Paint = source(Picture) | cover(Color)
 // `layer` is the names of the layers that lead to it, as in "desk/lid".
 pub data Piece is Json { layer: Text, shows: Paint, to: Rect, clip: Rect, opacity: Opacity }
 
+pub fn Piece.painted(self) -> Rect { @to.intersection(@clip) }
+
 pub type FlawKind =
+  | unknown_layout
   | unknown_scene
   | unknown_source
   | crop_outside_content
@@ -20,8 +23,8 @@ pub type FlawKind =
   | too_many_layers
   | scaled_too_far
 
-// Why something can't be drawn at all. `name` is what the layer shows. The layer is "" if the
-// fault is in the layout itself.
+// Why something can't be drawn at all. `name` is what couldn't be shown. `layer` is "" if a
+// layout or a transition names it.
 pub data Flaw is Json { kind: FlawKind, name: Text, layer: Text = "" }
 
 const max_scene_depth = 8
@@ -32,14 +35,15 @@ const reach = geometry.between(-1_000_000, -1_000_000, 1_000_000, 1_000_000)
 // Where a scene is on the screen, and what the layers around it do to it.
 data Group { path: Text, scenes: List<Name>, scaling: Scaling, clip: Rect, opacity: Opacity }
 
-// Returns the pieces from the bottom to the top, including those that are clipped to nothing.
+// Returns the pieces from the bottom to the top, including those that are clipped to nothing. Their
+// clips have only the edges of the scenes around them, since only those move in a transition.
 pub fn pieces_of(design: Design, view: View, screen: Rect) -> List<Piece> {
   scene = design.scenes.get(view.scene) else fail Flaw { kind: :unknown_scene, name: view.scene }
   crop = crop_within(view.crop, scene.width, scene.height)
     else fail Flaw { kind: :crop_outside_content, name: view.scene }
 
   scaling = Scaling { crop, to: screen }
-  group = Group { path: "", scenes: [view.scene], scaling, clip: screen, opacity: opaque }
+  group = Group { path: "", scenes: [view.scene], scaling, clip: reach, opacity: opaque }
   var layer_count = 0
   scene_pieces(design, scene, group, edit layer_count)
 }
@@ -50,6 +54,7 @@ fn crop_within(wanted: Rect?, width: Int, height: Int) -> Rect? {
   if whole.encloses(crop) { crop } else { none }
 }
 
+// allow(may-not-terminate): layer_pieces refuses to go deeper than max_scene_depth.
 fn scene_pieces(design: Design, scene: Scene, group: Group, edit layer_count: Int) -> List<Piece> {
   claim if succeeds {
     every piece in result { piece.opacity <= group.opacity }
@@ -84,7 +89,7 @@ fn layer_pieces(design: Design, layer: Layer, group: Group, edit layer_count: In
 
   if not reach.encloses(to) { fail flaw(:scaled_too_far, layer, path) }
 
-  clip = to.intersection(group.clip)
+  clip = group.clip
   opacity = combined(layer.opacity, group.opacity)
   match layer.shows {
     :cover(color) => [Piece { layer: path, shows: :cover(color), to, clip, opacity }]
@@ -103,7 +108,14 @@ fn layer_pieces(design: Design, layer: Layer, group: Group, edit layer_count: In
         else fail flaw(:crop_outside_content, layer, path)
 
       scenes = group.scenes + [name]
-      inner = Group { path, scenes, scaling: Scaling { crop, to }, clip, opacity }
+      inner = Group {
+        path,
+        scenes,
+        scaling: Scaling { crop, to },
+        clip: clip.intersection(to),
+        opacity,
+      }
+
       scene_pieces(design, scene, inner, edit layer_count)
     }
   }

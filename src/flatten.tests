@@ -25,11 +25,11 @@ test "a nested scene is cropped, scaled and faded" {
     layer: "desk/camera",
     shows: :source(Picture { name: "camera", crop: rect(0, 0, 1280, 720) }),
     to: rect(20, 150, 320, 180),
-    clip: rect(100, 150, 240, 180),
+    clip: rect(100, 100, 480, 270),
     opacity: 25,
   }
 
-  expect lid.layer == "desk/lid" and lid.clip == rect(100, 100, 2, 2) and lid.opacity == 50
+  expect lid.layer == "desk/lid" and lid.painted() == rect(100, 100, 2, 2) and lid.opacity == 50
 }
 
 test "a name that leads nowhere, or a crop past an edge, is a flaw" {
@@ -129,10 +129,12 @@ test "the pieces show what the nested scenes do" (outer: Strokes, middle: Stroke
   window = rect(0, 0, 12, 12)
   pieces = pieces_of(design, View { scene: "s0", crop: window }, window)
   for (x, y) in pixels(window) {
-    drawn = pieces.filter(piece => is_in(piece.clip, x, y)).map(piece => match piece.shows {
-      :source(picture) => samples(Scaling { crop: picture.crop, to: piece.to }, x, y).first()
-      :cover(_) => none
-    })
+    drawn = pieces
+      .filter(piece => is_in(piece.to, x, y) and is_in(piece.clip, x, y))
+      .map(piece => match piece.shows {
+        :source(picture) => samples(Scaling { crop: picture.crop, to: piece.to }, x, y).first()
+        :cover(_) => none
+      })
 
     expect drawn == stack_at(levels, x, y)
   }

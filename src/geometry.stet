@@ -16,6 +16,8 @@ pub fn Rect.bottom(self) -> Int { @y + @height }
 
 pub fn Rect.is_empty(self) -> Bool { @width <= 0 or @height <= 0 }
 
+pub fn Rect.moved(self, dx: Int, dy: Int) -> Rect { Rect { ..self, x: @x + dx, y: @y + dy } }
+
 pub spec fn Rect.has(self, x: Int, y: Int) -> Bool {
   @x <= x < @x + @width and @y <= y < @y + @height
 }

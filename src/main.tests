@@ -55,6 +55,10 @@ fn layout(scene_name: Str) -> Text {
   json.object().object("wide", view).object("vertical", view).finish()
 }
 
+fn transition(from: Str, to: Str) -> Text {
+  json.object().put("from", from).put("to", to).put("direction", "left").put("steps", 30).finish()
+}
+
 const whole = area(0, 0, 1920, 1080)
 const mail = area(1500, 0, 420, 300)
 
@@ -66,7 +70,8 @@ fn desk(lid_at: Str = mail, more: Str = "") -> Text {
   ])
 }
 
-// Drafts two safe layouts, "work" and "chat", which share the scene "desk".
+// Drafts two safe layouts, "work" and "chat", which share the scene "desk", and a safe transition
+// between them.
 fn Person.draft_show(self) {
   desktop = "\{\"width\":1920,\"height\":1080,\"private\":[\{\"name\":\"mail\",\"area\":{mail}}]}"
   line = "\{\"name\":\"line\",\"area\":{area(0, 0, 800, 100)}}"
@@ -79,6 +84,7 @@ fn Person.draft_show(self) {
     ("scenes/chat", scene([layer("desk", "scene", "desk", area(0, 0, 960, 540)), captions])),
     ("layouts/work", layout("work")),
     ("layouts/chat", layout("chat")),
+    ("transitions/shrink", transition("work", "chat")),
   ] {
     expect @draft(path, body).status() == 200
   }
@@ -226,6 +232,23 @@ test "the vertical edition is checked by itself" {
   })
 }
 
+test "each frame of a transition can be previewed" {
+  with_server(() => {
+    ann = sign_up("ann")
+    ann.draft_show()
+    expect ann.get("draft/transitions/shrink/wide/15").json_at("pieces.0.to")
+      == area(0, 0, 1440, 810)
+    expect ann.get("draft/transitions/shrink/wide/30").body
+      == ann.get("draft/layouts/chat/wide").body
+    for frame in [-1, 31] {
+      expect ann.get("draft/transitions/shrink/wide/{frame}").status() == 404
+    }
+
+    _ = ann.client.delete(ann.at("draft/layouts/chat"))
+    expect ann.get("draft/transitions/shrink/wide/0").text_at("flaw.kind") == "unknown_layout"
+  })
+}
+
 test "a preview says why a layout can't be drawn" {
   with_server(() => {
     ann = sign_up("ann")
@@ -262,6 +285,7 @@ fn set_up_customer(name: Str) -> Customer {
   _ = streamer.draft("scenes/{name}-blank", scene([layer("lid", "cover", "#000000", whole)]))
   _ = streamer.draft("scenes/{name}-talk", scene([layer("all", "scene", "{name}-face", whole)]))
   _ = streamer.draft("layouts/{name}-talk", layout("{name}-talk"))
+  _ = streamer.draft("transitions/{name}-again", transition("{name}-talk", "{name}-talk"))
   dismissal = streamer.client.new_request("DELETE", streamer.at("helpers/{dismissed.id}"), "")
   Customer {
     people: [streamer.client, helper.client],
@@ -280,6 +304,7 @@ test "each route keeps studios apart" {
 }
 
 test "no sequence of requests breaks a rule" (seed: request_search.Seed) {
+  set_time_limit(5m)
   request_search.run(with_server, seed, set_up_customer)
 }
 

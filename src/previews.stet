@@ -14,6 +14,7 @@ import ./state { database, Draft }
 
 pub fn add_routes(edit router: http.Router<Text>) {
   router.read("GET /studios/:studio/draft/layouts/:name/:edition", preview_layout)
+  router.read("GET /studios/:studio/draft/transitions/:name/:edition/:frame", preview_frame)
 }
 
 data SeenPiece { piece: format.Flat<Piece>, visible: List<Rect> }
@@ -31,6 +32,25 @@ fn preview_layout(
   layout = error.found(draft.design.layouts.get(name))
   request.compute(() => {
     preview(draft, film.still(draft.design, layout, edition) catch flaw { return undrawable(flaw) })
+  })
+}
+
+fn preview_frame(
+  caller: SignedIn<Text>,
+  request: Request,
+  studio: Str,
+  name: Name,
+  edition: Edition,
+  frame: Int,
+) -> Response {
+  draft = database.read(request, state => access.crew_for(state, caller, studio).draft(state))
+  transition = error.found(draft.design.transitions.get(name))
+  request.compute(() => {
+    frames = film.transition_frames(draft.design, transition, edition) catch flaw {
+      return undrawable(flaw)
+    }
+
+    preview(draft, error.found(frames.get(frame)))
   })
 }
 

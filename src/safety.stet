@@ -116,8 +116,6 @@ fn privacy_faults(sources: Map<Name, Source>, frame: Frame) -> List<Fault> {
   found
 }
 
-fn painted(piece: Piece) -> Rect { piece.to.intersection(piece.clip) }
-
 fn is_cover(piece: Piece) -> Bool { piece.shows is :cover(_) and piece.opacity == opaque }
 
 fn covers_above(pieces: [Piece], index: Size) -> List<Rect> {
@@ -130,7 +128,7 @@ fn covers_above(pieces: [Piece], index: Size) -> List<Rect> {
       any_has(covers, x, y) == is_covered(pieces[..above], index, x, y)
     }
 
-    if is_cover(pieces[above]) { covers.push(painted(pieces[above])) }
+    if is_cover(pieces[above]) { covers.push(pieces[above].painted()) }
   }
 
   covers
@@ -213,7 +211,7 @@ fn fault_of_copy(frame: Frame, index: Size, picture: Picture, caption: Caption) 
   if piece.opacity != opaque { return fault_in(piece, picture, caption, :translucent) }
   if is_shrunk { return fault_in(piece, picture, caption, :too_small) }
   for above in index + 1..frame.pieces.size {
-    overlap = painted(frame.pieces[above]).intersection(drawn)
+    overlap = frame.pieces[above].painted().intersection(drawn)
     if not overlap.is_empty() {
       return Fault { ..fault_in(frame.pieces[above], picture, caption, :obscured), at: overlap }
     }
@@ -234,5 +232,5 @@ pub fn visible_parts(frame: Frame, index: Size) -> List<Rect> {
       == (paints(frame.pieces[index], x, y) and not is_covered(frame.pieces, index, x, y))
   }
 
-  geometry.uncovered(painted(frame.pieces[index]), covers_above(frame.pieces, index))
+  geometry.uncovered(frame.pieces[index].painted(), covers_above(frame.pieces, index))
 }

@@ -1,0 +1,139 @@
+import ./design { Caption, Direction, Layer, Region, Source, View }
+import ./grid { rect }
+import ./sketch { add_scene, cover, nest, show }
+
+const whole = rect(0, 0, 1920, 1080)
+const mail = rect(100, 100, 200, 100)
+
+// A design whose layouts "a" and "b" have these layers.
+fn two_layouts(take a: List<Layer>, take b: List<Layer>) -> Design {
+  var design = Design {}
+  design.sources["desktop"] = Source {
+    width: 1920,
+    height: 1080,
+    private: [Region { name: "mail", area: mail }],
+  }
+
+  design.sources["captions"] = Source {
+    width: 800,
+    height: 100,
+    readable: [Caption { name: "line", area: rect(0, 0, 800, 100) }],
+  }
+
+  add_scene(edit design, "desk", [show("desktop", whole), cover("lid", mail)])
+  add_scene(edit design, "a", a)
+  add_scene(edit design, "b", b)
+  for name in ["a", "b"] {
+    design.layouts[name] = Layout { wide: View { scene: name }, vertical: View { scene: name } }
+  }
+
+  design
+}
+
+fn a_to_b(design: Design, direction: Direction = :left, edition: Edition = :wide) -> List<Frame> {
+  transition_frames(design, Transition { from: "a", to: "b", direction, steps: 10 }, edition)
+}
+
+fn unsafe_frames(
+  design: Design,
+  direction: Direction = :left,
+  edition: Edition = :wide,
+) -> List<Int> {
+  var numbers = List<Int>()
+  for number, frame in a_to_b(design, direction, edition) {
+    if not safety.faults(design.sources, frame).is_empty() { numbers.push(number) }
+  }
+
+  numbers
+}
+
+const all_between: List<Int> = [1, 2, 3, 4, 5, 6, 7, 8, 9]
+
+test "a shared layer moves, and the others leave and enter" {
+  design = two_layouts(
+    [cover("both", rect(0, 0, 10, 10)), cover("old", whole)],
+    [cover("new", whole), cover("both", rect(100, 50, 10, 10))],
+  )
+
+  (direction, leaving, entering) = each(
+    (Direction.left, rect(0, 0, 1728, 1080), rect(1728, 0, 192, 1080)),
+    (Direction.right, rect(192, 0, 1728, 1080), rect(0, 0, 192, 1080)),
+    (Direction.up, rect(0, 0, 1920, 972), rect(0, 972, 1920, 108)),
+    (Direction.down, rect(0, 108, 1920, 972), rect(0, 0, 1920, 108)),
+  )
+
+  frames = a_to_b(design, direction)
+  expect frames.size == 11
+  expect frames[0] == still(design, design.layouts["a"], :wide)
+  expect frames[10] == still(design, design.layouts["b"], :wide)
+  expect frames[1].pieces.map(piece => piece.layer) == ["new", "both", "old"]
+  expect frames[1].pieces.map(piece => piece.clip) == [entering, rect(10, 5, 10, 10), leaving]
+}
+
+test "a cover that doesn't travel with its panel leaks between two safe layouts" {
+  design = two_layouts(
+    [show("desktop", whole), cover("lid", mail)],
+    [show("desktop", whole), cover("other", mail)],
+  )
+  expect unsafe_frames(design) == all_between
+}
+
+test "a crop that pans across a panel leaks it on the way" {
+  (left, right) = (rect(0, 0, 100, 200), rect(1000, 0, 100, 200))
+  design = two_layouts([show("desktop", whole, crop: left)], [show("desktop", whole, crop: right)])
+  expect unsafe_frames(design) == [1, 2]
+}
+
+test "a cover that fades out stops counting at once" {
+  design = two_layouts(
+    [show("desktop", whole), cover("lid", mail)],
+    [show("desktop", whole), cover("lid", mail, opacity: 99), cover("new", mail)],
+  )
+
+  expect unsafe_frames(design) == all_between
+}
+
+test "nothing may slide across captions that both layouts have" {
+  captions = show("captions", rect(560, 960, 800, 100))
+  design = two_layouts([captions, cover("logo", rect(1800, 900, 100, 100))], [captions])
+  expect unsafe_frames(design, :left) == [3, 4, 5, 6]
+  expect unsafe_frames(design, :right).is_empty()
+}
+
+test "captions may leave only if the next layout has none" {
+  captions = show("captions", rect(0, 960, 1920, 100))
+  expect unsafe_frames(two_layouts([captions], [])).is_empty()
+  expect unsafe_frames(two_layouts([], [captions])).is_empty()
+  expect unsafe_frames(two_layouts([captions], [Layer { ..captions, name: "words" }]))
+    == all_between
+}
+
+test "a cover keeps up with its panel as they slide off the screen" {
+  design = two_layouts([nest("desk", rect(0, 0, 1, 54))], [nest("desk", rect(0, -2, 1, 1))])
+  expect unsafe_frames(design).is_empty()
+}
+
+test "a cover keeps up with a scene that grows by too little to change the cover's size" {
+  design = two_layouts([nest("desk", rect(0, 0, 1, 4))], [nest("desk", rect(0, 0, 1, 7))])
+  expect unsafe_frames(design, edition: :vertical).is_empty()
+}
+
+test "a panel past the screen's edge stays out of view as its layer leaves" {
+  expect unsafe_frames(two_layouts([show("desktop", whole.moved(1820, 0))], [])).is_empty()
+}
+
+type Place = Int where -500 <= it <= 1_500
+type Extent = Int where 1 <= it <= 3_000
+data Spot { x: Place, y: Place, width: Extent, height: Extent }
+
+fn Spot.desk(self) -> Layer { nest("desk", rect(@x, @y, @width, @height)) }
+
+test "a scene whose cover fits exactly can go anywhere" (
+  a: Spot,
+  b: Spot?,
+  direction: Direction,
+  edition: Edition,
+) {
+  design = two_layouts([a.desk()], if b is some(spot) { [spot.desk()] } else { [] })
+  expect unsafe_frames(design, direction, edition).is_empty()
+}

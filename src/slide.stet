@@ -1,0 +1,100 @@
+// How the pieces of one layout slide to those of another. This only proposes frames, and
+// safety.stet decides whether they may be shown.
+import ./design { Direction, Opacity }
+import ./flatten { Paint, Picture, Piece }
+import ./geometry { Rect }
+
+// Where a piece is when the transition starts, and where it is when it ends.
+pub data Track { start: Piece, end: Piece }
+
+// A piece that's in both layouts moves from its old place to its new one. The others leave the
+// screen, or enter it, in the given direction.
+//
+// The tracks are stacked as in the new layout. A piece that leaves stays just above the moving
+// piece that it was above, so that a cover doesn't drop behind its panel.
+pub fn tracks(from: [Piece], to: [Piece], direction: Direction, screen: Rect) -> List<Track> {
+  (dx, dy) = (direction.dx * screen.width, direction.dy * screen.height)
+
+  // Group 0 is at the very bottom, and group i + 1 goes with `to[i]`.
+  var groups = List.filled(to.size + 1, List<Track>()), group = 0
+  for piece in from {
+    if to.find_where(other => is_same_layer(piece, other)) is some(index) {
+      group = index + 1
+      groups[group].push(Track { start: piece, end: to[index] })
+    } else {
+      groups[group].push(Track {
+        start: shifted(piece, screen, 0, 0),
+        end: shifted(piece, screen, dx, dy),
+      })
+    }
+  }
+
+  for index, piece in to {
+    if groups[index + 1].is_empty() {
+      groups[index + 1].push(Track {
+        start: shifted(piece, screen, -dx, -dy),
+        end: shifted(piece, screen, 0, 0),
+      })
+    }
+  }
+
+  groups.flat_map(each => each)
+}
+
+fn is_same_layer(a: Piece, b: Piece) -> Bool {
+  a.layer == b.layer and match (a.shows, b.shows) {
+    (:source(first), :source(second)) => first.name == second.name
+    (:cover(_), :cover(_)) => true
+    (:source(_), :cover(_)) | (:cover(_), :source(_)) => false
+  }
+}
+
+// What was past the screen's edge doesn't come into view.
+fn shifted(piece: Piece, screen: Rect, dx: Int, dy: Int) -> Piece {
+  Piece { ..piece, to: piece.to.moved(dx, dy), clip: piece.clip.intersection(screen).moved(dx, dy) }
+}
+
+// A moment strictly between the two layouts.
+pub data Progress { step: Int, steps: Int } where 0 < step < steps
+
+pub fn Track.at(self, progress: Progress) -> Piece {
+  // A cover that's fading in or out isn't opaque yet, or isn't any more.
+  claim if result.opacity == 100 { @start.opacity == 100 and @end.opacity == 100 }
+
+  shows: Paint = match (@start.shows, @end.shows) {
+    (:source(start), :source(end)) =>
+      :source(Picture { ..end, crop: progress.rect(start.crop, end.crop) })
+    else => @end.shows
+  }
+
+  // A panel and its cover are rounded separately as they or their scene change size, which can put
+  // them a pixel apart. So that a cover which fits at both ends fits in between, it grows by one.
+  is_resized = not is_same_size(@start.to, @end.to) or not is_same_size(@start.clip, @end.clip)
+  spare = if shows is :cover(_) and is_resized { 1 } else { 0 }
+  Piece {
+    layer: @end.layer,
+    shows,
+    to: progress.rect(@start.to, @end.to, spare),
+    clip: progress.rect(@start.clip, @end.clip),
+    opacity: progress.number(@start.opacity, @end.opacity),
+  }
+}
+
+fn is_same_size(a: Rect, b: Rect) -> Bool { a.width == b.width and a.height == b.height }
+
+fn Progress.number(self, start: Int, end: Int) -> Int {
+  claim min(start, end) <= result <= max(start, end)
+  claim start == end or result < max(start, end)
+
+  start + ((end - start) * @step).floor_div(@steps)
+}
+
+// Each edge moves by itself, so rectangles that touch at both ends touch all the way.
+fn Progress.rect(self, start: Rect, end: Rect, spare: Int = 0) -> Rect {
+  geometry.between(
+    @number(start.x, end.x) - spare,
+    @number(start.y, end.y) - spare,
+    @number(start.right(), end.right()) + spare,
+    @number(start.bottom(), end.bottom()) + spare,
+  )
+}
