@@ -15,15 +15,34 @@ pub Edition is Json
 
 pub fn Edition.screen(self) -> Rect { geometry.of_size(@width, @height) }
 
+// Something that the broadcasting client can ask to show.
+pub type Cue = layout(Name) | transition(Name)
+
+pub fn Cue.is_in(self, design: Design) -> Bool {
+  match self {
+    :layout(name) => design.layouts.has(name)
+    :transition(name) => design.transitions.has(name)
+  }
+}
+
+pub fn frames(design: Design, cue: Cue, edition: Edition) -> List<Frame> {
+  require cue.is_in(design)
+
+  match cue {
+    :layout(name) => [still(design, design.layouts[name], edition)]
+    :transition(name) => transition_frames(design, design.transitions[name], edition)
+  }
+}
+
 // Every source in the layout has to be readable, even one that's cropped away altogether.
-pub fn still(design: Design, layout: Layout, edition: Edition) -> Frame {
+fn still(design: Design, layout: Layout, edition: Edition) -> Frame {
   pieces = pieces_of(design, layout, edition)
   frame_of(edition.screen(), pieces, source_names(pieces))
 }
 
 // Captions that both layouts have must be readable all the way. Any others are on their way in or
 // out.
-pub fn transition_frames(design: Design, transition: Transition, edition: Edition) -> List<Frame> {
+fn transition_frames(design: Design, transition: Transition, edition: Edition) -> List<Frame> {
   claim if succeeds { result.size == transition.steps + 1 }
 
   (from, to) = (layout_named(design, transition.from), layout_named(design, transition.to))
@@ -37,14 +56,14 @@ pub fn transition_frames(design: Design, transition: Transition, edition: Editio
     screen,
   )
 
-  var frames: List<Frame> = [first]
+  var all: List<Frame> = [first]
   for step in 1..transition.steps {
     progress = Progress { step, steps: transition.steps }
-    frames.push(frame_of(screen, tracks.map(track => track.at(progress)), in_both))
+    all.push(frame_of(screen, tracks.map(track => track.at(progress)), in_both))
   }
 
-  frames.push(last)
-  frames
+  all.push(last)
+  all
 }
 
 fn layout_named(design: Design, name: Name) -> Layout {

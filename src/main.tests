@@ -249,6 +249,38 @@ test "each frame of a transition can be previewed" {
   })
 }
 
+test "a change to a shared scene is found in every layout and transition that has it" {
+  with_server(() => {
+    ann = sign_up("ann")
+    ann.draft_show()
+    expect ann.get("draft/check").body == `{"revision":8,"safe":true,"findings":[]}`
+
+    _ = ann.draft("scenes/desk", desk(mail, `,"opacity":99`))
+    report = ann.get("draft/check")
+    expect report.json_at("safe") == "false" and report.int_at("findings.size") == 6
+    for i, cue in [`{"layout":"work"}`, `{"layout":"chat"}`, `{"transition":"shrink"}`] {
+      expect report.json_at("findings.{2 * i}.of") == cue
+      expect report.text_at("findings.{2 * i + 1}.edition") == "vertical"
+      expect report.text_at("findings.{2 * i}.faults.0.kind") == "exposed"
+    }
+  })
+}
+
+test "the check names the first unsafe frame between two safe layouts" {
+  with_server(() => {
+    ann = sign_up("ann")
+    ann.draft_show()
+    _ = ann.draft("scenes/other", desk().replace("lid", "patch"))
+    for name in ["desk", "other"] { _ = ann.draft("layouts/{name}", layout(name)) }
+    _ = ann.draft("transitions/swap", transition("desk", "other"))
+    report = ann.get("draft/check")
+    expect report.int_at("findings.size") == 2
+    expect report.text_at("findings.0.of.transition") == "swap"
+      and report.int_at("findings.0.frame") == 1
+    expect report.json_at("findings.0.faults.0.at") == area(1856, 0, 64, 300)
+  })
+}
+
 test "a preview says why a layout can't be drawn" {
   with_server(() => {
     ann = sign_up("ann")

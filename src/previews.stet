@@ -5,16 +5,30 @@ import json { Json }
 import server/http { Request, Response, SignedIn }
 import server/verbs { Verbs }
 import ./access
+import ./audit { Finding }
 import ./design { Name }
-import ./film { Edition }
+import ./film { Cue, Edition }
 import ./flatten { Flaw, Piece }
 import ./geometry { Rect }
-import ./safety { Fault, Frame }
+import ./safety { Fault }
 import ./state { database, Draft }
 
 pub fn add_routes(edit router: http.Router<Text>) {
+  router.read("GET /studios/:studio/draft/check", check_draft)
   router.read("GET /studios/:studio/draft/layouts/:name/:edition", preview_layout)
   router.read("GET /studios/:studio/draft/transitions/:name/:edition/:frame", preview_frame)
+}
+
+fn draft_of(caller: SignedIn<Text>, request: Request, studio: Str) -> Draft {
+  database.read(request, state => access.crew_for(state, caller, studio).draft(state))
+}
+
+data Report is Json { revision: Int, safe: Bool, findings: List<Finding> }
+
+fn check_draft(caller: SignedIn<Text>, request: Request, studio: Str) -> Report {
+  draft = draft_of(caller, request, studio)
+  findings = request.compute(() => audit.findings(draft.design))
+  Report { revision: draft.revision, safe: findings.is_empty(), findings }
 }
 
 data SeenPiece { piece: format.Flat<Piece>, visible: List<Rect> }
@@ -28,11 +42,8 @@ fn preview_layout(
   name: Name,
   edition: Edition,
 ) -> Response {
-  draft = database.read(request, state => access.crew_for(state, caller, studio).draft(state))
-  layout = error.found(draft.design.layouts.get(name))
-  request.compute(() => {
-    preview(draft, film.still(draft.design, layout, edition) catch flaw { return undrawable(flaw) })
-  })
+  draft = draft_of(caller, request, studio)
+  request.compute(() => preview(draft, :layout(name), edition, 0))
 }
 
 fn preview_frame(
@@ -43,18 +54,14 @@ fn preview_frame(
   edition: Edition,
   frame: Int,
 ) -> Response {
-  draft = database.read(request, state => access.crew_for(state, caller, studio).draft(state))
-  transition = error.found(draft.design.transitions.get(name))
-  request.compute(() => {
-    frames = film.transition_frames(draft.design, transition, edition) catch flaw {
-      return undrawable(flaw)
-    }
-
-    preview(draft, error.found(frames.get(frame)))
-  })
+  draft = draft_of(caller, request, studio)
+  request.compute(() => preview(draft, :transition(name), edition, frame))
 }
 
-fn preview(draft: Draft, frame: Frame) -> Response {
+fn preview(draft: Draft, cue: Cue, edition: Edition, number: Int) -> Response {
+  if not cue.is_in(draft.design) { fail error.not_found() }
+  frames = film.frames(draft.design, cue, edition) catch flaw { return undrawable(flaw) }
+  frame = error.found(frames.get(number))
   faults = safety.faults(draft.design.sources, frame)
   pieces = List.filled_by(frame.pieces.size, index => SeenPiece {
     piece: format.Flat(frame.pieces[index]),

@@ -1,0 +1,79 @@
+// Checks a design: every frame of each layout and transition, in both editions. It always starts
+// from the scenes as they are, and keeps nothing that could go stale when a shared one changes.
+import json { Json }
+import ./design { Design }
+import ./film { Cue, Edition }
+import ./flatten { Flaw }
+import ./safety { Fault, Frame }
+
+const max_listed_faults = 20
+
+// Why one edition of a layout or a transition can't be shown. It has either a flaw, or the number
+// of the first unsafe frame and the first of that frame's faults. A layout has only frame 0.
+pub data Finding is Json {
+  of: Cue,
+  edition: Edition,
+  flaw: Flaw? = none,
+  frame: Int? = none,
+  faults: List<Fault> = [],
+}
+
+spec fn is_safe_frame(design: Design, frame: Frame) -> Bool {
+  safety.hides_private(design.sources, frame) and safety.shows_captions(design.sources, frame)
+}
+
+spec fn is_safe_edition(design: Design, cue: Cue, edition: Edition) -> Bool {
+  film.frames(design, cue, edition) returns frames
+    and every frame in frames { is_safe_frame(design, frame) }
+}
+
+spec fn is_safe_cue(design: Design, cue: Cue) -> Bool {
+  every edition: Edition { is_safe_edition(design, cue, edition) }
+}
+
+pub spec fn is_safe(design: Design) -> Bool {
+  (every name, _ in design.layouts { is_safe_cue(design, :layout(name)) })
+    and every name, _ in design.transitions { is_safe_cue(design, :transition(name)) }
+}
+
+pub fn findings(design: Design) -> List<Finding> {
+  claim if result.is_empty() { is_safe(design) }
+
+  var found = List<Finding>()
+  for name, _ in design.layouts { found.append(findings_in(design, :layout(name))) }
+  for name, _ in design.transitions { found.append(findings_in(design, :transition(name))) }
+  found
+}
+
+fn findings_in(design: Design, cue: Cue) -> List<Finding> {
+  claim if result.is_empty() { is_safe_cue(design, cue) }
+
+  var found = List<Finding>()
+  for edition in Edition.all {
+    if finding_in(design, cue, edition) is some(finding) { found.push(finding) }
+  }
+
+  found
+}
+
+fn finding_in(design: Design, cue: Cue, edition: Edition) -> Finding? {
+  claim if result is none { is_safe_edition(design, cue, edition) }
+
+  frames = film.frames(design, cue, edition) catch flaw {
+    return Finding { of: cue, edition, flaw }
+  }
+
+  for number, frame in frames {
+    faults = safety.faults(design.sources, frame)
+    if not faults.is_empty() {
+      return Finding {
+        of: cue,
+        edition,
+        frame: number,
+        faults: faults.first_items(max_listed_faults),
+      }
+    }
+  }
+
+  none
+}
