@@ -4,7 +4,7 @@ import error
 import server/http { SignedIn }
 import server/private_rows { Private, Reader }
 import server/saved_state { Tx }
-import ./state { Draft, State }
+import ./state { Draft, Release, State }
 
 // Someone who works in a studio: its streamer or a helper.
 pub check Crew { reader: Reader, member: Text }
@@ -30,7 +30,7 @@ pub fn crew_in_change(state: State, tx: Tx, studio: Str) -> Crew {
 pub fn Crew.studio(self) -> Str { @reader.owner }
 
 // What only the streamer may do. The whole crew may read and edit the draft.
-pub type Privilege = choose_helpers
+pub type Privilege = choose_helpers | release
 
 pub fn Crew.permit(self, privilege: Privilege) {
   claim succeeds == (@member == @reader.owner)
@@ -38,6 +38,7 @@ pub fn Crew.permit(self, privilege: Privilege) {
   if @member == @studio() { return }
   fail match privilege {
     :choose_helpers => error.forbidden("Only the streamer chooses helpers.", code: "streamer_only")
+    :release => error.forbidden("Only the streamer changes what's live.", code: "streamer_only")
   }
 }
 
@@ -54,4 +55,9 @@ pub fn Crew.draft(self, state: State) -> Draft {
 
 pub fn Crew.save_draft(self, edit state: State, take draft: Draft) {
   state.drafts.put(@reader.owner, Private(@reader.owner, draft))
+}
+
+pub fn Crew.release(self, state: State) -> Release? {
+  row = try state.releases.get(@reader.owner)
+  row.read(@reader) else panic("a row is private to its own studio")
 }

@@ -36,6 +36,17 @@ pub spec fn is_safe(design: Design) -> Bool {
     and every name, _ in design.transitions { is_safe_cue(design, :transition(name)) }
 }
 
+// Only one of these can go live.
+pub type Approved { pub readonly design: Design }
+  claim is_safe(@design)
+
+pub type Verdict = approved(Approved) | refused(List<Finding>)
+
+pub fn judge(take design: Design) -> Verdict {
+  found = findings(design)
+  if found.is_empty() { :approved(Approved { design }) } else { :refused(found) }
+}
+
 pub fn findings(design: Design) -> List<Finding> {
   claim if result.is_empty() { is_safe(design) }
 

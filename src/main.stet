@@ -15,16 +15,22 @@ import ./accounts
 import ./drafts
 import ./helpers
 import ./previews
+import ./releases
 import ./state { database }
 
-// A studio's rows can only be read for those whom these functions let in.
-claim never uses private_rows.read_as except [access.crew_for, access.crew_in_change]
+// A studio's rows can only be read for those whom these functions let in, and by the rules.
+claim never uses private_rows.read_as except [
+  access.crew_for,
+  access.crew_in_change,
+  state.State.rules,
+]
 
 fn add_routes(edit router: http.Router<Text>) {
   accounts.add_routes(edit router)
   helpers.add_routes(edit router)
   drafts.add_routes(edit router)
   previews.add_routes(edit router)
+  releases.add_routes(edit router)
   router.health("/healthz", () => true)
 }
 

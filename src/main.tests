@@ -92,6 +92,10 @@ fn Person.draft_show(self) {
 
 fn Person.get(self, path: Str) -> Reply { @client.get(@at(path)) }
 
+fn Person.release(self, revision: Int, more: Str = "") -> Reply {
+  @client.post(@at("release"), "\{\"revision\":{revision}{more}}")
+}
+
 test "each edit makes a new revision, which survives a crash" {
   with_server(() => {
     ann = sign_up("ann")
@@ -295,6 +299,71 @@ test "a preview says why a layout can't be drawn" {
   })
 }
 
+test "only the streamer releases, and only the revision that they name" {
+  with_server(() => {
+    ann = sign_up("ann")
+    hal = ann.add_helper("hal")
+    expect ann.release(0).text_at("error") == "no_layouts"
+    hal.draft_show()
+    expect hal.release(8).status() == 403
+    for revision in [7, 9] {
+      expect ann.release(revision).text_at("error") == "stale_revision"
+    }
+
+    expect ann.get("release").status() == 404
+
+    released = ann.release(8)
+    expect released.status() == 201 and released.json_at("layouts") == `["work","chat"]`
+    expect hal.get("release").body == released.body
+
+    expect hal.client.delete(hal.at("release")).status() == 403
+    expect ann.client.delete(ann.at("release")).status() == 204
+    expect ann.get("release").status() == 404
+  })
+}
+
+test "a shared scene that breaks one layout stops the release, unless that one is left out" {
+  with_server(() => {
+    ann = sign_up("ann")
+    ann.draft_show()
+    live = ann.release(8)
+
+    logo = layer("logo", "cover", "#ffffff", area(0, 0, 10, 10))
+    _ = ann.draft("scenes/badge", scene([]))
+    _ = ann.draft("scenes/corner", scene([
+      layer("captions", "source", "captions", whole),
+      layer("badge", "scene", "badge", whole),
+    ]))
+    _ = ann.draft("layouts/corner", layout("corner"))
+    expect ann.get("draft/check").json_at("safe") == "true"
+    _ = ann.draft("scenes/badge", scene([logo]))
+
+    refused = ann.release(12)
+    expect refused.status() == 422 and refused.text_at("findings.0.of.layout") == "corner"
+    expect refused.text_at("findings.0.faults.0.layer") == "badge/logo"
+    expect ann.get("release").body == live.body
+
+    expect ann.release(12, `,"layouts":["work","game"]`).text_at("error") == "unknown_layout"
+    expect ann.release(12, `,"layouts":["work"]`).json_at("transitions") == "\{}"
+    expect ann.release(12, `,"layouts":["work","chat"]`).text_at("transitions.shrink.to") == "chat"
+  })
+}
+
+test "whatever fails, an acknowledged release is kept, and a retry gets the same one" {
+  with_server(() => {
+    ann = sign_up("ann")
+    ann.draft_show()
+    retrying = Person { ..ann, client: ann.client.with_header("idempotency-key", "k") }
+    first = simulate(() => retrying.release(8))
+    if first.end is :status(201) { expect ann.get("release").body == first.body }
+
+    second = retrying.release(8)
+    if first.end is :status(201) { expect second.body == first.body }
+    _ = ann.draft("scenes/desk", desk())
+    expect retrying.release(8).body == second.body and ann.get("release").body == second.body
+  })
+}
+
 test "whatever fails, a retried edit is made once" {
   with_server(() => {
     ann = sign_up("ann")
@@ -318,11 +387,15 @@ fn set_up_customer(name: Str) -> Customer {
   _ = streamer.draft("scenes/{name}-talk", scene([layer("all", "scene", "{name}-face", whole)]))
   _ = streamer.draft("layouts/{name}-talk", layout("{name}-talk"))
   _ = streamer.draft("transitions/{name}-again", transition("{name}-talk", "{name}-talk"))
+  _ = streamer.release(6)
   dismissal = streamer.client.new_request("DELETE", streamer.at("helpers/{dismissed.id}"), "")
   Customer {
     people: [streamer.client, helper.client],
     leavers: [(spare, spare.new_request("POST", "/logout", "")), (dismissed.client, dismissal)],
-    refused: [(helper.client, "POST /studios/:studio/helpers")],
+    refused: [
+      (helper.client, "POST /studios/:studio/helpers"),
+      (helper.client, "POST DELETE /studios/:studio/release"),
+    ],
   }
 }
 
@@ -341,6 +414,7 @@ test "no sequence of requests breaks a rule" (seed: request_search.Seed) {
 }
 
 test "nobody else can tell what's in Ann's draft" {
+  set_time_limit(5m)
   two_worlds.run(with_server, worlds => {
     (ann, bo) = (sign_up("ann"), sign_up("bo"))
     _ = worlds.secretly(
@@ -348,6 +422,8 @@ test "nobody else can tell what's in Ann's draft" {
       outsiders: [bo.client, anonymous()],
       () => ann.draft("sources/camera", camera),
     )
+
+    for revision in [0, 1] { _ = Person { ..bo, studio: ann.studio }.release(revision) }
   })
 }
 

@@ -3,10 +3,14 @@
 import server/private_rows { Private }
 import server/saved_state { Tx }
 import server/store
+import ./audit { Approved }
 import ./design { Design }
 
 // Every edit adds 1 to `revision`, so a studio's revision names one exact design.
 pub data Draft { revision: Int = 0, design: Design = Design {} }
+
+// A copy of the draft as it was checked, which later edits don't touch.
+pub data Release { id: Text, revision: Int, released_at: Moment, design: Design }
 
 pub data HelperIndexes { member: store.Index<Text> }
 
@@ -17,6 +21,9 @@ pub HelperIndexes is store.Indexes<(Text, Text), Moment> {
 // A `Private` row belongs to its studio, and can only be read through access.stet.
 pub type State {
   pub drafts: store.Table<Text, Private<Draft>> = store.Table(),
+
+  // What's live in each studio. Other modules can only put a release here by `go_live`.
+  pub readonly releases: store.Table<Text, Private<Release>> = store.Table(),
 
   // When each helper was added, by studio and member.
   pub helpers: store.Table<(Text, Text), Moment, store.InMemory, HelperIndexes> = store.Table(),
@@ -30,11 +37,29 @@ pub fn State.is_crew(self, member: Str, studio: Str) -> Bool {
   member == studio or @helpers.has((studio, member))
 }
 
+pub fn State.go_live(
+  edit self,
+  studio: Str,
+  approved: Approved,
+  revision: Int,
+  edit tx: Tx,
+) -> Release {
+  claim audit.is_safe(result.design)
+
+  release = Release { id: tx.new_id(), revision, released_at: tx.now, design: approved.design }
+  @releases.put(studio, Private(studio, release))
+  release
+}
+
+pub fn State.withdraw(edit self, studio: Str) { @releases.remove(studio) }
+
 // Deletes a removed member's studio, and their places in others. The library calls it as that
 // member.
 pub fn State.remove_member(edit self, edit tx: Tx, _member_id: Str) {
-  State { drafts: _, helpers: _ } = self  // A new table won't compile until it's listed here.
+  // A new table won't compile until it's listed here.
+  State { drafts: _, releases: _, helpers: _ } = self
   @drafts.remove(tx.user_id)
+  @releases.remove(tx.user_id)
   _ = @helpers.remove_range(:under(tx.user_id))
   for key in @helpers.all_with_key(it => it.member, tx.user_id).keys() { @helpers.remove(key) }
 }
@@ -44,7 +69,8 @@ pub State is saved_state.Stored {
 
   // This runs after every change, whichever route made it. If a rule is broken, nothing is saved.
   fn rules(before: State, after: State, edit tx: Tx) {
-    State { drafts, helpers } = after  // A new table won't compile until it's listed here.
+    // A new table won't compile until it's listed here.
+    State { drafts, releases, helpers } = after
 
     by_crew =
       drafts.all_changes(before.drafts, (studio, _, _) => before.is_crew(tx.user_id, studio))
@@ -56,8 +82,28 @@ pub State is saved_state.Stored {
 
     tx.guard_rule("only the streamer chooses helpers, though one may leave", by_streamer)
 
-    true_owner =
-      drafts.all_changes(before.drafts, (studio, _, row) => row is none or row?.owner == studio)
+    released_by_streamer =
+      releases.all_changes(before.releases, (studio, _, _) => studio == tx.user_id)
+    tx.guard_rule("only the streamer changes what's live", released_by_streamer)
+
+    is_current = releases.all_changes(before.releases, (studio, _, row) => {
+      reader = private_rows.read_as(studio)
+      release = row?.read(reader) else return true
+      draft = drafts.get(studio) else return false
+      draft.read(reader)?.revision == release.revision
+    })
+
+    tx.guard_rule("a release is of the draft as it is now", is_current)
+
+    true_owner = drafts.all_changes(
+      before.drafts,
+      (studio, _, row) => row is none or row?.owner == studio,
+    )
+      and releases.all_changes(
+        before.releases,
+        (studio, _, row) => row is none or row?.owner == studio,
+      )
+
     tx.guard_rule("a row is private to its own studio", true_owner)
   }
 }

@@ -5,10 +5,16 @@ fn put_draft(edit state: State, studio: Str, revision: Int) {
   state.drafts.put(studio, Private(studio, Draft { revision }))
 }
 
+fn put_release(edit state: State, studio: Str, revision: Int, owner: Str = "ann") {
+  release = Release { id: "r", revision, released_at: Moment.epoch(), design: Design {} }
+  state.releases.put(studio, Private(owner, release))
+}
+
 // Hal helps Ann, and Ann helps Bo.
 fn two_studios() -> State {
   var state = State {}
   for studio in ["ann", "bo"] { put_draft(edit state, studio, 1) }
+  put_release(edit state, "bo", 1, owner: "bo")
   for key in [("ann", "hal"), ("bo", "ann")] { state.helpers.put(key, Moment.epoch()) }
   state
 }
@@ -38,7 +44,20 @@ test "only the streamer chooses helpers, though one may leave" {
   expect not is_allowed("bo", state => state.helpers.remove(("ann", "hal")))
 }
 
+test "only the streamer changes what's live" {
+  expect is_allowed("ann", state => put_release(edit state, "ann", 1))
+  expect not is_allowed("hal", state => put_release(edit state, "ann", 1))
+  expect is_allowed("bo", state => state.withdraw("bo"))
+  expect not is_allowed("ann", state => state.withdraw("bo"))
+}
+
+test "a release is of the draft as it is now" {
+  expect not is_allowed("ann", state => put_release(edit state, "ann", 0))
+  expect not is_allowed("cy", state => put_release(edit state, "cy", 0, owner: "cy"))
+}
+
 test "a row is private to its own studio" {
+  expect not is_allowed("ann", state => put_release(edit state, "ann", 1, owner: "bo"))
   expect not is_allowed("ann", state => state.drafts.put("ann", Private("bo", Draft {
     revision: 2,
   })))
@@ -46,6 +65,8 @@ test "a row is private to its own studio" {
 
 test "a removed member's studio is deleted, and nobody else's is" {
   var state = two_studios(), tx = saved_state.fake_tx("ann", Moment.epoch())
+  put_release(edit state, "ann", 1)
   state.remove_member(edit tx, "ann")
   expect state.drafts.all().keys() == ["bo"] and state.helpers.size() == 0
+  expect state.releases.all().keys() == ["bo"]
 }
