@@ -1,7 +1,9 @@
 // Who may do what. Handlers look inside rows only through these functions, and don't test the
 // caller themselves.
 import error
+import server/api_keys
 import server/http { SignedIn }
+import server/members { Members }
 import server/private_rows { Private, Reader }
 import server/saved_state { Tx }
 import ./state { Draft, Release, State }
@@ -30,7 +32,7 @@ pub fn crew_in_change(state: State, tx: Tx, studio: Str) -> Crew {
 pub fn Crew.studio(self) -> Str { @reader.owner }
 
 // What only the streamer may do. The whole crew may read and edit the draft.
-pub type Privilege = choose_helpers | release
+pub type Privilege = choose_helpers | release | manage_keys
 
 pub fn Crew.permit(self, privilege: Privilege) {
   claim succeeds == (@member == @reader.owner)
@@ -39,6 +41,7 @@ pub fn Crew.permit(self, privilege: Privilege) {
   fail match privilege {
     :choose_helpers => error.forbidden("Only the streamer chooses helpers.", code: "streamer_only")
     :release => error.forbidden("Only the streamer changes what's live.", code: "streamer_only")
+    :manage_keys => error.forbidden("Only the streamer manages keys.", code: "streamer_only")
   }
 }
 
@@ -57,7 +60,15 @@ pub fn Crew.save_draft(self, edit state: State, take draft: Draft) {
   state.drafts.put(@reader.owner, Private(@reader.owner, draft))
 }
 
-pub fn Crew.release(self, state: State) -> Release? {
-  row = try state.releases.get(@reader.owner)
-  row.read(@reader) else panic("a row is private to its own studio")
+pub fn Crew.release(self, state: State) -> Release? { read_release(state, @reader) }
+
+// A broadcasting client isn't crew. It gets its studio's release, and no way to read anything else.
+pub fn release_for_key(state: State, members: Members, caller: SignedIn<Text>) -> Release? {
+  studio = try api_keys.team_of(members, caller)
+  read_release(state, private_rows.read_as(studio))
+}
+
+fn read_release(state: State, reader: Reader) -> Release? {
+  row = try state.releases.get(reader.owner)
+  row.read(reader) else panic("a row is private to its own studio")
 }

@@ -19,7 +19,8 @@ pub data Finding is Json {
 }
 
 spec fn is_safe_frame(design: Design, frame: Frame) -> Bool {
-  safety.hides_private(design.sources, frame) and safety.shows_captions(design.sources, frame)
+  safety.hides_private(design.sources, frame.pieces)
+    and safety.shows_captions(design.sources, frame)
 }
 
 spec fn is_safe_edition(design: Design, cue: Cue, edition: Edition) -> Bool {
@@ -61,30 +62,31 @@ fn findings_in(design: Design, cue: Cue) -> List<Finding> {
 
   var found = List<Finding>()
   for edition in Edition.all {
-    if finding_in(design, cue, edition) is some(finding) { found.push(finding) }
+    if examine(design, cue, edition) is :unsafe(finding) { found.push(finding) }
   }
 
   found
 }
 
-fn finding_in(design: Design, cue: Cue, edition: Edition) -> Finding? {
-  claim if result is none { is_safe_edition(design, cue, edition) }
+pub type Outcome = safe(List<Frame>) | unsafe(Finding)
+
+pub fn examine(design: Design, cue: Cue, edition: Edition) -> Outcome {
+  claim if result is :safe(_) { is_safe_edition(design, cue, edition) }
+  claim if result is :safe(passed) {
+    every frame in passed { is_safe_frame(design, frame) }
+  }
 
   frames = film.frames(design, cue, edition) catch flaw {
-    return Finding { of: cue, edition, flaw }
+    return :unsafe(Finding { of: cue, edition, flaw })
   }
 
   for number, frame in frames {
     faults = safety.faults(design.sources, frame)
     if not faults.is_empty() {
-      return Finding {
-        of: cue,
-        edition,
-        frame: number,
-        faults: faults.first_items(max_listed_faults),
-      }
+      listed = faults.first_items(max_listed_faults)
+      return :unsafe(Finding { of: cue, edition, frame: number, faults: listed })
     }
   }
 
-  none
+  :safe(frames)
 }

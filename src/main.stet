@@ -12,8 +12,10 @@ import server/private_rows
 import server/saved_state
 import ./access
 import ./accounts
+import ./broadcast
 import ./drafts
 import ./helpers
+import ./keys
 import ./previews
 import ./releases
 import ./state { database }
@@ -22,6 +24,7 @@ import ./state { database }
 claim never uses private_rows.read_as except [
   access.crew_for,
   access.crew_in_change,
+  access.release_for_key,
   state.State.rules,
 ]
 
@@ -31,6 +34,8 @@ fn add_routes(edit router: http.Router<Text>) {
   drafts.add_routes(edit router)
   previews.add_routes(edit router)
   releases.add_routes(edit router)
+  keys.add_routes(edit router)
+  broadcast.add_routes(edit router)
   router.health("/healthz", () => true)
 }
 

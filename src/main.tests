@@ -92,6 +92,14 @@ fn Person.draft_show(self) {
 
 fn Person.get(self, path: Str) -> Reply { @client.get(@at(path)) }
 
+fn Person.new_key(self, label: Str = "desk") -> Reply {
+  @client.post(@at("keys"), json.object().put("label", label).finish())
+}
+
+fn broadcaster(key: Reply) -> TestClient {
+  as_user("client").with_header("authorization", "Bearer {key.text_at("key")}")
+}
+
 fn Person.release(self, revision: Int, more: Str = "") -> Reply {
   @client.post(@at("release"), "\{\"revision\":{revision}{more}}")
 }
@@ -349,6 +357,88 @@ test "a shared scene that breaks one layout stops the release, unless that one i
   })
 }
 
+test "the broadcasting client gets what was released, whatever the draft says now" {
+  with_server(() => {
+    ann = sign_up("ann")
+    ann.draft_show()
+    client = broadcaster(ann.new_key())
+    expect client.get("/broadcast").text_at("error") == "off_air"
+    expect client.get("/broadcast/layouts/work/wide").status() == 404
+
+    released = ann.release(8)
+    expect client.get("/broadcast").body == released.body
+    shrink = client.get("/broadcast/transitions/shrink/wide")
+    expect shrink.text_at("release") == released.text_at("release")
+    expect shrink.int_at("frames.size") == 31 and shrink.int_at("sources.captions.width") == 800
+    expect shrink.json_at("frames.30")
+      == client.get("/broadcast/layouts/chat/wide").json_at("frames.0")
+    expect shrink.json_at("frames.0.1.clip") == mail and not shrink.contains("mail")
+    expect client.get("/broadcast/layouts/chat/vertical").int_at("screen.height") == 1920
+
+    _ = ann.draft("scenes/desk", desk(area(0, 0, 1, 1)))
+    _ = ann.draft("layouts/new", layout("work"))
+    expect ann.release(10).status() == 422
+    kill()
+    start([])
+    expect client.get("/broadcast/transitions/shrink/wide").body == shrink.body
+    expect client.get("/broadcast/layouts/new/wide").status() == 404
+
+    _ = ann.draft("scenes/desk", desk())
+    expect ann.release(11, `,"layouts":["work"]`).status() == 201
+    expect client.get("/broadcast/layouts/chat/wide").status() == 404
+    expect client.get("/broadcast/transitions/shrink/wide").status() == 404
+
+    _ = ann.client.delete(ann.at("release"))
+    expect client.get("/broadcast/layouts/work/wide").text_at("error") == "off_air"
+  })
+}
+
+test "a key reaches only its own studio's release, until it's revoked or the streamer leaves" {
+  with_server(() => {
+    (ann, bo) = (sign_up("ann"), sign_up("bo"))
+    ann.draft_show()
+    _ = ann.release(8)
+    expect ann.add_helper("hal").new_key().status() == 403
+    expect Person { ..bo, studio: ann.studio }.new_key().status() == 404
+    expect broadcaster(bo.new_key()).get("/broadcast").status() == 404
+    expect ann.client.get("/broadcast").status() == 401
+
+    (first, second) = (ann.new_key(), ann.new_key())
+    expect ann.get("keys").int_at("keys.size") == 2
+    with_key = Person { ..ann, client: broadcaster(first) }
+    expect with_key.get("draft").status() == 401 and with_key.release(8).status() == 401
+
+    expect ann.client.delete(ann.at("keys/{first.text_at("id")}")).status() == 204
+    expect broadcaster(first).get("/broadcast").status() == 401
+    expect broadcaster(second).get("/broadcast").status() == 200
+    expect ann.client.delete("/me").status() == 204
+    wait(1m)
+    expect broadcaster(second).get("/broadcast").status() == 401
+  })
+}
+
+test "an edit that races a release never goes live unchecked" {
+  with_server(() => {
+    ann = sign_up("ann")
+    hal = ann.add_helper("hal")
+    ann.draft_show()
+    client = broadcaster(ann.new_key())
+    replies = simulate(only: [], () => tasks.map_index(3, i => match i {
+      0 => ann.release(8)
+      1 => hal.draft("scenes/desk", desk(area(0, 0, 1, 1)))
+      else => ann.release(9)
+    }))
+
+    expect replies[1].status() == 200 and replies[2].status() is 409 | 422
+    live = client.get("/broadcast/layouts/work/wide")
+    if replies[0].status() == 201 {
+      expect live.json_at("frames.0.1.clip") == mail
+    } else {
+      expect replies[0].status() == 409 and live.status() == 404
+    }
+  })
+}
+
 test "whatever fails, an acknowledged release is kept, and a retry gets the same one" {
   with_server(() => {
     ann = sign_up("ann")
@@ -388,13 +478,17 @@ fn set_up_customer(name: Str) -> Customer {
   _ = streamer.draft("layouts/{name}-talk", layout("{name}-talk"))
   _ = streamer.draft("transitions/{name}-again", transition("{name}-talk", "{name}-talk"))
   _ = streamer.release(6)
+  key = streamer.new_key("{name}-key")
+  client = TestClient { ..broadcaster(key), name: "{name}-client" }
   dismissal = streamer.client.new_request("DELETE", streamer.at("helpers/{dismissed.id}"), "")
   Customer {
-    people: [streamer.client, helper.client],
+    people: [streamer.client, helper.client, client],
     leavers: [(spare, spare.new_request("POST", "/logout", "")), (dismissed.client, dismissal)],
     refused: [
       (helper.client, "POST /studios/:studio/helpers"),
       (helper.client, "POST DELETE /studios/:studio/release"),
+      (helper.client, "/studios/:studio/keys/*"),
+      (client, "/studios/*"),
     ],
   }
 }

@@ -51,8 +51,8 @@ spec fn piece_hides_private(sources: Map<Name, Source>, pieces: [Piece], index: 
     }
 }
 
-pub spec fn hides_private(sources: Map<Name, Source>, frame: Frame) -> Bool {
-  every index in 0..frame.pieces.size { piece_hides_private(sources, frame.pieces, index) }
+pub spec fn hides_private(sources: Map<Name, Source>, pieces: [Piece]) -> Bool {
+  every index in 0..pieces.size { piece_hides_private(sources, pieces, index) }
 }
 
 // The piece draws all of the caption on the screen, opaque and large enough, and nothing at all is
@@ -95,14 +95,14 @@ pub spec fn shows_captions(sources: Map<Name, Source>, frame: Frame) -> Bool {
 
 pub fn faults(sources: Map<Name, Source>, frame: Frame) -> List<Fault> {
   claim if result.is_empty() {
-    hides_private(sources, frame) and shows_captions(sources, frame)
+    hides_private(sources, frame.pieces) and shows_captions(sources, frame)
   }
 
   privacy_faults(sources, frame) + caption_faults(sources, frame)
 }
 
 fn privacy_faults(sources: Map<Name, Source>, frame: Frame) -> List<Fault> {
-  claim if result.is_empty() { hides_private(sources, frame) }
+  claim if result.is_empty() { hides_private(sources, frame.pieces) }
 
   var found = List<Fault>()
   for index in 0..frame.pieces.size {

@@ -1,5 +1,6 @@
 // The stored data, and the rules that it follows. Each member has one studio, whose id is theirs,
 // and is called its streamer.
+import server/api_keys
 import server/private_rows { Private }
 import server/saved_state { Tx }
 import server/store
@@ -60,6 +61,7 @@ pub fn State.remove_member(edit self, edit tx: Tx, _member_id: Str) {
   State { drafts: _, releases: _, helpers: _ } = self
   @drafts.remove(tx.user_id)
   @releases.remove(tx.user_id)
+  api_keys.revoke_team_keys(edit tx, tx.user_id)
   _ = @helpers.remove_range(:under(tx.user_id))
   for key in @helpers.all_with_key(it => it.member, tx.user_id).keys() { @helpers.remove(key) }
 }
