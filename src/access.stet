@@ -6,6 +6,7 @@ import server/http { SignedIn }
 import server/members { Members }
 import server/private_rows { Private, Reader }
 import server/saved_state { Tx }
+import ./marks
 import ./state { Draft, Release, State }
 
 // Someone who works in a studio: its streamer or a helper.
@@ -32,7 +33,7 @@ pub fn crew_in_change(state: State, tx: Tx, studio: Str) -> Crew {
 pub fn Crew.studio(self) -> Str { @reader.owner }
 
 // What only the streamer may do. The whole crew may read and edit the draft.
-pub type Privilege = choose_helpers | release | manage_keys
+pub type Privilege = choose_helpers | release | manage_keys | unmark
 
 pub fn Crew.permit(self, privilege: Privilege) {
   claim succeeds == (@member == @reader.owner)
@@ -42,6 +43,7 @@ pub fn Crew.permit(self, privilege: Privilege) {
     :choose_helpers => error.forbidden("Only the streamer chooses helpers.", code: "streamer_only")
     :release => error.forbidden("Only the streamer changes what's live.", code: "streamer_only")
     :manage_keys => error.forbidden("Only the streamer manages keys.", code: "streamer_only")
+    :unmark => error.forbidden("Only the streamer takes a private mark off.", code: "streamer_only")
   }
 }
 
@@ -57,6 +59,7 @@ pub fn Crew.draft(self, state: State) -> Draft {
 }
 
 pub fn Crew.save_draft(self, edit state: State, take draft: Draft) {
+  if not marks.keeps_private(@draft(state).design, draft.design) { @permit(:unmark) }
   state.drafts.put(@reader.owner, Private(@reader.owner, draft))
 }
 

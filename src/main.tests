@@ -205,6 +205,18 @@ test "a helper can leave, but can't add or remove another" {
   })
 }
 
+test "a helper can't take a private mark off" {
+  with_server(() => {
+    ann = sign_up("ann")
+    hal = ann.add_helper("hal")
+    hal.draft_show()
+    unmarked = `{"width":1920,"height":1080}`
+    expect hal.draft("sources/desktop", unmarked).status() == 403
+    expect hal.client.delete(hal.at("draft/sources/desktop")).status() == 403
+    expect ann.draft("sources/desktop", unmarked).int_at("revision") == 9
+  })
+}
+
 test "edits that are made at the same time are all kept" {
   with_server(() => {
     ann = sign_up("ann")

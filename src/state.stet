@@ -6,6 +6,7 @@ import server/saved_state { Tx }
 import server/store
 import ./audit { Approved }
 import ./design { Design }
+import ./marks
 
 // Every edit adds 1 to `revision`, so a studio's revision names one exact design.
 pub data Draft { revision: Int = 0, design: Design = Design {} }
@@ -77,6 +78,15 @@ pub State is saved_state.Stored {
     by_crew =
       drafts.all_changes(before.drafts, (studio, _, _) => before.is_crew(tx.user_id, studio))
     tx.guard_rule("only a studio's crew changes its draft", by_crew)
+
+    stays_private = drafts.all_changes(before.drafts, (studio, old_row, row) => {
+      reader = private_rows.read_as(studio)
+      was = old_row?.read(reader) else return true
+      studio == tx.user_id
+        or (row?.read(reader) is some(now) and marks.keeps_private(was.design, now.design))
+    })
+
+    tx.guard_rule("only the streamer takes a private mark off", stays_private)
 
     by_streamer = helpers.all_changes(before.helpers, ((studio, member), _, row) => {
       tx.user_id == studio or (tx.user_id == member and row is none)

@@ -1,8 +1,13 @@
 // These tests break each rule in `State.rules` on purpose. The routes never do, so nothing else
 // would notice if a rule were weakened or removed.
+import ./design { Region, Source }
+import ./grid { rect }
 
-fn put_draft(edit state: State, studio: Str, revision: Int) {
-  state.drafts.put(studio, Private(studio, Draft { revision }))
+fn put_draft(edit state: State, studio: Str, revision: Int, private_width: Int = 5) {
+  mail = Region { name: "mail", area: rect(0, 0, private_width, 5) }
+  var draft = Draft { revision }
+  draft.design.sources["desktop"] = Source { width: 9, height: 9, private: [mail] }
+  state.drafts.put(studio, Private(studio, draft))
 }
 
 fn put_release(edit state: State, studio: Str, revision: Int, owner: Str = "ann") {
@@ -33,6 +38,13 @@ test "only a studio's crew changes its draft" {
   expect not is_allowed("hal", state => put_draft(edit state, "bo", 2))
   expect not is_allowed("bo", state => put_draft(edit state, "ann", 2))
   expect not is_allowed("bo", state => state.drafts.remove("ann"))
+}
+
+test "only the streamer takes a private mark off" {
+  expect is_allowed("ann", state => put_draft(edit state, "ann", 2, private_width: 4))
+  expect is_allowed("hal", state => put_draft(edit state, "ann", 2, private_width: 6))
+  expect not is_allowed("hal", state => put_draft(edit state, "ann", 2, private_width: 4))
+  expect not is_allowed("hal", state => state.drafts.remove("ann"))
 }
 
 test "only the streamer chooses helpers, though one may leave" {
