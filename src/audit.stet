@@ -57,7 +57,7 @@ pub fn findings(design: Design) -> List<Finding> {
   found
 }
 
-fn findings_in(design: Design, cue: Cue) -> List<Finding> {
+pub fn findings_in(design: Design, cue: Cue) -> List<Finding> {
   claim if result.is_empty() { is_safe_cue(design, cue) }
 
   var found = List<Finding>()

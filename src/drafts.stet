@@ -1,10 +1,15 @@
 // The routes for editing a studio's draft. Nothing here changes what's live.
+import cores
 import error
 import json { Json }
+import tasks
 import server/http { Request, Response, SignedIn }
 import server/verbs { Verbs }
 import ./access
+import ./audit { Finding }
 import ./design { Design, Layout, Name, Scene, Source, Transition }
+import ./film { Cue }
+import ./impact
 import ./state { database }
 
 pub fn add_routes(edit router: http.Router<Text>) {
@@ -53,8 +58,28 @@ fn put_or_delete<T: Copy + Owned>(edit parts: Map<Name, T>, name: Name, part: T?
   }
 }
 
-data Saved is Json { revision: Int }
+data Recheck { checked: List<Cue>, findings: List<Finding> }
 
+const recheck_time = 2s
+
+// Checks all that the edit would change. Returns none if the edit can't be made.
+fn recheck_after(take design: Design, name: Name, change: Edit) -> Recheck? {
+  apply(edit design, name, change) catch _ { return none }  // Saving it will say why.
+  checked: List<Cue> = match change {
+    :source(_) => impact.of_content(design, :source(name))
+    :scene(_) => impact.of_content(design, :scene(name))
+    :layout(_) => impact.of_layouts(design, [name])
+    :transition(transition) => if transition is none { [] } else { [:transition(name)] }
+  }
+
+  Recheck { checked, findings: checked.flat_map(cue => audit.findings_in(design, cue)) }
+}
+
+data Saved { revision: Int, recheck: Recheck? }
+Saved is Json { writes_null = true }
+
+// An unsafe edit is saved too, since a draft may take several edits to mend. The reply has no
+// recheck if that took too long, or if another edit came first and so it may be wrong.
 fn save(
   caller: SignedIn<Text>,
   request: Request,
@@ -62,12 +87,19 @@ fn save(
   name: Name,
   change: Edit,
 ) -> Response {
+  seen = database.read(request, state => access.crew_for(state, caller, studio).draft(state))
+  recheck = tasks.limit_waits(
+    recheck_time,
+    () => cores.compute(() => recheck_after(seen.design, name, change)),
+  ) else none
+
   database.write(request, caller, (state, tx) => {
     crew = access.crew_in_change(state, tx, studio)
     var draft = crew.draft(state)
+    is_as_seen = draft.revision == seen.revision
     apply(edit draft.design, name, change)
     draft.revision += 1
-    saved = Saved { revision: draft.revision }
+    saved = Saved { revision: draft.revision, recheck: if is_as_seen { recheck } else { none } }
     crew.save_draft(edit state, draft)
     http.json_of(200, saved)
   })

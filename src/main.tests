@@ -290,6 +290,43 @@ test "a change to a shared scene is found in every layout and transition that ha
   })
 }
 
+test "an edit's reply rechecks just what contains it" {
+  with_server(() => {
+    ann = sign_up("ann")
+    ann.draft_show()
+    shared = ann.draft("scenes/desk", desk(mail, `,"opacity":99`))
+    expect shared.json_at("recheck.checked")
+      == `[{"layout":"work"},{"layout":"chat"},{"transition":"shrink"}]`
+    expect shared.int_at("recheck.findings.size") == 6
+
+    expect ann.draft("scenes/chat", scene([])).json_at("recheck.checked")
+      == `[{"layout":"chat"},{"transition":"shrink"}]`
+    expect ann.draft("sources/camera", camera).json_at("recheck") == `{"checked":[],"findings":[]}`
+    expect ann.client.delete(ann.at("draft/layouts/work")).text_at("recheck.findings.0.flaw.kind")
+      == "unknown_layout"
+    expect ann.client.delete(ann.at("draft/transitions/shrink")).int_at("recheck.checked.size") == 0
+  })
+}
+
+test "two edits that are only unsafe together aren't both called safe" {
+  with_server(() => {
+    ann = sign_up("ann")
+    hal = ann.add_helper("hal")
+    ann.draft_show()
+    with_lid =
+      scene([layer("desk", "scene", "desk", whole), layer("lid", "cover", "#000000", mail)])
+    _ = ann.draft("scenes/work", with_lid)
+    _ = ann.draft("scenes/chat", with_lid)
+    replies = simulate(only: [], () => tasks.map_index(2, i => match i {
+      0 => ann.draft("scenes/desk", desk(area(0, 0, 1, 1)))
+      else => hal.draft("scenes/work", scene([layer("desk", "scene", "desk", whole)]))
+    }))
+
+    last = replies.first_where(reply => reply.int_at("revision") == 12) else panic("both are saved")
+    expect last.json_at("recheck") == "null" or last.int_at("recheck.findings.size") > 0
+  })
+}
+
 test "the check names the first unsafe frame between two safe layouts" {
   with_server(() => {
     ann = sign_up("ann")
