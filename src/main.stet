@@ -32,10 +32,15 @@ fn add_routes(edit router: http.Router<Text>) {
   accounts.add_routes(edit router)
   helpers.add_routes(edit router)
   drafts.add_routes(edit router)
-  previews.add_routes(edit router)
-  releases.add_routes(edit router)
   keys.add_routes(edit router)
-  broadcast.add_routes(edit router)
+
+  // These check frames, and the largest draft has about 48,000.
+  router.with(http.Options { time_limit: 2m }, group => {
+    previews.add_routes(edit group)
+    releases.add_routes(edit group)
+    broadcast.add_routes(edit group)
+  })
+
   router.health("/healthz", () => true)
 }
 
@@ -49,7 +54,8 @@ fn main() {
   host = settings.host("HOST") else "127.0.0.1"
   port = settings.port("PORT") else 8080
 
-  http_config = http.Config { max_body: 65_536, logged_params: ["studio"] }
+  // A check can take seconds, so one account may only have so many requests open.
+  http_config = http.Config { max_body: 262_144, calls_per_tenant: 16, logged_params: ["studio"] }
 
   // Check the settings first, since opening the data may upgrade it, and that can't be undone.
   http_config.validate(host)

@@ -118,17 +118,24 @@ fn privacy_faults(sources: Map<Name, Source>, frame: Frame) -> List<Fault> {
 
 fn is_cover(piece: Piece) -> Bool { piece.shows is :cover(_) and piece.opacity == opaque }
 
+// The covers over a piece, apart from those that miss it.
 fn covers_above(pieces: [Piece], index: Size) -> List<Rect> {
   require index < pieces.size
-  claim every x: Int, y: Int { any_has(result, x, y) == is_covered(pieces, index, x, y) }
+  claim every x: Int, y: Int {
+    if paints(pieces[index], x, y) { any_has(result, x, y) == is_covered(pieces, index, x, y) }
+  }
 
+  area = pieces[index].painted()
   var covers = List<Rect>()
   for above in index + 1..pieces.size {
     invariant every x: Int, y: Int {
-      any_has(covers, x, y) == is_covered(pieces[..above], index, x, y)
+      if area.has(x, y) {
+        any_has(covers, x, y) == is_covered(pieces[..above], index, x, y)
+      }
     }
 
-    if is_cover(pieces[above]) { covers.push(pieces[above].painted()) }
+    piece = pieces[above]
+    if is_cover(piece) and piece.painted().overlaps(area) { covers.push(piece.painted()) }
   }
 
   covers
@@ -171,35 +178,82 @@ fn caption_faults(sources: Map<Name, Source>, frame: Frame) -> List<Fault> {
   var found = List<Fault>()
   for name in frame.must_read {
     source = sources.get(name) else panic("only known sources are flattened")
+    if source.readable.is_empty() { continue }
+    showings = showings_of(frame, name)
     for caption in source.readable {
-      if caption_fault(frame, name, caption) is some(fault) { found.push(fault) }
+      if caption_fault(frame, name, showings, caption) is some(fault) { found.push(fault) }
     }
   }
 
   found
 }
 
-// One readable copy is enough, so another layer may zoom in on some other part of the source. If
-// there's none, this says what's wrong with the top one.
-fn caption_fault(frame: Frame, source: Name, caption: Caption) -> Fault? {
-  claim if result is none { is_readable(frame, source, caption) }
+// A piece that shows a source, and the pieces that overlap it. The source's captions share these.
+data Showing { index: Size, picture: Picture, overlaps: List<Size> }
 
-  var fault = Fault { kind: :not_shown, source, region: caption.name }
+spec fn is_showing(frame: Frame, source: Name, showing: Showing) -> Bool {
+  lists_overlaps(frame.pieces, showing.index, showing.overlaps)
+    and frame.pieces[showing.index].shows == :source(showing.picture)
+    and showing.picture.name == source
+}
+
+fn showings_of(frame: Frame, source: Name) -> List<Showing> {
+  claim every showing in result { is_showing(frame, source, showing) }
+
+  var showings = List<Showing>()
   for index, piece in frame.pieces {
     if piece.shows is :source(picture) and picture.name == source {
-      fault = try fault_of_copy(frame, index, picture, caption)
+      showings.push(Showing { index, picture, overlaps: overlapping(frame.pieces, index) })
     }
   }
 
-  fault
+  showings
 }
 
-fn fault_of_copy(frame: Frame, index: Size, picture: Picture, caption: Caption) -> Fault? {
-  require index < frame.pieces.size
-  claim if result is none and frame.pieces[index].shows == :source(picture) {
-    shows_caption(frame, index, picture.name, caption)
+// The indexes of the pieces that are drawn over any part of this one.
+fn overlapping(pieces: [Piece], index: Size) -> List<Size> {
+  require index < pieces.size
+  claim lists_overlaps(pieces, index, result)
+
+  area = pieces[index].painted()
+  var found = List<Size>()
+  for above in index + 1..pieces.size {
+    invariant lists_overlaps(pieces[..above], index, found)
+
+    if pieces[above].painted().overlaps(area) { found.push(above) }
   }
 
+  found
+}
+
+spec fn lists_overlaps(pieces: [Piece], index: Size, listed: [Size]) -> Bool {
+  index < pieces.size
+    and (every above in listed { index < above < pieces.size })
+    and every above in index + 1..pieces.size {
+      every x: Int, y: Int {
+        if paints(pieces[index], x, y) and paints(pieces[above], x, y) { listed.has(above) }
+      }
+    }
+}
+
+// One readable copy is enough, so another layer may zoom in on some other part of the source. If
+// there's none, this says what's wrong with the top one.
+fn caption_fault(frame: Frame, source: Name, showings: [Showing], caption: Caption) -> Fault? {
+  proved require every showing in showings { is_showing(frame, source, showing) }
+  claim if result is none { is_readable(frame, source, caption) }
+
+  var fault: Fault? = none
+  for showing in showings { fault = some(try fault_of_showing(frame, showing, caption)) }
+  fault else Fault { kind: :not_shown, source, region: caption.name }
+}
+
+fn fault_of_showing(frame: Frame, showing: Showing, caption: Caption) -> Fault? {
+  proved require is_showing(frame, showing.picture.name, showing)
+  claim if result is none {
+    shows_caption(frame, showing.index, showing.picture.name, caption)
+  }
+
+  Showing { index, picture, overlaps } = showing
   piece = frame.pieces[index]
   drawn = Scaling { crop: picture.crop, to: piece.to }.footprint(caption.area)
   is_whole =
@@ -210,7 +264,7 @@ fn fault_of_copy(frame: Frame, index: Size, picture: Picture, caption: Caption) 
   if not is_whole { return fault_in(piece, picture, caption, :cut_off) }
   if piece.opacity != opaque { return fault_in(piece, picture, caption, :translucent) }
   if is_shrunk { return fault_in(piece, picture, caption, :too_small) }
-  for above in index + 1..frame.pieces.size {
+  for above in overlaps {
     overlap = frame.pieces[above].painted().intersection(drawn)
     if not overlap.is_empty() {
       return Fault { ..fault_in(frame.pieces[above], picture, caption, :obscured), at: overlap }
