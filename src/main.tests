@@ -516,6 +516,26 @@ fn add_camera(person: Person, number: Int) -> Reply {
   client.put(person.at("draft/sources/camera-{number}"), camera)
 }
 
+test "a stranger can't put or delete any part of a draft" {
+  with_server(() => {
+    ann = sign_up("ann")
+    ann.draft_show()
+    before = ann.get("draft").body
+    bo = Person { ..sign_up("bo"), studio: ann.studio }
+    for (path, body) in [
+      ("sources/captions", camera),
+      ("scenes/desk", scene([])),
+      ("layouts/work", layout("chat")),
+      ("transitions/shrink", transition("chat", "work")),
+    ] {
+      expect bo.draft(path, body).status() == 404
+      expect bo.client.delete(bo.at("draft/{path}")).status() == 404
+    }
+
+    expect ann.get("draft").body == before
+  })
+}
+
 // The tests below find each route by themselves. This sends the requests that they can't make up.
 fn set_up_customer(name: Str) -> Customer {
   (streamer, spare) = (sign_up(name), log_in(name))
@@ -527,6 +547,7 @@ fn set_up_customer(name: Str) -> Customer {
   _ = streamer.draft("layouts/{name}-talk", layout("{name}-talk"))
   _ = streamer.draft("transitions/{name}-again", transition("{name}-talk", "{name}-talk"))
   _ = streamer.release(6)
+  streamer.draft_show()
   key = streamer.new_key("{name}-key")
   client = TestClient { ..broadcaster(key), name: "{name}-client" }
   dismissal = streamer.client.new_request("DELETE", streamer.at("helpers/{dismissed.id}"), "")
