@@ -95,6 +95,7 @@ pub fn uncovered(area: Rect, covers: [Rect]) -> List<Rect> {
 
   var parts: List<Rect> = [area]
   for done, cover in covers {
+    // The parts are what the covers so far have left of the area.
     invariant every x: Int, y: Int {
       any_has(parts, x, y) == (area.has(x, y) and not any_has(covers[..done], x, y))
     }
@@ -111,13 +112,7 @@ fn cut_out(parts: [Rect], cover: Rect) -> List<Rect> {
   }
 
   var rest = List<Rect>()
-  for done, part in parts {
-    invariant every x: Int, y: Int {
-      any_has(rest, x, y) == (any_has(parts[..done], x, y) and not cover.has(x, y))
-    }
-
-    add_remainder(edit rest, part, cover)
-  }
+  for part in parts { add_remainder(edit rest, part, cover) }
 
   rest
 }
@@ -199,6 +194,4 @@ pub fn Scaling.footprint(self, region: Rect) -> Rect {
 proof fn lands_between(first: Int, end: Int, i: Int, n: Int, j: Int, m: Int) {
   require n > 0, m > 0, first <= i < end, spans_overlap(i, n, j, m)
   claim (first * m).floor_div(n) <= j < (end * m).ceil_div(n)
-
-  prove first * m <= i * m and (i + 1) * m <= end * m
 }

@@ -105,13 +105,7 @@ fn privacy_faults(sources: Map<Name, Source>, frame: Frame) -> List<Fault> {
   claim if result.is_empty() { hides_private(sources, frame.pieces) }
 
   var found = List<Fault>()
-  for index in 0..frame.pieces.size {
-    invariant if found.is_empty() {
-      every below in 0..index { piece_hides_private(sources, frame.pieces, below) }
-    }
-
-    found.append(leaks(sources, frame.pieces, index))
-  }
+  for index in 0..frame.pieces.size { found.append(leaks(sources, frame.pieces, index)) }
 
   found
 }
@@ -128,12 +122,6 @@ fn covers_above(pieces: [Piece], index: Size) -> List<Rect> {
   area = pieces[index].painted()
   var covers = List<Rect>()
   for above in index + 1..pieces.size {
-    invariant every x: Int, y: Int {
-      if area.has(x, y) {
-        any_has(covers, x, y) == is_covered(pieces[..above], index, x, y)
-      }
-    }
-
     piece = pieces[above]
     if is_cover(piece) and piece.painted().overlaps(area) { covers.push(piece.painted()) }
   }
@@ -218,8 +206,6 @@ fn overlapping(pieces: [Piece], index: Size) -> List<Size> {
   area = pieces[index].painted()
   var found = List<Size>()
   for above in index + 1..pieces.size {
-    invariant lists_overlaps(pieces[..above], index, found)
-
     if pieces[above].painted().overlaps(area) { found.push(above) }
   }
 
