@@ -106,6 +106,16 @@ pub fn uncovered(area: Rect, covers: [Rect]) -> List<Rect> {
   parts
 }
 
+pub fn is_under(area: Rect, covers: [Rect]) -> Bool {
+  claim result == every x: Int, y: Int {
+    if area.has(x, y) { any_has(covers, x, y) }
+  }
+
+  bare = uncovered(area, covers)
+  prove if bare.first() is some(part) { any_has(bare, part.x, part.y) }
+  bare.is_empty()
+}
+
 fn cut_out(parts: [Rect], cover: Rect) -> List<Rect> {
   claim every x: Int, y: Int {
     any_has(result, x, y) == (any_has(parts, x, y) and not cover.has(x, y))

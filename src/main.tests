@@ -217,6 +217,19 @@ test "a helper can't take a private mark off" {
   })
 }
 
+test "a helper can resize a source only while it has no private mark" {
+  with_server(() => {
+    ann = sign_up("ann")
+    hal = ann.add_helper("hal")
+    hal.draft_show()
+    desktop = hal.get("draft").json_at("design.sources.desktop")
+    expect hal.draft("sources/desktop", desktop.replace("1920", "3840")).status() == 403
+    expect hal.draft("sources/desktop", desktop.replace("1080", "2160")).status() == 403
+    expect hal.draft("sources/desktop", desktop.replace("300", "400")).status() == 200
+    expect hal.draft("sources/captions", camera).status() == 200
+  })
+}
+
 test "edits that are made at the same time are all kept" {
   with_server(() => {
     ann = sign_up("ann")

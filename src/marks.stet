@@ -6,15 +6,17 @@ spec fn is_private(source: Source, x: Int, y: Int) -> Bool {
   any region in source.private { region.area.has(x, y) }
 }
 
+// A new size would put the same marks on a different part of the picture.
+spec fn stays_private(before: Source, after: Source) -> Bool {
+  before.width == after.width and before.height == after.height and every x: Int, y: Int {
+    if is_private(before, x, y) { is_private(after, x, y) }
+  }
+}
+
 pub fn keeps_private(before: Design, after: Design) -> Bool {
-  claim if result {
-    every name, source in before.sources {
-      every x: Int, y: Int {
-        if is_private(source, x, y) {
-          after.sources.get(name) is some(now) and is_private(now, x, y)
-        }
-      }
-    }
+  claim result == every name, source in before.sources {
+    source.private.is_empty()
+      or (after.sources.get(name) is some(now) and stays_private(source, now))
   }
 
   before.sources.all((name, source) => {
@@ -22,16 +24,11 @@ pub fn keeps_private(before: Design, after: Design) -> Bool {
   })
 }
 
-// A new size would put the same marks on a different part of the picture.
 fn keeps_marks(before: Source, after: Source) -> Bool {
-  claim if result {
-    every x: Int, y: Int {
-      if is_private(before, x, y) { is_private(after, x, y) }
-    }
-  }
+  claim result == stays_private(before, after)
 
   marked: List<Rect> = after.private.map(region => region.area)
   before.width == after.width
     and before.height == after.height
-    and before.private.all(region => geometry.uncovered(region.area, marked).is_empty())
+    and before.private.all(region => geometry.is_under(region.area, marked))
 }
