@@ -1,8 +1,9 @@
 // Turns nested scenes into a flat list of things to draw. All rounding happens before the checks,
 // which look at the same numbers that the broadcasting client gets.
 import json { Json }
-import ./design { Color, Design, Layer, Name, Opacity, Scene, View, max_layers, opaque }
+import ./design { Color, Content, Design, Layer, Name, Opacity, Scene, View, max_layers, opaque }
 import ./geometry { Rect, Scaling }
+import ./outline { Leaf }
 
 pub data Picture { name: Name, crop: Rect }
 pub type Paint = source(Picture) | cover(Color)
@@ -12,6 +13,17 @@ pub type Paint = source(Picture) | cover(Color)
 pub data Piece is Json { layer: Text, shows: Paint, to: Rect, clip: Rect, opacity: Opacity }
 
 pub fn Piece.painted(self) -> Rect { @to.intersection(@clip) }
+
+pub spec fn Piece.leaf(self) -> Leaf {
+  shows: Content = match @shows {
+    :source(picture) => :source(picture.name)
+    :cover(color) => :cover(color)
+  }
+
+  Leaf { path: @layer.bytes, shows, is_solid: @opacity == 100 }
+}
+
+pub spec fn leaves(pieces: [Piece]) -> [Leaf] { pieces.map(piece => piece.leaf()) }
 
 pub type FlawKind =
   | unknown_layout
@@ -35,9 +47,18 @@ const reach = geometry.between(-1_000_000, -1_000_000, 1_000_000, 1_000_000)
 // Where a scene is on the screen, and what the layers around it do to it.
 data Group { path: Text, scenes: List<Name>, scaling: Scaling, clip: Rect, opacity: Opacity }
 
+spec fn Group.outline_of(self, design: Design, layer: Layer) -> [Leaf] {
+  outer = Leaf { path: @path.bytes, shows: layer.shows, is_solid: @opacity == 100 }
+  outline.of_content(design, outline.inside(outer, layer), max_scene_depth - @scenes.size)
+}
+
 // Returns the pieces from the bottom to the top, including those that are clipped to nothing. Their
 // clips have only the edges of the scenes around them, since only those move in a transition.
 pub fn pieces_of(design: Design, view: View, screen: Rect) -> List<Piece> {
+  // Nothing is lost, added or restacked, and a piece is opaque just if all the layers around it
+  // are.
+  claim if succeeds { leaves(result) == outline.of_view(design, view) }
+
   scene = design.scenes.get(view.scene) else fail Flaw { kind: :unknown_scene, name: view.scene }
   crop = crop_within(view.crop, scene.width, scene.height)
     else fail Flaw { kind: :crop_outside_content, name: view.scene }
@@ -60,8 +81,15 @@ fn scene_pieces(design: Design, scene: Scene, group: Group, edit layer_count: In
     every piece in result { piece.opacity <= group.opacity }
   }
 
+  claim if succeeds {
+    leaves(result) == scene.layers.flat_map(layer => group.outline_of(design, layer))
+  }
+
   var pieces = List<Piece>()
-  for layer in scene.layers {
+  for done, layer in scene.layers {
+    invariant leaves(pieces)
+      == scene.layers[..done].flat_map(each => group.outline_of(design, each))
+
     pieces.append(layer_pieces(design, layer, group, edit layer_count))
   }
 
@@ -73,6 +101,8 @@ fn layer_pieces(design: Design, layer: Layer, group: Group, edit layer_count: In
   claim if succeeds {
     every piece in result { piece.opacity <= min(layer.opacity, group.opacity) }
   }
+
+  claim if succeeds { leaves(result) == group.outline_of(design, layer) }
 
   path = if group.path.is_empty() { copy layer.name } else { "{group.path}/{layer.name}" }
 
@@ -123,6 +153,7 @@ fn layer_pieces(design: Design, layer: Layer, group: Group, edit layer_count: In
 
 fn combined(inner: Opacity, outer: Opacity) -> Opacity {
   claim result <= min(inner, outer)
+  claim (result == 100) == (inner == 100 and outer == 100)
 
   (inner * outer).ceil_div(opaque)
 }
