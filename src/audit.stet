@@ -23,9 +23,13 @@ spec fn is_safe_frame(design: Design, frame: Frame) -> Bool {
     and safety.shows_captions(design.sources, frame)
 }
 
-spec fn is_safe_edition(design: Design, cue: Cue, edition: Edition) -> Bool {
-  film.frames(design, cue, edition) returns frames
+pub spec fn is_safe_film(design: Design, cue: Cue, edition: Edition, frames: [Frame]) -> Bool {
+  film.is_film_of(design, cue, edition, frames)
     and every frame in frames { is_safe_frame(design, frame) }
+}
+
+spec fn is_safe_edition(design: Design, cue: Cue, edition: Edition) -> Bool {
+  film.frames(design, cue, edition) returns frames and is_safe_film(design, cue, edition, frames)
 }
 
 spec fn is_safe_cue(design: Design, cue: Cue) -> Bool {
@@ -72,9 +76,7 @@ pub type Outcome = safe(List<Frame>) | unsafe(Finding)
 
 pub fn examine(design: Design, cue: Cue, edition: Edition) -> Outcome {
   claim if result is :safe(_) { is_safe_edition(design, cue, edition) }
-  claim if result is :safe(passed) {
-    every frame in passed { is_safe_frame(design, frame) }
-  }
+  claim if result is :safe(passed) { is_safe_film(design, cue, edition, passed) }
 
   frames = film.frames(design, cue, edition) catch flaw {
     return :unsafe(Finding { of: cue, edition, flaw })

@@ -1,6 +1,6 @@
 // What a design says is in a scene, leaving out where. It's only for claims, which compare the
 // pieces that are drawn with it, and it shares no code with flatten.stet.
-import ./design { Content, Design, Layer, View }
+import ./design { Content, Design, Layer, Name, View }
 
 // A source or a cover, with the names of the layers that lead to it. It's solid if each of those
 // layers is fully opaque.
@@ -32,4 +32,8 @@ pub spec fn inside(outer: Leaf, layer: Layer) -> Leaf {
     shows: layer.shows,
     is_solid: outer.is_solid and layer.opacity == 100,
   }
+}
+
+pub spec fn has_source(leaves: [Leaf], name: Name) -> Bool {
+  any leaf in leaves { leaf.shows == :source(name) }
 }
