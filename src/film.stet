@@ -26,7 +26,8 @@ pub fn Cue.is_in(self, design: Design) -> Bool {
   }
 }
 
-// These are all the frames of the cue, and each asks for the right captions on the right screen.
+// These are all the frames of the cue. Each asks for the right captions on the right screen, and
+// has no opaque piece where the design has a translucent layer.
 pub spec fn is_film_of(design: Design, cue: Cue, edition: Edition, all: [Frame]) -> Bool {
   match cue {
     :layout(name) => design.layouts.get(name) is some(layout)
@@ -50,7 +51,8 @@ spec fn is_slide(design: Design, transition: Transition, edition: Edition, all: 
 // Every source in the layout has to be readable, even one that's cropped away altogether.
 spec fn is_still(leaves: [Leaf], edition: Edition, frame: Frame) -> Bool {
   is_screen_of(edition, frame.screen)
-    and every name: Name { frame.must_read.has(name) == has_source(leaves, name) }
+    and (every name: Name { frame.must_read.has(name) == has_source(leaves, name) })
+    and every piece in frame.pieces { leaves.has(piece.leaf()) }
 }
 
 // Captions that both layouts have must be readable all the way. Any others are on their way in or
@@ -147,6 +149,7 @@ pub fn source_names(pieces: [Piece]) -> List<Name> {
 // Leaves out whatever is off the screen.
 fn frame_of(screen: Rect, take pieces: List<Piece>, must_read: [Name]) -> Frame {
   claim result.screen == screen and result.must_read == must_read
+  claim every piece in result.pieces { flatten.leaves(old pieces).has(piece.leaf()) }
 
   for edit piece in pieces { piece.clip = piece.painted().intersection(screen) }
   pieces.retain(piece => not piece.clip.is_empty())

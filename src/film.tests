@@ -93,6 +93,14 @@ test "a cover that fades out stops counting at once" {
   expect unsafe_frames(design) == all_between
 }
 
+test "a cover in a translucent scene doesn't count as it moves, leaves or enters" {
+  (solid, faded) = (nest("desk", whole), nest("desk", whole, opacity: 99))
+  expect unsafe_frames(two_layouts([faded], [solid])) == [0] + all_between
+  expect unsafe_frames(two_layouts([solid], [faded])) == all_between + [10]
+  expect unsafe_frames(two_layouts([faded], []), :right) == [0] + all_between
+  expect unsafe_frames(two_layouts([], [faded]), :left) == all_between + [10]
+}
+
 test "nothing may slide across captions that both layouts have" {
   captions = show("captions", rect(560, 960, 800, 100))
   design = two_layouts([captions, cover("logo", rect(1800, 900, 100, 100))], [captions])

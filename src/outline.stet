@@ -37,3 +37,24 @@ pub spec fn inside(outer: Leaf, layer: Layer) -> Leaf {
 pub spec fn has_source(leaves: [Leaf], name: Name) -> Bool {
   any leaf in leaves { leaf.shows == :source(name) }
 }
+
+// A cover that changes color is still the same layer.
+pub spec fn Leaf.is_same_layer(self, other: Leaf) -> Bool {
+  @path == other.path
+    and (@shows == other.shows or (@shows is :cover(_) and other.shows is :cover(_)))
+}
+
+spec fn has_layer(leaves: [Leaf], wanted: Leaf) -> Bool {
+  any leaf in leaves { leaf.is_same_layer(wanted) }
+}
+
+spec fn has_solid_layer(leaves: [Leaf], wanted: Leaf) -> Bool {
+  any leaf in leaves { leaf.is_same_layer(wanted) and leaf.is_solid }
+}
+
+// One layout has this layer or both do, and it's solid in each that has it.
+pub spec fn is_solid_throughout(from: [Leaf], to: [Leaf], layer: Leaf) -> Bool {
+  (has_layer(from, layer) or has_layer(to, layer))
+    and (if has_layer(from, layer) { has_solid_layer(from, layer) })
+    and if has_layer(to, layer) { has_solid_layer(to, layer) }
+}

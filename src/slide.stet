@@ -1,11 +1,25 @@
 // How the pieces of one layout slide to those of another. This only proposes frames, and
 // safety.stet decides whether they may be shown.
 import ./design { Direction, Opacity }
-import ./flatten { Paint, Picture, Piece }
+import ./flatten { Paint, Picture, Piece, leaves }
 import ./geometry { Rect }
+import ./outline
 
 // Where a piece is when the transition starts, and where it is when it ends.
 pub data Track { start: Piece, end: Piece }
+
+// It's opaque at both ends only if neither layout lets its layer be seen through.
+pub spec fn Track.is_true_to(self, from: [Piece], to: [Piece]) -> Bool {
+  if @start.opacity == 100 and @end.opacity == 100 {
+    outline.is_solid_throughout(leaves(from), leaves(to), @end.leaf())
+  }
+}
+
+spec fn are_true_to(groups: [List<Track>], from: [Piece], to: [Piece]) -> Bool {
+  every group in groups {
+    every track in group { track.is_true_to(from, to) }
+  }
+}
 
 // A piece that's in both layouts moves from its old place to its new one. The others leave the
 // screen, or enter it, in the given direction.
@@ -13,11 +27,15 @@ pub data Track { start: Piece, end: Piece }
 // The tracks are stacked as in the new layout. A piece that leaves stays just above the moving
 // piece that it was above, so that a cover doesn't drop behind its panel.
 pub fn tracks(from: [Piece], to: [Piece], direction: Direction, screen: Rect) -> List<Track> {
+  claim every track in result { track.is_true_to(from, to) }
+
   (dx, dy) = (direction.dx * screen.width, direction.dy * screen.height)
 
   // Group 0 is at the very bottom, and group i + 1 goes with `to[i]`.
   var groups = List.filled(to.size + 1, List<Track>()), group = 0
   for piece in from {
+    invariant are_true_to(groups, from, to)
+
     if to.find_where(other => is_same_layer(piece, other)) is some(index) {
       group = index + 1
       groups[group].push(Track { start: piece, end: to[index] })
@@ -30,7 +48,9 @@ pub fn tracks(from: [Piece], to: [Piece], direction: Direction, screen: Rect) ->
   }
 
   for index, piece in to {
-    if groups[index + 1].is_empty() {
+    invariant are_true_to(groups, from, to)
+
+    if not from.any(other => is_same_layer(other, piece)) {
       groups[index + 1].push(Track {
         start: shifted(piece, screen, -dx, -dy),
         end: shifted(piece, screen, 0, 0),
@@ -42,6 +62,8 @@ pub fn tracks(from: [Piece], to: [Piece], direction: Direction, screen: Rect) ->
 }
 
 fn is_same_layer(a: Piece, b: Piece) -> Bool {
+  claim result == a.leaf().is_same_layer(b.leaf())
+
   a.layer == b.layer and match (a.shows, b.shows) {
     (:source(first), :source(second)) => first.name == second.name
     (:cover(_), :cover(_)) => true
@@ -60,6 +82,7 @@ pub data Progress { step: Int, steps: Int } where 0 < step < steps
 pub fn Track.at(self, progress: Progress) -> Piece {
   // A cover that's fading in or out isn't opaque yet, or isn't any more.
   claim if result.opacity == 100 { @start.opacity == 100 and @end.opacity == 100 }
+  claim result.layer == @end.layer and result.leaf().shows == @end.leaf().shows
 
   shows: Paint = match (@start.shows, @end.shows) {
     (:source(start), :source(end)) =>
