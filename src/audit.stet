@@ -75,8 +75,9 @@ pub fn findings_in(design: Design, cue: Cue) -> List<Finding> {
 pub type Outcome = safe(List<Frame>) | unsafe(Finding)
 
 pub fn examine(design: Design, cue: Cue, edition: Edition) -> Outcome {
-  claim if result is :safe(_) { is_safe_edition(design, cue, edition) }
-  claim if result is :safe(passed) { is_safe_film(design, cue, edition, passed) }
+  claim if result is :safe(passed) {
+    film.frames(design, cue, edition) == passed and is_safe_film(design, cue, edition, passed)
+  }
 
   frames = film.frames(design, cue, edition) catch flaw {
     return :unsafe(Finding { of: cue, edition, flaw })

@@ -5,11 +5,12 @@ import server/http { Request, Response, SignedIn }
 import server/verbs { Verbs }
 import ./access
 import ./audit
-import ./design { Name }
+import ./design { Design, Name }
 import ./film { Cue, Edition }
-import ./flatten { Piece }
+import ./flatten { Piece, leaves }
+import ./geometry
+import ./outline { has_source }
 import ./releases { Summary }
-import ./safety
 import ./state { database, Release }
 
 pub fn add_routes(edit router: http.Router<Text>) {
@@ -43,6 +44,12 @@ fn show_transition(
 }
 
 fn show(caller: SignedIn<Text>, request: Request, cue: Cue, edition: Edition) -> Response {
+  claim if succeeds {
+    any live_for(_) returned live {
+      identical(result, http.json_of(200, playback(live, cue, edition)))
+    }
+  }
+
   live = live_for(caller)
   request.compute(() => http.json_of(200, playback(live, cue, edition)))
 }
@@ -57,12 +64,36 @@ data Playback is Json {
   frames: List<List<Piece>>,
 }
 
+spec fn has_sizes(sizes: Map<Name, Dimensions>, design: Design, pieces: [Piece]) -> Bool {
+  every piece in pieces {
+    if piece.shows is :source(picture) {
+      design.sources.get(picture.name) is some(source)
+        and sizes.get(picture.name) == Dimensions { width: source.width, height: source.height }
+    }
+  }
+}
+
 // A release stores its design and not its frames. A later version of this program might work them
 // out differently, so they're checked again on the way out.
 fn playback(live: Release, cue: Cue, edition: Edition) -> Playback {
   claim if succeeds {
     cue.is_in(live.design)
-      and every pieces in result.frames { safety.hides_private(live.design.sources, pieces) }
+      and film.frames(live.design, cue, edition) returns frames
+      and audit.is_safe_film(live.design, cue, edition, frames)
+      and result.frames == frames.map(frame => frame.pieces)
+  }
+
+  claim if succeeds {
+    result.release == live.id
+      and film.is_screen_of(edition, geometry.of_size(result.screen.width, result.screen.height))
+      and every pieces in result.frames { has_sizes(result.sources, live.design, pieces) }
+  }
+
+  // The client learns of no source that the frames don't draw.
+  claim if succeeds {
+    every name, _ in result.sources {
+      any pieces in result.frames { has_source(leaves(pieces), name) }
+    }
   }
 
   if not cue.is_in(live.design) { fail error.not_found() }
