@@ -48,6 +48,8 @@ pub type Approved { pub readonly design: Design }
 pub type Verdict = approved(Approved) | refused(List<Finding>)
 
 pub fn judge(take design: Design) -> Verdict {
+  claim if result is :approved(approved) { identical(approved.design, old design) }
+
   found = findings(design)
   if found.is_empty() { :approved(Approved { design }) } else { :refused(found) }
 }

@@ -2,11 +2,12 @@
 import error
 import json { Json }
 import server/http { Created, Reply, Request, Response, SignedIn }
+import server/saved_state { Tx }
 import server/verbs { Verbs }
 import ./access
 import ./audit { Finding, Verdict }
 import ./design { Design, Name, Transition }
-import ./state { database, Release }
+import ./state { database, Draft, Release, State }
 
 pub fn add_routes(edit router: http.Router<Text>) {
   router.read("GET /studios/:studio/release", show)
@@ -52,36 +53,100 @@ fn release(caller: SignedIn<Text>, request: Request, studio: Str, wanted: Wanted
   })
 
   // A stale request is refused in the change, so that a repeated one still gets its first reply.
-  checked: Verdict? = if draft.revision == wanted.revision {
-    request.compute(() => audit.judge(selection(draft.design, wanted.layouts)))
+  checked: Checked? = if draft.revision == wanted.revision {
+    request.compute(() => checked_for(draft, wanted))
   } else {
     none
   }
 
   database.write(request, caller, (state, tx) => {
-    crew = access.crew_in_change(state, tx, studio)
-    crew.permit(:release)
-    verdict = checked else fail stale()
-    if crew.draft(state).revision != wanted.revision { fail stale() }
-    match verdict {
+    match publish(edit state, edit tx, studio, checked) {
+      :live(live) => Created(summary(live)).respond()
       :refused(findings) => {
         refusal = Refusal { error: "unsafe", message: "Nothing was released.", findings }
         http.json(422, json.encode(refusal))
       }
-      :approved(approved) => {
-        live = state.go_live(studio, approved, wanted.revision, edit tx)
-        Created(summary(live)).respond()
-      }
     }
   })
+}
+
+// The verdict on what's wanted of this draft.
+type Checked { draft: Draft, wanted: Wanted, verdict: Verdict }
+  claim if @verdict is :approved(approved) {
+    is_selection(approved.design, @draft.design, @wanted.layouts)
+  }
+
+fn checked_for(draft: Draft, wanted: Wanted) -> Checked {
+  claim if succeeds { identical(result.draft, draft) and result.wanted == wanted }
+
+  Checked { draft, wanted, verdict: audit.judge(selection(draft.design, wanted.layouts)) }
+}
+
+type Outcome = live(Release) | refused(List<Finding>)
+
+fn publish(edit state: State, edit tx: Tx, studio: Str, checked: Checked?) -> Outcome {
+  // What goes live is what was wanted, from the draft as it is now, at the revision that was named.
+  claim if succeeds and result is :live(live) {
+    state.release_of(studio) == live
+      and checked is some(Checked { wanted, .. })
+      and live.revision == wanted.revision
+      and state.draft_of(studio).revision == wanted.revision
+      and is_selection(live.design, state.draft_of(studio).design, wanted.layouts)
+  }
+
+  // The streamer can always release an approved draft that hasn't changed, and nobody else can.
+  claim (succeeds and result is :live(_))
+    == (tx.user_id == studio
+      and checked is some(Checked { draft, wanted, verdict: :approved(_) })
+      and (old state).draft_of(studio) == draft
+      and draft.revision == wanted.revision)
+
+  claim (succeeds and result is :live(_)) or identical(state, old state)
+
+  crew = access.crew_in_change(state, tx, studio)
+  crew.permit(:release)
+  Checked { draft, wanted, verdict } = checked else fail stale()
+  if draft.revision != wanted.revision or crew.draft(state) != draft { fail stale() }
+  match verdict {
+    :refused(findings) => :refused(findings)
+    :approved(approved) => :live(state.go_live(studio, approved, draft.revision, edit tx))
+  }
 }
 
 fn stale() -> error.Error {
   error.conflict("The draft isn't at that revision. Look at it again.", code: "stale_revision")
 }
 
-// The chosen layouts, and the transitions between them.
+spec fn is_chosen(layouts: List<Name>?, name: Name) -> Bool {
+  if layouts is some(names) { names.has(name) }
+}
+
+// All of the draft's sources and scenes, the chosen layouts, and the transitions between them.
+spec fn is_selection(part: Design, draft: Design, layouts: List<Name>?) -> Bool {
+  (every name: Name { part.sources.get(name) == draft.sources.get(name) })
+    and (every name: Name { part.scenes.get(name) == draft.scenes.get(name) })
+    and (every name: Name {
+      part.layouts.get(name)
+        == if is_chosen(layouts, name) { draft.layouts.get(name) } else { none }
+    })
+    and every name: Name {
+      is_kept = draft.transitions.get(name) is some(transition)
+        and is_chosen(layouts, transition.from)
+        and is_chosen(layouts, transition.to)
+
+      part.transitions.get(name) == if is_kept { draft.transitions.get(name) } else { none }
+    }
+}
+
 fn selection(take design: Design, layouts: List<Name>?) -> Design {
+  claim if succeeds { is_selection(result, old design, layouts) }
+  claim succeeds
+    == if layouts is some(names) {
+      not names.is_empty() and every name in names { (old design).layouts.has(name) }
+    } else {
+      not (old design).layouts.is_empty()
+    }
+
   if layouts is some(names) {
     chosen = Set.of(names)
     if not names.all(name => design.layouts.has(name)) {

@@ -39,6 +39,16 @@ pub fn State.is_crew(self, member: Str, studio: Str) -> Bool {
   member == studio or @helpers.has((studio, member))
 }
 
+// These two let a claim look inside a studio's rows.
+pub spec fn State.draft_of(self, studio: Str) -> Draft {
+  row = @drafts.row(studio) else return Draft {}
+  row.read(private_rows.read_as(studio)) else Draft {}
+}
+
+pub spec fn State.release_of(self, studio: Str) -> Release? {
+  (try @releases.row(studio)).read(private_rows.read_as(studio))
+}
+
 pub fn State.go_live(
   edit self,
   studio: Str,
