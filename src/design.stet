@@ -93,3 +93,11 @@ pub data Design is Json {
 pub fn Design.is_within_quota(self) -> Bool {
   @sources.size <= 100 and @scenes.size <= 100 and @layouts.size <= 50 and @transitions.size <= 200
 }
+
+// It has the whole's sources, marks and scenes, and some of its layouts and transitions.
+pub fn Design.is_part_of(self, whole: Design) -> Bool {
+  @sources == whole.sources
+    and @scenes == whole.scenes
+    and @layouts.all((name, layout) => whole.layouts.get(name) == layout)
+    and @transitions.all((name, transition) => whole.transitions.get(name) == transition)
+}

@@ -98,6 +98,16 @@ pub State is saved_state.Stored {
 
     tx.guard_rule("only the streamer takes a private mark off", stays_private)
 
+    // A draft that was removed would start counting again, so it goes only with its streamer.
+    is_numbered = drafts.all_changes(before.drafts, (studio, old_row, row) => {
+      if row is none { return tx.members.get(studio) is none }
+      reader = private_rows.read_as(studio)
+      now = row?.read(reader) else return true
+      now.revision == (old_row?.read(reader)?.revision else 0) + 1
+    })
+
+    tx.guard_rule("each change to a draft takes the next revision", is_numbered)
+
     by_streamer = helpers.all_changes(before.helpers, ((studio, member), _, row) => {
       tx.user_id == studio or (tx.user_id == member and row is none)
     })
@@ -111,8 +121,8 @@ pub State is saved_state.Stored {
     is_current = releases.all_changes(before.releases, (studio, _, row) => {
       reader = private_rows.read_as(studio)
       release = row?.read(reader) else return true
-      draft = drafts.get(studio) else return false
-      draft.read(reader)?.revision == release.revision
+      draft = drafts.get(studio)?.read(reader) else return false
+      release.revision == draft.revision and release.design.is_part_of(draft.design)
     })
 
     tx.guard_rule("a release is of the draft as it is now", is_current)

@@ -1,17 +1,26 @@
 // These tests break each rule in `State.rules` on purpose. The routes never do, so nothing else
 // would notice if a rule were weakened or removed.
-import ./design { Region, Source }
+import server/members
+import ./design { Layout, Region, Source, Transition, View }
 import ./grid { rect }
+import ./sketch { add_scene, cover }
+
+fn desk(private_width: Int = 5) -> Design {
+  mail = Region { name: "mail", area: rect(0, 0, private_width, 5) }
+  var design = Design {}
+  design.sources["desktop"] = Source { width: 9, height: 9, private: [mail] }
+  add_scene(edit design, "desk", [cover("lid", rect(0, 0, 9, 9))])
+  design.layouts["work"] = Layout { wide: View { scene: "desk" }, vertical: View { scene: "desk" } }
+  design.transitions["again"] = Transition { from: "work", to: "work", direction: :up, steps: 9 }
+  design
+}
 
 fn put_draft(edit state: State, studio: Str, revision: Int, private_width: Int = 5) {
-  mail = Region { name: "mail", area: rect(0, 0, private_width, 5) }
-  var draft = Draft { revision }
-  draft.design.sources["desktop"] = Source { width: 9, height: 9, private: [mail] }
-  state.drafts.put(studio, Private(studio, draft))
+  state.drafts.put(studio, Private(studio, Draft { revision, design: desk(private_width) }))
 }
 
 fn put_release(edit state: State, studio: Str, revision: Int, owner: Str = "ann") {
-  release = Release { id: "r", revision, released_at: Moment.epoch(), design: Design {} }
+  release = Release { id: "r", revision, released_at: Moment.epoch(), design: desk() }
   state.releases.put(studio, Private(owner, release))
 }
 
@@ -47,6 +56,27 @@ test "only the streamer takes a private mark off" {
   expect not is_allowed("hal", state => state.drafts.remove("ann"))
 }
 
+test "each change to a draft takes the next revision" {
+  expect is_allowed("cy", state => put_draft(edit state, "cy", 1))
+  expect not is_allowed("cy", state => put_draft(edit state, "cy", each(0, 2)))
+  expect not is_allowed(
+    "ann",
+    state => put_draft(edit state, "ann", each(0, 1, 3), private_width: 6),
+  )
+}
+
+test "a draft can't be removed while its streamer is a member" {
+  var tx = saved_state.fake_tx("", Moment.epoch())
+  id = members.add_account(edit tx, "di", members.no_password(), database).to_member().id
+  var before = State {}, as_di = saved_state.fake_tx(id, Moment.epoch())
+  as_di.members = tx.members
+  put_draft(edit before, id, 1)
+  var after = copy before
+  after.drafts.remove(id)
+  saved_state.run_rules(before, after, edit as_di)
+  expect as_di.broken_rule?.text() == "each change to a draft takes the next revision"
+}
+
 test "only the streamer chooses helpers, though one may leave" {
   expect is_allowed("ann", state => state.helpers.put(("ann", "cy"), Moment.epoch()))
   expect is_allowed("ann", state => state.helpers.remove(("ann", "hal")))
@@ -66,6 +96,23 @@ test "only the streamer changes what's live" {
 test "a release is of the draft as it is now" {
   expect not is_allowed("ann", state => put_release(edit state, "ann", 0))
   expect not is_allowed("cy", state => put_release(edit state, "cy", 0, owner: "cy"))
+}
+
+fn may_release(alter: fn(edit Design)) -> Bool {
+  var release = Release { id: "r", revision: 1, released_at: Moment.epoch(), design: desk() }
+  alter(edit release.design)
+  is_allowed("ann", state => state.releases.put("ann", Private("ann", release)))
+}
+
+test "a release may leave out the draft's layouts and transitions, but change nothing" {
+  expect may_release(design => design.transitions.clear())
+  expect may_release(design => design.layouts.clear())
+  expect not may_release(design => design.sources["desktop"].private = [])
+  expect not may_release(design => design.sources.clear())
+  expect not may_release(design => design.scenes["desk"].layers = [])
+  expect not may_release(design => design.layouts["work"].vertical.scene = "other")
+  expect not may_release(design => design.layouts["more"] = design.layouts["work"])
+  expect not may_release(design => design.transitions["again"].steps = 1)
 }
 
 test "a row is private to its own studio" {
