@@ -96,6 +96,13 @@ pub fn Design.is_within_quota(self) -> Bool {
 
 // It has the whole's sources, marks and scenes, and some of its layouts and transitions.
 pub fn Design.is_part_of(self, whole: Design) -> Bool {
+  // This is the same name by name, which is how a proof about a selection needs it.
+  claim result
+    == ((every name: Name { @sources.get(name) == whole.sources.get(name) })
+      and (every name: Name { @scenes.get(name) == whole.scenes.get(name) })
+      and (every name, layout in @layouts { whole.layouts.get(name) == layout })
+      and every name, transition in @transitions { whole.transitions.get(name) == transition })
+
   @sources == whole.sources
     and @scenes == whole.scenes
     and @layouts.all((name, layout) => whole.layouts.get(name) == layout)

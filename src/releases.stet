@@ -74,6 +74,7 @@ fn release(caller: SignedIn<Text>, request: Request, studio: Str, wanted: Wanted
 type Checked { draft: Draft, wanted: Wanted, verdict: Verdict }
   claim if @verdict is :approved(approved) {
     is_selection(approved.design, @draft.design, @wanted.layouts)
+      and not @draft.design.layouts.is_empty()
   }
 
 fn checked_for(draft: Draft, wanted: Wanted) -> Checked {
@@ -87,11 +88,14 @@ type Outcome = live(Release) | refused(List<Finding>)
 fn publish(edit state: State, edit tx: Tx, studio: Str, checked: Checked?) -> Outcome {
   // What goes live is what was wanted, from the draft as it is now, at the revision that was named.
   claim if succeeds and result is :live(live) {
-    state.release_of(studio) == live
+    identical(state.release_of(studio), some(live))
       and checked is some(Checked { wanted, .. })
       and live.revision == wanted.revision
       and state.draft_of(studio).revision == wanted.revision
       and is_selection(live.design, state.draft_of(studio).design, wanted.layouts)
+      and live.design.is_part_of(state.draft_of(studio).design)
+      and state.drafts.row(studio)?.owner == studio
+      and audit.is_safe(live.design)
   }
 
   // The streamer can always release an approved draft that hasn't changed, and nobody else can.
@@ -102,6 +106,9 @@ fn publish(edit state: State, edit tx: Tx, studio: Str, checked: Checked?) -> Ou
       and draft.revision == wanted.revision)
 
   claim (succeeds and result is :live(_)) or identical(state, old state)
+  claim state.releases.differs_only_at(old state.releases, studio)
+    and identical(state.drafts, old state.drafts)
+    and identical(state.helpers, old state.helpers)
 
   crew = access.crew_in_change(state, tx, studio)
   crew.permit(:release)

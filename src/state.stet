@@ -70,9 +70,10 @@ pub fn State.withdraw(edit self, studio: Str) { @releases.remove(studio) }
 pub fn State.remove_member(edit self, edit tx: Tx, _member_id: Str) {
   // A new table won't compile until it's listed here.
   State { drafts: _, releases: _, helpers: _ } = self
+  api_keys.revoke_team_keys(edit tx, tx.user_id)
+  if tx.members.get(tx.user_id) is not none { panic("only a removed member's studio is deleted") }
   @drafts.remove(tx.user_id)
   @releases.remove(tx.user_id)
-  api_keys.revoke_team_keys(edit tx, tx.user_id)
   _ = @helpers.remove_range(:under(tx.user_id))
   for key in @helpers.all_with_key(it => it.member, tx.user_id).keys() { @helpers.remove(key) }
 }
@@ -81,13 +82,15 @@ pub State is saved_state.Stored {
   keeps_members = true
 
   // This runs after every change, whichever route made it. If a rule is broken, nothing is saved.
+  // It's also proved that no route or job breaks one.
   fn rules(before: State, after: State, edit tx: Tx) {
     // A new table won't compile until it's listed here.
     State { drafts, releases, helpers } = after
 
     by_crew =
       drafts.all_changes(before.drafts, (studio, _, _) => before.is_crew(tx.user_id, studio))
-    tx.guard_rule("only a studio's crew changes its draft", by_crew)
+    kept_by_crew = tx.keeps_rule("only a studio's crew changes its draft", by_crew)
+    proved require kept_by_crew
 
     stays_private = drafts.all_changes(before.drafts, (studio, old_row, row) => {
       reader = private_rows.read_as(studio)
@@ -96,7 +99,8 @@ pub State is saved_state.Stored {
         or (row?.read(reader) is some(now) and marks.keeps_private(was.design, now.design))
     })
 
-    tx.guard_rule("only the streamer takes a private mark off", stays_private)
+    kept_stays_private = tx.keeps_rule("only the streamer takes a private mark off", stays_private)
+    proved require kept_stays_private
 
     // A draft that was removed would start counting again, so it goes only with its streamer.
     is_numbered = drafts.all_changes(before.drafts, (studio, old_row, row) => {
@@ -106,17 +110,22 @@ pub State is saved_state.Stored {
       now.revision == (old_row?.read(reader)?.revision else 0) + 1
     })
 
-    tx.guard_rule("each change to a draft takes the next revision", is_numbered)
+    kept_is_numbered = tx.keeps_rule("each change to a draft takes the next revision", is_numbered)
+    proved require kept_is_numbered
 
     by_streamer = helpers.all_changes(before.helpers, ((studio, member), _, row) => {
       tx.user_id == studio or (tx.user_id == member and row is none)
     })
 
-    tx.guard_rule("only the streamer chooses helpers, though one may leave", by_streamer)
+    kept_by_streamer =
+      tx.keeps_rule("only the streamer chooses helpers, though one may leave", by_streamer)
+    proved require kept_by_streamer
 
     released_by_streamer =
       releases.all_changes(before.releases, (studio, _, _) => studio == tx.user_id)
-    tx.guard_rule("only the streamer changes what's live", released_by_streamer)
+    kept_released_by_streamer =
+      tx.keeps_rule("only the streamer changes what's live", released_by_streamer)
+    proved require kept_released_by_streamer
 
     is_current = releases.all_changes(before.releases, (studio, _, row) => {
       reader = private_rows.read_as(studio)
@@ -125,7 +134,8 @@ pub State is saved_state.Stored {
       release.revision == draft.revision and release.design.is_part_of(draft.design)
     })
 
-    tx.guard_rule("a release is of the draft as it is now", is_current)
+    kept_is_current = tx.keeps_rule("a release is of the draft as it is now", is_current)
+    proved require kept_is_current
 
     true_owner = drafts.all_changes(
       before.drafts,
@@ -136,6 +146,7 @@ pub State is saved_state.Stored {
         (studio, _, row) => row is none or row?.owner == studio,
       )
 
-    tx.guard_rule("a row is private to its own studio", true_owner)
+    kept_true_owner = tx.keeps_rule("a row is private to its own studio", true_owner)
+    proved require kept_true_owner
   }
 }
