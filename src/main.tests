@@ -553,13 +553,18 @@ test "a stranger can't put or delete any part of a draft" {
 fn set_up_customer(name: Str) -> Customer {
   (streamer, spare) = (sign_up(name), log_in(name))
   (helper, dismissed) = (streamer.add_helper("{name}-helper"), streamer.add_helper("{name}-spare"))
+  by_name = json.object().put("name", name).finish()
+  expect helper.client.post("/studios/{helper.id}/helpers", by_name).status() == 201
+
+  // The access test copies a layer out of `GET /draft`, by the same path for each customer. A
+  // scene's name is in that path, so the customer's name goes on its layer instead.
   _ = streamer.draft("sources/{name}-camera", camera)
-  _ = streamer.draft("scenes/{name}-face", scene([layer("face", "source", "{name}-camera", whole)]))
-  _ = streamer.draft("scenes/{name}-blank", scene([layer("lid", "cover", "#000000", whole)]))
-  _ = streamer.draft("scenes/{name}-talk", scene([layer("all", "scene", "{name}-face", whole)]))
-  _ = streamer.draft("layouts/{name}-talk", layout("{name}-talk"))
+  _ = streamer.draft("scenes/face", scene([layer("{name}-face", "source", "{name}-camera", whole)]))
+  _ = streamer.draft("scenes/blank", scene([layer("{name}-lid", "cover", "#000000", whole)]))
+  _ = streamer.draft("scenes/talk", scene([layer("{name}-all", "scene", "face", whole)]))
+  _ = streamer.draft("layouts/{name}-talk", layout("talk"))
   _ = streamer.draft("transitions/{name}-again", transition("{name}-talk", "{name}-talk"))
-  _ = streamer.release(6)
+  expect streamer.release(6).status() == 201
   streamer.draft_show()
   key = streamer.new_key("{name}-key")
   client = TestClient { ..broadcaster(key), name: "{name}-client" }
