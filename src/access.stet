@@ -67,6 +67,11 @@ pub fn Crew.release(self, state: State) -> Release? { read_release(state, @reade
 
 // A broadcasting client isn't crew. It gets its studio's release, and no way to read anything else.
 pub fn release_for_key(state: State, members: Members, caller: SignedIn<Text>) -> Release? {
+  claim identical(
+    result,
+    if api_keys.team_of(members, caller) is some(studio) { state.release_of(studio) } else { none },
+  )
+
   studio = try api_keys.team_of(members, caller)
   read_release(state, private_rows.read_as(studio))
 }

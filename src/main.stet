@@ -17,6 +17,7 @@ import ./drafts
 import ./helpers
 import ./keys
 import ./previews
+import ./privacy
 import ./releases
 import ./state { database }
 

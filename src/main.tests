@@ -609,6 +609,56 @@ test "nobody else can tell what's in Ann's draft" {
   })
 }
 
+// two_worlds tries every word of a scene in every input, which is too many once a studio has a
+// release and keys. So the next two tests send these requests before and after a secret is made.
+fn Person.pry(self) -> List<Text> {
+  var replies = List<Reply>()
+  for path in ["draft", "draft/check", "release", "helpers", "keys"] { replies.push(@get(path)) }
+  for path in ["/helping", "/broadcast"] { replies.push(@client.get(path)) }
+  for name in ["work", "chat", "shrink", "new"] {
+    replies.push(@get("draft/layouts/{name}/wide"))
+    replies.push(@get("draft/transitions/{name}/wide/1"))
+    replies.push(@client.get("/broadcast/layouts/{name}/wide"))
+    replies.push(@client.get("/broadcast/transitions/{name}/vertical"))
+    replies.push(@draft("layouts/{name}", layout("work")))
+    replies.push(@client.delete(@at("draft/layouts/{name}")))
+  }
+
+  for revision in 8..=11 { replies.push(@release(revision)) }
+  replies.push(@client.delete(@at("release")))
+  replies.map(reply => "{reply.status()} {reply.body}")
+}
+
+test "Ann's own client, and a helper she dismissed, can't tell that her draft has changed" {
+  with_server(() => {
+    ann = sign_up("ann")
+    hal = ann.add_helper("hal")
+    hal.draft_show()
+    expect ann.release(8, `,"layouts":["work"]`).status() == 201
+    expect ann.client.delete(ann.at("helpers/{hal.id}")).status() == 204
+    outsiders = [hal, Person { ..ann, client: broadcaster(ann.new_key()) }]
+    before = outsiders.map(outsider => outsider.pry())
+    expect before[1].count(reply => reply.starts_with("200")) == 2
+
+    _ = ann.draft("scenes/desk", desk(area(0, 0, 1, 1)))
+    _ = ann.draft("layouts/new", layout("work"))
+    expect ann.client.delete(ann.at("draft/layouts/chat")).int_at("revision") == 11
+    expect outsiders.map(outsider => outsider.pry()) == before
+  })
+}
+
+test "nobody else can tell that Ann is on the air" {
+  with_server(() => {
+    (ann, bo) = (sign_up("ann"), sign_up("bo"))
+    ann.draft_show()
+    clients = [bo.client, broadcaster(bo.new_key()), anonymous()]
+    outsiders = clients.map(client => Person { ..ann, client })
+    before = outsiders.map(outsider => outsider.pry())
+    expect ann.release(8).status() == 201
+    expect outsiders.map(outsider => outsider.pry()) == before
+  })
+}
+
 test "an old session needs the password to delete the account" {
   with_server(() => {
     ann = sign_up("ann").client

@@ -1,0 +1,53 @@
+// Proves that an outsider learns nothing of a studio's draft or release, even from a refusal, and
+// that a broadcasting client learns nothing of any draft. Nothing calls this code.
+import error
+import server/api_keys
+import server/http { SignedIn }
+import server/members { Members }
+import ./access
+import ./state { Draft, Release, State }
+
+// Each way in which a route that only reads can look inside a row. main.stet rules out others.
+pub type Look = draft(studio: Text) | release(studio: Text) | broadcast
+
+type Seen = draft(Draft) | release(Release?) | refused(error.Error)
+
+fn seen_by(caller: SignedIn<Text>, look: Look, state: State, members: Members) -> Seen {
+  look_at(caller, look, state, members) catch refusal { :refused(refusal) }
+}
+
+fn look_at(caller: SignedIn<Text>, look: Look, state: State, members: Members) -> Seen {
+  match look {
+    :draft(studio) => :draft(access.crew_for(state, caller, studio).draft(state))
+    :release(studio) => :release(access.crew_for(state, caller, studio).release(state))
+    :broadcast => :release(access.release_for_key(state, members, caller))
+  }
+}
+
+// `a` and `b` differ only in one studio's draft and release, and whether it has them at all.
+pub proof fn outsiders_cannot_tell(
+  a: State,
+  b: State,
+  studio: Text,
+  members: Members,
+  caller: SignedIn<Text>,
+  look: Look,
+) {
+  require identical(a.helpers, b.helpers)
+  require a.drafts.differs_only_at(b.drafts, studio), a.releases.differs_only_at(b.releases, studio)
+  require caller.id != studio, a.helpers.row((studio, caller.id)) is none
+  require api_keys.team_of(members, caller) != studio
+  claim if seen_by(caller, look, a, members) returns in_a
+      and seen_by(caller, look, b, members) returns in_b {
+    identical(in_a, in_b)
+  }
+}
+
+// `a` and `b` have the same releases, and may differ in every other way.
+pub proof fn clients_see_no_draft(a: State, b: State, members: Members, caller: SignedIn<Text>) {
+  require identical(a.releases, b.releases)
+  claim if seen_by(caller, :broadcast, a, members) returns in_a
+      and seen_by(caller, :broadcast, b, members) returns in_b {
+    identical(in_a, in_b)
+  }
+}
