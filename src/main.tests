@@ -479,6 +479,126 @@ test "a key reaches only its own studio's release, until it's revoked or the str
   })
 }
 
+table Lid | height: Int | opacity: Int | hides_mail: Bool {
+  exact   | 300         | 100          | true
+  tall    | 400         | 100          | true
+  short   | 299         | 100          | false
+  tinted  | 300         | 99           | false
+}
+
+type Who = ann | hal
+
+type Action =
+  | set_lid(who: Who, lid: Lid)
+  | release(who: Who, is_stale: Bool, only_work: Bool)
+  | withdraw(Who)
+  | dismiss_or_rehire
+  | crash
+
+type Actions = List<Action> where it.size <= 12
+data OnAir { revision: Int, lid: Lid, only_work: Bool }
+
+// The studio of `draft_show`, which Ann has released, and in which only the lid is edited.
+data Model { revision: Int, lid: Lid, has_helper: Bool, live: OnAir? }
+
+// Returns the status that the server should answer with.
+fn Model.follow(edit self, action: Action) -> Int {
+  match action {
+    :set_lid(:hal, _) | :release(:hal, _, _) | :withdraw(:hal) if not @has_helper => 404
+    :release(:hal, _, _) | :withdraw(:hal) => 403
+    :set_lid(_, lid) => {
+      @lid = lid
+      @revision += 1
+      200
+    }
+    :release(_, is_stale, only_work) => {
+      if is_stale { return 409 }
+      if not @lid.hides_mail { return 422 }
+      @live = OnAir { revision: @revision, lid: @lid, only_work }
+      201
+    }
+    :withdraw(_) => if @live.take() is none { 404 } else { 204 }
+    :dismiss_or_rehire => {
+      @has_helper = not @has_helper
+      if @has_helper { 201 } else { 204 }
+    }
+    :crash => 200
+  }
+}
+
+fn send(action: Action, ann: Person, hal: Person, model: Model) -> Reply {
+  crew = [ann, hal]
+  match action {
+    :set_lid(who, lid) => {
+      body = desk(area(1500, 0, 420, lid.height), ",\"opacity\":{lid.opacity}")
+      crew[Int(who)].draft("scenes/desk", body)
+    }
+    :release(who, is_stale, only_work) => {
+      revision = if is_stale { model.revision - 1 } else { model.revision }
+      crew[Int(who)].release(revision, if only_work { `,"layouts":["work"]` } else { "" })
+    }
+    :withdraw(who) => crew[Int(who)].client.delete(ann.at("release"))
+    :dismiss_or_rehire if model.has_helper => ann.client.delete(ann.at("helpers/{hal.id}"))
+    :dismiss_or_rehire => ann.client.post(ann.at("helpers"), `{"name":"hal"}`)
+    :crash => {
+      kill()
+      start([])
+      ann.get("draft")
+    }
+  }
+}
+
+test "the client always gets the last safe draft that the streamer released" (actions: Actions) {
+  set_time_limit(2m)
+  with_server(() => {
+    ann = sign_up("ann")
+    hal = ann.add_helper("hal")
+    ann.draft_show()
+    client = broadcaster(ann.new_key())
+    expect ann.release(8).status() == 201
+    released = OnAir { revision: 8, lid: :exact, only_work: false }
+    var model = Model { revision: 8, lid: :exact, has_helper: true, live: released }
+    for action in actions {
+      reply = send(action, ann, hal, model)
+      expect reply.status() == model.follow(action)
+      expect ann.get("draft").int_at("revision") == model.revision
+
+      work = client.get("/broadcast/layouts/work/wide")
+      chat = client.get("/broadcast/layouts/chat/wide")
+      if model.live is some(live) {
+        expect client.get("/broadcast").int_at("revision") == live.revision
+        expect work.json_at("frames.0.1.clip") == area(1500, 0, 420, live.lid.height)
+        expect work.int_at("frames.0.1.opacity") == 100
+        expect chat.status() == if live.only_work { 404 } else { 200 }
+      } else {
+        expect work.status() == 404 and chat.status() == 404
+      }
+    }
+  })
+}
+
+test "the client is sent each piece's crop, place, clip and opacity, and each source's size" {
+  with_server(() => {
+    ann = sign_up("ann")
+    (crop, at) = (area(1, 2, 30, 40), area(-5, 6, 70, 80))
+    face = layer("face", "source", "camera", at, ",\"crop\":{crop},\"opacity\":60")
+    _ = ann.draft("sources/camera", camera)
+    _ = ann.draft("sources/unused", camera)
+    _ = ann.draft("scenes/talk", scene([face, layer("lid", "cover", "#102030", mail)]))
+    _ = ann.draft("layouts/talk", layout("talk"))
+    _ = ann.release(4)
+    sent = broadcaster(ann.new_key()).get("/broadcast/layouts/talk/wide")
+    expect sent.json_at("screen") == `{"width":1920,"height":1080}`
+    expect sent.json_at("sources") == `{"camera":{"width":1280,"height":720}}`
+    expect sent.int_at("frames.size") == 1 and sent.int_at("frames.0.size") == 2
+    expect sent.json_at("frames.0.0.shows")
+      == "\{\"source\":\{\"name\":\"camera\",\"crop\":{crop}}}"
+    expect sent.json_at("frames.0.0.to") == at and sent.int_at("frames.0.0.opacity") == 60
+    expect sent.json_at("frames.0.0.clip") == area(0, 6, 65, 80)
+    expect sent.json_at("frames.0.1.shows") == `{"cover":"#102030"}`
+  })
+}
+
 test "an edit that races a release never goes live unchecked" {
   with_server(() => {
     ann = sign_up("ann")
