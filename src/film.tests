@@ -78,6 +78,15 @@ test "a cover that doesn't travel with its panel leaks between two safe layouts"
   expect unsafe_frames(design) == all_between
 }
 
+test "a cover that becomes a source under the same name leaves, and its panel is bare" {
+  desktop = show("desktop", whole)
+  picture = Layer { ..show("captions", mail), name: "lid" }
+  design = two_layouts([desktop, cover("lid", mail)], [desktop, picture])
+  expect a_to_b(design)[1].pieces.filter(piece => piece.shows is :cover(_)).map(piece => piece.to)
+    == [mail.moved(-192, 0)]
+  expect unsafe_frames(design) == all_between + [10]
+}
+
 test "a crop that pans across a panel leaks it on the way" {
   (left, right) = (rect(0, 0, 100, 200), rect(1000, 0, 100, 200))
   design = two_layouts([show("desktop", whole, crop: left)], [show("desktop", whole, crop: right)])

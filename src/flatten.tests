@@ -52,6 +52,18 @@ test "a name that leads nowhere, or a crop past an edge, is a flaw" {
   }
 }
 
+test "a crop past a scene's edge is a flaw, in a view or in a layer" {
+  past = rect(0, 1, 1920, 1080)
+  var design = with_camera([nest("desk", screen, crop: past)])
+  add_scene(edit design, "desk", [])
+  expect flat(design) fails Flaw { kind: :crop_outside_content, name: "desk", layer: "desk" }
+  expect pieces_of(design, View { scene: "desk", crop: past }, screen) fails Flaw {
+    kind: :crop_outside_content,
+    name: "desk",
+    layer: "",
+  }
+}
+
 test "a scene can be used twice, but not inside itself" {
   var design = with_camera([nest("desk", screen), Layer { ..nest("desk", screen), name: "again" }])
   add_scene(edit design, "desk", [show("camera", screen)])

@@ -175,6 +175,20 @@ test "a full draft takes no new layout, but its own can be replaced" {
   })
 }
 
+test "a draft holds 100 sources, 100 scenes and 200 transitions" {
+  (kind, body, quota) = each(
+    ("sources", copy camera, 100),
+    ("scenes", scene([]), 100),
+    ("transitions", transition("a", "b"), 200),
+  )
+
+  with_server(() => {
+    ann = sign_up("ann")
+    for i in 0..quota { expect ann.draft("{kind}/n{i}", body).status() == 200 }
+    expect ann.draft("{kind}/more", body).text_at("error") == "over_quota"
+  })
+}
+
 test "a helper drafts until they're removed" {
   with_server(() => {
     ann = sign_up("ann")
@@ -452,6 +466,40 @@ test "the broadcasting client gets what was released, whatever the draft says no
 
     _ = ann.client.delete(ann.at("release"))
     expect client.get("/broadcast/layouts/work/wide").text_at("error") == "off_air"
+  })
+}
+
+test "a new private mark leaves the release on the air, and stops the next one" {
+  with_server(() => {
+    ann = sign_up("ann")
+    hal = ann.add_helper("hal")
+    ann.draft_show()
+    _ = ann.release(8)
+    client = broadcaster(ann.new_key())
+    live = client.get("/broadcast/layouts/work/wide")
+    wider = ann.get("draft").json_at("design.sources.desktop").replace("300", "301")
+    expect hal.draft("sources/desktop", wider).int_at("revision") == 9
+    expect ann.release(8).status() == 409
+    expect ann.release(9).text_at("findings.0.faults.0.kind") == "exposed"
+    expect live.status() == 200 and client.get("/broadcast/layouts/work/wide").body == live.body
+  })
+}
+
+test "a helper's edit that races a new private mark never takes it off" {
+  with_server(() => {
+    ann = sign_up("ann")
+    hal = ann.add_helper("hal")
+    marked = camera.replace(
+      `"private":[]`,
+      "\"private\":[\{\"name\":\"door\",\"area\":{area(0, 0, 9, 9)}}]",
+    )
+    replies = simulate(only: [], () => tasks.map_index(2, i => match i {
+      0 => ann.draft("sources/camera", marked)
+      else => hal.draft("sources/camera", camera)
+    }))
+
+    expect replies[1].status() == if replies[0].int_at("revision") == 1 { 403 } else { 200 }
+    expect ann.get("draft").json_at("design.sources.camera") == marked
   })
 }
 
@@ -776,6 +824,22 @@ test "nobody else can tell that Ann is on the air" {
     before = outsiders.map(outsider => outsider.pry())
     expect ann.release(8).status() == 201
     expect outsiders.map(outsider => outsider.pry()) == before
+  })
+}
+
+test "a deleted account's studio is gone for its helpers, and for a newcomer with its name" {
+  with_server(() => {
+    ann = sign_up("ann")
+    hal = ann.add_helper("hal")
+    ann.draft_show()
+    expect ann.release(8).status() == 201
+    expect ann.client.delete("/me").status() == 204
+    wait(1m)
+    expect hal.get("draft").status() == 404 and hal.get("release").status() == 404
+    expect hal.draft("sources/camera", camera).status() == 404
+
+    newcomer = sign_up("ann")
+    expect newcomer.get("draft").int_at("revision") == 0 and newcomer.get("release").status() == 404
   })
 }
 
