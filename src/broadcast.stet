@@ -51,7 +51,11 @@ fn show(caller: SignedIn<Text>, request: Request, cue: Cue, edition: Edition) ->
   }
 
   live = live_for(caller)
-  request.compute(() => http.json_of(200, playback(live, cue, edition)))
+  reply = request.compute(() => http.json_of(200, playback(live, cue, edition)))
+
+  // Without this step, only a long search finds the proof.
+  prove identical(reply, http.json_of(200, playback(live, cue, edition)))
+  reply
 }
 
 data Dimensions { width: Int, height: Int }
