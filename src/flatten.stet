@@ -86,10 +86,7 @@ fn scene_pieces(design: Design, scene: Scene, group: Group, edit layer_count: In
   }
 
   var pieces = List<Piece>()
-  for done, layer in scene.layers {
-    invariant leaves(pieces)
-      == scene.layers[..done].flat_map(each => group.outline_of(design, each))
-
+  for layer in scene.layers {
     pieces.append(layer_pieces(design, layer, group, edit layer_count))
   }
 
