@@ -56,11 +56,15 @@ spec fn is_still(leaves: [Leaf], edition: Edition, frame: Frame) -> Bool {
 }
 
 // Captions that both layouts have must be readable all the way. Any others are on their way in or
-// out.
+// out. A layer that fades in or out is translucent all the way.
 spec fn is_between(from: [Leaf], to: [Leaf], edition: Edition, frame: Frame) -> Bool {
-  is_screen_of(edition, frame.screen) and every name: Name {
-    frame.must_read.has(name) == (has_source(from, name) and has_source(to, name))
-  }
+  is_screen_of(edition, frame.screen)
+    and (every name: Name {
+      frame.must_read.has(name) == (has_source(from, name) and has_source(to, name))
+    })
+    and every piece in frame.pieces {
+      if piece.opacity == 100 { outline.is_solid_throughout(from, to, piece.leaf()) }
+    }
 }
 
 pub spec fn is_screen_of(edition: Edition, screen: Rect) -> Bool {
