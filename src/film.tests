@@ -1,4 +1,4 @@
-import ./design { Caption, Direction, Layer, Region, Source, View }
+import ./design { Caption, Direction, Layer, Region, Scene, Source, View }
 import ./grid { rect }
 import ./sketch { add_scene, cover, nest, show }
 
@@ -137,6 +137,30 @@ test "a cover keeps up with a scene that grows by too little to change the cover
 
 test "a panel past the screen's edge stays out of view as its layer leaves" {
   expect unsafe_frames(two_layouts([show("desktop", whole.moved(1820, 0))], [])).is_empty()
+}
+
+// Pans from the left third of a wall with these layers to its right third.
+fn pan_across(take layers: List<Layer>) -> Design {
+  var design = two_layouts(
+    [nest("wall", whole, crop: whole)],
+    [nest("wall", whole, crop: whole.moved(3840, 0))],
+  )
+
+  design.scenes["wall"] = Scene { width: 5760, height: 1080, layers }
+  design
+}
+
+test "a pan shows a nested scene that's out of view at both ends" {
+  halfway = a_to_b(pan_across([nest("desk", whole.moved(1920, 0))]))[5]
+  expect halfway.pieces.map(piece => piece.layer) == ["wall/desk/desktop", "wall/desk/lid"]
+  expect halfway.pieces.map(piece => piece.clip) == [whole, mail]
+}
+
+test "a cover in a nested scene hides its panel as a pan crosses them" {
+  middle = whole.moved(1920, 0)
+  var design = pan_across([show("desktop", middle), nest("mask", middle)])
+  add_scene(edit design, "mask", [cover("lid", mail)])
+  expect unsafe_frames(design).is_empty()
 }
 
 type Place = Int where -500 <= it <= 1_500
