@@ -1,5 +1,5 @@
 import ./design { Caption, Direction, Layer, Region, Scene, Source, View }
-import ./grid { rect }
+import ./grid { Small, rect }
 import ./sketch { add_scene, cover, nest, show }
 
 const whole = rect(0, 0, 1920, 1080)
@@ -177,4 +177,76 @@ test "a scene whose cover fits exactly can go anywhere" (
 ) {
   design = two_layouts([a.desk()], if b is some(spot) { [spot.desk()] } else { [] })
   expect unsafe_frames(design, direction, edition).is_empty()
+}
+
+// Where a layer is in its scene, and the corner of its crop.
+type Corner = Int where 0 <= it <= 9
+data Pose { area: Small, crop_x: Corner, crop_y: Corner }
+
+// How one level of nesting moves. It magnifies by a whole number, and every length is a multiple of
+// the number of steps, so that there's nothing to round.
+type Zoom = Int where 1 <= it <= 2
+data Motion { from: Pose, to: Pose, zoom: Zoom }
+type Motions = List<Motion> where 1 <= it.size <= 5
+
+// The `at` and the `crop` after this many steps of 10.
+fn Motion.after(self, step: Int) -> (Rect, Rect) {
+  (a, b, rest) = (@from, @to, 10 - step)
+  (x, y) = (a.area.x * rest + b.area.x * step, a.area.y * rest + b.area.y * step)
+  (u, v) = (a.crop_x * rest + b.crop_x * step, a.crop_y * rest + b.crop_y * step)
+  width = a.area.width * rest + b.area.width * step
+  height = a.area.height * rest + b.area.height * step
+  (rect(x, y, width * @zoom, height * @zoom), rect(u, v, width, height))
+}
+
+// Draws the layout `name` by hand, as it should look after this many steps. Each of its scenes
+// shows the desktop, and the next scene over that.
+fn draw(edit design: Design, name: Name, motions: [Motion], step: Int) {
+  for level, motion in motions {
+    (at, crop) = motion.after(step)
+    inner = Layer { ..nest("{name}{level + 1}", at, crop), name: "inner" }
+    add_scene(edit design, "{name}{level}", [show("desktop", at, crop), inner])
+  }
+
+  add_scene(edit design, "{name}{motions.size}", [])
+  design.layouts[name] = Layout {
+    wide: View { scene: "{name}0" },
+    vertical: View { scene: "{name}0", crop: rect(0, 0, 108, 192) },
+  }
+}
+
+test "each frame is the layout that's that far between the two, however deep its scenes" (
+  motions: Motions,
+  edition: Edition,
+) {
+  var design = two_layouts([], [])
+  draw(edit design, "a", motions, 0)
+  draw(edit design, "b", motions, 10)
+  for step, frame in a_to_b(design, :left, edition) {
+    draw(edit design, "between", motions, step)
+    expect frame == still(design, design.layouts["between"], edition)
+  }
+}
+
+test "a layout that leaves or enters whole moves as one picture, however deep its scenes" (
+  motions: Motions,
+  direction: Direction,
+  edition: Edition,
+) {
+  var design = two_layouts([], [])
+  is_leaving = each(true, false)
+  draw(edit design, if is_leaving { "a" } else { "b" }, motions, 0)
+  (frames, screen) = (a_to_b(design, direction, edition), edition.screen())
+  at_rest = if is_leaving { 0 } else { 10 }
+  for step, frame in frames {
+    dx = direction.dx * screen.width / 10 * (step - at_rest)
+    dy = direction.dy * screen.height / 10 * (step - at_rest)
+    moved = frames[at_rest].pieces.map(piece => Piece {
+      ..piece,
+      to: piece.to.moved(dx, dy),
+      clip: piece.clip.moved(dx, dy).intersection(screen),
+    })
+
+    expect frame.pieces == moved.filter(piece => not piece.clip.is_empty())
+  }
 }
