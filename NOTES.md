@@ -35,8 +35,8 @@ SPEC.md is a brief, so these were decided here. The owner may want another answe
   change readable areas freely.
 - Opacity applies to each piece of a nested scene by itself, so fading a scene uncovers its panels.
 - During a transition, layers are stacked as in the new layout, and one that's leaving stays just
-  above the moving layer that it was above. A cover is a pixel larger all round while it or its
-  scene changes size.
+  above the moving layer that it was above. A cover is a pixel larger all round while it or any
+  scene around it changes size.
 - A layer that nesting puts over 1,000,000 pixels from the screen's corner is a flaw.
 - A studio has at most 100 helpers and 100 keys. A helper is added without being asked.
 - Ten minutes after logging in, making a key or deleting the account takes the password.

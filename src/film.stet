@@ -1,7 +1,7 @@
 // The frames that the audience would see of a layout or a transition.
 import json { Json }
 import ./design { Design, Layout, Name, Transition }
-import ./flatten { Flaw, Piece }
+import ./flatten { Flaw, Piece, Placement }
 import ./geometry { Rect }
 import ./outline { Leaf, has_source }
 import ./safety { Frame }
@@ -93,7 +93,7 @@ fn still(design: Design, layout: Layout, edition: Edition) -> Frame {
     is_still(outline_of(design, layout, edition), edition, result)
   }
 
-  pieces = pieces_of(design, layout, edition)
+  pieces = place(design, layout, edition).map(placed => placed.piece())
   frame_of(edition.screen(), pieces, source_names(pieces))
 }
 
@@ -107,8 +107,8 @@ fn transition_frames(design: Design, transition: Transition, edition: Edition) -
   in_both = first.must_read.filter(name => last.must_read.has(name))
   screen = edition.screen()
   tracks = slide.tracks(
-    pieces_of(design, from, edition),
-    pieces_of(design, to, edition),
+    place(design, from, edition),
+    place(design, to, edition),
     transition.direction,
     screen,
   )
@@ -130,13 +130,13 @@ fn layout_named(design: Design, name: Name) -> Layout {
   design.layouts.get(name) else fail Flaw { kind: :unknown_layout, name }
 }
 
-fn pieces_of(design: Design, layout: Layout, edition: Edition) -> List<Piece> {
+fn place(design: Design, layout: Layout, edition: Edition) -> List<Placement> {
   view = match edition {
     :wide => layout.wide
     :vertical => layout.vertical
   }
 
-  flatten.pieces_of(design, view, edition.screen())
+  flatten.place(design, view, edition.screen())
 }
 
 pub fn source_names(pieces: [Piece]) -> List<Name> {

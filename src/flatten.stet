@@ -14,16 +14,33 @@ pub data Piece is Json { layer: Text, shows: Paint, to: Rect, clip: Rect, opacit
 
 pub fn Piece.painted(self) -> Rect { @to.intersection(@clip) }
 
-pub spec fn Piece.leaf(self) -> Leaf {
-  shows: Content = match @shows {
+// Where a layout puts a piece. `windows` are the places of the scenes around it, from the outside
+// in. They're kept apart because each slides by itself in a transition, and where they overlap on
+// the way can't be told from where they overlap at its ends.
+pub data Placement { layer: Text, shows: Paint, to: Rect, windows: List<Rect>, opacity: Opacity }
+
+pub fn Placement.piece(self) -> Piece {
+  claim result.leaf() == @leaf()
+
+  var clip = @to
+  for window in @windows { clip = clip.intersection(window) }
+  Piece { layer: @layer, shows: @shows, to: @to, clip, opacity: @opacity }
+}
+
+spec fn leaf_of(layer: Text, paint: Paint, opacity: Int) -> Leaf {
+  shows: Content = match paint {
     :source(picture) => :source(picture.name)
     :cover(color) => :cover(color)
   }
 
-  Leaf { path: @layer.bytes, shows, is_solid: @opacity == 100 }
+  Leaf { path: layer.bytes, shows, is_solid: opacity == 100 }
 }
 
+pub spec fn Piece.leaf(self) -> Leaf { leaf_of(@layer, @shows, @opacity) }
+pub spec fn Placement.leaf(self) -> Leaf { leaf_of(@layer, @shows, @opacity) }
+
 pub spec fn leaves(pieces: [Piece]) -> [Leaf] { pieces.map(piece => piece.leaf()) }
+pub spec fn placed_leaves(all: [Placement]) -> [Leaf] { all.map(placed => placed.leaf()) }
 
 pub type FlawKind =
   | unknown_layout
@@ -45,28 +62,33 @@ const max_scene_depth = 8
 const reach = geometry.between(-1_000_000, -1_000_000, 1_000_000, 1_000_000)
 
 // Where a scene is on the screen, and what the layers around it do to it.
-data Group { path: Text, scenes: List<Name>, scaling: Scaling, clip: Rect, opacity: Opacity }
+data Group {
+  path: Text,
+  scenes: List<Name>,
+  scaling: Scaling,
+  windows: List<Rect>,
+  opacity: Opacity,
+}
 
 spec fn Group.outline_of(self, design: Design, layer: Layer) -> [Leaf] {
   outer = Leaf { path: @path.bytes, shows: layer.shows, is_solid: @opacity == 100 }
   outline.of_content(design, outline.inside(outer, layer), max_scene_depth - @scenes.size)
 }
 
-// Returns the pieces from the bottom to the top, including those that are clipped to nothing. Their
-// clips have only the edges of the scenes around them, since only those move in a transition.
-pub fn pieces_of(design: Design, view: View, screen: Rect) -> List<Piece> {
+// Places the pieces from the bottom to the top, including those that are out of view.
+pub fn place(design: Design, view: View, screen: Rect) -> List<Placement> {
   // Nothing is lost, added or restacked, and a piece is opaque just if all the layers around it
   // are.
-  claim if succeeds { leaves(result) == outline.of_view(design, view) }
+  claim if succeeds { placed_leaves(result) == outline.of_view(design, view) }
 
   scene = design.scenes.get(view.scene) else fail Flaw { kind: :unknown_scene, name: view.scene }
   crop = crop_within(view.crop, scene.width, scene.height)
     else fail Flaw { kind: :crop_outside_content, name: view.scene }
 
   scaling = Scaling { crop, to: screen }
-  group = Group { path: "", scenes: [view.scene], scaling, clip: reach, opacity: opaque }
+  group = Group { path: "", scenes: [view.scene], scaling, windows: [], opacity: opaque }
   var layer_count = 0
-  scene_pieces(design, scene, group, edit layer_count)
+  place_scene(design, scene, group, edit layer_count)
 }
 
 fn crop_within(wanted: Rect?, width: Int, height: Int) -> Rect? {
@@ -75,31 +97,41 @@ fn crop_within(wanted: Rect?, width: Int, height: Int) -> Rect? {
   if whole.encloses(crop) { crop } else { none }
 }
 
-// allow(may-not-terminate): layer_pieces refuses to go deeper than max_scene_depth.
-fn scene_pieces(design: Design, scene: Scene, group: Group, edit layer_count: Int) -> List<Piece> {
+// allow(may-not-terminate): place_layer refuses to go deeper than max_scene_depth.
+fn place_scene(
+  design: Design,
+  scene: Scene,
+  group: Group,
+  edit layer_count: Int,
+) -> List<Placement> {
   claim if succeeds {
     every piece in result { piece.opacity <= group.opacity }
   }
 
   claim if succeeds {
-    leaves(result) == scene.layers.flat_map(layer => group.outline_of(design, layer))
+    placed_leaves(result) == scene.layers.flat_map(layer => group.outline_of(design, layer))
   }
 
-  var pieces = List<Piece>()
+  var pieces = List<Placement>()
   for layer in scene.layers {
-    pieces.append(layer_pieces(design, layer, group, edit layer_count))
+    pieces.append(place_layer(design, layer, group, edit layer_count))
   }
 
   pieces
 }
 
-fn layer_pieces(design: Design, layer: Layer, group: Group, edit layer_count: Int) -> List<Piece> {
+fn place_layer(
+  design: Design,
+  layer: Layer,
+  group: Group,
+  edit layer_count: Int,
+) -> List<Placement> {
   // Nothing inside a translucent layer is opaque, so nothing inside one counts as a cover.
   claim if succeeds {
     every piece in result { piece.opacity <= min(layer.opacity, group.opacity) }
   }
 
-  claim if succeeds { leaves(result) == group.outline_of(design, layer) }
+  claim if succeeds { placed_leaves(result) == group.outline_of(design, layer) }
 
   path = if group.path.is_empty() { copy layer.name } else { "{group.path}/{layer.name}" }
 
@@ -116,16 +148,16 @@ fn layer_pieces(design: Design, layer: Layer, group: Group, edit layer_count: In
 
   if not reach.encloses(to) { fail flaw(:scaled_too_far, layer, path) }
 
-  clip = group.clip
+  windows = group.windows
   opacity = combined(layer.opacity, group.opacity)
   match layer.shows {
-    :cover(color) => [Piece { layer: path, shows: :cover(color), to, clip, opacity }]
+    :cover(color) => [Placement { layer: path, shows: :cover(color), to, windows, opacity }]
     :source(name) => {
       source = design.sources.get(name) else fail flaw(:unknown_source, layer, path)
       crop = crop_within(layer.crop, source.width, source.height)
         else fail flaw(:crop_outside_content, layer, path)
 
-      [Piece { layer: path, shows: :source(Picture { name, crop }), to, clip, opacity }]
+      [Placement { layer: path, shows: :source(Picture { name, crop }), to, windows, opacity }]
     }
     :scene(name) => {
       scene = design.scenes.get(name) else fail flaw(:unknown_scene, layer, path)
@@ -139,11 +171,11 @@ fn layer_pieces(design: Design, layer: Layer, group: Group, edit layer_count: In
         path,
         scenes,
         scaling: Scaling { crop, to },
-        clip: clip.intersection(to),
+        windows: windows + [to],
         opacity,
       }
 
-      scene_pieces(design, scene, inner, edit layer_count)
+      place_scene(design, scene, inner, edit layer_count)
     }
   }
 }

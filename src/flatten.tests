@@ -11,7 +11,7 @@ fn with_camera(take layers: List<Layer>) -> Design {
   design
 }
 
-fn flat(design: Design) -> List<Piece> { pieces_of(design, View { scene: "main" }, screen) }
+fn flat(design: Design) -> List<Placement> { place(design, View { scene: "main" }, screen) }
 
 test "a nested scene is cropped, scaled and faded" {
   var design =
@@ -21,15 +21,17 @@ test "a nested scene is cropped, scaled and faded" {
     cover("lid", rect(961, 1, 2, 2)),
   ])
   [camera, lid] = flat(design) else panic("there are two pieces")
-  expect camera == Piece {
+  expect camera == Placement {
     layer: "desk/camera",
     shows: :source(Picture { name: "camera", crop: rect(0, 0, 1280, 720) }),
     to: rect(20, 150, 320, 180),
-    clip: rect(100, 100, 480, 270),
+    windows: [rect(100, 100, 480, 270)],
     opacity: 25,
   }
 
-  expect lid.layer == "desk/lid" and lid.painted() == rect(100, 100, 2, 2) and lid.opacity == 50
+  expect lid.layer == "desk/lid"
+    and lid.piece().painted() == rect(100, 100, 2, 2)
+    and lid.opacity == 50
 }
 
 test "a name that leads nowhere, or a crop past an edge, is a flaw" {
@@ -57,7 +59,7 @@ test "a crop past a scene's edge is a flaw, in a view or in a layer" {
   var design = with_camera([nest("desk", screen, crop: past)])
   add_scene(edit design, "desk", [])
   expect flat(design) fails Flaw { kind: :crop_outside_content, name: "desk", layer: "desk" }
-  expect pieces_of(design, View { scene: "desk", crop: past }, screen) fails Flaw {
+  expect place(design, View { scene: "desk", crop: past }, screen) fails Flaw {
     kind: :crop_outside_content,
     name: "desk",
     layer: "",
@@ -139,7 +141,7 @@ test "the pieces show what the nested scenes do" (outer: Strokes, middle: Stroke
   }
 
   window = rect(0, 0, 12, 12)
-  pieces = pieces_of(design, View { scene: "s0", crop: window }, window)
+  pieces = place(design, View { scene: "s0", crop: window }, window).map(each => each.piece())
   for (x, y) in pixels(window) {
     drawn = pieces
       .filter(piece => is_in(piece.to, x, y) and is_in(piece.clip, x, y))

@@ -1,21 +1,22 @@
 // How the pieces of one layout slide to those of another. This only proposes frames, and
 // safety.stet decides whether they may be shown.
 import ./design { Direction, Opacity }
-import ./flatten { Paint, Picture, Piece, leaves }
+import ./flatten { Paint, Picture, Piece, Placement, placed_leaves }
 import ./geometry { Rect }
 import ./outline
 
-// Where a piece is when the transition starts, and where it is when it ends.
-pub data Track { start: Piece, end: Piece }
+// Where a piece is when the transition starts, and where it is when it ends. It has the same path
+// at both, so it's in as many scenes.
+pub data Track { start: Placement, end: Placement } where start.windows.size == end.windows.size
 
 // It's opaque at both ends only if neither layout lets its layer be seen through.
-pub spec fn Track.is_true_to(self, from: [Piece], to: [Piece]) -> Bool {
+pub spec fn Track.is_true_to(self, from: [Placement], to: [Placement]) -> Bool {
   if @start.opacity == 100 and @end.opacity == 100 {
-    outline.is_solid_throughout(leaves(from), leaves(to), @end.leaf())
+    outline.is_solid_throughout(placed_leaves(from), placed_leaves(to), @end.leaf())
   }
 }
 
-spec fn are_true_to(groups: [List<Track>], from: [Piece], to: [Piece]) -> Bool {
+spec fn are_true_to(groups: [List<Track>], from: [Placement], to: [Placement]) -> Bool {
   every group in groups {
     every track in group { track.is_true_to(from, to) }
   }
@@ -26,7 +27,12 @@ spec fn are_true_to(groups: [List<Track>], from: [Piece], to: [Piece]) -> Bool {
 //
 // The tracks are stacked as in the new layout. A piece that leaves stays just above the moving
 // piece that it was above, so that a cover doesn't drop behind its panel.
-pub fn tracks(from: [Piece], to: [Piece], direction: Direction, screen: Rect) -> List<Track> {
+pub fn tracks(
+  from: [Placement],
+  to: [Placement],
+  direction: Direction,
+  screen: Rect,
+) -> List<Track> {
   claim every track in result { track.is_true_to(from, to) }
 
   (dx, dy) = (direction.dx * screen.width, direction.dy * screen.height)
@@ -61,7 +67,7 @@ pub fn tracks(from: [Piece], to: [Piece], direction: Direction, screen: Rect) ->
   groups.flat_map(each => each)
 }
 
-fn is_same_layer(a: Piece, b: Piece) -> Bool {
+fn is_same_layer(a: Placement, b: Placement) -> Bool {
   claim result == a.leaf().is_same_layer(b.leaf())
 
   a.layer == b.layer and match (a.shows, b.shows) {
@@ -72,8 +78,9 @@ fn is_same_layer(a: Piece, b: Piece) -> Bool {
 }
 
 // What was past the screen's edge doesn't come into view.
-fn shifted(piece: Piece, screen: Rect, dx: Int, dy: Int) -> Piece {
-  Piece { ..piece, to: piece.to.moved(dx, dy), clip: piece.clip.intersection(screen).moved(dx, dy) }
+fn shifted(piece: Placement, screen: Rect, dx: Int, dy: Int) -> Placement {
+  windows = ([screen] + piece.windows).map(window => window.moved(dx, dy))
+  Placement { ..piece, to: piece.to.moved(dx, dy), windows }
 }
 
 // A moment strictly between the two layouts.
@@ -91,16 +98,25 @@ pub fn Track.at(self, progress: Progress) -> Piece {
   }
 
   // A panel and its cover are rounded separately as they or their scene change size, which can put
-  // them a pixel apart. So that a cover which fits at both ends fits in between, it grows by one.
-  is_resized = not is_same_size(@start.to, @end.to) or not is_same_size(@start.clip, @end.clip)
-  spare = if shows is :cover(_) and is_resized { 1 } else { 0 }
-  Piece {
-    layer: @end.layer,
-    shows,
-    to: progress.rect(@start.to, @end.to, spare),
-    clip: progress.rect(@start.clip, @end.clip),
-    opacity: progress.number(@start.opacity, @end.opacity),
+  // them a pixel apart. To make up for that, the cover grows by one.
+  spare = if shows is :cover(_) and @is_resized() { 1 } else { 0 }
+  to = progress.rect(@start.to, @end.to, spare)
+  var clip = to
+  for depth, window in @start.windows {
+    clip = clip.intersection(progress.rect(window, @end.windows[depth]))
   }
+
+  opacity = progress.number(@start.opacity, @end.opacity)
+  Piece { layer: @end.layer, shows, to, clip, opacity }
+}
+
+// Whether the piece, or any scene around it, changes size.
+fn Track.is_resized(self) -> Bool {
+  for depth, window in @start.windows {
+    if not is_same_size(window, @end.windows[depth]) { return true }
+  }
+
+  not is_same_size(@start.to, @end.to)
 }
 
 fn is_same_size(a: Rect, b: Rect) -> Bool { a.width == b.width and a.height == b.height }
