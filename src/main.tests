@@ -692,6 +692,16 @@ test "whatever fails, a retried edit is made once" {
   })
 }
 
+test "a stranger who adds and dismisses Ann doesn't spoil her retry" {
+  with_server(() => {
+    (ann, bo) = (sign_up("ann"), sign_up("bo"))
+    first = add_camera(ann, 0)
+    expect bo.client.post(bo.at("helpers"), `{"name":"ann"}`).status() == 201
+    expect bo.client.delete(bo.at("helpers/{ann.id}")).status() == 204
+    expect add_camera(ann, 0).body == first.body
+  })
+}
+
 fn add_camera(person: Person, number: Int) -> Reply {
   client = person.client.with_header("idempotency-key", "key-{number}")
   client.put(person.at("draft/sources/camera-{number}"), camera)
