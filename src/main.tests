@@ -702,6 +702,62 @@ test "a stranger who adds and dismisses Ann doesn't spoil her retry" {
   })
 }
 
+// What can happen to Ann in someone else's studio.
+type Elsewhere = hired | dismissed | leaves | studio_deleted
+type Career = List<Elsewhere> where it.size <= 5
+
+// Sends one of each write whose reply is kept for a retry, always under the same keys.
+fn Person.keyed_writes(self) -> List<Text> {
+  writes: List<(Str, Text, Text)> = [
+    ("PUT", "draft/sources/camera", camera),
+    ("PUT", "draft/scenes/talk", scene([])),
+    ("PUT", "draft/layouts/talk", layout("talk")),
+    ("PUT", "draft/transitions/again", transition("talk", "talk")),
+    ("POST", "release", `{"revision":4}`),
+    ("DELETE", "release", ""),
+    ("POST", "helpers", `{"name":"bo"}`),
+    ("DELETE", "draft/transitions/again", ""),
+    ("DELETE", "draft/layouts/talk", ""),
+    ("DELETE", "draft/scenes/talk", ""),
+    ("DELETE", "draft/sources/camera", ""),
+  ]
+
+  List.filled_by(writes.size, i => {
+    (method, path, body) = writes[i]
+    reply = @client.with_header("idempotency-key", "{@studio}-{i}").call(method, @at(path), body)
+    "{reply.status()} {reply.body}"
+  })
+}
+
+test "a retry gets its first reply just while its sender is in that studio" (career: Career) {
+  set_time_limit(2m)
+  with_server(() => {
+    (ann, bo) = (sign_up("ann"), sign_up("bo"))
+    at_bos = Person { ..ann, studio: bo.studio }
+    expect bo.client.post(bo.at("helpers"), `{"name":"ann"}`).status() == 201
+    (her_own, as_helper) = (ann.keyed_writes(), at_bos.keyed_writes())
+    expect her_own.all(reply => reply.starts_with("20"))
+    expect as_helper.count(reply => reply.starts_with("200")) == 8
+
+    for event in career {
+      _ = match event {
+        :hired => bo.client.post(bo.at("helpers"), `{"name":"ann"}`)
+        :dismissed => bo.client.delete(bo.at("helpers/{ann.id}"))
+        :leaves => ann.client.delete(bo.at("helpers/{ann.id}"))
+        :studio_deleted => bo.client.delete("/me")
+      }
+
+      wait(1m)
+      expect ann.keyed_writes() == her_own
+      if at_bos.get("draft").status() == 200 {
+        expect at_bos.keyed_writes() == as_helper
+      } else {
+        expect at_bos.keyed_writes().all(reply => reply.starts_with("404"))
+      }
+    }
+  })
+}
+
 fn add_camera(person: Person, number: Int) -> Reply {
   client = person.client.with_header("idempotency-key", "key-{number}")
   client.put(person.at("draft/sources/camera-{number}"), camera)
