@@ -87,6 +87,7 @@ fn save(
   name: Name,
   change: Edit,
 ) -> Response {
+  // A retry skips the change, so this is also what keeps a dismissed helper from their old reply.
   seen = database.read(request, state => access.crew_for(state, caller, studio).draft(state))
   recheck = tasks.limit_waits(
     recheck_time,

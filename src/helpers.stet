@@ -73,7 +73,6 @@ fn remove(caller: SignedIn<Text>, request: Request, studio: Str, member: Str) ->
     access.crew_in_change(state, tx, studio).permit_removal_of(member)
     if not state.helpers.has((studio, member)) { fail error.not_found() }
     state.helpers.remove((studio, member))
-    tx.withhold_stored_responses(member)
     http.empty(204)
   })
 }
