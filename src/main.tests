@@ -219,6 +219,18 @@ test "a helper can leave, but can't add or remove another" {
   })
 }
 
+test "a studio has at most 100 helpers, and one who leaves makes room" {
+  with_server(() => {
+    ann = sign_up("ann")
+    helpers = List.filled_by(100, i => ann.add_helper("helper-{i}"))
+    _ = sign_up("bo")
+    expect ann.client.post(ann.at("helpers"), `{"name":"bo"}`).text_at("error") == "over_quota"
+    expect helpers[0].client.delete(ann.at("helpers/{helpers[0].id}")).status() == 204
+    expect ann.client.post(ann.at("helpers"), `{"name":"bo"}`).status() == 201
+    expect ann.get("helpers").int_at("helpers.size") == 100
+  })
+}
+
 test "a helper can't take a private mark off" {
   with_server(() => {
     ann = sign_up("ann")
