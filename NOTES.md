@@ -9,13 +9,29 @@ SPEC.md is a brief, so these were decided here. The owner may want another answe
   fail to load, and the service never sees it.
 - **What if a region is marked private while a release that shows it is live?** The release stays
   as it was checked, until the streamer replaces or withdraws it. Otherwise any helper could take
-  the stream off the air.
+  the stream off the air. Nothing warns of it, even if the streamer made the mark: once the draft
+  has a cover, its check says `safe` while the live frames still show the region. The check could
+  report on the release too, or the client could be refused those frames.
 - **May a helper take a private mark off?** No, not even their own. A release would then pass its
   check, and the streamer would have no warning.
+- **Should the streamer have to ask to take a mark off?** They don't. The later edit wins, so saving
+  an old copy of a source drops a mark that a helper has just added, with no warning. An edit could
+  name the revision that it was made from.
+- **May a helper take a readable mark off, or lower its `min_scale`?** Yes, and the captions can then
+  be covered in a release that passes. These marks could be kept as private ones are.
+- **May a helper add a source?** Yes, so they can draft an unmarked `desktop2`. It's safe only if the
+  client never maps that name to the desktop. Naming sources could be left to the streamer.
+- **What may one account cost?** Anyone may join, and there's no budget for checks or for retries.
+  - A grid of 80 covers over 48 copies of a source takes 27 seconds to check for one transition, and
+    half that for each fetch. Ten accounts that checked such drafts slowed another's release from
+    0.6 to 18 seconds, and its broadcast from 0.02 to 0.3.
+  - A reply of up to 1 MiB is kept for a day under its `Idempotency-Key`. With 56 edits of a draft
+    full of findings, one account filled half of a 128 MB server. Past half, nobody's replies of
+    over 2,000 bytes are kept.
 
 ## What must always hold
-1. The audience never sees a pixel of a private region: not in the wide edition or the vertical
-   one, and not for one frame of a transition.
+1. The audience never sees a pixel of a region that was private when I released: not in the wide
+   edition or the vertical one, and not for one frame of a transition.
 2. A layer that can be seen through never counts as a cover, however deeply it's nested.
 3. My captions stay whole and readable, in every layout and transition that has them.
 4. Nothing goes live until all of it has been checked as it is now, including every layout that
@@ -30,6 +46,8 @@ SPEC.md is a brief, so these were decided here. The owner may want another answe
 - An edit's `recheck` is null if it took over 2 seconds, or if another edit was saved meanwhile.
 - A finding lists at most 20 faults. The frame's preview has them all.
 - A check that takes over 2 minutes fails with 503 or 504, and releases nothing.
+- A retry under the same `Idempotency-Key` gets the first reply while its sender is in that studio,
+  whatever happens in others. If the reply wasn't kept, it gets 409 `already_done`.
 - A release replaces the whole of the last one. There's no history.
 - A helper may add or widen a private mark, but not resize or delete a source that has one. They may
   change readable areas freely.

@@ -139,7 +139,8 @@ fn place_layer(
   layer_count += 1
   if layer_count > max_layers { fail flaw(:too_many_layers, layer, path) }
 
-  // A cover grows to whole pixels, as a private region does, so that one which fits still does.
+  // A cover grows to whole pixels, as a private region does. One that fits exactly can still fall a
+  // pixel short, since the region is placed by its source's rounded edges.
   to = if layer.shows is :cover(_) {
     group.scaling.outward(layer.at)
   } else {
