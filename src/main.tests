@@ -497,6 +497,150 @@ test "a new private mark leaves the release on the air, and stops the next one" 
   })
 }
 
+fn mark(name: Str, at: Str, more: Str = "") -> Text { "\{\"name\":\"{name}\",\"area\":{at}{more}}" }
+
+fn desktop_with(private: [Text], width: Int = 1920, height: Int = 1080) -> Text {
+  "\{\"width\":{width},\"height\":{height},\"private\":[{private.join(",")}]}"
+}
+
+fn cap_with(readable: [Text]) -> Text {
+  "\{\"width\":1200,\"height\":100,\"readable\":[{readable.join(",")}]}"
+}
+
+// `desk` is cropped to a strip that starts at `x` for the vertical edition.
+fn strip_layout(wide: Str, x: Int) -> Text {
+  vertical = "\{\"scene\":\"desk\",\"crop\":{area(x, 0, 608, 1080)}}"
+  "\{\"wide\":\{\"scene\":\"{wide}\"},\"vertical\":{vertical}}"
+}
+
+const mail_mark = mark("mail", mail)
+const bank = area(1300, 400, 300, 300)
+
+// `sent` is what the client got for each of `editions` just after the release.
+data Show { ann: Person, bob: Person, client: TestClient, release: Text, sent: List<Text> }
+
+// In the order of findings.
+const editions: List<(Text, Text, Text)> = [
+  ("layout", "work", "wide"),
+  ("layout", "work", "vertical"),
+  ("layout", "west", "wide"),
+  ("layout", "west", "vertical"),
+  ("transition", "pan", "wide"),
+  ("transition", "pan", "vertical"),
+]
+
+fn fetch_editions(client: TestClient) -> List<Reply> {
+  editions.map(((kind, name, edition)) => client.get("/broadcast/{kind}s/{name}/{edition}"))
+}
+
+// Ann releases two layouts of her desk, and a pan between them, at revision 7. Bob is her helper.
+fn start_show() -> Show {
+  ann = sign_up("ann")
+  screen = layer("screen", "source", "desktop", whole)
+  for (path, body) in [
+    ("sources/desktop", desktop_with([mail_mark])),
+    ("sources/cap", cap_with([mark("line", area(0, 0, 1200, 100))])),
+    ("scenes/desk", scene([screen, layer("lid", "cover", "#000000", mail)])),
+    ("scenes/card", scene([layer("fill", "cover", "#000000", whole)])),
+    ("layouts/work", strip_layout("desk", 656)),
+    ("layouts/west", strip_layout("card", 0)),
+    ("transitions/pan", `{"from":"work","to":"west","direction":"left","steps":10}`),
+  ] {
+    expect ann.draft(path, body).status() == 200
+  }
+
+  release = ann.release(7).text_at("release")
+  client = broadcaster(ann.new_key())
+  sent = fetch_editions(client)
+  expect sent.all(reply => reply.status() == 200)
+  Show { ann, bob: ann.add_helper("bob"), client, release, sent: sent.map(reply => reply.body) }
+}
+
+fn Show.bob_marks(self, name: Str, at: Str) {
+  expect @bob.draft("sources/desktop", desktop_with([mail_mark, mark(name, at)])).status() == 200
+}
+
+const unsafe_reply =
+  `{"error":"unsafe","message":"This no longer passes the check. Release it again."}`
+
+// Just these editions, such as "work wide", are listed and refused. The rest are as they were.
+fn Show.expect_withheld(self, wanted: [Text]) {
+  var listed = List<Text>()
+  for i, reply in fetch_editions(@client) {
+    (kind, name, edition) = editions[i]
+    if wanted.has("{name} {edition}") {
+      expect reply.status() == 409 and reply.body == unsafe_reply
+      listed.push("\{\"of\":\{\"{kind}\":\"{name}\"},\"edition\":\"{edition}\"}")
+    } else {
+      expect reply.body == @sent[i]
+    }
+  }
+
+  summary = @client.get("/broadcast")
+  expect listed.size == wanted.size and summary.json_at("withheld") == "[{listed.join(",")}]"
+  expect summary.text_at("release") == @release and @bob.get("release").body == summary.body
+}
+
+test "a new private mark withholds what shows it, until a cover for it is released" {
+  with_server(() => {
+    show = start_show()
+    show.bob_marks("bank", bank)
+    show.expect_withheld(["work wide", "pan wide"])
+
+    covered = scene([
+      layer("screen", "source", "desktop", whole),
+      layer("lid", "cover", "#000000", mail),
+      layer("safe", "cover", "#000000", bank),
+    ])
+
+    expect show.bob.draft("scenes/desk", covered).status() == 200
+    show.expect_withheld(["work wide", "pan wide"])
+    kill()
+    start([])
+    show.expect_withheld(["work wide", "pan wide"])
+
+    released = show.ann.release(9)
+    expect released.json_at("withheld") == "[]"
+    expect show.client.get("/broadcast").body == released.body
+    expect fetch_editions(show.client).all(reply => reply.status() == 200)
+  })
+}
+
+test "a new private mark that only a pan crosses withholds the pan" {
+  with_server(() => {
+    show = start_show()
+    show.bob_marks("pin", area(620, 500, 20, 20))
+    show.expect_withheld(["work wide", "pan wide", "pan vertical"])
+  })
+}
+
+test "a new mark withholds nothing if it's under a released cover, or is a readable one" {
+  with_server(() => {
+    show = start_show()
+    show.bob_marks("code", area(1600, 50, 100, 100))
+    show.expect_withheld([])
+
+    hidden = ",\"readable\":[{mark("clock", mail)}],\"private\""
+    desktop = desktop_with([mail_mark]).replace(`,"private"`, hidden)
+    expect show.bob.draft("sources/desktop", desktop).int_at("recheck.findings.size") > 0
+    show.expect_withheld([])
+  })
+}
+
+test "the marks of a resized source are scaled to the size that was released" {
+  with_server(() => {
+    show = start_show()
+    large_mail = mark("mail", area(3000, 0, 840, 600))
+    doubled = desktop_with([large_mail], 3840, 2160)
+    expect show.ann.draft("sources/desktop?unmark=true", doubled).status() == 200
+    show.expect_withheld([])
+
+    with_bank = desktop_with([large_mail, mark("bank", area(2600, 800, 600, 600))], 3840, 2160)
+    expect show.bob.draft("sources/desktop", with_bank).status() == 200
+    show.expect_withheld(["work wide", "pan wide"])
+  })
+}
+
 test "a helper's edit that races a new private mark never takes it off" {
   with_server(() => {
     ann = sign_up("ann")
