@@ -1,11 +1,13 @@
 // These tests run the real server on a simulated network, disk and clock.
-import json
+import json { Json }
 import tasks
 import server/access_test { Customer }
 import server/request_search
 import server/scenarios { Reply, TestClient, anonymous, as_user, day, kill, start, wait }
 import server/two_worlds
+import ./flatten { Picture, Piece }
 import ./geometry { Rect }
+import ./grid { is_in }
 
 with scenarios
 
@@ -638,6 +640,109 @@ test "the marks of a resized source are scaled to the size that was released" {
     with_bank = desktop_with([large_mail, mark("bank", area(2600, 800, 600, 600))], 3840, 2160)
     expect show.bob.draft("sources/desktop", with_bank).status() == 200
     show.expect_withheld(["work wide", "pan wide"])
+  })
+}
+
+// The released desktop's edges: of the two vertical strips, and of the lid.
+table Edge   | x: Int {
+  west_end   | 608
+  work_start | 656
+  work_end   | 1264
+  lid_start  | 1500
+  lid_middle | 1700
+}
+
+table Monitor | width: Int | height: Int {
+  released    | 1920       | 1080
+  doubled     | 3840       | 2160
+  small       | 640        | 360
+  odd         | 1001       | 777
+}
+
+type Nudge = Int where -3 <= it <= 1
+type Side = Int where 1 <= it <= 3
+
+// A small private mark, near where an edge meets the bottom of the lid.
+data Spot { edge: Edge, dx: Nudge, dy: Nudge, width: Side, height: Side }
+
+fn Spot.on(self, monitor: Monitor) -> Rect {
+  (x, y) = (@edge.x * monitor.width / 1920, 300 * monitor.height / 1080)
+  Rect { x: x + @dx, y: y + @dy, width: @width, height: @height }
+}
+
+// Cuts a line in `n` and in `m`, and returns which of the `m` touch the `n`'s `first` to `end`.
+fn touched(first: Int, end: Int, n: Int, m: Int) -> List<Int> {
+  List.filled_by(m, j => j).filter(j => first * m < (j + 1) * n and j * n < end * m)
+}
+
+// The pixels along one axis of the screen that a piece draws from these pixels of its source.
+fn drawn_from(marked: [Int], crop: (Int, Int), to: (Int, Int)) -> List<Int> {
+  shown = marked.map(at => at - crop.0).filter(at => 0 <= at < crop.1)
+  shown.flat_map(at => touched(at, at + 1, crop.1, to.1)).map(at => at + to.0)
+}
+
+data Sent is Json { frames: List<List<Piece>> }
+
+// Paints the frames that a client was sent, and looks for a pixel of this area of the desktop.
+fn Sent.shows(self, marked: Rect, monitor: Monitor) -> Bool {
+  across = touched(marked.x, marked.x + marked.width, monitor.width, 1920)
+  down = touched(marked.y, marked.y + marked.height, monitor.height, 1080)
+  for pieces in @frames {
+    for index, piece in pieces {
+      :source(Picture { crop, .. }) = piece.shows else continue
+      covers = pieces[index + 1..].filter(each => each.shows is :cover(_) and each.opacity == 100)
+      rows = drawn_from(down, (crop.y, crop.height), (piece.to.y, piece.to.height))
+      for x in drawn_from(across, (crop.x, crop.width), (piece.to.x, piece.to.width)) {
+        for y in rows {
+          if is_in(piece.clip, x, y) and not covers.any(each => is_in(each.clip, x, y)) {
+            return true
+          }
+        }
+      }
+    }
+  }
+
+  false
+}
+
+type Marking = bob_adds(Spot) | ann_replaces(Monitor, Spot?) | ann_deletes | bob_covers_all | crash
+type Markings = List<Marking> where it.size <= 6
+
+test "an edition is withheld just while its frames show what's private now" (steps: Markings) {
+  set_time_limit(2m)
+  with_server(() => {
+    show = start_show()
+    sent = show.sent.map(body => json.decode<Sent>(body))
+    path = "sources/desktop?unmark=true"
+    var monitor = Monitor.released, spots = List<Spot>()
+    for step in [Marking.ann_deletes] + steps {
+      if step is :ann_replaces(other, _) { monitor = other }
+      if step is :ann_replaces(_, _) | :ann_deletes { spots.clear() }
+      if step is :bob_adds(spot) | :ann_replaces(_, some(spot)) { spots.push(spot) }
+
+      private = spots.map(spot => mark("spot", json.encode(spot.on(monitor))))
+      desktop = desktop_with(private, monitor.width, monitor.height)
+      match step {
+        :bob_adds(_) => expect show.bob.draft("sources/desktop", desktop).status() == 200
+        :ann_replaces(_, _) => expect show.ann.draft(path, desktop).status() == 200
+        :ann_deletes => _ = show.ann.client.delete(show.ann.at("draft/{path}"))
+        :bob_covers_all =>
+          _ = show.bob.draft("scenes/desk", scene([layer("all", "cover", "#000000", whole)]))
+        :crash => {
+          kill()
+          start([])
+        }
+      }
+
+      var exposing = List<Text>()
+      for i, (_, name, edition) in editions {
+        if spots.any(spot => sent[i].shows(spot.on(monitor), monitor)) {
+          exposing.push("{name} {edition}")
+        }
+      }
+
+      show.expect_withheld(exposing)
+    }
   })
 }
 
