@@ -7,11 +7,6 @@ SPEC.md is a brief, so these were decided here. The owner may want another answe
   could stay visible and no cover could slip, and there would be nothing to check.
 - **What may be a cover?** Only a solid color. A picture or a video may have see-through pixels, or
   fail to load, and the service never sees it.
-- **What if a region is marked private while a release that shows it is live?** The release stays
-  as it was checked, until the streamer replaces or withdraws it. Otherwise any helper could take
-  the stream off the air. Nothing warns of it, even if the streamer made the mark: once the draft
-  has a cover, its check says `safe` while the live frames still show the region. The check could
-  report on the release too, or the client could be refused those frames.
 - **May a helper take a private mark off?** No, not even their own. A release would then pass its
   check, and the streamer would have no warning.
 - **Should the streamer have to ask to take a mark off?** They don't. The later edit wins, so saving
@@ -30,14 +25,16 @@ SPEC.md is a brief, so these were decided here. The owner may want another answe
     over 2,000 bytes are kept.
 
 ## What must always hold
-1. The audience never sees a pixel of a region that was private when I released: not in the wide
-   edition or the vertical one, and not for one frame of a transition.
+1. The audience never sees a pixel of a private region: not in the wide edition or the vertical
+   one, and not for one frame of a transition. My client is never sent a frame that exposes a pixel
+   which is marked private now, or was when I released.
 2. A layer that can be seen through never counts as a cover, however deeply it's nested.
 3. My captions stay whole and readable, in every layout and transition that has them.
 4. Nothing goes live until all of it has been checked as it is now, including every layout that
    contains a scene that changed.
 5. Only I release, and what goes live is the draft that I named.
-6. My broadcasting client gets only what I released, and never a draft.
+6. My broadcasting client never gets a frame that I didn't release. What's withheld is all that it
+   learns of the draft.
 7. Only my helpers and I can see or change my draft, and only I can take a private mark off.
 
 ## Other rules
@@ -48,6 +45,9 @@ SPEC.md is a brief, so these were decided here. The owner may want another answe
 - A check that takes over 2 minutes fails with 503 or 504, and releases nothing.
 - A retry under the same `Idempotency-Key` gets the first reply while its sender is in that studio,
   whatever happens in others. If the reply wasn't kept, it gets 409 `already_done`.
+- A fetch starts again if a mark is added while its frames are being worked out.
+- A stored release that a later version of this program finds unsafe by its own marks gets 409
+  `unsafe` too, but `withheld` lists only what the draft's new marks hold back.
 - A release replaces the whole of the last one. There's no history.
 - A helper may add or widen a private mark, but not resize or delete a source that has one. They may
   change readable areas freely.

@@ -6,6 +6,8 @@ import server/http { SignedIn }
 import server/members { Members }
 import server/private_rows { Private, Reader }
 import server/saved_state { Tx }
+import ./design { Design }
+import ./live { Live }
 import ./marks
 import ./state { Draft, Release, State }
 
@@ -55,7 +57,7 @@ pub fn Crew.permit_removal_of(self, helper: Str) {
 // A studio starts with an empty draft, which isn't stored.
 pub fn Crew.draft(self, state: State) -> Draft {
   row = state.drafts.get(@reader.owner) else return Draft {}
-  row.read(@reader) else panic("a row is private to its own studio")
+  opened(row, @reader)
 }
 
 pub fn Crew.save_draft(self, edit state: State, take draft: Draft) {
@@ -63,20 +65,51 @@ pub fn Crew.save_draft(self, edit state: State, take draft: Draft) {
   state.drafts.put(@reader.owner, Private(@reader.owner, draft))
 }
 
-pub fn Crew.release(self, state: State) -> Release? { read_release(state, @reader) }
+pub fn Crew.live(self, state: State) -> Live? { read_live(state, @reader) }
 
-// A broadcasting client isn't crew. It gets its studio's release, and no way to read anything else.
-pub fn release_for_key(state: State, members: Members, caller: SignedIn<Text>) -> Release? {
-  claim identical(
-    result,
-    if api_keys.team_of(members, caller) is some(studio) { state.release_of(studio) } else { none },
-  )
+// A broadcasting client isn't crew. It gets what its studio has on the air, and no way to read
+// anything else.
+pub fn live_for_key(state: State, members: Members, caller: SignedIn<Text>) -> Live? {
+  claim if api_keys.team_of(members, caller) is some(studio) {
+    is_live_in(state, studio, result)
+  } else {
+    result is none
+  }
 
   studio = try api_keys.team_of(members, caller)
-  read_release(state, private_rows.read_as(studio))
+  read_live(state, private_rows.read_as(studio))
 }
 
-fn read_release(state: State, reader: Reader) -> Release? {
-  row = try state.releases.get(reader.owner)
+spec fn is_live_in(state: State, studio: Str, found: Live?) -> Bool {
+  live = found else return state.release_of(studio) is none
+  identical(some(live.release), state.release_of(studio))
+    and live.heeds(state.draft_of(studio).design)
+}
+
+// Every fetch comes here, so the draft is read where it is, and isn't copied.
+fn read_live(state: State, reader: Reader) -> Live? {
+  claim is_live_in(state, reader.owner, result)
+
+  state.releases.read(reader.owner, row => {
+    release = opened(row, reader)
+    state.drafts.read(reader.owner, draft => Live(release, opened(draft, reader).design))
+      else Live(release, Design {})
+  })
+}
+
+// Whether the marks in the key's studio are still those that `live` was read with. That's more than
+// a key may learn, so it only decides whether a fetch starts again.
+pub fn is_up_to_date(state: State, members: Members, caller: SignedIn<Text>, live: Live) -> Bool {
+  claim if result {
+    api_keys.team_of(members, caller) is some(studio) and live.heeds(state.draft_of(studio).design)
+  }
+
+  studio = api_keys.team_of(members, caller) else return false
+  reader = private_rows.read_as(studio)
+  state.drafts.read(studio, draft => live.is_up_to_date(opened(draft, reader).design))
+    else live.is_up_to_date(Design {})
+}
+
+fn opened<T>(row: Private<T>, reader: Reader) -> read T {
   row.read(reader) else panic("a row is private to its own studio")
 }

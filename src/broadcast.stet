@@ -1,4 +1,4 @@
-// The only routes that a broadcasting client's key can use. They read nothing but the release.
+// The only routes that a broadcasting client's key can use. They read nothing but what's live.
 import error
 import json { Json }
 import server/http { Request, Response, SignedIn }
@@ -9,9 +9,10 @@ import ./design { Design, Name }
 import ./film { Cue, Edition }
 import ./flatten { Piece, leaves }
 import ./geometry
+import ./live { Live }
 import ./outline { has_source }
 import ./releases { Summary }
-import ./state { database, Release }
+import ./state { database }
 
 pub fn add_routes(edit router: http.Router<Text>) {
   claim never uses access.Crew.draft
@@ -23,12 +24,15 @@ pub fn add_routes(edit router: http.Router<Text>) {
   })
 }
 
-fn live_for(caller: SignedIn<Text>) -> Release {
-  access.release_for_key(database.state(), database.members(), caller)
+fn live_for(caller: SignedIn<Text>) -> Live {
+  access.live_for_key(database.state(), database.members(), caller)
     else fail error.new(404, "Nothing is released.", code: "off_air")
 }
 
-fn show_release(caller: SignedIn<Text>) -> Summary { releases.summary(live_for(caller)) }
+fn show_release(caller: SignedIn<Text>, request: Request) -> Summary {
+  live = live_for(caller)
+  releases.summary(live.release, live.withheld(request))
+}
 
 fn show_layout(caller: SignedIn<Text>, request: Request, name: Name, edition: Edition) -> Response {
   show(caller, request, :layout(name), edition)
@@ -44,18 +48,34 @@ fn show_transition(
 }
 
 fn show(caller: SignedIn<Text>, request: Request, cue: Cue, edition: Edition) -> Response {
+  // The reply is made from what was live, and the marks were looked at again after it was made.
   claim if succeeds {
-    any live_for(_) returned live {
-      identical(result, http.json_of(200, playback(live, cue, edition)))
-    }
+    last live_for(_) returned live
+      and last reply_for(used, _, asked, side) returned reply
+      and last access.is_up_to_date(_, _, _, checked) returned true
+      and identical((used, checked), (live, live))
+      and (asked, side) == (cue, edition)
+      and identical(result, reply)
   }
 
-  live = live_for(caller)
-  reply = request.compute(() => http.json_of(200, playback(live, cue, edition)))
+  claim if succeeds {
+    after reply_for(_, _, _, _) returned _ { access.is_up_to_date called }
+  }
 
-  // Without this step, only a long search finds the proof.
-  prove identical(reply, http.json_of(200, playback(live, cue, edition)))
-  reply
+  // Working out the frames can take seconds, and a mark that's added meanwhile counts too.
+  loop {
+    live = live_for(caller)
+    reply = reply_for(live, request, cue, edition)
+    if access.is_up_to_date(database.state(), database.members(), caller, live) { return reply }
+  }
+}
+
+fn reply_for(live: Live, request: Request, cue: Cue, edition: Edition) -> Response {
+  claim if succeeds {
+    identical(result, http.json_of(200, playback(live, cue, edition)))
+  }
+
+  request.compute(() => http.json_of(200, playback(live, cue, edition)))
 }
 
 data Dimensions { width: Int, height: Int }
@@ -77,20 +97,22 @@ spec fn has_sizes(sizes: Map<Name, Dimensions>, design: Design, pieces: [Piece])
   }
 }
 
-// A release stores its design and not its frames. A later version of this program might work them
-// out differently, so they're checked again on the way out.
-fn playback(live: Release, cue: Cue, edition: Edition) -> Playback {
+fn playback(live: Live, cue: Cue, edition: Edition) -> Playback {
   claim if succeeds {
-    cue.is_in(live.design)
-      and film.frames(live.design, cue, edition) returns frames
-      and audit.is_safe_film(live.design, cue, edition, frames)
+    cue.is_in(live.release.design)
+      and film.frames(live.release.design, cue, edition) returns frames
+      and audit.is_safe_film(live.release.design, cue, edition, frames)
       and result.frames == frames.map(frame => frame.pieces)
   }
 
   claim if succeeds {
-    result.release == live.id
+    every pieces in result.frames { live.hides_private(pieces) }
+  }
+
+  claim if succeeds {
+    result.release == live.release.id
       and film.is_screen_of(edition, geometry.of_size(result.screen.width, result.screen.height))
-      and every pieces in result.frames { has_sizes(result.sources, live.design, pieces) }
+      and every pieces in result.frames { has_sizes(result.sources, live.release.design, pieces) }
   }
 
   // The client learns of no source that the frames don't draw.
@@ -100,18 +122,15 @@ fn playback(live: Release, cue: Cue, edition: Edition) -> Playback {
     }
   }
 
-  if not cue.is_in(live.design) { fail error.not_found() }
-  :safe(frames) = audit.examine(live.design, cue, edition)
-    else fail error.conflict("This no longer passes the check. Release it again.", code: "unsafe")
-
+  frames = live.frames(cue, edition)
   var sources = Map<Name, Dimensions>()
   for frame in frames {
     for name in film.source_names(frame.pieces) {
-      source = live.design.sources[name]
+      source = live.release.design.sources[name]
       sources[name] = Dimensions { width: source.width, height: source.height }
     }
   }
 
   screen = Dimensions { width: edition.width, height: edition.height }
-  Playback { release: live.id, screen, sources, frames: frames.map(frame => frame.pieces) }
+  Playback { release: live.release.id, screen, sources, frames: frames.map(frame => frame.pieces) }
 }

@@ -139,6 +139,10 @@ pub spec fn Scaling.draws(self, u: Int, v: Int, x: Int, y: Int) -> Bool {
     and spans_overlap(v - @crop.y, @crop.height, y - @to.y, @to.height)
 }
 
+pub spec fn Scaling.draws_from(self, region: Rect, x: Int, y: Int) -> Bool {
+  any u: Int, v: Int { region.has(u, v) and @draws(u, v, x, y) }
+}
+
 // Whether part `i` of a line that's cut in `n` overlaps part `j` of the same line cut in `m`.
 spec fn spans_overlap(i: Int, n: Int, j: Int, m: Int) -> Bool {
   i * m < (j + 1) * n and j * n < (i + 1) * m
@@ -173,6 +177,10 @@ pub fn Scaling.footprint(self, region: Rect) -> Rect {
     if region.has(u, v) and @draws(u, v, x, y) { result.has(x, y) }
   }
 
+  claim every x: Int, y: Int {
+    if result.has(x, y) { @draws_from(region, x, y) }
+  }
+
   shown = region.intersection(@crop)
   if shown.is_empty() or @to.is_empty() { return of_size(0, 0) }
   landed = @outward(shown)
@@ -197,6 +205,16 @@ pub fn Scaling.footprint(self, region: Rect) -> Rect {
     )
   }
 
+  prove every x: Int, y: Int {
+    if landed.has(x, y) { @draws_from(region, x, y) }
+  } by {
+    spec u = @crop.x
+      + origin(shown.x - @crop.x, shown.right() - @crop.x, @crop.width, x - @to.x, @to.width)
+    spec v = @crop.y
+      + origin(shown.y - @crop.y, shown.bottom() - @crop.y, @crop.height, y - @to.y, @to.height)
+    prove region.has(u, v) and @draws(u, v, x, y)
+  }
+
   landed
 }
 
@@ -204,4 +222,15 @@ pub fn Scaling.footprint(self, region: Rect) -> Rect {
 proof fn lands_between(first: Int, end: Int, i: Int, n: Int, j: Int, m: Int) {
   require n > 0, m > 0, first <= i < end, spans_overlap(i, n, j, m)
   claim (first * m).floor_div(n) <= j < (end * m).ceil_div(n)
+}
+
+// The other way round: this is one of those parts that `j` overlaps, if it lies between those
+// edges.
+spec fn origin(first: Int, end: Int, n: Int, j: Int, m: Int) -> Int {
+  require m > 0, 0 <= first < end <= n
+  claim if (first * m).floor_div(n) <= j < (end * m).ceil_div(n) {
+    first <= result < end and 0 <= j < m and spans_overlap(result, n, j, m)
+  }
+
+  max(first, (j * n).floor_div(m))
 }

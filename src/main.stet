@@ -25,7 +25,8 @@ import ./state { database }
 claim never uses private_rows.read_as except [
   access.crew_for,
   access.crew_in_change,
-  access.release_for_key,
+  access.live_for_key,
+  access.is_up_to_date,
   state.State.rules,
 ]
 

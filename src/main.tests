@@ -483,7 +483,7 @@ test "the broadcasting client gets what was released, whatever the draft says no
   })
 }
 
-test "a new private mark leaves the release on the air, and stops the next one" {
+test "a wider private mark withholds what shows it, and stops the next release" {
   with_server(() => {
     ann = sign_up("ann")
     hal = ann.add_helper("hal")
@@ -495,7 +495,7 @@ test "a new private mark leaves the release on the air, and stops the next one" 
     expect hal.draft("sources/desktop", wider).int_at("revision") == 9
     expect ann.release(8).status() == 409
     expect ann.release(9).text_at("findings.0.faults.0.kind") == "exposed"
-    expect live.status() == 200 and client.get("/broadcast/layouts/work/wide").body == live.body
+    expect live.status() == 200 and client.get("/broadcast/layouts/work/wide").status() == 409
   })
 }
 
@@ -640,6 +640,25 @@ test "the marks of a resized source are scaled to the size that was released" {
     with_bank = desktop_with([large_mail, mark("bank", area(2600, 800, 600, 600))], 3840, 2160)
     expect show.bob.draft("sources/desktop", with_bank).status() == 200
     show.expect_withheld(["work wide", "pan wide"])
+  })
+}
+
+test "a mark that races a release and a fetch protects whichever release is live" {
+  with_server(() => {
+    show = start_show()
+    with_bank = desktop_with([mail_mark, mark("bank", bank)])
+    replies = simulate(only: [], () => tasks.map_index(4, i => match i {
+      0 => show.ann.release(7)
+      1 => show.bob.draft("sources/desktop", with_bank)
+      2 => show.client.get("/broadcast/layouts/work/vertical")
+      else => show.client.get("/broadcast/layouts/work/wide")
+    }))
+
+    expect replies[1].status() == 200 and replies[2].status() == 200
+    expect replies[3].status() == 200 or replies[3].body == unsafe_reply
+    release = if replies[0].status() == 201 { replies[0].text_at("release") } else { show.release }
+    sent = show.sent.map(body => body.replace(show.release, release))
+    Show { ..show, release, sent }.expect_withheld(["work wide", "pan wide"])
   })
 }
 
@@ -1139,6 +1158,21 @@ test "Ann's own client, and a helper she dismissed, can't tell that her draft ha
     _ = ann.draft("layouts/new", layout("work"))
     expect ann.client.delete(ann.at("draft/layouts/chat")).int_at("revision") == 11
     expect outsiders.map(outsider => outsider.pry()) == before
+  })
+}
+
+test "Ann's client can't tell apart marks that withhold the same editions" {
+  with_server(() => {
+    show = start_show()
+    client = Person { ..show.ann, client: show.client }
+    unmarked = client.pry()
+    show.bob_marks("code", area(1600, 50, 100, 100))
+    expect client.pry() == unmarked
+
+    show.bob_marks("bank", area(1300, 0, 400, 700))
+    marked = client.pry()
+    show.bob_marks("wallet", area(1270, 0, 650, 1080))
+    expect marked != unmarked and client.pry() == marked
   })
 }
 

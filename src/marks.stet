@@ -1,8 +1,8 @@
-// Whether an edit leaves everything private that was.
-import ./design { Design, Source }
-import ./geometry { Rect }
+// How one design's marks compare with an earlier one's.
+import ./design { Design, Name, Source }
+import ./geometry { Rect, Scaling, any_has }
 
-spec fn is_private(source: Source, x: Int, y: Int) -> Bool {
+pub spec fn is_private(source: Source, x: Int, y: Int) -> Bool {
   any region in source.private { region.area.has(x, y) }
 }
 
@@ -31,4 +31,74 @@ fn keeps_marks(before: Source, after: Source) -> Bool {
   before.width == after.width
     and before.height == after.height
     and before.private.all(region => geometry.is_under(region.area, marked))
+}
+
+// The draft's source is stretched to the size that was released, and any part of a private pixel
+// lands on this one.
+spec fn is_private_now(released: Source, draft: Source, u: Int, v: Int) -> Bool {
+  scaling = Scaling {
+    crop: Rect { x: 0, y: 0, width: draft.width, height: draft.height },
+    to: Rect { x: 0, y: 0, width: released.width, height: released.height },
+  }
+
+  any p: Int, q: Int { is_private(draft, p, q) and scaling.draws(p, q, u, v) }
+}
+
+// This pixel of a released source was private when it was released, or is in the draft now.
+pub spec fn is_private_in_either(
+  released: Design,
+  draft: Design,
+  name: Name,
+  u: Int,
+  v: Int,
+) -> Bool {
+  source = released.sources.get(name) else return false
+  is_private(source, u, v)
+    or (draft.sources.get(name) is some(now) and is_private_now(source, now, u, v))
+}
+
+// The draft's private areas that have a pixel which the release's don't, at the released sizes.
+pub fn added_since(released: Design, draft: Design) -> Map<Name, List<Rect>> {
+  claim every name: Name, u: Int, v: Int {
+    if is_private_in_either(released, draft, name, u, v) {
+      (released.sources.get(name) is some(source) and is_private(source, u, v))
+        or (result.get(name) is some(areas) and any_has(areas, u, v))
+    }
+  }
+
+  claim every name, areas in result {
+    every u: Int, v: Int {
+      if any_has(areas, u, v) { is_private_in_either(released, draft, name, u, v) }
+    }
+  }
+
+  var added = Map<Name, List<Rect>>()
+  for name, source in released.sources {
+    areas = added_areas(source, draft.sources.get(name) else continue)
+    if not areas.is_empty() { added[name] = areas }
+  }
+
+  added
+}
+
+fn added_areas(released: Source, draft: Source) -> List<Rect> {
+  claim every u: Int, v: Int {
+    if is_private_now(released, draft, u, v) { is_private(released, u, v) or any_has(result, u, v) }
+  }
+
+  claim every u: Int, v: Int {
+    if any_has(result, u, v) { is_private_now(released, draft, u, v) }
+  }
+
+  // This is the usual case, and every fetch asks it of every source.
+  if draft == released { return [] }
+
+  scaling = Scaling {
+    crop: geometry.of_size(draft.width, draft.height),
+    to: geometry.of_size(released.width, released.height),
+  }
+
+  marked: List<Rect> = released.private.map(region => region.area)
+  scaled = draft.private.map(region => scaling.footprint(region.area))
+  scaled.filter(area => not geometry.is_under(area, marked))
 }

@@ -1,16 +1,20 @@
 // Proves that an outsider learns nothing of a studio's draft or release, even from a refusal, and
-// that a broadcasting client learns nothing of any draft. Nothing calls this code.
+// that a broadcasting client learns nothing of a draft but what's withheld. Nothing calls this
+// code.
 import error
 import server/api_keys
 import server/http { SignedIn }
 import server/members { Members }
 import ./access
-import ./state { Draft, Release, State }
+import ./film { Cue, Edition }
+import ./live { Live }
+import ./safety { Frame }
+import ./state { Draft, State }
 
 // Each way in which a route that only reads can look inside a row. main.stet rules out others.
 pub type Look = draft(studio: Text) | release(studio: Text) | broadcast
 
-type Seen = draft(Draft) | release(Release?) | refused(error.Error)
+type Seen = draft(Draft) | live(Live?) | refused(error.Error)
 
 fn seen_by(caller: SignedIn<Text>, look: Look, state: State, members: Members) -> Seen {
   look_at(caller, look, state, members) catch refusal { :refused(refusal) }
@@ -19,8 +23,8 @@ fn seen_by(caller: SignedIn<Text>, look: Look, state: State, members: Members) -
 fn look_at(caller: SignedIn<Text>, look: Look, state: State, members: Members) -> Seen {
   match look {
     :draft(studio) => :draft(access.crew_for(state, caller, studio).draft(state))
-    :release(studio) => :release(access.crew_for(state, caller, studio).release(state))
-    :broadcast => :release(access.release_for_key(state, members, caller))
+    :release(studio) => :live(access.crew_for(state, caller, studio).live(state))
+    :broadcast => :live(access.live_for_key(state, members, caller))
   }
 }
 
@@ -44,10 +48,31 @@ pub proof fn outsiders_cannot_tell(
 }
 
 // `a` and `b` have the same releases, and may differ in every other way.
-pub proof fn clients_see_no_draft(a: State, b: State, members: Members, caller: SignedIn<Text>) {
+pub proof fn clients_see_the_same_release(
+  a: State,
+  b: State,
+  members: Members,
+  caller: SignedIn<Text>,
+) {
   require identical(a.releases, b.releases)
-  claim if seen_by(caller, :broadcast, a, members) returns in_a
-      and seen_by(caller, :broadcast, b, members) returns in_b {
+  claim if access.live_for_key(a, members, caller) returns in_a
+      and access.live_for_key(b, members, caller) returns in_b {
+    identical(in_a?.release, in_b?.release)
+  }
+}
+
+type Fetched = frames(List<Frame>) | refused(error.Error)
+
+fn fetched(live: Live, cue: Cue, edition: Edition) -> Fetched {
+  :frames(live.frames(cue, edition) catch refusal { return :refused(refusal) })
+}
+
+// Besides its release and what's withheld, a `Live` gives out only frames and refusals. They tell
+// nothing more of the draft.
+pub proof fn fetching_tells_only_what_is_withheld(a: Live, b: Live, cue: Cue, edition: Edition) {
+  require identical(a.release, b.release)
+  require a.is_withheld(cue, edition) == b.is_withheld(cue, edition)
+  claim if fetched(a, cue, edition) returns in_a and fetched(b, cue, edition) returns in_b {
     identical(in_a, in_b)
   }
 }

@@ -7,6 +7,7 @@ import server/verbs { Verbs }
 import ./access
 import ./audit { Finding, Verdict }
 import ./design { Design, Name, Transition }
+import ./live { Withheld }
 import ./state { database, Draft, Release, State }
 
 pub fn add_routes(edit router: http.Router<Text>) {
@@ -21,22 +22,26 @@ pub data Summary is Json {
   released_at: Moment,
   layouts: List<Name>,
   transitions: Map<Name, Transition>,
+  withheld: List<Withheld>,
 }
 
-pub fn summary(live: Release) -> Summary {
+pub fn summary(live: Release, withheld: [Withheld]) -> Summary {
   Summary {
     release: live.id,
     revision: live.revision,
     released_at: live.released_at,
     layouts: live.design.layouts.keys(),
     transitions: live.design.transitions,
+    withheld,
   }
 }
 
 fn show(caller: SignedIn<Text>, request: Request, studio: Str) -> Summary {
-  database.read(request, state => {
-    summary(error.found(access.crew_for(state, caller, studio).release(state)))
+  live = database.read(request, state => {
+    error.found(access.crew_for(state, caller, studio).live(state))
   })
+
+  summary(live.release, live.withheld(request))
 }
 
 // `revision` is the draft that the streamer looked at. `layouts` is all of them if it's left out.
@@ -61,7 +66,8 @@ fn release(caller: SignedIn<Text>, request: Request, studio: Str, wanted: Wanted
 
   database.write(request, caller, (state, tx) => {
     match publish(edit state, edit tx, studio, checked) {
-      :live(live) => Created(summary(live)).respond()
+      // It has all of the draft's marks, so nothing is withheld.
+      :live(live) => Created(summary(live, [])).respond()
       :refused(findings) => {
         refusal = Refusal { error: "unsafe", message: "Nothing was released.", findings }
         http.json(422, json.encode(refusal))

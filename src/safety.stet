@@ -55,6 +55,21 @@ pub spec fn hides_private(sources: Map<Name, Source>, pieces: [Piece]) -> Bool {
   every index in 0..pieces.size { piece_hides_private(sources, pieces, index) }
 }
 
+// No piece shows this pixel of the source.
+pub spec fn hides_pixel(pieces: [Piece], source: Name, u: Int, v: Int) -> Bool {
+  every index in 0..pieces.size {
+    if pieces[index].shows is :source(picture) and picture.name == source {
+      hides_region(pieces, index, picture, Rect { x: u, y: v, width: 1, height: 1 })
+    }
+  }
+}
+
+pub spec fn hides_areas(private: Map<Name, List<Rect>>, pieces: [Piece]) -> Bool {
+  every name: Name, u: Int, v: Int {
+    if private.get(name) is some(areas) and any_has(areas, u, v) { hides_pixel(pieces, name, u, v) }
+  }
+}
+
 // The piece draws all of the caption on the screen, opaque and large enough, and nothing at all is
 // drawn over it.
 spec fn shows_caption(frame: Frame, index: Int, source: Name, caption: Caption) -> Bool {
@@ -129,6 +144,12 @@ fn covers_above(pieces: [Piece], index: Size) -> List<Rect> {
   covers
 }
 
+// Where the piece draws this area of its source with none of the covers over it.
+fn bare_parts(piece: Piece, picture: Picture, area: Rect, covers: [Rect]) -> List<Rect> {
+  drawn = Scaling { crop: picture.crop, to: piece.to }.footprint(area)
+  geometry.uncovered(drawn.intersection(piece.clip), covers)
+}
+
 fn leaks(sources: Map<Name, Source>, pieces: [Piece], index: Size) -> List<Fault> {
   require index < pieces.size
   claim if result.is_empty() { piece_hides_private(sources, pieces, index) }
@@ -145,8 +166,7 @@ fn leaks(sources: Map<Name, Source>, pieces: [Piece], index: Size) -> List<Fault
       every earlier in source.private[..done] { hides_region(pieces, index, picture, earlier.area) }
     }
 
-    drawn = Scaling { crop: picture.crop, to: piece.to }.footprint(region.area)
-    if geometry.bounds(geometry.uncovered(drawn.intersection(piece.clip), covers)) is some(at) {
+    if geometry.bounds(bare_parts(piece, picture, region.area, covers)) is some(at) {
       found.push(Fault {
         kind: :exposed,
         source: picture.name,
@@ -158,6 +178,38 @@ fn leaks(sources: Map<Name, Source>, pieces: [Piece], index: Size) -> List<Fault
   }
 
   found
+}
+
+// Whether any pixel of these areas can be seen. They're listed by source.
+pub fn exposes(private: Map<Name, List<Rect>>, pieces: [Piece]) -> Bool {
+  claim result == not hides_areas(private, pieces)
+
+  for index in 0..pieces.size {
+    if piece_exposes(private, pieces, index) { return true }
+  }
+
+  false
+}
+
+fn piece_exposes(private: Map<Name, List<Rect>>, pieces: [Piece], index: Size) -> Bool {
+  require index < pieces.size
+  claim result
+    == (pieces[index].shows is :source(picture)
+      and private.get(picture.name) is some(areas)
+      and any area in areas { not hides_region(pieces, index, picture, area) })
+
+  :source(picture) = pieces[index].shows else return false
+  areas = private.get(picture.name) else return false
+  covers = covers_above(pieces, index)
+  for done, area in areas {
+    invariant every earlier in areas[..done] { hides_region(pieces, index, picture, earlier) }
+
+    bare = bare_parts(pieces[index], picture, area, covers)
+    prove if bare.first() is some(part) { any_has(bare, part.x, part.y) }
+    if not bare.is_empty() { return true }
+  }
+
+  false
 }
 
 fn caption_faults(sources: Map<Name, Source>, frame: Frame) -> List<Fault> {

@@ -1,5 +1,5 @@
-// Takes the largest draft through the built server, which is then killed and has to serve it again.
-// Tests of behavior, races and failures are in src/main.tests.
+// Takes the largest draft through the built server, which is then killed and has to serve it again,
+// until a new mark withholds it. Tests of behavior, races and failures are in src/main.tests.
 import exec
 import json { Json }
 import settings
@@ -12,6 +12,7 @@ import /src/geometry { Rect }
 data Joined is Json { id: Text, token: Text }
 data Key is Json { key: Text }
 data Saved is Json { revision: Int }
+data Summary is Json { withheld: List<json.RawJson> }
 data Playback is Json { frames: List<List<Piece>> }
 
 // Starts the server, and waits until it says that it's ready.
@@ -25,14 +26,14 @@ fn start() -> exec.Child {
 
 fn long_name(number: Int) -> Name { Name.of(number.zero_pad(40)) else panic("digits are a name") }
 
-// Its top half is private, and its bottom half has captions.
-fn marked_source() -> Source {
+// Its top is private, and its bottom has captions.
+fn marked_source(private_height: Int = 500) -> Source {
   Source {
     width: 1920,
     height: 1080,
     private: List.filled_by(16, i => Region {
       name: long_name(i),
-      area: Rect { x: i * 100, y: 0, width: 90, height: 500 },
+      area: Rect { x: i * 100, y: 0, width: 90, height: private_height },
     }),
     readable: List.filled_by(16, i => Caption {
       name: long_name(i),
@@ -101,6 +102,12 @@ fn main() {
   if played.frames.size != 121 or played.frames.any(frame => frame.size != 128) {
     panic("the release is lost")
   }
+
+  // These marks reach below the cover in each of the 500 editions.
+  var streamer = copy api
+  streamer.auth = web.bearer_from_secret(copy ann.token, url)
+  put(streamer, ann.id, "sources", 63, json.encode(marked_source(private_height: 590)))
+  if api.get_json<Summary>("/broadcast").withheld.size != 500 { panic("a new mark is ignored") }
 
   // On Windows, :term is a kill.
   stopped = exec.stop(server, :term, 10s)

@@ -1,0 +1,27 @@
+import ./design { Region, Source }
+import ./grid { rect }
+
+fn desktop(private: [Rect]) -> Design {
+  regions = private.map(area => Region { name: "panel", area })
+  source = Source { width: 100, height: 100, private: regions }
+  Design { sources: Map.of_pairs([("desktop", source)]) }
+}
+
+fn released(private: [Rect]) -> Release {
+  Release { id: "r", revision: 1, released_at: Moment.epoch(), design: desktop(private) }
+}
+
+test "a draft with no private pixel that the release lacks gives a fetch nothing more to check" {
+  panel = rect(10, 10, 20, 20)
+  halves = [rect(10, 10, 20, 5), rect(10, 15, 20, 15)]
+  for draft in [desktop([panel]), desktop(halves), desktop(halves[1..]), desktop([]), Design {}] {
+    expect Live(released([panel]), draft).late_marks.is_empty()
+  }
+}
+
+test "a fetch starts again for a new private pixel, and not for another edit" {
+  panel = rect(10, 10, 20, 20)
+  live = Live(released([panel]), desktop([panel]))
+  expect live.is_up_to_date(Design {})
+  expect not live.is_up_to_date(desktop([panel.moved(1, 0)]))
+}
