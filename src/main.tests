@@ -634,12 +634,46 @@ test "the marks of a resized source are scaled to the size that was released" {
     show = start_show()
     large_mail = mark("mail", area(3000, 0, 840, 600))
     doubled = desktop_with([large_mail], 3840, 2160)
+    expect show.ann.draft("sources/desktop", doubled).text_at("error") == "would_unmark"
     expect show.ann.draft("sources/desktop?unmark=true", doubled).status() == 200
     show.expect_withheld([])
 
     with_bank = desktop_with([large_mail, mark("bank", area(2600, 800, 600, 600))], 3840, 2160)
     expect show.bob.draft("sources/desktop", with_bank).status() == 200
     show.expect_withheld(["work wide", "pan wide"])
+  })
+}
+
+test "the streamer's save of an old copy doesn't drop a helper's new mark, unless she asks" {
+  with_server(() => {
+    show = start_show()
+    show.bob_marks("bank", bank)
+    (old_copy, before) = (desktop_with([mail_mark]), show.ann.get("draft").body)
+    for query in ["", "?unmark=false"] {
+      refused = show.ann.draft("sources/desktop{query}", old_copy)
+      expect refused.status() == 409 and refused.text_at("error") == "would_unmark"
+      expect refused.text_at("message").contains("desktop")
+    }
+
+    expect show.bob.draft("sources/desktop?unmark=true", old_copy).status() == 403
+    expect show.ann.get("draft").body == before
+    show.expect_withheld(["work wide", "pan wide"])
+
+    expect show.ann.draft("sources/desktop?unmark=true", old_copy).int_at("revision") == 9
+    show.expect_withheld([])
+  })
+}
+
+test "unmark is true or false, and is harmless on an edit that takes no mark off" {
+  with_server(() => {
+    ann = sign_up("ann")
+    for query in ["=", "", "=1", "=0", "=on", "=yes", "=TRUE", "=true+", "=false&unmark=true"] {
+      expect ann.draft("sources/camera?unmark{query}", camera).status() == 400
+      expect ann.client.delete(ann.at("draft/sources/camera?unmark{query}")).status() == 400
+    }
+
+    expect ann.draft("sources/camera?unmark=true", camera).int_at("revision") == 1
+    expect ann.client.delete(ann.at("draft/sources/camera?unmark=true")).int_at("revision") == 2
   })
 }
 
