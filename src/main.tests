@@ -5,6 +5,7 @@ import server/access_test { Customer }
 import server/request_search
 import server/scenarios { Reply, TestClient, anonymous, as_user, day, kill, start, wait }
 import server/two_worlds
+import ./design { Design, Region, Source }
 import ./flatten { Picture, Piece }
 import ./geometry { Rect }
 import ./grid { is_in }
@@ -674,6 +675,73 @@ test "unmark is true or false, and is harmless on an edit that takes no mark off
 
     expect ann.draft("sources/camera?unmark=true", camera).int_at("revision") == 1
     expect ann.client.delete(ann.at("draft/sources/camera?unmark=true")).int_at("revision") == 2
+  })
+}
+
+// A source that's one pixel high, so that its marks often overlap, touch or hold each other.
+type Column = Int where 0 <= it <= 3
+data Span { from: Column, to: Column }
+type Spans = List<Span> where it.size <= 2
+data Strip { is_wide: Bool, private: Spans }
+
+fn Span.rect(self) -> Rect {
+  Rect { x: min(@from, @to), y: 0, width: (@to - @from).abs() + 1, height: 1 }
+}
+
+fn Strip.source(self) -> Source {
+  Source {
+    width: if @is_wide { 8 } else { 4 },
+    height: 1,
+    private: @private.map(span => Region { name: "panel", area: span.rect() }),
+  }
+}
+
+fn Strip.is_private(self, x: Int) -> Bool { @private.any(span => is_in(span.rect(), x, 0)) }
+
+fn takes_mark_off(before: Strip, after: Strip?) -> Bool {
+  if before.private.is_empty() { return false }
+  now = after else return true
+  now.is_wide != before.is_wide
+    or [0, 1, 2, 3].any(x => before.is_private(x) and not now.is_private(x))
+}
+
+// It deletes the source if `strip` is none.
+data Save { who: Who, unmark: Bool?, strip: Strip? }
+type Saves = List<Save> where it.size <= 12
+
+test "no mark comes off unless the streamer asks, and no other edit is refused" (saves: Saves) {
+  set_time_limit(2m)
+  with_server(() => {
+    ann = sign_up("ann")
+    crew = [ann, ann.add_helper("hal")]
+    var saved: Strip? = none, revision = 0
+    for save in saves {
+      query = if save.unmark is some(unmark) { "?unmark={unmark}" } else { "" }
+      (client, path) = (crew[Int(save.who)].client, ann.at("draft/sources/strip{query}"))
+      reply = if save.strip is some(strip) {
+        client.put(path, json.encode(strip.source()))
+      } else {
+        client.delete(path)
+      }
+
+      is_taken_off = saved is some(before) and takes_mark_off(before, save.strip)
+      if is_taken_off and save.who is :hal {
+        expect reply.status() == 403 and reply.text_at("error") == "streamer_only"
+      } else if is_taken_off and save.unmark != true {
+        expect reply.status() == 409 and reply.text_at("error") == "would_unmark"
+      } else if saved is none and save.strip is none {
+        expect reply.status() == 404
+      } else {
+        expect reply.status() == 200
+        saved = save.strip
+        revision += 1
+      }
+
+      draft = ann.get("draft")
+      expect draft.int_at("revision") == revision
+      expect json.decode<Design>(draft.json_at("design")).sources.get("strip")
+        == saved.map(strip => strip.source())
+    }
   })
 }
 
