@@ -9,9 +9,6 @@ SPEC.md is a brief, so these were decided here. The owner may want another answe
   fail to load, and the service never sees it.
 - **May a helper take a private mark off?** No, not even their own. A release would then pass its
   check, and the streamer would have no warning.
-- **Should the streamer have to ask to take a mark off?** They don't. The later edit wins, so saving
-  an old copy of a source drops a mark that a helper has just added, with no warning. An edit could
-  name the revision that it was made from.
 - **May a helper take a readable mark off, or lower its `min_scale`?** Yes, and the captions can then
   be covered in a release that passes. These marks could be kept as private ones are.
 - **May a helper add a source?** Yes, so they can draft an unmarked `desktop2`. It's safe only if the
@@ -35,11 +32,13 @@ SPEC.md is a brief, so these were decided here. The owner may want another answe
 5. Only I release, and what goes live is the draft that I named.
 6. My broadcasting client never gets a frame that I didn't release. What's withheld is all that it
    learns of the draft.
-7. Only my helpers and I can see or change my draft, and only I can take a private mark off.
+7. Only my helpers and I can see or change my draft.
+8. No private mark comes off unless I ask for that.
 
 ## Other rules
 - An unsafe or unfinished edit is saved, and shows up as a finding. Only a release is refused.
-- If two people edit the same part, the later edit wins.
+- If two people edit the same part, the later edit wins, unless it would take a mark off.
+- `unmark` is read only on edits of a source. An empty or repeated one gets 400.
 - An edit's `recheck` is null if it took over 2 seconds, or if another edit was saved meanwhile.
 - A finding lists at most 20 faults. The frame's preview has them all.
 - A check that takes over 2 minutes fails with 503 or 504, and releases nothing.

@@ -60,8 +60,21 @@ pub fn Crew.draft(self, state: State) -> Draft {
   opened(row, @reader)
 }
 
-pub fn Crew.save_draft(self, edit state: State, take draft: Draft) {
-  if not marks.keeps_private(@draft(state).design, draft.design) { @permit(:unmark) }
+// The streamer's edit would take a mark off, and they didn't ask for that.
+pub data WouldUnmark {}
+
+pub fn Crew.save_draft(self, edit state: State, take draft: Draft, asks_to_unmark: Bool) {
+  claim succeeds
+    == (marks.keeps_private((old state).draft_of(@reader.owner).design, (old draft).design)
+      or (@member == @reader.owner and asks_to_unmark))
+
+  claim if fails { identical(state, old state) }
+
+  if not marks.keeps_private(@draft(state).design, draft.design) {
+    @permit(:unmark)
+    if not asks_to_unmark { fail WouldUnmark {} }
+  }
+
   state.drafts.put(@reader.owner, Private(@reader.owner, draft))
 }
 

@@ -86,6 +86,7 @@ fn save(
   studio: Str,
   name: Name,
   change: Edit,
+  asks_to_unmark: Bool = false,
 ) -> Response {
   // A retry skips the change, so this is also what keeps a dismissed helper from their old reply.
   seen = database.read(request, state => access.crew_for(state, caller, studio).draft(state))
@@ -101,19 +102,36 @@ fn save(
     apply(edit draft.design, name, change)
     draft.revision += 1
     saved = Saved { revision: draft.revision, recheck: if is_as_seen { recheck } else { none } }
-    crew.save_draft(edit state, draft)
+    crew.save_draft(edit state, draft, asks_to_unmark) catch access.WouldUnmark(_) {
+      return would_unmark(name)
+    }
+
     http.json_of(200, saved)
   })
 }
+
+data Refusal is Json { error: Text, message: Text }
+
+// This isn't an error.Error, whose message would put a draft's name in the log.
+fn would_unmark(source: Name) -> Response {
+  message = "This takes a mark off the source {source}. If you mean to, add ?unmark=true."
+  http.json(409, json.encode(Refusal { error: "would_unmark", message }))
+}
+
+// A Bool would take other spellings too, such as "1".
+type Flag = Text where it == "true" or it == "false", "must be true or false"
+
+data SourceOptions is http.Query { unmark: Flag = "false" }
 
 fn put_source(
   caller: SignedIn<Text>,
   request: Request,
   studio: Str,
   name: Name,
+  options: SourceOptions,
   source: Source,
 ) -> Response {
-  save(caller, request, studio, name, :source(source))
+  save(caller, request, studio, name, :source(source), asks_to_unmark: options.unmark == "true")
 }
 
 fn put_scene(
@@ -146,8 +164,14 @@ fn put_transition(
   save(caller, request, studio, name, :transition(transition))
 }
 
-fn delete_source(caller: SignedIn<Text>, request: Request, studio: Str, name: Name) -> Response {
-  save(caller, request, studio, name, :source(none))
+fn delete_source(
+  caller: SignedIn<Text>,
+  request: Request,
+  studio: Str,
+  name: Name,
+  options: SourceOptions,
+) -> Response {
+  save(caller, request, studio, name, :source(none), asks_to_unmark: options.unmark == "true")
 }
 
 fn delete_scene(caller: SignedIn<Text>, request: Request, studio: Str, name: Name) -> Response {

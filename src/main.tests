@@ -242,7 +242,7 @@ test "a helper can't take a private mark off" {
     unmarked = `{"width":1920,"height":1080}`
     expect hal.draft("sources/desktop", unmarked).status() == 403
     expect hal.client.delete(hal.at("draft/sources/desktop")).status() == 403
-    expect ann.draft("sources/desktop", unmarked).int_at("revision") == 9
+    expect ann.draft("sources/desktop?unmark=true", unmarked).int_at("revision") == 9
   })
 }
 
@@ -388,7 +388,7 @@ test "a preview says why a layout can't be drawn" {
   with_server(() => {
     ann = sign_up("ann")
     ann.draft_show()
-    _ = ann.client.delete(ann.at("draft/sources/desktop"))
+    _ = ann.client.delete(ann.at("draft/sources/desktop?unmark=true"))
     broken = ann.get("draft/layouts/work/wide")
     expect broken.status() == 422
     expect broken.json_at("flaw")
@@ -1174,7 +1174,7 @@ fn set_up_customer(name: Str) -> Customer {
 
   // The access test copies a layer out of `GET /draft`, by the same path for each customer. A
   // scene's name is in that path, so the customer's name goes on its layer instead.
-  _ = streamer.draft("sources/{name}-camera", camera)
+  _ = streamer.draft("sources/{name}-camera?unmark=true", camera)
   _ = streamer.draft("scenes/face", scene([layer("{name}-face", "source", "{name}-camera", whole)]))
   _ = streamer.draft("scenes/blank", scene([layer("{name}-lid", "cover", "#000000", whole)]))
   _ = streamer.draft("scenes/talk", scene([layer("{name}-all", "scene", "face", whole)]))
