@@ -678,6 +678,34 @@ test "unmark is true or false, and is harmless on an edit that takes no mark off
   })
 }
 
+test "a helper can't take a readable mark off or weaken it, and the streamer has to ask" {
+  with_server(() => {
+    Show { ann, bob, .. } = start_show()
+    line = area(0, 0, 1200, 100)
+    before = ann.get("draft").body
+    for weaker in [
+      cap_with([]),
+      cap_with([mark("line", line, `,"min_scale":10`)]),
+      cap_with([mark("line", area(0, 0, 1199, 100))]),
+      cap_with([mark("left", area(0, 0, 600, 100)), mark("right", area(600, 0, 600, 100))]),
+      cap_with([mark("line", line)]).replace(`{"width":1200`, `{"width":1201`),
+    ] {
+      refused = bob.draft("sources/cap", weaker)
+      expect refused.status() == 403 and refused.text_at("error") == "streamer_only"
+      expect ann.draft("sources/cap", weaker).text_at("error") == "would_unmark"
+    }
+
+    expect bob.client.delete(bob.at("draft/sources/cap")).text_at("error") == "streamer_only"
+    expect ann.get("draft").body == before
+    stronger = cap_with([mark("renamed", line, `,"min_scale":80`)])
+    expect bob.draft("sources/cap", stronger).status() == 200
+
+    refused = ann.client.delete(ann.at("draft/sources/cap"))
+    expect refused.status() == 409 and refused.text_at("error") == "would_unmark"
+    expect ann.client.delete(ann.at("draft/sources/cap?unmark=true")).status() == 200
+  })
+}
+
 // A source that's one pixel high, so that its marks often overlap, touch or hold each other.
 type Column = Int where 0 <= it <= 3
 data Span { from: Column, to: Column }
