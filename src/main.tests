@@ -5,10 +5,10 @@ import server/access_test { Customer }
 import server/request_search
 import server/scenarios { Reply, TestClient, anonymous, as_user, day, kill, start, wait }
 import server/two_worlds
-import ./design { Design, Region, Source }
+import ./design { Caption, Design, Region, Source }
 import ./flatten { Picture, Piece }
 import ./geometry { Rect }
-import ./grid { is_in }
+import ./grid { is_in, pixels }
 
 with scenarios
 
@@ -710,7 +710,9 @@ test "a helper can't take a readable mark off or weaken it, and the streamer has
 type Column = Int where 0 <= it <= 3
 data Span { from: Column, to: Column }
 type Spans = List<Span> where it.size <= 2
-data Strip { is_wide: Bool, private: Spans }
+type Percent = Int where 49 <= it <= 51
+type Lines = List<(Span, Percent)> where it.size <= 2
+data Strip { is_wide: Bool, private: Spans, readable: Lines }
 
 fn Span.rect(self) -> Rect {
   Rect { x: min(@from, @to), y: 0, width: (@to - @from).abs() + 1, height: 1 }
@@ -721,16 +723,28 @@ fn Strip.source(self) -> Source {
     width: if @is_wide { 8 } else { 4 },
     height: 1,
     private: @private.map(span => Region { name: "panel", area: span.rect() }),
+    readable: @readable.map(((span, min_scale)) => Caption {
+      name: "line",
+      area: span.rect(),
+      min_scale,
+    }),
   }
 }
 
 fn Strip.is_private(self, x: Int) -> Bool { @private.any(span => is_in(span.rect(), x, 0)) }
 
+fn Strip.keeps_readable(self, line: Span, min_scale: Int) -> Bool {
+  @readable.any(((span, scale)) => {
+    scale >= min_scale and pixels(line.rect()).all(((x, y)) => is_in(span.rect(), x, y))
+  })
+}
+
 fn takes_mark_off(before: Strip, after: Strip?) -> Bool {
-  if before.private.is_empty() { return false }
+  if before.private.is_empty() and before.readable.is_empty() { return false }
   now = after else return true
   now.is_wide != before.is_wide
     or [0, 1, 2, 3].any(x => before.is_private(x) and not now.is_private(x))
+    or before.readable.any(((line, min_scale)) => not now.keeps_readable(line, min_scale))
 }
 
 // It deletes the source if `strip` is none.

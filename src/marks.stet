@@ -1,6 +1,7 @@
 // How one design's marks compare with an earlier one's.
 import ./design { Design, Name, Source }
 import ./geometry { Rect, Scaling, any_has }
+import ./safety { Frame }
 
 pub spec fn is_private(source: Source, x: Int, y: Int) -> Bool {
   any region in source.private { region.area.has(x, y) }
@@ -22,6 +23,16 @@ pub fn keeps_private(before: Design, after: Design) -> Bool {
   before.sources.all((name, source) => {
     source.private.is_empty() or (after.sources.get(name) is some(now) and keeps_marks(source, now))
   })
+}
+
+// After an edit that a helper may make, a frame still passes only if the old captions can be read.
+pub proof fn captions_stay_readable(before: Design, after: Design, name: Name, frame: Frame) {
+  require keeps_private(before, after)
+  claim if before.sources.get(name) is some(source)
+      and frame.must_read.has(name)
+      and safety.shows_captions(after.sources, frame) {
+    every caption in source.readable { safety.is_readable(frame, name, caption) }
+  }
 }
 
 fn keeps_marks(before: Source, after: Source) -> Bool {

@@ -97,7 +97,7 @@ spec fn is_on_top(pieces: [Piece], index: Int, x: Int, y: Int) -> Bool {
   }
 }
 
-spec fn is_readable(frame: Frame, source: Name, caption: Caption) -> Bool {
+pub spec fn is_readable(frame: Frame, source: Name, caption: Caption) -> Bool {
   any index in 0..frame.pieces.size { shows_caption(frame, index, source, caption) }
 }
 
