@@ -9,8 +9,6 @@ SPEC.md is a brief, so these were decided here. The owner may want another answe
   fail to load, and the service never sees it.
 - **May a helper take a private mark off?** No, not even their own. A release would then pass its
   check, and the streamer would have no warning.
-- **May a helper take a readable mark off, or lower its `min_scale`?** Yes, and the captions can then
-  be covered in a release that passes. These marks could be kept as private ones are.
 - **May a helper add a source?** Yes, so they can draft an unmarked `desktop2`. It's safe only if the
   client never maps that name to the desktop. Naming sources could be left to the streamer.
 - **What may one account cost?** Anyone may join, and there's no budget for checks or for retries.
@@ -33,7 +31,7 @@ SPEC.md is a brief, so these were decided here. The owner may want another answe
 6. My broadcasting client never gets a frame that I didn't release. What's withheld is all that it
    learns of the draft.
 7. Only my helpers and I can see or change my draft.
-8. No private mark comes off unless I ask for that.
+8. No mark comes off or gets weaker unless I ask for that.
 
 ## Other rules
 - An unsafe or unfinished edit is saved, and shows up as a finding. Only a release is refused.
@@ -48,8 +46,6 @@ SPEC.md is a brief, so these were decided here. The owner may want another answe
 - A stored release that a later version of this program finds unsafe by its own marks gets 409
   `unsafe` too, but `withheld` lists only what the draft's new marks hold back.
 - A release replaces the whole of the last one. There's no history.
-- A helper may add or widen a private mark, but not resize or delete a source that has one. They may
-  change readable areas freely.
 - Opacity applies to each piece of a nested scene by itself, so fading a scene uncovers its panels.
 - During a transition, layers are stacked as in the new layout, and one that's leaving stays just
   above the moving layer that it was above. A cover is a pixel larger all round while it or any

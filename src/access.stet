@@ -45,7 +45,7 @@ pub fn Crew.permit(self, privilege: Privilege) {
     :choose_helpers => error.forbidden("Only the streamer chooses helpers.", code: "streamer_only")
     :release => error.forbidden("Only the streamer changes what's live.", code: "streamer_only")
     :manage_keys => error.forbidden("Only the streamer manages keys.", code: "streamer_only")
-    :unmark => error.forbidden("Only the streamer takes a private mark off.", code: "streamer_only")
+    :unmark => error.forbidden("Only the streamer takes a mark off.", code: "streamer_only")
   }
 }
 
@@ -65,12 +65,12 @@ pub data WouldUnmark {}
 
 pub fn Crew.save_draft(self, edit state: State, take draft: Draft, asks_to_unmark: Bool) {
   claim succeeds
-    == (marks.keeps_private((old state).draft_of(@reader.owner).design, (old draft).design)
+    == (marks.keeps_marks((old state).draft_of(@reader.owner).design, (old draft).design)
       or (@member == @reader.owner and asks_to_unmark))
 
   claim if fails { identical(state, old state) }
 
-  if not marks.keeps_private(@draft(state).design, draft.design) {
+  if not marks.keeps_marks(@draft(state).design, draft.design) {
     @permit(:unmark)
     if not asks_to_unmark { fail WouldUnmark {} }
   }

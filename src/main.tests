@@ -246,7 +246,7 @@ test "a helper can't take a private mark off" {
   })
 }
 
-test "a helper can resize a source only while it has no private mark" {
+test "a helper can resize a source only while it has no mark" {
   with_server(() => {
     ann = sign_up("ann")
     hal = ann.add_helper("hal")
@@ -255,7 +255,9 @@ test "a helper can resize a source only while it has no private mark" {
     expect hal.draft("sources/desktop", desktop.replace("1920", "3840")).status() == 403
     expect hal.draft("sources/desktop", desktop.replace("1080", "2160")).status() == 403
     expect hal.draft("sources/desktop", desktop.replace("300", "400")).status() == 200
-    expect hal.draft("sources/captions", camera).status() == 200
+    expect hal.draft("sources/captions", camera).status() == 403
+    expect hal.draft("sources/camera", camera).status() == 200
+    expect hal.draft("sources/camera", camera.replace("1280", "640")).status() == 200
   })
 }
 

@@ -101,6 +101,21 @@ pub spec fn is_readable(frame: Frame, source: Name, caption: Caption) -> Bool {
   any index in 0..frame.pieces.size { shows_caption(frame, index, source, caption) }
 }
 
+// `whole` has each pixel of `part`, and asks for a scale that's at least as high.
+pub spec fn is_within(part: Caption, whole: Caption) -> Bool {
+  part.min_scale <= whole.min_scale and every u: Int, v: Int {
+    if part.area.has(u, v) { whole.area.has(u, v) }
+  }
+}
+
+pub proof fn part_is_readable(frame: Frame, source: Name, part: Caption, whole: Caption) {
+  claim if is_within(part, whole) and is_readable(frame, source, whole) {
+    is_readable(frame, source, part)
+  }
+
+  prove whole.area.has(whole.area.x, whole.area.y)
+}
+
 pub spec fn shows_captions(sources: Map<Name, Source>, frame: Frame) -> Bool {
   every name in frame.must_read {
     sources.get(name) is some(source)

@@ -92,15 +92,15 @@ pub State is saved_state.Stored {
     kept_by_crew = tx.keeps_rule("only a studio's crew changes its draft", by_crew)
     proved require kept_by_crew
 
-    stays_private = drafts.all_changes(before.drafts, (studio, old_row, row) => {
+    stays_marked = drafts.all_changes(before.drafts, (studio, old_row, row) => {
       reader = private_rows.read_as(studio)
       was = old_row?.read(reader) else return true
       studio == tx.user_id
-        or (row?.read(reader) is some(now) and marks.keeps_private(was.design, now.design))
+        or (row?.read(reader) is some(now) and marks.keeps_marks(was.design, now.design))
     })
 
-    kept_stays_private = tx.keeps_rule("only the streamer takes a private mark off", stays_private)
-    proved require kept_stays_private
+    kept_stays_marked = tx.keeps_rule("only the streamer takes a mark off", stays_marked)
+    proved require kept_stays_marked
 
     // A draft that was removed would start counting again, so it goes only with its streamer.
     is_numbered = drafts.all_changes(before.drafts, (studio, old_row, row) => {

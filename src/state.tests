@@ -1,14 +1,15 @@
 // These tests break each rule in `State.rules` on purpose. The routes never do, so nothing else
 // would notice if a rule were weakened or removed.
 import server/members
-import ./design { Layout, Region, Source, Transition, View }
+import ./design { Caption, Layout, Region, Source, Transition, View }
 import ./grid { rect }
 import ./sketch { add_scene, cover }
 
 fn desk(private_width: Int = 5) -> Design {
   mail = Region { name: "mail", area: rect(0, 0, private_width, 5) }
   var design = Design {}
-  design.sources["desktop"] = Source { width: 9, height: 9, private: [mail] }
+  clock = Caption { name: "clock", area: rect(0, 8, 9, 1) }
+  design.sources["desktop"] = Source { width: 9, height: 9, private: [mail], readable: [clock] }
   add_scene(edit design, "desk", [cover("lid", rect(0, 0, 9, 9))])
   design.layouts["work"] = Layout { wide: View { scene: "desk" }, vertical: View { scene: "desk" } }
   design.transitions["again"] = Transition { from: "work", to: "work", direction: :up, steps: 9 }
@@ -54,6 +55,20 @@ test "only the streamer takes a private mark off" {
   expect is_allowed("hal", state => put_draft(edit state, "ann", 2, private_width: 6))
   expect not is_allowed("hal", state => put_draft(edit state, "ann", 2, private_width: 4))
   expect not is_allowed("hal", state => state.drafts.remove("ann"))
+}
+
+fn may_set_scale(user_id: Str, min_scale: Int) -> Bool {
+  var design = desk()
+  design.sources["desktop"].readable[0].min_scale = min_scale
+  is_allowed(user_id, state => state.drafts.put("ann", Private("ann", Draft {
+    revision: 2,
+    design,
+  })))
+}
+
+test "only the streamer weakens a readable mark" {
+  expect may_set_scale("ann", 49) and may_set_scale("hal", 51)
+  expect not may_set_scale("hal", 49)
 }
 
 test "each change to a draft takes the next revision" {
