@@ -1,23 +1,7 @@
 # Notes
 
 ## Open questions
-SPEC.md is a brief, so these were decided here. The owner may want another answer.
-
-- **What slides in a transition?** Layers do, each by itself. If the whole screen slid, no caption
-  could stay visible and no cover could slip, and there would be nothing to check.
-- **What may be a cover?** Only a solid color. A picture or a video may have see-through pixels, or
-  fail to load, and the service never sees it.
-- **May a helper take a private mark off?** No, not even their own. A release would then pass its
-  check, and the streamer would have no warning.
-- **May a helper add a source?** Yes, so they can draft an unmarked `desktop2`. It's safe only if the
-  client never maps that name to the desktop. Naming sources could be left to the streamer.
-- **What may one account cost?** Anyone may join, and there's no budget for checks or for retries.
-  - A grid of 80 covers over 48 copies of a source takes 27 seconds to check for one transition, and
-    half that for each fetch. Ten accounts that checked such drafts slowed another's release from
-    0.6 to 18 seconds, and its broadcast from 0.02 to 0.3.
-  - A reply of up to 1 MiB is kept for a day under its `Idempotency-Key`. With 56 edits of a draft
-    full of findings, one account filled half of a 128 MB server. Past half, nobody's replies of
-    over 2,000 bytes are kept.
+None.
 
 ## What must always hold
 1. The audience never sees a pixel of a private region: not in the wide edition or the vertical
@@ -46,6 +30,9 @@ SPEC.md is a brief, so these were decided here. The owner may want another answe
 - A stored release that a later version of this program finds unsafe by its own marks gets 409
   `unsafe` too, but `withheld` lists only what the draft's new marks hold back.
 - A release replaces the whole of the last one. There's no history.
+- A helper can't take off even a mark that they added.
+- A helper may add a source.
+- Only a solid color covers. A picture or a video may have see-through pixels, or fail to load.
 - Opacity applies to each piece of a nested scene by itself, so fading a scene uncovers its panels.
 - During a transition, layers are stacked as in the new layout, and one that's leaving stays just
   above the moving layer that it was above. A cover is a pixel larger all round while it or any
@@ -54,4 +41,6 @@ SPEC.md is a brief, so these were decided here. The owner may want another answe
 - A studio has at most 100 helpers and 100 keys. A helper is added without being asked.
 - Ten minutes after logging in, making a key or deleting the account takes the password.
 - Deleting an account deletes its studio, its release and its keys.
+- A reply of up to 1 MiB is kept for a day under its `Idempotency-Key`. Once half of the server's
+  memory is in use, nobody's replies of over 2,000 bytes are.
 - A request's body may be 256 KiB, and an account may have 16 requests open at once.
