@@ -12,6 +12,7 @@ import ./geometry
 import ./live { Live }
 import ./outline { has_source }
 import ./releases { Summary }
+import ./safety { Frame }
 import ./state { database }
 
 pub fn add_routes(edit router: http.Router<Text>) {
@@ -123,14 +124,24 @@ fn playback(live: Live, cue: Cue, edition: Edition) -> Playback {
   }
 
   frames = live.frames(cue, edition)
-  var sources = Map<Name, Dimensions>()
+  sources = sizes_in(live.release.design, frames)
+  screen = Dimensions { width: edition.width, height: edition.height }
+  Playback { release: live.release.id, screen, sources, frames: frames.map(frame => frame.pieces) }
+}
+
+fn sizes_in(design: Design, frames: [Frame]) -> Map<Name, Dimensions> {
+  claim every frame in frames { has_sizes(result, design, frame.pieces) }
+  claim every name, _ in result {
+    any frame in frames { has_source(leaves(frame.pieces), name) }
+  }
+
+  var sizes = Map<Name, Dimensions>()
   for frame in frames {
     for name in film.source_names(frame.pieces) {
-      source = live.release.design.sources[name]
-      sources[name] = Dimensions { width: source.width, height: source.height }
+      source = design.sources[name]
+      sizes[name] = Dimensions { width: source.width, height: source.height }
     }
   }
 
-  screen = Dimensions { width: edition.width, height: edition.height }
-  Playback { release: live.release.id, screen, sources, frames: frames.map(frame => frame.pieces) }
+  sizes
 }
