@@ -138,11 +138,5 @@ fn added_areas(released: Source, draft: Source) -> List<Rect> {
 
   marked: List<Rect> = released.private.map(region => region.area)
   scaled = draft.private.map(region => scaling.footprint(region.area))
-
-  // Without this step, only a long search finds the proof.
-  prove every u: Int, v: Int {
-    is_private_now(released, draft, u, v) == any_has(scaled, u, v)
-  }
-
   scaled.filter(area => not geometry.is_under(area, marked))
 }
