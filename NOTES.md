@@ -11,11 +11,16 @@ None.
 3. My captions stay whole and readable, in every layout and transition that has them.
 4. Nothing goes live until all of it has been checked as it is now, including every layout that
    contains a scene that changed.
-5. Only I release, and what goes live is the draft that I named.
+5. Only I release, and what goes live is the draft that I named, or a past release that I named.
 6. My broadcasting client never gets a frame that I didn't release. What's withheld is all that it
-   learns of the draft.
+   learns of the draft, and it learns nothing of past releases.
 7. Only my helpers and I can see or change my draft.
 8. No mark comes off or gets weaker unless I ask for that.
+9. Going back puts on the air only frames that I released before, exactly as they were, and none
+   that exposes a pixel which is private now.
+10. A kept release never changes, and only my helpers and I can see one that isn't live.
+11. An edition that both the draft and a release have, and that `affected` doesn't list, gets the
+    same frames if I release that revision.
 
 ## Other rules
 - An unsafe or unfinished edit is saved, and shows up as a finding. Only a release is refused.
@@ -29,7 +34,11 @@ None.
 - A fetch starts again if a mark is added while its frames are being worked out.
 - A stored release that a later version of this program finds unsafe by its own marks gets 409
   `unsafe` too, but `withheld` lists only what the draft's new marks hold back.
-- A release replaces the whole of the last one. There's no history.
+- A release or a restore replaces the whole of what's live, and the 10 newest are kept.
+- A restore's check starts again if the draft's private marks change in a way that bears on it.
+- A helper who tries to restore gets 403, whether or not the studio keeps that id.
+- An empty `since` is an id that isn't kept, so it gets 404. A repeated one gets 400.
+- A part whose marks or layers are only in another order counts as changed.
 - A helper can't take off even a mark that they added.
 - A helper may add a source.
 - Only a solid color covers. A picture or a video may have see-through pixels, or fail to load.
@@ -40,7 +49,7 @@ None.
 - A layer that nesting puts over 1,000,000 pixels from the screen's corner is a flaw.
 - A studio has at most 100 helpers and 100 keys. A helper is added without being asked.
 - Ten minutes after logging in, making a key or deleting the account takes the password.
-- Deleting an account deletes its studio, its release and its keys.
+- Deleting an account deletes its studio, its releases and its keys.
 - A reply of up to 1 MiB is kept for a day under its `Idempotency-Key`. Once half of the server's
   memory is in use, nobody's replies of over 2,000 bytes are.
 - A request's body may be 256 KiB, and an account may have 16 requests open at once.
