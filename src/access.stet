@@ -6,10 +6,11 @@ import server/http { SignedIn }
 import server/members { Members }
 import server/private_rows { Private, Reader }
 import server/saved_state { Tx }
+import ./audit { Approved }
 import ./design { Design }
 import ./live { Live }
 import ./marks
-import ./state { Draft, Release, State }
+import ./state { Draft, Kept, Release, State }
 
 // Someone who works in a studio: its streamer or a helper.
 pub check Crew { reader: Reader, member: Text }
@@ -79,6 +80,26 @@ pub fn Crew.save_draft(self, edit state: State, take draft: Draft, asks_to_unmar
 }
 
 pub fn Crew.live(self, state: State) -> Live? { read_live(state, @reader) }
+
+pub fn Crew.kept(self, state: State, id: Str) -> Kept? { state.find_kept(@reader, id) }
+
+pub fn Crew.kept_ids(self, state: State) -> List<Text> { state.kept_ids(@reader) }
+
+pub fn Crew.live_id(self, state: State) -> Text? {
+  state.releases.read(@reader.owner, row => opened(row, @reader).id)
+}
+
+pub fn Crew.go_live(
+  self,
+  edit state: State,
+  approved: Approved,
+  revision: Int,
+  edit tx: Tx,
+) -> Release {
+  state.go_live(@reader, approved, revision, edit tx)
+}
+
+pub fn Crew.withdraw(self, edit state: State) { state.withdraw(@reader) }
 
 // A broadcasting client isn't crew. It gets what its studio has on the air, and no way to read
 // anything else.

@@ -15,6 +15,7 @@ import ./accounts
 import ./broadcast
 import ./drafts
 import ./helpers
+import ./history
 import ./keys
 import ./previews
 import ./privacy
@@ -34,6 +35,7 @@ fn add_routes(edit router: http.Router<Text>) {
   accounts.add_routes(edit router)
   helpers.add_routes(edit router)
   drafts.add_routes(edit router)
+  history.add_routes(edit router)
   keys.add_routes(edit router)
 
   // These check frames, and the largest draft has about 48,000.

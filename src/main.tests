@@ -3,7 +3,9 @@ import json { Json }
 import tasks
 import server/access_test { Customer }
 import server/request_search
-import server/scenarios { Reply, TestClient, anonymous, as_user, day, kill, start, wait }
+import server/scenarios {
+  Reply, TestClient, anonymous, as_user, day, kill, set_disk_fault, start, wait,
+}
 import server/two_worlds
 import ./design { Caption, Design, Region, Source }
 import ./flatten { Picture, Piece }
@@ -1189,6 +1191,99 @@ fn add_camera(person: Person, number: Int) -> Reply {
   client.put(person.at("draft/sources/camera-{number}"), camera)
 }
 
+const cap_layer = layer("cap", "source", "cap", area(360, 950, 1200, 100))
+const desk_layer = layer("desk", "scene", "desk", whole)
+
+fn lidded_desk(color: Str = "#000000", more: [Text] = []) -> Text {
+  scene([layer("screen", "source", "desktop", whole), layer("lid", "cover", color, mail)] + more)
+}
+
+// `first` is the id of Ann's first release, and `frames` is what her client got of it.
+data Studio { ann: Person, bob: Person, client: TestClient, first: Text, frames: List<Text> }
+
+// The `frames` of each edition in the order of findings, or the status that it's refused with.
+fn fetch_frames(client: TestClient) -> List<Text> {
+  ["layouts/work", "layouts/brb", "transitions/out"].flat_map(cue => {
+    ["wide", "vertical"].map(edition => {
+      reply = client.get("/broadcast/{cue}/{edition}")
+      if reply.status() == 200 { reply.json_at("frames") } else { "{reply.status()}" }
+    })
+  })
+}
+
+// Ann releases her captioned desk, a card, and a slide between them, at revision 8. Bob helps her.
+fn open_studio() -> Studio {
+  ann = sign_up("ann")
+  for (path, body) in [
+    ("sources/desktop", desktop_with([mail_mark])),
+    ("sources/cap", cap_with([mark("line", area(0, 0, 1200, 100))])),
+    ("scenes/desk", lidded_desk()),
+    ("scenes/show", scene([desk_layer, cap_layer])),
+    ("scenes/card", scene([layer("fill", "cover", "#000000", whole)])),
+    ("layouts/work", strip_layout("show", 656)),
+    ("layouts/brb", layout("card")),
+    ("transitions/out", `{"from":"work","to":"brb","direction":"left","steps":10}`),
+  ] {
+    expect ann.draft(path, body).status() == 200
+  }
+
+  first = ann.release(8).text_at("release")
+  client = broadcaster(ann.new_key())
+  frames = fetch_frames(client)
+  expect frames.all(each => each.starts_with("[["))
+  Studio { ann, bob: ann.add_helper("bob"), client, first, frames }
+}
+
+// The ids of the kept releases, with a star after the one that's live.
+fn Person.history(self) -> List<Text> {
+  listed = @get("releases")
+  List.filled_by(listed.int_at("releases.size"), i => {
+    star = if listed.json_at("releases.{i}.live") == "true" { "*" } else { "" }
+    "{listed.text_at("releases.{i}.release")}{star}"
+  })
+}
+
+test "a past release is listed as it was when live, and shown with its design" {
+  with_server(() => {
+    Studio { ann, bob, first, .. } = open_studio()
+    design = ann.get("draft").json_at("design")
+    fields = ann.get("release").body.trim_suffix(`,"withheld":[]}`)
+    expect bob.get("releases").body == "\{\"releases\":[{fields},\"live\":true}]}"
+
+    _ = bob.draft("scenes/show", scene([desk_layer]))
+    second = ann.release(9, `,"layouts":["brb"]`).text_at("release")
+    expect bob.history() == ["{second}*", first]
+    expect bob.get("releases/{first}").body == "{fields},\"live\":false,\"design\":{design}}"
+    expect bob.get("releases/{second}").json_at("live") == "true"
+    expect bob.get("releases/{second}").json_at("design.transitions") == "\{}"
+    expect bob.get("releases/nope").status() == 404
+  })
+}
+
+test "the ten newest releases are kept, off the air too, until the account is deleted" {
+  with_server(() => {
+    Studio { ann, bob, first, .. } = open_studio()
+    later = List.filled_by(9, _ => ann.release(8).text_at("release")).reversed()
+    expect ann.release(7).status() == 409
+
+    set_disk_fault(:full)
+    expect ann.release(8).status() == 507
+    set_disk_fault(:ok)
+    expect ann.client.delete(ann.at("release")).status() == 204
+    kill()
+    start([])
+    expect ann.history() == later + [first]
+
+    newest = ann.release(8).text_at("release")
+    expect ann.history() == ["{newest}*"] + later and ann.get("releases/{first}").status() == 404
+
+    expect ann.client.delete("/me").status() == 204
+    wait(1m)
+    expect bob.get("releases").status() == 404 and bob.get("releases/{newest}").status() == 404
+    expect sign_up("ann").get("releases").body == `{"releases":[]}`
+  })
+}
+
 test "a stranger can't put or delete any part of a draft" {
   with_server(() => {
     ann = sign_up("ann")
@@ -1273,7 +1368,10 @@ test "nobody else can tell what's in Ann's draft" {
 // release and keys. So the next two tests send these requests before and after a secret is made.
 fn Person.pry(self) -> List<Text> {
   var replies = List<Reply>()
-  for path in ["draft", "draft/check", "release", "helpers", "keys"] { replies.push(@get(path)) }
+  for path in ["draft", "draft/check", "release", "releases", "helpers", "keys"] {
+    replies.push(@get(path))
+  }
+
   for path in ["/helping", "/broadcast"] { replies.push(@client.get(path)) }
   for name in ["work", "chat", "shrink", "new"] {
     replies.push(@get("draft/layouts/{name}/wide"))

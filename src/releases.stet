@@ -122,7 +122,7 @@ fn publish(edit state: State, edit tx: Tx, studio: Str, checked: Checked?) -> Ou
   if draft.revision != wanted.revision or crew.draft(state) != draft { fail stale() }
   match verdict {
     :refused(findings) => :refused(findings)
-    :approved(approved) => :live(state.go_live(studio, approved, draft.revision, edit tx))
+    :approved(approved) => :live(crew.go_live(edit state, approved, draft.revision, edit tx))
   }
 }
 
@@ -179,10 +179,11 @@ fn selection(take design: Design, layouts: List<Name>?) -> Design {
 
 fn withdraw(caller: SignedIn<Text>, request: Request, studio: Str) -> Response {
   database.write(request, caller, (state, tx) => {
-    access.crew_in_change(state, tx, studio).permit(:release)
+    crew = access.crew_in_change(state, tx, studio)
+    crew.permit(:release)
     if not state.releases.has(studio) { fail error.not_found() }
     tx.allow_when_full()
-    state.withdraw(studio)
+    crew.withdraw(edit state)
     http.empty(204)
   })
 }

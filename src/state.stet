@@ -1,7 +1,7 @@
 // The stored data, and the rules that it follows. Each member has one studio, whose id is theirs,
 // and is called its streamer.
 import server/api_keys
-import server/private_rows { Private }
+import server/private_rows { Private, Reader }
 import server/saved_state { Tx }
 import server/store
 import ./audit { Approved }
@@ -13,6 +13,11 @@ pub data Draft { revision: Int = 0, design: Design = Design {} }
 
 // A copy of the draft as it was checked, which later edits don't touch.
 pub data Release { id: Text, revision: Int, released_at: Moment, design: Design }
+
+// A release that the crew can look back at. A broadcasting client is never given one of these.
+pub data Kept { release: Release }
+
+const max_kept = 10
 
 pub data HelperIndexes { member: store.Index<Text> }
 
@@ -26,6 +31,9 @@ pub type State {
 
   // What's live in each studio. Other modules can only put a release here by `go_live`.
   pub readonly releases: store.Table<Text, Private<Release>> = store.Table(),
+
+  // Each studio's newest releases, including the live one, by studio and id. Later ids sort last.
+  pub readonly kept: store.Table<(Text, Text), Private<Kept>> = store.Table(),
 
   // When each helper was added, by studio and member.
   pub helpers: store.Table<(Text, Text), Moment, store.InMemory, HelperIndexes> = store.Table(),
@@ -49,31 +57,67 @@ pub spec fn State.release_of(self, studio: Str) -> Release? {
   (try @releases.row(studio)).read(private_rows.read_as(studio))
 }
 
+// A release that went live before releases were kept has no row in `kept` until it leaves the air.
+// It counts as kept all the same.
+fn State.live_without_row(self, reader: Reader) -> Kept? {
+  try @releases.read(reader.owner, row => {
+    release = try row.read(reader)
+    if @kept.has((reader.owner, release.id)) { none } else { some(Kept { release }) }
+  })
+}
+
+pub fn State.find_kept(self, reader: Reader, id: Str) -> Kept? {
+  if @kept.get((reader.owner, id)) is some(row) { return row.read(reader) }
+  found = try @live_without_row(reader)
+  if found.release.id == id { found } else { none }
+}
+
+// The newest is first.
+pub fn State.kept_ids(self, reader: Reader) -> List<Text> {
+  var ids = @kept.keys_in(:under(reader.owner)).map(((_, id)) => id)
+  if @live_without_row(reader) is some(found) { ids.push(found.release.id) }
+  ids.reversed()
+}
+
+fn State.keep_live(edit self, reader: Reader) {
+  found = @live_without_row(reader) else return
+  @kept.insert((reader.owner, found.release.id), Private(reader.owner, found))
+}
+
 pub fn State.go_live(
   edit self,
-  studio: Str,
+  reader: Reader,
   approved: Approved,
   revision: Int,
   edit tx: Tx,
 ) -> Release {
   claim audit.is_safe(result.design)
 
+  studio = reader.owner
+  @keep_live(reader)
+  older = @kept.keys_in(:under(studio))
   release = Release { id: tx.new_id(), revision, released_at: tx.now, design: approved.design }
+  @kept.insert((studio, release.id), Private(studio, Kept { release }))
+  for key in older.first_items(max(older.size + 1 - max_kept, 0)) { @kept.remove(key) }
   @releases.put(studio, Private(studio, release))
   release
 }
 
-pub fn State.withdraw(edit self, studio: Str) { @releases.remove(studio) }
+pub fn State.withdraw(edit self, reader: Reader) {
+  @keep_live(reader)
+  @releases.remove(reader.owner)
+}
 
 // Deletes a removed member's studio, and their places in others. The library calls it as that
 // member.
 pub fn State.remove_member(edit self, edit tx: Tx, _member_id: Str) {
   // A new table won't compile until it's listed here.
-  State { drafts: _, releases: _, helpers: _ } = self
+  State { drafts: _, releases: _, kept: _, helpers: _ } = self
   api_keys.revoke_team_keys(edit tx, tx.user_id)
   if tx.members.get(tx.user_id) is not none { panic("only a removed member's studio is deleted") }
   @drafts.remove(tx.user_id)
   @releases.remove(tx.user_id)
+  _ = @kept.remove_range(:under(tx.user_id))
   _ = @helpers.remove_range(:under(tx.user_id))
   for key in @helpers.all_with_key(it => it.member, tx.user_id).keys() { @helpers.remove(key) }
 }
@@ -85,7 +129,7 @@ pub State is saved_state.Stored {
   // It's also proved that no route or job breaks one.
   fn rules(before: State, after: State, edit tx: Tx) {
     // A new table won't compile until it's listed here.
-    State { drafts, releases, helpers } = after
+    State { drafts, releases, kept, helpers } = after
 
     by_crew =
       drafts.all_changes(before.drafts, (studio, _, _) => before.is_crew(tx.user_id, studio))
@@ -137,6 +181,26 @@ pub State is saved_state.Stored {
     kept_is_current = tx.keeps_rule("a release is of the draft as it is now", is_current)
     proved require kept_is_current
 
+    history_by_streamer = kept.all_changes(before.kept, ((studio, _), _, _) => studio == tx.user_id)
+    kept_history_by_streamer =
+      tx.keeps_rule("only the streamer adds or drops a kept release", history_by_streamer)
+    proved require kept_history_by_streamer
+
+    is_fixed = kept.all_changes(before.kept, (_, old_row, row) => old_row is none or row is none)
+    kept_is_fixed = tx.keeps_rule("a kept release never changes", is_fixed)
+    proved require kept_is_fixed
+
+    was_live = kept.all_changes(before.kept, ((studio, id), _, row) => {
+      reader = private_rows.read_as(studio)
+      release = row?.read(reader)?.release else return true
+      release.id == id
+        and (releases.get(studio)?.read(reader) == release
+          or before.releases.get(studio)?.read(reader) == release)
+    })
+
+    kept_was_live = tx.keeps_rule("only what has been live is kept", was_live)
+    proved require kept_was_live
+
     true_owner = drafts.all_changes(
       before.drafts,
       (studio, _, row) => row is none or row?.owner == studio,
@@ -144,6 +208,10 @@ pub State is saved_state.Stored {
       and releases.all_changes(
         before.releases,
         (studio, _, row) => row is none or row?.owner == studio,
+      )
+      and kept.all_changes(
+        before.kept,
+        ((studio, _), _, row) => row is none or row?.owner == studio,
       )
 
     kept_true_owner = tx.keeps_rule("a row is private to its own studio", true_owner)

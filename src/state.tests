@@ -25,11 +25,18 @@ fn put_release(edit state: State, studio: Str, revision: Int, owner: Str = "ann"
   state.releases.put(studio, Private(owner, release))
 }
 
-// Hal helps Ann, and Ann helps Bo.
+fn put_kept(edit state: State, studio: Str, id: Str, revision: Int = 1, owner: Str = "ann") {
+  release = Release { id, revision, released_at: Moment.epoch(), design: desk() }
+  state.kept.put((studio, id), Private(owner, Kept { release }))
+}
+
+// Hal helps Ann, and Ann helps Bo. Ann is off the air, and keeps one release. Bo's went live before
+// releases were kept.
 fn two_studios() -> State {
   var state = State {}
   for studio in ["ann", "bo"] { put_draft(edit state, studio, 1) }
   put_release(edit state, "bo", 1, owner: "bo")
+  put_kept(edit state, "ann", "past", revision: 0)
   for key in [("ann", "hal"), ("bo", "ann")] { state.helpers.put(key, Moment.epoch()) }
   state
 }
@@ -104,8 +111,8 @@ test "only the streamer chooses helpers, though one may leave" {
 test "only the streamer changes what's live" {
   expect is_allowed("ann", state => put_release(edit state, "ann", 1))
   expect not is_allowed("hal", state => put_release(edit state, "ann", 1))
-  expect is_allowed("bo", state => state.withdraw("bo"))
-  expect not is_allowed("ann", state => state.withdraw("bo"))
+  expect is_allowed("bo", state => state.withdraw(private_rows.read_as("bo")))
+  expect not is_allowed("ann", state => state.releases.remove("bo"))
 }
 
 test "a release is of the draft as it is now" {
@@ -130,7 +137,58 @@ test "a release may leave out the draft's layouts and transitions, but change no
   expect not may_release(design => design.transitions["again"].steps = 1)
 }
 
+test "only the streamer adds or drops a kept release" {
+  expect is_allowed("bo", state => put_kept(edit state, "bo", "r", owner: "bo"))
+  expect not is_allowed("ann", state => put_kept(edit state, "bo", "r", owner: "bo"))
+  expect not is_allowed(each("hal", "bo"), state => state.kept.remove(("ann", "past")))
+}
+
+// Releases Ann's draft under this id, and keeps it.
+fn release_as(edit state: State, id: Str) {
+  put_kept(edit state, "ann", id)
+  kept = state.find_kept(private_rows.read_as("ann"), id) else panic("it was just kept")
+  state.releases.put("ann", Private("ann", kept.release))
+}
+
+test "a kept release never changes" {
+  expect is_allowed("ann", state => release_as(edit state, "new"))
+  expect not is_allowed("ann", state => release_as(edit state, "past"))
+}
+
+test "only what has been live is kept" {
+  expect not is_allowed("ann", state => put_kept(edit state, "ann", "r"))
+  expect not is_allowed("bo", state => put_kept(edit state, "bo", "r", revision: 2, owner: "bo"))
+  expect not is_allowed("ann", state => {
+    release_as(edit state, "new")
+    state.kept.put(("ann", "other"), state.kept.get(("ann", "new")) else panic("it was just kept"))
+  })
+}
+
+test "a release that was live before releases were kept is the first one kept" {
+  var state = two_studios(), tx = saved_state.fake_tx("bo", Moment.epoch())
+  reader = private_rows.read_as("bo")
+  first = Release { id: "0", revision: 1, released_at: Moment.epoch(), design: desk() }
+  state.releases.put("bo", Private("bo", first))
+  expect state.kept_ids(reader) == ["0"] and state.find_kept(reader, "0")?.release == first
+  expect state.find_kept(reader, "past") is none
+
+  before = copy state
+  if each(true, false) {
+    state.withdraw(reader)
+    expect state.kept_ids(reader) == ["0"]
+  } else {
+    :approved(approved) = audit.judge(Design { ..desk(), layouts: Map(), transitions: Map() })
+      else panic("it shows nothing")
+    second = state.go_live(reader, approved, 1, edit tx)
+    expect state.kept_ids(reader) == [second.id, "0"]
+  }
+
+  saved_state.run_rules(before, state, edit tx)
+  expect tx.broken_rule is none and state.find_kept(reader, "0")?.release == first
+}
+
 test "a row is private to its own studio" {
+  expect not is_allowed("bo", state => put_kept(edit state, "bo", "r", owner: "ann"))
   expect not is_allowed("ann", state => put_release(edit state, "ann", 1, owner: "bo"))
   expect not is_allowed("ann", state => state.drafts.put("ann", Private("bo", Draft {
     revision: 2,
@@ -140,7 +198,8 @@ test "a row is private to its own studio" {
 test "a removed member's studio is deleted, and nobody else's is" {
   var state = two_studios(), tx = saved_state.fake_tx("ann", Moment.epoch())
   put_release(edit state, "ann", 1)
+  put_kept(edit state, "bo", "r", owner: "bo")
   state.remove_member(edit tx, "ann")
   expect state.drafts.all().keys() == ["bo"] and state.helpers.size() == 0
-  expect state.releases.all().keys() == ["bo"]
+  expect state.releases.all().keys() == ["bo"] and state.kept.all().keys() == [("bo", "r")]
 }

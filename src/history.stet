@@ -1,0 +1,59 @@
+// The routes that show the crew a studio's past releases.
+import error
+import format
+import json { Json }
+import server/http { Request, SignedIn }
+import server/verbs { Verbs }
+import ./access
+import ./design { Design, Name, Transition }
+import ./state { database, Kept }
+
+pub fn add_routes(edit router: http.Router<Text>) {
+  router.read("GET /studios/:studio/releases", list)
+  router.read("GET /studios/:studio/releases/:release", show)
+}
+
+data Entry {
+  release: Text,
+  revision: Int,
+  released_at: Moment,
+  layouts: List<Name>,
+  transitions: Map<Name, Transition>,
+  live: Bool,
+}
+
+fn entry(kept: Kept, live_id: Text?) -> Entry {
+  Kept { release } = kept
+  Entry {
+    release: release.id,
+    revision: release.revision,
+    released_at: release.released_at,
+    layouts: release.design.layouts.keys(),
+    transitions: release.design.transitions,
+    live: live_id == release.id,
+  }
+}
+
+data Entries is Json { releases: List<Entry> }
+
+fn list(caller: SignedIn<Text>, request: Request, studio: Str) -> Entries {
+  database.read(request, state => {
+    crew = access.crew_for(state, caller, studio)
+    live_id = crew.live_id(state)
+    releases = crew.kept_ids(state).map(id => {
+      entry(crew.kept(state, id) else panic("a listed release is kept"), live_id)
+    })
+
+    Entries { releases }
+  })
+}
+
+data Detail is Json { entry: format.Flat<Entry>, design: Design }
+
+fn show(caller: SignedIn<Text>, request: Request, studio: Str, release: Str) -> Detail {
+  database.read(request, state => {
+    crew = access.crew_for(state, caller, studio)
+    kept = error.found(crew.kept(state, release))
+    Detail { entry: format.Flat(entry(kept, crew.live_id(state))), design: kept.release.design }
+  })
+}
