@@ -35,13 +35,13 @@ fn add_routes(edit router: http.Router<Text>) {
   accounts.add_routes(edit router)
   helpers.add_routes(edit router)
   drafts.add_routes(edit router)
-  history.add_routes(edit router)
   keys.add_routes(edit router)
 
   // These check frames, and the largest draft has about 48,000.
   router.with(http.Options { time_limit: 2m }, group => {
     previews.add_routes(edit group)
     releases.add_routes(edit group)
+    history.add_routes(edit group)
     broadcast.add_routes(edit group)
   })
 

@@ -1284,6 +1284,72 @@ test "the ten newest releases are kept, off the air too, until the account is de
   })
 }
 
+// The lists of a reply from `draft/changes` that aren't empty, as in `scenes.changed ["show"]`,
+// and then what's affected, as in `work wide ["cap"]`.
+fn changes_in(reply: Reply) -> List<Text> {
+  var lines = List<Text>()
+  for kind in ["sources", "scenes", "layouts", "transitions"] {
+    for list in ["added", "changed", "removed"] {
+      names = reply.json_at("{kind}.{list}")
+      if names != "[]" { lines.push("{kind}.{list} {names}") }
+    }
+  }
+
+  for i in 0..reply.int_at("affected.size") {
+    lines.push("{edition_at(reply, "affected.{i}")} {reply.json_at("affected.{i}.lost_captions")}")
+  }
+
+  lines
+}
+
+fn edition_at(reply: Reply, path: Str) -> Text {
+  kind = if reply.json_at("{path}.of").starts_with(`{"layout"`) { "layout" } else { "transition" }
+  "{reply.text_at("{path}.of.{kind}")} {reply.text_at("{path}.edition")}"
+}
+
+const dropped_captions: List<Text> = [`scenes.changed ["show"]`, `work wide ["cap"]`, "out wide []"]
+
+test "the changes show dropped captions, until the scene is saved back as it was" {
+  with_server(() => {
+    Studio { ann, bob, first, .. } = open_studio()
+    _ = bob.draft("scenes/show", scene([desk_layer]))
+    changes = ann.get("draft/changes")
+    expect changes_in(changes) == dropped_captions and changes.text_at("release") == first
+    expect changes.json_at("affected.0")
+      == `{"of":{"layout":"work"},"edition":"wide","lost_captions":["cap"]}`
+
+    _ = bob.draft("scenes/show", scene([desk_layer, cap_layer]))
+    undone = bob.get("draft/changes")
+    expect changes_in(undone) == [] and undone.int_at("revision") == 10
+  })
+}
+
+test "an edition that crops a changed layer away isn't affected" {
+  with_server(() => {
+    Studio { ann, bob, .. } = open_studio()
+    _ = bob.draft("scenes/desk", lidded_desk("#ff0000"))
+    expect changes_in(ann.get("draft/changes"))
+      == [`scenes.changed ["desk"]`, "work wide []", "out wide []"]
+  })
+}
+
+test "the changes are since the live release, or a kept one that's named" {
+  with_server(() => {
+    Studio { ann, bob, first, .. } = open_studio()
+    _ = bob.draft("scenes/show", scene([desk_layer]))
+    _ = ann.release(9, `,"layouts":["work"]`)
+    expect changes_in(ann.get("draft/changes"))
+      == [`layouts.added ["brb"]`, `transitions.added ["out"]`]
+    expect changes_in(ann.get("draft/changes?since={first}")) == dropped_captions
+    for id in ["", "nope"] { expect ann.get("draft/changes?since={id}").status() == 404 }
+    expect ann.get("draft/changes?since={first}&since={first}").status() == 400
+
+    _ = ann.client.delete(ann.at("release"))
+    expect ann.get("draft/changes").status() == 404
+    expect ann.get("draft/changes?since={first}").text_at("release") == first
+  })
+}
+
 test "a stranger can't put or delete any part of a draft" {
   with_server(() => {
     ann = sign_up("ann")
@@ -1319,8 +1385,9 @@ fn set_up_customer(name: Str) -> Customer {
   _ = streamer.draft("scenes/talk", scene([layer("{name}-all", "scene", "face", whole)]))
   _ = streamer.draft("layouts/{name}-talk", layout("talk"))
   _ = streamer.draft("transitions/{name}-again", transition("{name}-talk", "{name}-talk"))
-  expect streamer.release(6).status() == 201
+  released = streamer.release(6).text_at("release")
   streamer.draft_show()
+  expect streamer.get("draft/changes?since={released}").status() == 200
   key = streamer.new_key("{name}-key")
   client = TestClient { ..broadcaster(key), name: "{name}-client" }
   dismissal = streamer.client.new_request("DELETE", streamer.at("helpers/{dismissed.id}"), "")
@@ -1368,7 +1435,7 @@ test "nobody else can tell what's in Ann's draft" {
 // release and keys. So the next two tests send these requests before and after a secret is made.
 fn Person.pry(self) -> List<Text> {
   var replies = List<Reply>()
-  for path in ["draft", "draft/check", "release", "releases", "helpers", "keys"] {
+  for path in ["draft", "draft/check", "draft/changes", "release", "releases", "helpers", "keys"] {
     replies.push(@get(path))
   }
 
