@@ -7,14 +7,13 @@ import ./audit
 import ./design { Design, Name }
 import ./film { Cue, Edition }
 import ./flatten { Piece }
-import ./geometry { Rect, any_has }
 import ./marks
-import ./safety { Frame }
+import ./safety { Frame, Marks, has_pixel }
 import ./state { Release }
 
-// `late_marks` has the draft's private areas that the release lacks, at the released sizes. A key
+// `late_marks` has the draft's private marks that the release lacks, at the released sizes. A key
 // may learn only what they withhold, so they mustn't leave this module.
-pub type Live { pub readonly release: Release, late_marks: Map<Name, List<Rect>> }
+pub type Live { pub readonly release: Release, late_marks: Marks }
 
 pub fn Live.new(take release: Release, draft: Design) -> Live {
   claim identical(result.release, old release) and result.heeds(draft)
@@ -32,7 +31,7 @@ pub spec fn Live.heeds(self, draft: Design) -> Bool {
 
 spec fn Live.is_private(self, name: Name, u: Int, v: Int) -> Bool {
   (@release.design.sources.get(name) is some(source) and marks.is_private(source, u, v))
-    or (@late_marks.get(name) is some(areas) and any_has(areas, u, v))
+    or (@late_marks.get(name) is some(regions) and has_pixel(regions, u, v))
 }
 
 pub spec fn Live.hides_private(self, pieces: [Piece]) -> Bool {
@@ -44,7 +43,7 @@ pub spec fn Live.hides_private(self, pieces: [Piece]) -> Bool {
 pub spec fn Live.is_withheld(self, cue: Cue, edition: Edition) -> Bool {
   cue.is_in(@release.design)
     and film.frames(@release.design, cue, edition) returns frames
-    and any frame in frames { not safety.hides_areas(@late_marks, frame.pieces) }
+    and any frame in frames { not safety.hides_marks(@late_marks, frame.pieces) }
 }
 
 pub fn Live.is_up_to_date(self, draft: Design) -> Bool {
@@ -54,7 +53,8 @@ pub fn Live.is_up_to_date(self, draft: Design) -> Bool {
 }
 
 fn Live.exposes_late_mark(self, frames: [Frame]) -> Bool {
-  not @late_marks.is_empty() and frames.any(frame => safety.exposes(@late_marks, frame.pieces))
+  not @late_marks.is_empty()
+    and frames.any(frame => not safety.exposures(@late_marks, frame.pieces).is_empty())
 }
 
 // A release stores its design and not its frames. A later version of this program might work them

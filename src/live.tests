@@ -1,4 +1,5 @@
 import ./design { Region, Source }
+import ./geometry { Rect }
 import ./grid { rect }
 
 fn desktop(private: [Rect]) -> Design {

@@ -1,7 +1,7 @@
 // How one design's marks compare with an earlier one's.
-import ./design { Caption, Design, Name, Source }
-import ./geometry { Rect, Scaling, any_has }
-import ./safety { Frame }
+import ./design { Caption, Design, Name, Region, Source }
+import ./geometry { Rect, Scaling }
+import ./safety { Frame, Marks, has_pixel }
 
 pub spec fn is_private(source: Source, x: Int, y: Int) -> Bool {
   any region in source.private { region.area.has(x, y) }
@@ -95,37 +95,39 @@ pub spec fn is_private_in_either(
     or (draft.sources.get(name) is some(now) and is_private_now(source, now, u, v))
 }
 
-// The draft's private areas that have a pixel which the release's don't, at the released sizes.
-pub fn added_since(released: Design, draft: Design) -> Map<Name, List<Rect>> {
+// The draft's private marks that have a pixel which the release's don't, at the released sizes.
+pub fn added_since(released: Design, draft: Design) -> Marks {
   claim every name: Name, u: Int, v: Int {
     if is_private_in_either(released, draft, name, u, v) {
       (released.sources.get(name) is some(source) and is_private(source, u, v))
-        or (result.get(name) is some(areas) and any_has(areas, u, v))
+        or (result.get(name) is some(regions) and has_pixel(regions, u, v))
     }
   }
 
-  claim every name, areas in result {
+  claim every name, regions in result {
     every u: Int, v: Int {
-      if any_has(areas, u, v) { is_private_in_either(released, draft, name, u, v) }
+      if has_pixel(regions, u, v) { is_private_in_either(released, draft, name, u, v) }
     }
   }
 
-  var added = Map<Name, List<Rect>>()
+  var added = Map<Name, List<Region>>()
   for name, source in released.sources {
-    areas = added_areas(source, draft.sources.get(name) else continue)
-    if not areas.is_empty() { added[name] = areas }
+    regions = added_regions(source, draft.sources.get(name) else continue)
+    if not regions.is_empty() { added[name] = regions }
   }
 
   added
 }
 
-fn added_areas(released: Source, draft: Source) -> List<Rect> {
+fn added_regions(released: Source, draft: Source) -> List<Region> {
   claim every u: Int, v: Int {
-    if is_private_now(released, draft, u, v) { is_private(released, u, v) or any_has(result, u, v) }
+    if is_private_now(released, draft, u, v) {
+      is_private(released, u, v) or has_pixel(result, u, v)
+    }
   }
 
   claim every u: Int, v: Int {
-    if any_has(result, u, v) { is_private_now(released, draft, u, v) }
+    if has_pixel(result, u, v) { is_private_now(released, draft, u, v) }
   }
 
   // This is the usual case, and every fetch asks it of every source.
@@ -137,6 +139,6 @@ fn added_areas(released: Source, draft: Source) -> List<Rect> {
   }
 
   marked: List<Rect> = released.private.map(region => region.area)
-  scaled = draft.private.map(region => scaling.footprint(region.area))
-  scaled.filter(area => not geometry.is_under(area, marked))
+  scaled = draft.private.map(region => Region { ..region, area: scaling.footprint(region.area) })
+  scaled.filter(region => not geometry.is_under(region.area, marked))
 }

@@ -1,4 +1,3 @@
-import ./design { Region }
 import ./grid { rect }
 
 fn desktop(private: [Rect], width: Int = 100, height: Int = 100) -> Design {
@@ -19,4 +18,11 @@ test "a mark may grow or be split, but not shrink, move or go" {
   expect not keeps_marks(before, Design {})
   expect not keeps_marks(before, desktop([panel], width: 200))
   expect not keeps_marks(before, desktop([panel], height: 200))
+}
+
+test "a mark that a release lacks keeps its name, and is scaled outward to the released size" {
+  released = desktop([rect(0, 0, 10, 10)])
+  draft = desktop([rect(0, 0, 30, 30), rect(299, 31, 1, 3)], width: 300, height: 300)
+  expect added_since(released, draft)["desktop"]
+    == [Region { name: "panel", area: rect(99, 10, 1, 2) }]
 }

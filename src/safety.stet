@@ -1,7 +1,7 @@
 // The checks on one frame. The spec functions say pixel by pixel what it is to be safe, and the
 // code is proved against them.
 import json { Json }
-import ./design { Caption, Name, Source, opaque }
+import ./design { Caption, Name, Region, Source, opaque }
 import ./flatten { Picture, Piece }
 import ./geometry { Rect, Scaling, any_has }
 
@@ -64,9 +64,18 @@ pub spec fn hides_pixel(pieces: [Piece], source: Name, u: Int, v: Int) -> Bool {
   }
 }
 
-pub spec fn hides_areas(private: Map<Name, List<Rect>>, pieces: [Piece]) -> Bool {
+// Private regions, by the name of their source.
+pub type Marks = Map<Name, List<Region>>
+
+pub spec fn has_pixel(regions: [Region], u: Int, v: Int) -> Bool {
+  any region in regions { region.area.has(u, v) }
+}
+
+pub spec fn hides_marks(private: Marks, pieces: [Piece]) -> Bool {
   every name: Name, u: Int, v: Int {
-    if private.get(name) is some(areas) and any_has(areas, u, v) { hides_pixel(pieces, name, u, v) }
+    if private.get(name) is some(regions) and has_pixel(regions, u, v) {
+      hides_pixel(pieces, name, u, v)
+    }
   }
 }
 
@@ -135,7 +144,11 @@ fn privacy_faults(sources: Map<Name, Source>, frame: Frame) -> List<Fault> {
   claim if result.is_empty() { hides_private(sources, frame.pieces) }
 
   var found = List<Fault>()
-  for index in 0..frame.pieces.size { found.append(leaks(sources, frame.pieces, index)) }
+  for index, piece in frame.pieces {
+    :source(picture) = piece.shows else continue
+    source = sources.get(picture.name) else panic("only known sources are flattened")
+    found.append(leaks(frame.pieces, index, picture, source.private))
+  }
 
   found
 }
@@ -165,23 +178,23 @@ fn bare_parts(piece: Piece, picture: Picture, area: Rect, covers: [Rect]) -> Lis
   geometry.uncovered(drawn.intersection(piece.clip), covers)
 }
 
-fn leaks(sources: Map<Name, Source>, pieces: [Piece], index: Size) -> List<Fault> {
+fn leaks(pieces: [Piece], index: Size, picture: Picture, private: [Region]) -> List<Fault> {
   require index < pieces.size
-  claim if result.is_empty() { piece_hides_private(sources, pieces, index) }
+  claim result.is_empty()
+    == every region in private { hides_region(pieces, index, picture, region.area) }
+
+  if private.is_empty() { return [] }
 
   piece = pieces[index]
-  :source(picture) = piece.shows else return []
-  source = sources.get(picture.name) else panic("only known sources are flattened")
-  if source.private.is_empty() { return [] }
-
   covers = covers_above(pieces, index)
   var found = List<Fault>()
-  for done, region in source.private {
-    invariant if found.is_empty() {
-      every earlier in source.private[..done] { hides_region(pieces, index, picture, earlier.area) }
-    }
+  for done, region in private {
+    invariant found.is_empty()
+      == every earlier in private[..done] { hides_region(pieces, index, picture, earlier.area) }
 
-    if geometry.bounds(bare_parts(piece, picture, region.area, covers)) is some(at) {
+    bare = bare_parts(piece, picture, region.area, covers)
+    prove if bare.first() is some(part) { any_has(bare, part.x, part.y) }
+    if geometry.bounds(bare) is some(at) {
       found.push(Fault {
         kind: :exposed,
         source: picture.name,
@@ -195,36 +208,18 @@ fn leaks(sources: Map<Name, Source>, pieces: [Piece], index: Size) -> List<Fault
   found
 }
 
-// Whether any pixel of these areas can be seen. They're listed by source.
-pub fn exposes(private: Map<Name, List<Rect>>, pieces: [Piece]) -> Bool {
-  claim result == not hides_areas(private, pieces)
+// A fault for each of these marks that has a pixel which can be seen.
+pub fn exposures(private: Marks, pieces: [Piece]) -> List<Fault> {
+  claim result.is_empty() == hides_marks(private, pieces)
 
-  for index in 0..pieces.size {
-    if piece_exposes(private, pieces, index) { return true }
+  var found = List<Fault>()
+  for index, piece in pieces {
+    if piece.shows is :source(picture) and private.get(picture.name) is some(regions) {
+      found.append(leaks(pieces, index, picture, regions))
+    }
   }
 
-  false
-}
-
-fn piece_exposes(private: Map<Name, List<Rect>>, pieces: [Piece], index: Size) -> Bool {
-  require index < pieces.size
-  claim result
-    == (pieces[index].shows is :source(picture)
-      and private.get(picture.name) is some(areas)
-      and any area in areas { not hides_region(pieces, index, picture, area) })
-
-  :source(picture) = pieces[index].shows else return false
-  areas = private.get(picture.name) else return false
-  covers = covers_above(pieces, index)
-  for done, area in areas {
-    invariant every earlier in areas[..done] { hides_region(pieces, index, picture, earlier) }
-
-    bare = bare_parts(pieces[index], picture, area, covers)
-    prove if bare.first() is some(part) { any_has(bare, part.x, part.y) }
-    if not bare.is_empty() { return true }
-  }
-
-  false
+  found
 }
 
 fn caption_faults(sources: Map<Name, Source>, frame: Frame) -> List<Fault> {
