@@ -94,9 +94,10 @@ pub fn Crew.go_live(
   edit state: State,
   approved: Approved,
   revision: Int,
+  restored_from: Text?,
   edit tx: Tx,
 ) -> Release {
-  state.go_live(@reader, approved, revision, edit tx)
+  state.go_live(@reader, approved, revision, restored_from, edit tx)
 }
 
 pub fn Crew.withdraw(self, edit state: State) { state.withdraw(@reader) }

@@ -4,7 +4,7 @@ import json { Json }
 import ./design { Design }
 import ./film { Cue, Edition }
 import ./flatten { Flaw }
-import ./safety { Fault, Frame }
+import ./safety { Fault, Frame, Marks }
 
 const max_listed_faults = 20
 
@@ -41,34 +41,57 @@ pub spec fn is_safe(design: Design) -> Bool {
     and every name, _ in design.transitions { is_safe_cue(design, :transition(name)) }
 }
 
+spec fn edition_hides(design: Design, cue: Cue, edition: Edition, private: Marks) -> Bool {
+  film.frames(design, cue, edition) returns frames
+    and every frame in frames { safety.hides_marks(private, frame.pieces) }
+}
+
+spec fn cue_hides(design: Design, cue: Cue, private: Marks) -> Bool {
+  every edition: Edition { edition_hides(design, cue, edition, private) }
+}
+
+pub spec fn hides(design: Design, private: Marks) -> Bool {
+  (every name, _ in design.layouts { cue_hides(design, :layout(name), private) })
+    and every name, _ in design.transitions { cue_hides(design, :transition(name), private) }
+}
+
 // Only one of these can go live.
 pub type Approved { pub readonly design: Design }
   claim is_safe(@design)
 
 pub type Verdict = approved(Approved) | refused(List<Finding>)
 
-pub fn judge(take design: Design) -> Verdict {
-  claim if result is :approved(approved) { identical(approved.design, old design) }
+// `late_marks` have to be hidden as well as the design's own. They're kept apart from those, since
+// together they may be more than a source can hold.
+pub fn judge(take design: Design, late_marks: Marks = Map()) -> Verdict {
+  claim if result is :approved(approved) {
+    identical(approved.design, old design) and hides(approved.design, late_marks)
+  }
 
-  found = findings(design)
+  found = findings(design, late_marks)
   if found.is_empty() { :approved(Approved { design }) } else { :refused(found) }
 }
 
-pub fn findings(design: Design) -> List<Finding> {
-  claim if result.is_empty() { is_safe(design) }
+pub fn findings(design: Design, late_marks: Marks = Map()) -> List<Finding> {
+  claim if result.is_empty() { is_safe(design) and hides(design, late_marks) }
 
   var found = List<Finding>()
-  for name, _ in design.layouts { found.append(findings_in(design, :layout(name))) }
-  for name, _ in design.transitions { found.append(findings_in(design, :transition(name))) }
+  for name, _ in design.layouts { found.append(findings_in(design, :layout(name), late_marks)) }
+  for name, _ in design.transitions {
+    found.append(findings_in(design, :transition(name), late_marks))
+  }
+
   found
 }
 
-pub fn findings_in(design: Design, cue: Cue) -> List<Finding> {
-  claim if result.is_empty() { is_safe_cue(design, cue) }
+pub fn findings_in(design: Design, cue: Cue, late_marks: Marks = Map()) -> List<Finding> {
+  claim if result.is_empty() {
+    is_safe_cue(design, cue) and cue_hides(design, cue, late_marks)
+  }
 
   var found = List<Finding>()
   for edition in Edition.all {
-    if examine(design, cue, edition) is :unsafe(finding) { found.push(finding) }
+    if examine(design, cue, edition, late_marks) is :unsafe(finding) { found.push(finding) }
   }
 
   found
@@ -76,9 +99,13 @@ pub fn findings_in(design: Design, cue: Cue) -> List<Finding> {
 
 pub type Outcome = safe(List<Frame>) | unsafe(Finding)
 
-pub fn examine(design: Design, cue: Cue, edition: Edition) -> Outcome {
+pub fn examine(design: Design, cue: Cue, edition: Edition, late_marks: Marks = Map()) -> Outcome {
   claim if result is :safe(passed) {
     film.frames(design, cue, edition) == passed and is_safe_film(design, cue, edition, passed)
+  }
+
+  claim if result is :safe(passed) {
+    every frame in passed { safety.hides_marks(late_marks, frame.pieces) }
   }
 
   frames = film.frames(design, cue, edition) catch flaw {
@@ -86,7 +113,7 @@ pub fn examine(design: Design, cue: Cue, edition: Edition) -> Outcome {
   }
 
   for number, frame in frames {
-    faults = safety.faults(design.sources, frame)
+    faults = safety.faults(design.sources, frame) + safety.exposures(late_marks, frame.pieces)
     if not faults.is_empty() {
       listed = faults.first_items(max_listed_faults)
       return :unsafe(Finding { of: cue, edition, frame: number, faults: listed })

@@ -22,10 +22,11 @@ data Entry {
   layouts: List<Name>,
   transitions: Map<Name, Transition>,
   live: Bool,
+  restored_from: Text?,
 }
 
 fn entry(kept: Kept, live_id: Text?) -> Entry {
-  Kept { release } = kept
+  Kept { release, restored_from } = kept
   Entry {
     release: release.id,
     revision: release.revision,
@@ -33,6 +34,7 @@ fn entry(kept: Kept, live_id: Text?) -> Entry {
     layouts: release.design.layouts.keys(),
     transitions: release.design.transitions,
     live: live_id == release.id,
+    restored_from,
   }
 }
 

@@ -1350,6 +1350,180 @@ test "the changes are since the live release, or a kept one that's named" {
   })
 }
 
+fn Person.restore(self, id: Str, body: Str = "\{}") -> Reply {
+  @client.post(@at("releases/{id}/restore"), body)
+}
+
+// The findings of a 422, each with its frame and faults, as in "work wide 0: bank exposed".
+fn findings_in(refused: Reply) -> List<Text> {
+  expect refused.status() == 422 and refused.text_at("error") == "unsafe"
+  List.filled_by(refused.int_at("findings.size"), i => {
+    faults = List.filled_by(refused.int_at("findings.{i}.faults.size"), j => {
+      fault = "findings.{i}.faults.{j}"
+      "{refused.text_at("{fault}.region")} {refused.text_at("{fault}.kind")}"
+    })
+
+    frame = refused.int_at("findings.{i}.frame")
+    "{edition_at(refused, "findings.{i}")} {frame}: {faults.join(", ")}"
+  })
+}
+
+test "going back makes a new release of the old frames, and leaves the draft alone" {
+  with_server(() => {
+    Studio { ann, bob, client, first, frames } = open_studio()
+    _ = bob.draft("scenes/show", scene([desk_layer]))
+    (second, draft) = (ann.release(9).text_at("release"), ann.get("draft").body)
+    for id in [first, "nope"] {
+      refused = bob.restore(id)
+      expect refused.status() == 403 and refused.text_at("error") == "streamer_only"
+    }
+
+    expect ann.restore("nope").status() == 404
+
+    wait(1m)
+    restored = ann.restore(first)
+    expect restored.status() == 201 and restored.int_at("revision") == 8
+    expect restored.json_at("withheld") == "[]"
+    expect restored.text_at("released_at") > ann.get("releases/{second}").text_at("released_at")
+    expect fetch_frames(client) == frames
+    expect client.get("/broadcast").body == restored.body and not restored.contains(first)
+
+    third = restored.text_at("release")
+    expect ann.history() == ["{third}*", second, first]
+    expect bob.get("releases").text_at("releases.0.restored_from") == first
+    expect bob.get("releases/{third}").text_at("restored_from") == first
+    expect ann.get("draft").body == draft
+    expect changes_in(ann.get("draft/changes")) == dropped_captions
+    expect changes_in(ann.get("draft/changes?since={second}")) == []
+  })
+}
+
+test "a release that shows what's private now comes back only without those layouts" {
+  with_server(() => {
+    Studio { ann, bob, first, .. } = open_studio()
+    _ = bob.draft("sources/desktop", desktop_with([mail_mark, mark("bank", bank)]))
+    _ = bob.draft("scenes/desk", lidded_desk(more: [layer("safe", "cover", "#000000", bank)]))
+    second = ann.release(10).text_at("release")
+    expect findings_in(ann.restore(first))
+      == ["work wide 0: bank exposed", "out wide 0: bank exposed"]
+    expect ann.restore(first, `{"layouts":["nope"]}`).text_at("error") == "unknown_layout"
+    expect ann.restore(first, `{"layouts":[]}`).text_at("error") == "no_layouts"
+    expect ann.history() == ["{second}*", first]
+
+    card = ann.restore(first, `{"layouts":["brb"]}`)
+    expect card.status() == 201 and card.json_at("layouts") == `["brb"]`
+    expect card.json_at("transitions") == "\{}"
+    expect ann.restore(card.text_at("release"), `{"layouts":["work"]}`).text_at("error")
+      == "unknown_layout"
+  })
+}
+
+test "going back scales the draft's marks, and later ones withhold its editions" {
+  with_server(() => {
+    Studio { ann, bob, client, first, frames } = open_studio()
+    large_mail = mark("mail", area(3000, 0, 840, 600))
+    _ = ann.draft("sources/desktop?unmark=true", desktop_with([large_mail], 3840, 2160))
+    expect ann.restore(first).status() == 201
+    expect client.get("/broadcast/layouts/work/wide").json_at("sources.desktop")
+      == `{"width":1920,"height":1080}`
+
+    pin = mark("pin", area(1400, 1000, 40, 40))
+    _ = bob.draft("sources/desktop", desktop_with([large_mail, pin], 3840, 2160))
+    expect fetch_frames(client) == ["409", "409", frames[2], frames[3], "409", "409"]
+    expect client.get("/broadcast").int_at("withheld.size") == 4
+    expect findings_in(ann.restore(first))
+      == ["work wide", "work vertical", "out wide", "out vertical"].map(
+        edition => "{edition} 0: pin exposed"
+      )
+  })
+}
+
+test "each of the draft's 16 private marks counts, beside a release's own 16" {
+  with_server(() => {
+    Studio { ann, .. } = open_studio()
+    row = List.filled_by(16, i => mark("m{i}", area(1500 + 20 * i, 0, 10, 10)))
+    _ = ann.draft("sources/desktop?unmark=true", desktop_with(row))
+    full = ann.release(9).text_at("release")
+
+    lower = List.filled_by(16, i => mark("m{i}", area(1500 + 20 * i, 290, 10, 10)))
+    _ = ann.draft("sources/desktop?unmark=true", desktop_with(lower))
+    expect ann.restore(full).status() == 201
+
+    last = mark("m15", area(1800, 290, 10, 11))
+    _ = ann.draft("sources/desktop", desktop_with(lower[..15] + [last]))
+    expect findings_in(ann.restore(full)) == ["work wide 0: m15 exposed", "out wide 0: m15 exposed"]
+  })
+}
+
+test "a release comes back from off the air, though the draft is broken" {
+  with_server(() => {
+    Studio { ann, bob, client, first, frames } = open_studio()
+    _ = bob.client.delete(bob.at("draft/scenes/card"))
+    _ = bob.draft("sources/cam", camera)
+    changes = ann.get("draft/changes")
+    expect changes_in(changes) == [
+      `sources.added ["cam"]`,
+      `scenes.removed ["card"]`,
+      "brb wide []",
+      "brb vertical []",
+      "out wide []",
+      "out vertical []",
+    ]
+
+    _ = ann.client.delete(ann.at("release"))
+    kill()
+    start([])
+    expect ann.history() == [first] and ann.get("draft/changes").status() == 404
+    expect ann.get("draft/changes?since={first}").body == changes.body
+    expect ann.restore(first).status() == 201 and fetch_frames(client) == frames
+
+    hidden = ",\"readable\":[{mark("clock", mail)}],\"private\""
+    desktop = desktop_with([mail_mark]).replace(`,"private"`, hidden)
+    expect bob.draft("sources/desktop", desktop).status() == 200
+    expect ann.restore(first).status() == 201 and fetch_frames(client) == frames
+  })
+}
+
+test "restoring the oldest release drops it, and a retry still gets the first reply" {
+  with_server(() => {
+    Studio { ann, first, .. } = open_studio()
+    design = ann.get("releases/{first}").json_at("design")
+    later = List.filled_by(9, _ => ann.release(8, `,"layouts":["brb"]`).text_at("release"))
+    retrying = Person { ..ann, client: ann.client.with_header("idempotency-key", "k") }
+    restored = retrying.restore(first)
+    newest = restored.text_at("release")
+    expect restored.status() == 201 and ann.history() == ["{newest}*"] + later.reversed()
+    expect ann.get("releases/{first}").status() == 404 and ann.restore(first).status() == 404
+    expect ann.get("releases/{newest}").json_at("design") == design
+
+    retried = retrying.restore(first)
+    expect retried.status() == 201 and retried.body == restored.body
+    expect ann.history() == ["{newest}*"] + later.reversed()
+  })
+}
+
+test "past releases are closed to a stranger and to the studio's key" {
+  with_server(() => {
+    Studio { ann, client, first, .. } = open_studio()
+    cat = sign_up("cat")
+    for (outsider, status) in [
+      (Person { ..cat, studio: ann.studio }, 404),
+      (Person { ..ann, client }, 401),
+    ] {
+      for path in ["releases", "releases/{first}", "draft/changes", "draft/changes?since={first}"] {
+        expect outsider.get(path).status() == status
+      }
+
+      expect outsider.restore(first).status() == status
+    }
+
+    cat.draft_show()
+    expect cat.release(8).status() == 201
+    expect cat.get("releases/{first}").status() == 404 and cat.restore(first).status() == 404
+    expect cat.get("draft/changes?since={first}").status() == 404
+  })
+}
+
 test "a stranger can't put or delete any part of a draft" {
   with_server(() => {
     ann = sign_up("ann")
@@ -1397,6 +1571,7 @@ fn set_up_customer(name: Str) -> Customer {
     refused: [
       (helper.client, "POST /studios/:studio/helpers"),
       (helper.client, "POST DELETE /studios/:studio/release"),
+      (helper.client, "POST /studios/:studio/releases/:id/restore"),
       (helper.client, "/studios/:studio/keys/*"),
       (client, "/studios/*"),
     ],

@@ -8,12 +8,15 @@ import ./access
 import ./audit { Finding, Verdict }
 import ./design { Design, Name, Transition }
 import ./live { Withheld }
+import ./marks
+import ./safety { Marks }
 import ./state { database, Draft, Release, State }
 
 pub fn add_routes(edit router: http.Router<Text>) {
   router.read("GET /studios/:studio/release", show)
   router.write("POST /studios/:studio/release", release)
   router.write("DELETE /studios/:studio/release", withdraw)
+  router.write("POST /studios/:studio/releases/:id/restore", restore)
 }
 
 pub data Summary is Json {
@@ -65,14 +68,7 @@ fn release(caller: SignedIn<Text>, request: Request, studio: Str, wanted: Wanted
   }
 
   database.write(request, caller, (state, tx) => {
-    match publish(edit state, edit tx, studio, checked) {
-      // It has all of the draft's marks, so nothing is withheld.
-      :live(live) => Created(summary(live, [])).respond()
-      :refused(findings) => {
-        refusal = Refusal { error: "unsafe", message: "Nothing was released.", findings }
-        http.json(422, json.encode(refusal))
-      }
-    }
+    publish(edit state, edit tx, studio, checked).reply()
   })
 }
 
@@ -86,10 +82,22 @@ type Checked { draft: Draft, wanted: Wanted, verdict: Verdict }
 fn checked_for(draft: Draft, wanted: Wanted) -> Checked {
   claim if succeeds { identical(result.draft, draft) and result.wanted == wanted }
 
-  Checked { draft, wanted, verdict: audit.judge(selection(draft.design, wanted.layouts)) }
+  chosen = selection(draft.design, wanted.layouts, if_unknown: "The draft has no such layout.")
+  Checked { draft, wanted, verdict: audit.judge(chosen) }
 }
 
 type Outcome = live(Release) | refused(List<Finding>)
+
+fn Outcome.reply(self) -> Response {
+  match self {
+    // It was checked by all of the draft's private marks, so nothing is withheld.
+    :live(live) => Created(summary(live, [])).respond()
+    :refused(findings) => {
+      refusal = Refusal { error: "unsafe", message: "Nothing was released.", findings }
+      http.json(422, json.encode(refusal))
+    }
+  }
+}
 
 fn publish(edit state: State, edit tx: Tx, studio: Str, checked: Checked?) -> Outcome {
   // What goes live is what was wanted, from the draft as it is now, at the revision that was named.
@@ -122,7 +130,7 @@ fn publish(edit state: State, edit tx: Tx, studio: Str, checked: Checked?) -> Ou
   if draft.revision != wanted.revision or crew.draft(state) != draft { fail stale() }
   match verdict {
     :refused(findings) => :refused(findings)
-    :approved(approved) => :live(crew.go_live(edit state, approved, draft.revision, edit tx))
+    :approved(approved) => :live(crew.go_live(edit state, approved, draft.revision, none, edit tx))
   }
 }
 
@@ -151,7 +159,7 @@ spec fn is_selection(part: Design, draft: Design, layouts: List<Name>?) -> Bool 
     }
 }
 
-fn selection(take design: Design, layouts: List<Name>?) -> Design {
+fn selection(take design: Design, layouts: List<Name>?, if_unknown: error.Sentence) -> Design {
   claim if succeeds { is_selection(result, old design, layouts) }
   claim succeeds
     == if layouts is some(names) {
@@ -163,7 +171,7 @@ fn selection(take design: Design, layouts: List<Name>?) -> Design {
   if layouts is some(names) {
     chosen = Set.of(names)
     if not names.all(name => design.layouts.has(name)) {
-      fail error.new(422, "The draft has no such layout.", code: "unknown_layout")
+      fail error.new(422, if_unknown, code: "unknown_layout")
     }
 
     design.layouts.retain((name, _) => chosen.has(name))
@@ -175,6 +183,72 @@ fn selection(take design: Design, layouts: List<Name>?) -> Design {
   }
 
   design
+}
+
+data Choice is Json { layouts: List<Name>? = none }
+
+// As for a release, the check runs before the change. But the streamer named no revision, so if the
+// marks have changed meanwhile, it starts again.
+fn restore(
+  caller: SignedIn<Text>,
+  request: Request,
+  studio: Str,
+  id: Str,
+  choice: Choice,
+) -> Response {
+  loop {
+    (kept, draft) = database.read(request, state => {
+      crew = access.crew_for(state, caller, studio)
+      crew.permit(:release)
+      (crew.kept(state, id), crew.draft(state))
+    })
+
+    // An unknown id is refused in the change, since a restore can drop the release that it names,
+    // and its retry still gets the first reply.
+    checked: Rechecked? = if kept is some(found) {
+      request.compute(() => rechecked_for(found.release, draft.design, choice.layouts))
+    } else {
+      none
+    }
+
+    return database.write(request, caller, (state, tx) => {
+      if put_back(edit state, edit tx, studio, id, checked) is some(outcome) {
+        return outcome.reply()
+      }
+
+      tx.rollback()  // This lets the request write again.
+      fail error.conflict(code: "check_again")
+    }) catch error.Error { code: "check_again", .. } {
+      continue
+    }
+  }
+}
+
+// The verdict on these layouts of a past release, by its own marks and by `late_marks`.
+type Rechecked { original: Release, layouts: List<Name>?, late_marks: Marks, verdict: Verdict }
+  claim if @verdict is :approved(approved) {
+    is_selection(approved.design, @original.design, @layouts)
+      and audit.hides(approved.design, @late_marks)
+  }
+
+fn rechecked_for(original: Release, draft: Design, layouts: List<Name>?) -> Rechecked {
+  chosen = selection(original.design, layouts, if_unknown: "That release has no such layout.")
+  late_marks = marks.added_since(original.design, draft)
+  Rechecked { original, layouts, late_marks, verdict: audit.judge(chosen, late_marks) }
+}
+
+// Returns none if the check is out of date.
+fn put_back(edit state: State, edit tx: Tx, studio: Str, id: Str, checked: Rechecked?) -> Outcome? {
+  crew = access.crew_in_change(state, tx, studio)
+  crew.permit(:release)
+  kept = error.found(crew.kept(state, id))
+  Rechecked { original, late_marks, verdict, .. } = try checked
+  if kept.release != original { return none }
+  if marks.added_since(original.design, crew.draft(state).design) != late_marks { return none }
+  match verdict {
+    :refused(findings) => :refused(findings)
+    :approved(approved) => :live(crew.go_live(edit state, approved, original.revision, id, edit tx))
+  }
 }
 
 fn withdraw(caller: SignedIn<Text>, request: Request, studio: Str) -> Response {

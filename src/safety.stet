@@ -212,6 +212,8 @@ fn leaks(pieces: [Piece], index: Size, picture: Picture, private: [Region]) -> L
 pub fn exposures(private: Marks, pieces: [Piece]) -> List<Fault> {
   claim result.is_empty() == hides_marks(private, pieces)
 
+  if private.is_empty() { return [] }
+
   var found = List<Fault>()
   for index, piece in pieces {
     if piece.shows is :source(picture) and private.get(picture.name) is some(regions) {

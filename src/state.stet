@@ -15,7 +15,7 @@ pub data Draft { revision: Int = 0, design: Design = Design {} }
 pub data Release { id: Text, revision: Int, released_at: Moment, design: Design }
 
 // A release that the crew can look back at. A broadcasting client is never given one of these.
-pub data Kept { release: Release }
+pub data Kept { release: Release, restored_from: Text? = none }
 
 const max_kept = 10
 
@@ -89,6 +89,7 @@ pub fn State.go_live(
   reader: Reader,
   approved: Approved,
   revision: Int,
+  restored_from: Text?,
   edit tx: Tx,
 ) -> Release {
   claim audit.is_safe(result.design)
@@ -97,7 +98,7 @@ pub fn State.go_live(
   @keep_live(reader)
   older = @kept.keys_in(:under(studio))
   release = Release { id: tx.new_id(), revision, released_at: tx.now, design: approved.design }
-  @kept.insert((studio, release.id), Private(studio, Kept { release }))
+  @kept.insert((studio, release.id), Private(studio, Kept { release, restored_from }))
   for key in older.first_items(max(older.size + 1 - max_kept, 0)) { @kept.remove(key) }
   @releases.put(studio, Private(studio, release))
   release
@@ -174,11 +175,17 @@ pub State is saved_state.Stored {
     is_current = releases.all_changes(before.releases, (studio, _, row) => {
       reader = private_rows.read_as(studio)
       release = row?.read(reader) else return true
+      if kept.get((studio, release.id))?.read(reader)?.restored_from is some(id) {
+        original = before.find_kept(reader, id)?.release else return false
+        return release.revision == original.revision and release.design.is_part_of(original.design)
+      }
+
       draft = drafts.get(studio)?.read(reader) else return false
       release.revision == draft.revision and release.design.is_part_of(draft.design)
     })
 
-    kept_is_current = tx.keeps_rule("a release is of the draft as it is now", is_current)
+    kept_is_current =
+      tx.keeps_rule("a release is of the draft as it is now, or of the one it restores", is_current)
     proved require kept_is_current
 
     history_by_streamer = kept.all_changes(before.kept, ((studio, _), _, _) => studio == tx.user_id)

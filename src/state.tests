@@ -137,6 +137,26 @@ test "a release may leave out the draft's layouts and transitions, but change no
   expect not may_release(design => design.transitions["again"].steps = 1)
 }
 
+// Ann's release "past" is of revision 0.
+fn may_restore(revision: Int, restored_from: Text?, alter: fn(edit Design)) -> Bool {
+  var release = Release { id: "r", revision, released_at: Moment.epoch(), design: desk() }
+  alter(edit release.design)
+  is_allowed("ann", state => {
+    state.releases.put("ann", Private("ann", release))
+    state.kept.put(("ann", "r"), Private("ann", Kept { release, restored_from }))
+  })
+}
+
+test "a restored release is part of the kept one that it names, at that one's revision" {
+  expect may_restore(0, "past", _ => {})
+  expect may_restore(0, "past", design => design.transitions.clear())
+  expect not may_restore(0, "past", design => design.scenes["desk"].layers = [])
+  expect not may_restore(0, "past", design => design.layouts["more"] = design.layouts["work"])
+  expect not may_restore(1, "past", _ => {})
+  expect not may_restore(0, none, _ => {})
+  expect not may_restore(each(0, 1), each("r", "unknown"), _ => {})
+}
+
 test "only the streamer adds or drops a kept release" {
   expect is_allowed("bo", state => put_kept(edit state, "bo", "r", owner: "bo"))
   expect not is_allowed("ann", state => put_kept(edit state, "bo", "r", owner: "bo"))
@@ -179,7 +199,7 @@ test "a release that was live before releases were kept is the first one kept" {
   } else {
     :approved(approved) = audit.judge(Design { ..desk(), layouts: Map(), transitions: Map() })
       else panic("it shows nothing")
-    second = state.go_live(reader, approved, 1, edit tx)
+    second = state.go_live(reader, approved, 1, none, edit tx)
     expect state.kept_ids(reader) == [second.id, "0"]
   }
 
