@@ -1502,6 +1502,70 @@ test "restoring the oldest release drops it, and a retry still gets the first re
   })
 }
 
+test "a restore goes by the marks as they are when it takes effect, whatever else is edited" {
+  with_server(() => {
+    Studio { ann, bob, client, first, frames } = open_studio()
+    is_exposed = each(true, false)
+    spot = mark("spot", if is_exposed { bank } else { mail })
+    _ = ann.draft("sources/desktop?unmark=true", desktop_with([]))
+    unmarked = ann.release(9).text_at("release")
+    replies = simulate(only: [], () => tasks.map_index(3, i => match i {
+      0 => ann.restore(unmarked)
+      1 => bob.draft("scenes/card", scene([layer("gap", "scene", "missing", whole)]))
+      else => {
+        expect bob.draft("sources/desktop", desktop_with([spot])).status() == 200
+        bob.get("releases")
+      }
+    }))
+
+    // If Bob saw no third release once his mark was saved, the restore took effect after it.
+    if is_exposed and replies[2].int_at("releases.size") == 2 {
+      expect findings_in(replies[0]) == ["work wide 0: spot exposed", "out wide 0: spot exposed"]
+      expect ann.history() == ["{unmarked}*", first]
+    } else {
+      expect replies[0].status() == 201
+      expect ann.history() == ["{replies[0].text_at("release")}*", unmarked, first]
+    }
+
+    expect replies[1].status() == 200
+    expect fetch_frames(client)
+      == List<Text>.filled_by(6, i => if is_exposed and i is 0 | 4 { "409" } else { frames[i] })
+  })
+}
+
+test "a restore that races the release which would drop it, and its own retry, is made once" {
+  with_server(() => {
+    Studio { ann, first, .. } = open_studio()
+    later = List.filled_by(9, _ => ann.release(8).text_at("release")).reversed()
+    retrying = Person { ..ann, client: ann.client.with_header("idempotency-key", "k") }
+    replies = simulate(only: [], () => tasks.map_index(3, i => match i {
+      0 | 1 => retrying.restore(first)
+      else => ann.release(8)
+    }))
+
+    released = "{replies[2].text_at("release")}*"
+    expect replies[0].body == replies[1].body
+    if replies[0].status() == 201 {
+      expect ann.history() == [released, replies[0].text_at("release")] + later[..8]
+    } else {
+      expect replies[0].status() == 404 and ann.history() == [released] + later
+    }
+  })
+}
+
+test "whatever fails, an acknowledged restore is kept, and a retry adds no second one" {
+  with_server(() => {
+    Studio { ann, first, .. } = open_studio()
+    retrying = Person { ..ann, client: ann.client.with_header("idempotency-key", "k") }
+    tried = simulate(() => retrying.restore(first))
+    if tried.end is :status(201) { expect ann.get("release").body == tried.body }
+
+    retried = retrying.restore(first)
+    if tried.end is :status(201) { expect retried.body == tried.body }
+    expect ann.history() == ["{retried.text_at("release")}*", first]
+  })
+}
+
 test "past releases are closed to a stranger and to the studio's key" {
   with_server(() => {
     Studio { ann, client, first, .. } = open_studio()
