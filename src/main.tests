@@ -1566,6 +1566,136 @@ test "whatever fails, an acknowledged restore is kept, and a retry adds no secon
   })
 }
 
+// `fetch_frames` gives these, in this order.
+const studio_editions: List<Text> = [
+  "work wide", "work vertical", "brb wide", "brb vertical", "out wide", "out vertical",
+]
+
+type Age = Int where 0 <= it <= 9
+
+// A restore's `age` wraps round, so that it always names a kept release.
+type Turn =
+  | edit_and_release(lid: Lid, has_captions: Bool, only_work: Bool)
+  | mark(Spot?, Monitor)
+  | restore(age: Age, only_work: Bool)
+  | withdraw
+  | crash
+
+type Turns = List<Turn> where it.size <= 8
+
+// A release, with what the client was sent of it and the design that the crew was shown.
+data Aired { id: Text, frames: List<Text>, design: Text }
+
+fn Studio.aired(self, reply: Reply) -> Aired {
+  id = reply.text_at("release")
+  Aired { id, frames: fetch_frames(@client), design: @ann.get("releases/{id}").json_at("design") }
+}
+
+// Releases the draft, and checks what the changes said beforehand against what the client then got.
+fn Studio.release_as_foretold(self, past: [Aired], only_work: Bool) -> Aired? {
+  foretold = past.map(aired => @bob.get("draft/changes?since={aired.id}"))
+  chosen = if only_work { `,"layouts":["work"]` } else { "" }
+  reply = @ann.release(foretold[0].int_at("revision"), chosen)
+  if reply.status() == 422 { return none }
+
+  new = @aired(reply)
+  for age, changes in foretold {
+    listed =
+      List.filled_by(changes.int_at("affected.size"), i => edition_at(changes, "affected.{i}"))
+    for i, edition in studio_editions {
+      (was, now) = (past[age].frames[i], new.frames[i])
+      if now != "404" { expect listed.has(edition) == (was != "404" and was != now) }
+    }
+  }
+
+  new
+}
+
+// `private` is the desktop's only mark in the draft.
+fn Studio.restore_if_hidden(
+  self,
+  past: Aired,
+  only_work: Bool,
+  private: (Rect, Monitor)?,
+) -> Aired? {
+  frames = List<Text>.filled_by(6, i => if only_work and i >= 2 { "404" } else { past.frames[i] })
+  var exposing = List<Text>()
+  for i, sent in frames {
+    if sent != "404"
+        and private is some((spot, monitor))
+        and json.decode<Sent>("\{\"frames\":{sent}}").shows(spot, monitor) {
+      exposing.push(studio_editions[i])
+    }
+  }
+
+  reply = @ann.restore(past.id, if only_work { `{"layouts":["work"]}` } else { "\{}" })
+  if not exposing.is_empty() {
+    expect findings_in(reply).size == exposing.size
+    for i, edition in exposing { expect edition_at(reply, "findings.{i}") == edition }
+    return none
+  }
+
+  new = @aired(reply)
+  expect new.frames == frames
+  new
+}
+
+test "the past is kept, compared and restored as the client saw it" (turns: Turns) {
+  set_time_limit(3m)
+  with_server(() => {
+    studio = open_studio()
+    Studio { ann, bob, .. } = studio
+    var past: List<Aired> = [studio.aired(ann.get("release"))], is_live = true
+    var private: (Rect, Monitor)? = none
+    for turn in [Turn.mark(none, :released)] + turns {
+      var new: Aired? = none
+      match turn {
+        :edit_and_release(lid, has_captions, only_work) => {
+          layers: List<Text> = if has_captions { [desk_layer, cap_layer] } else { [desk_layer] }
+          _ = bob.draft("scenes/show", scene(layers))
+          _ = bob.draft(
+            "scenes/desk",
+            desk(area(1500, 0, 420, lid.height), ",\"opacity\":{lid.opacity}"),
+          )
+          new = studio.release_as_foretold(past, only_work)
+        }
+        :mark(spot, monitor) => {
+          private = spot.map(each => (each.on(monitor), monitor))
+          marks: List<Text> = if private is some((at, _)) {
+            [mark("spot", json.encode(at))]
+          } else {
+            []
+          }
+
+          desktop = desktop_with(marks, monitor.width, monitor.height)
+          expect ann.draft("sources/desktop?unmark=true", desktop).status() == 200
+        }
+        :restore(age, only_work) =>
+          new = studio.restore_if_hidden(past[age % past.size], only_work, private)
+        :withdraw => {
+          _ = ann.client.delete(ann.at("release"))
+          is_live = false
+        }
+        :crash => {
+          kill()
+          start([])
+        }
+      }
+
+      if new is some(aired) {
+        past.insert(0, aired)
+        is_live = true
+      }
+
+      ids = past.map(aired => aired.id)
+      expect ann.history() == [if is_live { "{ids[0]}*" } else { copy ids[0] }] + ids[1..]
+      for aired in past {
+        expect bob.get("releases/{aired.id}").json_at("design") == aired.design
+      }
+    }
+  })
+}
+
 test "past releases are closed to a stranger and to the studio's key" {
   with_server(() => {
     Studio { ann, client, first, .. } = open_studio()
@@ -1723,6 +1853,22 @@ test "Ann's client can't tell apart marks that withhold the same editions" {
     marked = client.pry()
     show.bob_marks("wallet", area(1270, 0, 650, 1080))
     expect marked != unmarked and client.pry() == marked
+  })
+}
+
+test "Ann's client can't tell what she released before, or that she went back" {
+  with_server(() => {
+    Studio { ann, bob, client, first, .. } = open_studio()
+    outsider = Person { ..ann, client }
+    (before, released_at) = (outsider.pry(), ann.get("release").text_at("released_at"))
+    _ = bob.draft("scenes/show", scene([desk_layer]))
+    expect ann.release(9).status() == 201
+    restored = ann.restore(first)
+    expect outsider.pry() == before.map(reply => {
+      reply
+        .replace(first, restored.text_at("release"))
+        .replace(released_at, restored.text_at("released_at"))
+    })
   })
 }
 
