@@ -76,18 +76,36 @@ pub fn findings(design: Design, late_marks: Marks = Map()) -> List<Finding> {
   claim if result.is_empty() { is_safe(design) and hides(design, late_marks) }
 
   var found = List<Finding>()
-  for name, _ in design.layouts { found.append(findings_in(design, :layout(name), late_marks)) }
+  for name, _ in design.layouts {
+    invariant if found.is_empty() {
+      every done, _ in design.layouts {
+        _rest.has(done) or passes(design, :layout(done), late_marks)
+      }
+    }
+
+    found.append(findings_in(design, :layout(name), late_marks))
+  }
+
   for name, _ in design.transitions {
+    invariant if found.is_empty() {
+      (every done, _ in design.layouts { passes(design, :layout(done), late_marks) })
+        and every done, _ in design.transitions {
+          _rest.has(done) or passes(design, :transition(done), late_marks)
+        }
+    }
+
     found.append(findings_in(design, :transition(name), late_marks))
   }
 
   found
 }
 
+spec fn passes(design: Design, cue: Cue, late_marks: Marks) -> Bool {
+  is_safe_cue(design, cue) and cue_hides(design, cue, late_marks)
+}
+
 pub fn findings_in(design: Design, cue: Cue, late_marks: Marks = Map()) -> List<Finding> {
-  claim if result.is_empty() {
-    is_safe_cue(design, cue) and cue_hides(design, cue, late_marks)
-  }
+  claim if result.is_empty() { passes(design, cue, late_marks) }
 
   var found = List<Finding>()
   for edition in Edition.all {

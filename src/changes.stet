@@ -17,7 +17,29 @@ pub data Changes is Json {
   affected: List<Affected>,
 }
 
+// Both can draw this edition, and the client would be sent the same `frames` of it.
+spec fn is_same(released: Design, draft: Design, cue: Cue, edition: Edition) -> Bool {
+  film.frames(released, cue, edition) returns before
+    and film.frames(draft, cue, edition) returns after
+    and before.map(frame => frame.pieces) == after.map(frame => frame.pieces)
+}
+
+spec fn is_affected(released: Design, draft: Design, cue: Cue, edition: Edition) -> Bool {
+  cue.is_in(released) and cue.is_in(draft) and not is_same(released, draft, cue, edition)
+}
+
+spec fn is_listed(list: [Affected], released: Design, draft: Design, cue: Cue) -> Bool {
+  every edition: Edition {
+    if is_affected(released, draft, cue, edition) {
+      any item in list { item.of == cue and item.edition == edition }
+    }
+  }
+}
+
 pub fn between(released: Design, draft: Design) -> Changes {
+  claim every item in result.affected { is_affected(released, draft, item.of, item.edition) }
+  claim every cue: Cue { is_listed(result.affected, released, draft, cue) }
+
   Changes {
     sources: compare(released.sources, draft.sources),
     scenes: compare(released.scenes, draft.scenes),
@@ -39,9 +61,24 @@ fn compare<T: Equal + Copy + Owned>(released: Map<Name, T>, draft: Map<Name, T>)
 // In the order of the draft's findings. This compares the frames themselves, since a changed part
 // may be cropped away, and so change nothing.
 fn affected(released: Design, draft: Design) -> List<Affected> {
+  claim every item in result { is_affected(released, draft, item.of, item.edition) }
+  claim every cue: Cue { is_listed(result, released, draft, cue) }
+
   var found = List<Affected>()
-  for name, _ in draft.layouts { found.append(affected_in(released, draft, :layout(name))) }
+  for name, _ in draft.layouts {
+    invariant every done, _ in draft.layouts {
+      _rest.has(done) or is_listed(found, released, draft, :layout(done))
+    }
+
+    found.append(affected_in(released, draft, :layout(name)))
+  }
+
   for name, _ in draft.transitions {
+    invariant every done, _ in draft.layouts { is_listed(found, released, draft, :layout(done)) }
+    invariant every done, _ in draft.transitions {
+      _rest.has(done) or is_listed(found, released, draft, :transition(done))
+    }
+
     found.append(affected_in(released, draft, :transition(name)))
   }
 
@@ -50,6 +87,8 @@ fn affected(released: Design, draft: Design) -> List<Affected> {
 
 fn affected_in(released: Design, draft: Design, cue: Cue) -> List<Affected> {
   require cue.is_in(draft)
+  claim every item in result { is_affected(released, draft, item.of, item.edition) }
+  claim is_listed(result, released, draft, cue)
 
   if not cue.is_in(released) { return [] }
   Edition.all.filter_map(edition => difference(released, draft, cue, edition))
@@ -58,6 +97,8 @@ fn affected_in(released: Design, draft: Design, cue: Cue) -> List<Affected> {
 // Returns none if the client would be sent the same frames.
 fn difference(released: Design, draft: Design, of: Cue, edition: Edition) -> Affected? {
   require of.is_in(released), of.is_in(draft)
+  claim (result is none) == is_same(released, draft, of, edition)
+  claim if result is some(item) { item.of == of and item.edition == edition }
 
   undrawable = Affected { of, edition, lost_captions: [] }
   before = film.frames(released, of, edition) catch _ { return undrawable }

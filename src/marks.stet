@@ -95,15 +95,19 @@ pub spec fn is_private_in_either(
     or (draft.sources.get(name) is some(now) and is_private_now(source, now, u, v))
 }
 
-// The draft's private marks that have a pixel which the release's don't, at the released sizes.
-pub fn added_since(released: Design, draft: Design) -> Marks {
-  claim every name: Name, u: Int, v: Int {
+// With the release's own marks, these cover each pixel that's private in either.
+pub spec fn are_added_since(added: Marks, released: Design, draft: Design) -> Bool {
+  every name: Name, u: Int, v: Int {
     if is_private_in_either(released, draft, name, u, v) {
       (released.sources.get(name) is some(source) and is_private(source, u, v))
-        or (result.get(name) is some(regions) and has_pixel(regions, u, v))
+        or (added.get(name) is some(regions) and has_pixel(regions, u, v))
     }
   }
+}
 
+// The draft's private marks that have a pixel which the release's don't, at the released sizes.
+pub fn added_since(released: Design, draft: Design) -> Marks {
+  claim are_added_since(result, released, draft)
   claim every name, regions in result {
     every u: Int, v: Int {
       if has_pixel(regions, u, v) { is_private_in_either(released, draft, name, u, v) }

@@ -7,9 +7,10 @@ import server/verbs { Verbs }
 import ./access
 import ./audit { Finding, Verdict }
 import ./design { Design, Name, Transition }
+import ./film { Cue, Edition }
 import ./live { Withheld }
 import ./marks
-import ./safety { Marks }
+import ./safety { Frame, Marks }
 import ./state { database, Draft, Release, State }
 
 pub fn add_routes(edit router: http.Router<Text>) {
@@ -102,7 +103,8 @@ fn Outcome.reply(self) -> Response {
 fn publish(edit state: State, edit tx: Tx, studio: Str, checked: Checked?) -> Outcome {
   // What goes live is what was wanted, from the draft as it is now, at the revision that was named.
   claim if succeeds and result is :live(live) {
-    identical(state.release_of(studio), some(live))
+    state.has_released(old state, studio, live, none)
+      and identical(state.release_of(studio), some(live))
       and checked is some(Checked { wanted, .. })
       and live.revision == wanted.revision
       and state.draft_of(studio).revision == wanted.revision
@@ -232,22 +234,106 @@ type Rechecked { original: Release, layouts: List<Name>?, late_marks: Marks, ver
   }
 
 fn rechecked_for(original: Release, draft: Design, layouts: List<Name>?) -> Rechecked {
+  claim if succeeds {
+    identical(result.original, original)
+      and result.layouts == layouts
+      and result.late_marks == marks.added_since(original.design, draft)
+  }
+
   chosen = selection(original.design, layouts, if_unknown: "That release has no such layout.")
   late_marks = marks.added_since(original.design, draft)
   Rechecked { original, layouts, late_marks, verdict: audit.judge(chosen, late_marks) }
 }
 
+spec fn frame_exposes_nothing(design: Design, draft: Design, frame: Frame) -> Bool {
+  every name: Name, u: Int, v: Int {
+    if marks.is_private_in_either(design, draft, name, u, v) {
+      safety.hides_pixel(frame.pieces, name, u, v)
+    }
+  }
+}
+
+spec fn edition_exposes_nothing(design: Design, draft: Design, cue: Cue, edition: Edition) -> Bool {
+  film.frames(design, cue, edition) returns frames
+    and every frame in frames { frame_exposes_nothing(design, draft, frame) }
+}
+
+// No frame of the design shows a pixel that's private in it, or in the draft.
+spec fn exposes_nothing(design: Design, draft: Design) -> Bool {
+  every cue: Cue, edition: Edition {
+    if cue.is_in(design) { edition_exposes_nothing(design, draft, cue, edition) }
+  }
+}
+
+proof fn late_marks_are_enough(part: Design, whole: Design, draft: Design, late_marks: Marks) {
+  require every name: Name { part.sources.get(name) == whole.sources.get(name) }
+  require marks.are_added_since(late_marks, whole, draft)
+  require audit.is_safe(part), audit.hides(part, late_marks)
+  claim exposes_nothing(part, draft)
+
+  prove marks.are_added_since(late_marks, part, draft)
+  prove every frame: Frame {
+    if safety.hides_private(part.sources, frame.pieces)
+        and safety.hides_marks(late_marks, frame.pieces) {
+      frame_exposes_nothing(part, draft, frame)
+    }
+  }
+}
+
+// The studio keeps the release that was checked, and its draft adds the same marks to that.
+spec fn is_still_so(
+  original: Release,
+  late_marks: Marks,
+  state: State,
+  studio: Str,
+  id: Str,
+) -> Bool {
+  opaque
+  state.kept_of(studio, id) == original
+    and late_marks == marks.added_since(original.design, state.draft_of(studio).design)
+}
+
 // Returns none if the check is out of date.
 fn put_back(edit state: State, edit tx: Tx, studio: Str, id: Str, checked: Rechecked?) -> Outcome? {
+  claim if succeeds and result is some(:live(live)) {
+    state.has_released(old state, studio, live, id)
+  }
+
+  // What goes live is the chosen layouts of the release that was named, at its revision.
+  claim if succeeds and result is some(:live(live)) {
+    checked is some(Rechecked { layouts, .. })
+      and (old state).kept_of(studio, id) is some(original)
+      and live.revision == original.revision
+      and is_selection(live.design, original.design, layouts)
+      and live.design.is_part_of(original.design)
+      and audit.is_safe(live.design)
+  }
+
+  claim if succeeds and result is some(:live(live)) {
+    exposes_nothing(live.design, state.draft_of(studio).design)
+  }
+
+  // Only the streamer can, and nothing in the draft stops them but its private marks.
+  claim (succeeds and result is some(:live(_)))
+    == (tx.user_id == studio
+      and checked is some(Rechecked { original, late_marks, verdict: :approved(_), .. })
+      and is_still_so(original, late_marks, old state, studio, id))
+
+  claim (succeeds and result is some(:live(_))) or identical(state, old state)
+
   crew = access.crew_in_change(state, tx, studio)
   crew.permit(:release)
   kept = error.found(crew.kept(state, id))
   Rechecked { original, late_marks, verdict, .. } = try checked
   if kept.release != original { return none }
-  if marks.added_since(original.design, crew.draft(state).design) != late_marks { return none }
+  draft = crew.draft(state)
+  if marks.added_since(original.design, draft.design) != late_marks { return none }
   match verdict {
     :refused(findings) => :refused(findings)
-    :approved(approved) => :live(crew.go_live(edit state, approved, original.revision, id, edit tx))
+    :approved(approved) => {
+      proof late_marks_are_enough(approved.design, original.design, draft.design, late_marks)
+      :live(crew.go_live(edit state, approved, original.revision, id, edit tx))
+    }
   }
 }
 

@@ -216,12 +216,22 @@ pub fn exposures(private: Marks, pieces: [Piece]) -> List<Fault> {
 
   var found = List<Fault>()
   for index, piece in pieces {
+    invariant found.is_empty()
+      == every earlier in 0..index { piece_hides_marks(private, pieces, earlier) }
+
     if piece.shows is :source(picture) and private.get(picture.name) is some(regions) {
       found.append(leaks(pieces, index, picture, regions))
     }
   }
 
   found
+}
+
+spec fn piece_hides_marks(private: Marks, pieces: [Piece], index: Int) -> Bool {
+  0 <= index < pieces.size
+    and if pieces[index].shows is :source(picture) and private.get(picture.name) is some(regions) {
+      every region in regions { hides_region(pieces, index, picture, region.area) }
+    }
 }
 
 fn caption_faults(sources: Map<Name, Source>, frame: Frame) -> List<Fault> {

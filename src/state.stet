@@ -47,7 +47,7 @@ pub fn State.is_crew(self, member: Str, studio: Str) -> Bool {
   member == studio or @helpers.has((studio, member))
 }
 
-// These two let a claim look inside a studio's rows.
+// These let a claim look inside a studio's rows.
 pub spec fn State.draft_of(self, studio: Str) -> Draft {
   row = @drafts.row(studio) else return Draft {}
   row.read(private_rows.read_as(studio)) else Draft {}
@@ -55,6 +55,11 @@ pub spec fn State.draft_of(self, studio: Str) -> Draft {
 
 pub spec fn State.release_of(self, studio: Str) -> Release? {
   (try @releases.row(studio)).read(private_rows.read_as(studio))
+}
+
+pub spec fn State.kept_of(self, studio: Str, id: Str) -> Release? {
+  if @kept.row((studio, id)) is some(row) { return row.read(private_rows.read_as(studio))?.release }
+  if @release_of(studio)?.id == id { @release_of(studio) } else { none }
 }
 
 // A release that went live before releases were kept has no row in `kept` until it leaves the air.
@@ -67,6 +72,8 @@ fn State.live_without_row(self, reader: Reader) -> Kept? {
 }
 
 pub fn State.find_kept(self, reader: Reader, id: Str) -> Kept? {
+  claim identical(result?.release, @kept_of(reader.owner, id))
+
   if @kept.get((reader.owner, id)) is some(row) { return row.read(reader) }
   found = try @live_without_row(reader)
   if found.release.id == id { found } else { none }
@@ -84,6 +91,40 @@ fn State.keep_live(edit self, reader: Reader) {
   @kept.insert((reader.owner, found.release.id), Private(reader.owner, found))
 }
 
+// The release is now live and kept. The studio's other kept rows have changed only by keeping what
+// was live, or by making room, and nothing else has changed at all.
+pub spec fn State.has_released(
+  self,
+  before: State,
+  studio: Str,
+  release: Release,
+  restored_from: Text?,
+) -> Bool {
+  identical(@releases.row(studio), some(Private(studio, release)))
+    and @releases.differs_only_at(before.releases, studio)
+    and @kept.has_same_origin(before.kept)
+    and identical(@drafts, before.drafts)
+    and identical(@helpers, before.helpers)
+    and identical(
+      @kept.row((studio, release.id)),
+      some(Private(studio, Kept { release, restored_from })),
+    )
+    and every key: (Text, Text) {
+      identical(@kept.row(key), before.kept.row(key))
+        or (key.0 == studio and match (before.kept.row(key), @kept.row(key)) {
+          (none, some(row)) => key.1 == release.id or before.is_row_of_live(key, row)
+          (some(_), none) => @kept.count_in(:under(studio)) >= max_kept
+          else => false
+        })
+    }
+}
+
+spec fn State.is_row_of_live(self, key: (Text, Text), row: Private<Kept>) -> Bool {
+  @release_of(key.0) is some(release)
+    and release.id == key.1
+    and identical(row, Private(key.0, Kept { release }))
+}
+
 pub fn State.go_live(
   edit self,
   reader: Reader,
@@ -93,18 +134,24 @@ pub fn State.go_live(
   edit tx: Tx,
 ) -> Release {
   claim audit.is_safe(result.design)
+  claim identical(result.design, approved.design) and result.revision == revision
+  claim @has_released(old self, reader.owner, result, restored_from)
 
   studio = reader.owner
   @keep_live(reader)
   older = @kept.keys_in(:under(studio))
   release = Release { id: tx.new_id(), revision, released_at: tx.now, design: approved.design }
   @kept.insert((studio, release.id), Private(studio, Kept { release, restored_from }))
-  for key in older.first_items(max(older.size + 1 - max_kept, 0)) { @kept.remove(key) }
+  if older.size >= max_kept { @kept.remove(older[0]) }
   @releases.put(studio, Private(studio, release))
   release
 }
 
 pub fn State.withdraw(edit self, reader: Reader) {
+  claim every id: Text {
+    identical(@kept_of(reader.owner, id), (old self).kept_of(reader.owner, id))
+  }
+
   @keep_live(reader)
   @releases.remove(reader.owner)
 }
@@ -127,7 +174,7 @@ pub State is saved_state.Stored {
   keeps_members = true
 
   // This runs after every change, whichever route made it. If a rule is broken, nothing is saved.
-  // It's also proved that no route or job breaks one.
+  // It's also proved that no route or job breaks one that has a `proved require`.
   fn rules(before: State, after: State, edit tx: Tx) {
     // A new table won't compile until it's listed here.
     State { drafts, releases, kept, helpers } = after
@@ -197,6 +244,14 @@ pub State is saved_state.Stored {
     kept_is_fixed = tx.keeps_rule("a kept release never changes", is_fixed)
     proved require kept_is_fixed
 
+    stays_kept = kept.all_changes(before.kept, ((studio, _), _, row) => {
+      row is not none or kept.count_under(studio) >= max_kept or tx.members.get(studio) is none
+    })
+
+    kept_stays_kept =
+      tx.keeps_rule("a release is dropped only while ten others are kept", stays_kept)
+    proved require kept_stays_kept
+
     was_live = kept.all_changes(before.kept, ((studio, id), _, row) => {
       reader = private_rows.read_as(studio)
       release = row?.read(reader)?.release else return true
@@ -205,8 +260,7 @@ pub State is saved_state.Stored {
           or before.releases.get(studio)?.read(reader) == release)
     })
 
-    kept_was_live = tx.keeps_rule("only what has been live is kept", was_live)
-    proved require kept_was_live
+    tx.guard_rule("only what has been live is kept", was_live)
 
     true_owner = drafts.all_changes(
       before.drafts,

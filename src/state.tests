@@ -175,6 +175,19 @@ test "a kept release never changes" {
   expect not is_allowed("ann", state => release_as(edit state, "past"))
 }
 
+test "a release is dropped only while ten others are kept" {
+  var tx = saved_state.fake_tx("", Moment.epoch())
+  id = members.add_account(edit tx, "di", members.no_password(), database).to_member().id
+  var before = State {}, as_di = saved_state.fake_tx(id, Moment.epoch())
+  as_di.members = tx.members
+  others = each(9, 10)
+  for number in 0..=others { put_kept(edit before, id, "{number}", owner: id) }
+  var after = copy before
+  after.kept.remove((id, "0"))
+  saved_state.run_rules(before, after, edit as_di)
+  expect (as_di.broken_rule is none) == (others == 10)
+}
+
 test "only what has been live is kept" {
   expect not is_allowed("ann", state => put_kept(edit state, "ann", "r"))
   expect not is_allowed("bo", state => put_kept(edit state, "bo", "r", revision: 2, owner: "bo"))
