@@ -1,5 +1,6 @@
 // Takes the largest draft through the built server, which is then killed and has to serve it again,
-// until a new mark withholds it. Tests of behavior, races and failures are in src/main.tests.
+// compare with it and go back to it, until a new mark withholds it. Tests of behavior, races and
+// failures are in src/main.tests.
 import exec
 import json { Json }
 import settings
@@ -11,8 +12,8 @@ import /src/geometry { Rect }
 
 data Joined is Json { id: Text, token: Text }
 data Key is Json { key: Text }
-data Saved is Json { revision: Int }
-data Summary is Json { withheld: List<json.RawJson> }
+data Summary is Json { release: Text, withheld: List<json.RawJson> }
+data Changes is Json { affected: List<json.RawJson> }
 data Playback is Json { frames: List<List<Piece>> }
 
 // Starts the server, and waits until it says that it's ready.
@@ -93,7 +94,7 @@ fn main() {
   api.auth = web.bearer_from_secret(copy ann.token, url)
   key = api.post_json<Key>("/studios/{ann.id}/keys", `{"label":"desk"}`).key
   draft_largest(api, ann.id)
-  _ = api.post_json<Saved>("/studios/{ann.id}/release", `{"revision":450}`)
+  first = api.post_json<Summary>("/studios/{ann.id}/release", `{"revision":450}`).release
 
   _ = exec.stop(server, :kill, 0s)
   server = start()
@@ -103,9 +104,19 @@ fn main() {
     panic("the release is lost")
   }
 
-  // These marks reach below the cover in each of the 500 editions.
+  // One layout has this scene, and eight transitions have that layout.
   var streamer = copy api
   streamer.auth = web.bearer_from_secret(copy ann.token, url)
+  put(streamer, ann.id, "scenes", 0, json.encode(tiled_scene(1)))
+  changes = streamer.get_json<Changes>("/studios/{ann.id}/draft/changes")
+  if changes.affected.size != 9 { panic("the changes are wrong") }
+
+  // These marks are new, and are under the covers.
+  restore: Url = "/studios/{ann.id}/releases/{first}/restore"
+  put(streamer, ann.id, "sources", 63, json.encode(marked_source(private_height: 505)))
+  if streamer.post_json<Summary>(restore, "\{}").release == first { panic("the id isn't new") }
+
+  // These marks reach below the cover in each of the 500 editions.
   put(streamer, ann.id, "sources", 63, json.encode(marked_source(private_height: 590)))
   if api.get_json<Summary>("/broadcast").withheld.size != 500 { panic("a new mark is ignored") }
 
