@@ -35,7 +35,8 @@ None.
 - A stored release that a later version of this program finds unsafe by its own marks gets 409
   `unsafe` too, but `withheld` lists only what the draft's new marks hold back.
 - A release or a restore replaces the whole of what's live, and the 10 newest are kept.
-- A restore's check starts again if the draft's private marks change in a way that bears on it.
+- A restore's check starts again if a private mark that the old release lacks is added, changed or
+  taken off meanwhile. The 2 minutes are for all of its tries.
 - A helper who tries to restore gets 403, whether or not the studio keeps that id.
 - An empty `since` is an id that isn't kept, so it gets 404. A repeated one gets 400.
 - A part whose marks or layers are only in another order counts as changed.
