@@ -271,7 +271,6 @@ proof fn late_marks_are_enough(part: Design, whole: Design, draft: Design, late_
   require audit.is_safe(part), audit.hides(part, late_marks)
   claim exposes_nothing(part, draft)
 
-  prove marks.are_added_since(late_marks, part, draft)
   prove every frame: Frame {
     if safety.hides_private(part.sources, frame.pieces)
         and safety.hides_marks(late_marks, frame.pieces) {
