@@ -1,7 +1,10 @@
 # Notes
 
 ## Open questions
-None.
+- Should only the streamer reuse a marked source's old name? The ticket frees it, so a helper can
+  rename `desktop`, add an unmarked `desktop` and show that. What's live stays protected, and the
+  changes list `desktop` as changed. But if the streamer releases it while the client still calls
+  the old capture `desktop`, that capture is drawn with no marks. For now it's allowed.
 
 ## What must always hold
 1. The audience never sees a pixel of a private region: not in the wide edition or the vertical
@@ -21,11 +24,20 @@ None.
 10. A kept release never changes, and only my helpers and I can see one that isn't live.
 11. An edition that both the draft and a release have, and that `affected` doesn't list, gets the
     same frames if I release that revision.
+12. A rename is all or nothing: no layer in the draft is left showing the old name.
+13. Every edition of the draft that could be drawn before a rename has the same frames afterwards,
+    apart from the name, and passes or fails its check as it did.
 
 ## Other rules
 - An unsafe or unfinished edit is saved, and shows up as a finding. Only a release is refused.
 - If two people edit the same part, the later edit wins, unless it would take a mark off.
-- `unmark` is read only on edits of a source. An empty or repeated one gets 400.
+- `unmark` is read only when a source is saved or deleted. An empty or repeated one gets 400.
+- Rules 1 and 9 outlast a rename: a source's private marks, old or new, apply to a release under
+  each name that the source has had since that release's revision.
+- A source that takes a freed name is matched by that name too, so two sources' marks can apply to
+  one released source. Swapping two names can therefore withhold editions until the next release.
+- A source that's deleted and saved again under the same name still has its former names.
+- A renamed source keeps its place in the draft's `sources`.
 - An edit's `recheck` is null if it took over 2 seconds, or if another edit was saved meanwhile.
 - A finding lists at most 20 faults. The frame's preview has them all.
 - A check that takes over 2 minutes fails with 503 or 504, and releases nothing.
