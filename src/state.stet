@@ -7,9 +7,14 @@ import server/store
 import ./audit { Approved }
 import ./design { Design }
 import ./marks
+import ./renames { FormerName }
 
 // Every edit adds 1 to `revision`, so a studio's revision names one exact design.
-pub data Draft { revision: Int = 0, design: Design = Design {} }
+pub data Draft {
+  revision: Int = 0,
+  design: Design = Design {},
+  former_names: List<FormerName> = [],
+}
 
 // A copy of the draft as it was checked, which later edits don't touch.
 pub data Release { id: Text, revision: Int, released_at: Moment, design: Design }

@@ -1,0 +1,53 @@
+// Giving a source a new name. Releases keep the old one, so the draft remembers it.
+import error
+import ./design { Design, Layer, Name, Scene }
+import ./state { Draft }
+
+// The source that's called `now` was called `name`, and `until` is the last revision at which it
+// was.
+pub data FormerName { name: Name, now: Name, until: Int }
+
+pub fn rename(edit draft: Draft, from: Name, to: Name) {
+  if not draft.design.sources.has(from) { fail error.not_found() }
+  if draft.design.sources.has(to) {
+    fail error.conflict("The draft already has a source of that name.", code: "name_taken")
+  }
+
+  rename_in_design(edit draft.design, from, to)
+  draft.former_names = former_names_after(draft, from, to)
+}
+
+fn rename_in_design(edit design: Design, from: Name, to: Name) {
+  design.sources =
+    Map.of_pairs(design.sources.map((name, source) => (name_after(name, from, to), source)))
+  for _, edit scene in design.scenes {
+    if scene.layers.any(layer => layer.shows == :source(from)) {
+      scene.layers = scene.layers.map(layer => layer_after(layer, from, to))
+    }
+  }
+}
+
+fn name_after(name: Name, from: Name, to: Name) -> Name {
+  if name == from { to } else { name }
+}
+
+fn layer_after(layer: Layer, from: Name, to: Name) -> Layer {
+  if layer.shows == :source(from) { Layer { ..layer, shows: :source(to) } } else { layer }
+}
+
+// The new entry is last. It replaces any for the same name, so going back and forth adds none.
+fn former_names_after(draft: Draft, from: Name, to: Name) -> List<FormerName> {
+  others = draft.former_names.filter(former => not (former.name == from and former.now == from))
+  moved = others.map(former => FormerName { ..former, now: name_after(former.now, from, to) })
+  moved + [FormerName { name: from, now: to, until: draft.revision }]
+}
+
+// What the sources that have been called `name`, at this revision or later, are called now.
+pub fn names_now(draft: Draft, name: Name, since: Int) -> List<Name> {
+  var names: List<Name> = [name]
+  for former in draft.former_names {
+    if since <= former.until and former.name == name { names.push_unique(former.now) }
+  }
+
+  names
+}
