@@ -7,7 +7,6 @@ import server/members { Members }
 import server/private_rows { Private, Reader }
 import server/saved_state { Tx }
 import ./audit { Approved }
-import ./design { Design }
 import ./live { Live }
 import ./marks
 import ./state { Draft, Kept, Release, State }
@@ -117,8 +116,7 @@ pub fn live_for_key(state: State, members: Members, caller: SignedIn<Text>) -> L
 
 spec fn is_live_in(state: State, studio: Str, found: Live?) -> Bool {
   live = found else return state.release_of(studio) is none
-  identical(some(live.release), state.release_of(studio))
-    and live.heeds(state.draft_of(studio).design)
+  identical(some(live.release), state.release_of(studio)) and live.heeds(state.draft_of(studio))
 }
 
 // Every fetch comes here, so the draft is read where it is, and isn't copied.
@@ -127,8 +125,8 @@ fn read_live(state: State, reader: Reader) -> Live? {
 
   state.releases.read(reader.owner, row => {
     release = opened(row, reader)
-    state.drafts.read(reader.owner, draft => Live(release, opened(draft, reader).design))
-      else Live(release, Design {})
+    state.drafts.read(reader.owner, draft => Live(release, opened(draft, reader)))
+      else Live(release, Draft {})
   })
 }
 
@@ -136,13 +134,13 @@ fn read_live(state: State, reader: Reader) -> Live? {
 // a key may learn, so it only decides whether a fetch starts again.
 pub fn is_up_to_date(state: State, members: Members, caller: SignedIn<Text>, live: Live) -> Bool {
   claim if result {
-    api_keys.team_of(members, caller) is some(studio) and live.heeds(state.draft_of(studio).design)
+    api_keys.team_of(members, caller) is some(studio) and live.heeds(state.draft_of(studio))
   }
 
   studio = api_keys.team_of(members, caller) else return false
   reader = private_rows.read_as(studio)
-  state.drafts.read(studio, draft => live.is_up_to_date(opened(draft, reader).design))
-    else live.is_up_to_date(Design {})
+  state.drafts.read(studio, draft => live.is_up_to_date(opened(draft, reader)))
+    else live.is_up_to_date(Draft {})
 }
 
 fn opened<T>(row: Private<T>, reader: Reader) -> read T {

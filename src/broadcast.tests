@@ -1,7 +1,7 @@
 import ./design { Design, Layout, Region, Source, View }
 import ./grid { rect }
 import ./sketch { add_scene }
-import ./state { Release }
+import ./state { Draft, Release }
 
 test "a stored release that doesn't pass the check isn't sent" {
   area = rect(0, 0, 10, 10)
@@ -15,6 +15,6 @@ test "a stored release that doesn't pass the check isn't sent" {
   add_scene(edit design, "desk", [sketch.show("desktop", area)])
   design.layouts["desk"] = Layout { wide: View { scene: "desk" }, vertical: View { scene: "desk" } }
   release = Release { id: "r", revision: 1, released_at: Moment.epoch(), design }
-  live = Live(release, Design {})
+  live = Live(release, Draft {})
   expect playback(live, :layout("desk"), :wide) fails error.Error { status: 409, .. }
 }

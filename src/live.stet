@@ -4,28 +4,28 @@ import error
 import json { Json }
 import server/http { Request }
 import ./audit
-import ./design { Design, Name }
+import ./design { Name }
 import ./film { Cue, Edition }
 import ./flatten { Piece }
 import ./marks
 import ./safety { Frame, Marks, has_pixel }
-import ./state { Release }
+import ./state { Draft, Release }
 
 // `late_marks` has the draft's private marks that the release lacks, at the released sizes. A key
 // may learn only what they withhold, so they mustn't leave this module.
 pub type Live { pub readonly release: Release, late_marks: Marks }
 
-pub fn Live.new(take release: Release, draft: Design) -> Live {
+pub fn Live.new(take release: Release, draft: Draft) -> Live {
   claim identical(result.release, old release) and result.heeds(draft)
 
-  late_marks = marks.added_since(release.design, draft)
+  late_marks = marks.added_since(release, draft)
   Live { release, late_marks }
 }
 
 // It counts as private just the pixels that the release or this draft does.
-pub spec fn Live.heeds(self, draft: Design) -> Bool {
+pub spec fn Live.heeds(self, draft: Draft) -> Bool {
   every name: Name, u: Int, v: Int {
-    @is_private(name, u, v) == marks.is_private_in_either(@release.design, draft, name, u, v)
+    @is_private(name, u, v) == marks.is_private_in_either(@release, draft, name, u, v)
   }
 }
 
@@ -46,10 +46,10 @@ pub spec fn Live.is_withheld(self, cue: Cue, edition: Edition) -> Bool {
     and any frame in frames { not safety.hides_marks(@late_marks, frame.pieces) }
 }
 
-pub fn Live.is_up_to_date(self, draft: Design) -> Bool {
+pub fn Live.is_up_to_date(self, draft: Draft) -> Bool {
   claim if result { @heeds(draft) }
 
-  @late_marks == marks.added_since(@release.design, draft)
+  @late_marks == marks.added_since(@release, draft)
 }
 
 fn Live.exposes_late_mark(self, frames: [Frame]) -> Bool {

@@ -1,4 +1,4 @@
-import ./design { Region, Source }
+import ./design { Design, Region, Source }
 import ./geometry { Rect }
 import ./grid { rect }
 
@@ -15,14 +15,14 @@ fn released(private: [Rect]) -> Release {
 test "a draft with no private pixel that the release lacks gives a fetch nothing more to check" {
   panel = rect(10, 10, 20, 20)
   halves = [rect(10, 10, 20, 5), rect(10, 15, 20, 15)]
-  for draft in [desktop([panel]), desktop(halves), desktop(halves[1..]), desktop([]), Design {}] {
-    expect Live(released([panel]), draft).late_marks.is_empty()
+  for design in [desktop([panel]), desktop(halves), desktop(halves[1..]), desktop([]), Design {}] {
+    expect Live(released([panel]), Draft { design }).late_marks.is_empty()
   }
 }
 
 test "a fetch starts again for a new private pixel, and not for another edit" {
   panel = rect(10, 10, 20, 20)
-  live = Live(released([panel]), desktop([panel]))
-  expect live.is_up_to_date(Design {})
-  expect not live.is_up_to_date(desktop([panel.moved(1, 0)]))
+  live = Live(released([panel]), Draft { design: desktop([panel]) })
+  expect live.is_up_to_date(Draft {})
+  expect not live.is_up_to_date(Draft { design: desktop([panel.moved(1, 0)]) })
 }

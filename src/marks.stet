@@ -1,7 +1,9 @@
 // How one design's marks compare with an earlier one's.
 import ./design { Caption, Design, Name, Region, Source }
 import ./geometry { Rect, Scaling }
+import ./renames
 import ./safety { Frame, Marks, has_pixel }
+import ./state { Draft, Release }
 
 pub spec fn is_private(source: Source, x: Int, y: Int) -> Bool {
   any region in source.private { region.area.has(x, y) }
@@ -82,31 +84,36 @@ spec fn is_private_now(released: Source, draft: Source, u: Int, v: Int) -> Bool 
   any p: Int, q: Int { is_private(draft, p, q) and scaling.draws(p, q, u, v) }
 }
 
-// This pixel of a released source was private when it was released, or is in the draft now.
+// This pixel of a released source was private when it was released, or is now in a source of the
+// draft that has had its name since.
 pub spec fn is_private_in_either(
-  released: Design,
-  draft: Design,
+  released: Release,
+  draft: Draft,
   name: Name,
   u: Int,
   v: Int,
 ) -> Bool {
-  source = released.sources.get(name) else return false
-  is_private(source, u, v)
-    or (draft.sources.get(name) is some(now) and is_private_now(source, now, u, v))
+  source = released.design.sources.get(name) else return false
+  is_private(source, u, v) or any new_name: Name {
+    renames.has_been_called(draft, new_name, name, released.revision)
+      and draft.design.sources.get(new_name) is some(now)
+      and is_private_now(source, now, u, v)
+  }
 }
 
 // With the release's own marks, these cover each pixel that's private in either.
-pub spec fn are_added_since(added: Marks, released: Design, draft: Design) -> Bool {
+pub spec fn are_added_since(added: Marks, released: Release, draft: Draft) -> Bool {
   every name: Name, u: Int, v: Int {
     if is_private_in_either(released, draft, name, u, v) {
-      (released.sources.get(name) is some(source) and is_private(source, u, v))
+      (released.design.sources.get(name) is some(source) and is_private(source, u, v))
         or (added.get(name) is some(regions) and has_pixel(regions, u, v))
     }
   }
 }
 
-// The draft's private marks that have a pixel which the release's don't, at the released sizes.
-pub fn added_since(released: Design, draft: Design) -> Marks {
+// The draft's private marks that have a pixel which the release's don't, at the released sizes and
+// under the released names.
+pub fn added_since(released: Release, draft: Draft) -> Marks {
   claim are_added_since(result, released, draft)
   claim every name, regions in result {
     every u: Int, v: Int {
@@ -115,8 +122,12 @@ pub fn added_since(released: Design, draft: Design) -> Marks {
   }
 
   var added = Map<Name, List<Region>>()
-  for name, source in released.sources {
-    regions = added_regions(source, draft.sources.get(name) else continue)
+  for name, source in released.design.sources {
+    var regions = List<Region>()
+    for new_name in renames.names_now(draft, name, since: released.revision) {
+      regions.append(added_regions(source, draft.design.sources.get(new_name) else continue))
+    }
+
     if not regions.is_empty() { added[name] = regions }
   }
 

@@ -208,7 +208,7 @@ fn restore(
     // An unknown id is refused in the change, since a restore can drop the release that it names,
     // and its retry still gets the first reply.
     checked: Rechecked? = if kept is some(found) {
-      request.compute(() => rechecked_for(found.release, draft.design, choice.layouts))
+      request.compute(() => rechecked_for(found.release, draft, choice.layouts))
     } else {
       none
     }
@@ -233,46 +233,50 @@ type Rechecked { original: Release, layouts: List<Name>?, late_marks: Marks, ver
       and audit.hides(approved.design, @late_marks)
   }
 
-fn rechecked_for(original: Release, draft: Design, layouts: List<Name>?) -> Rechecked {
+fn rechecked_for(original: Release, draft: Draft, layouts: List<Name>?) -> Rechecked {
   claim if succeeds {
     identical(result.original, original)
       and result.layouts == layouts
-      and result.late_marks == marks.added_since(original.design, draft)
+      and result.late_marks == marks.added_since(original, draft)
   }
 
   chosen = selection(original.design, layouts, if_unknown: "That release has no such layout.")
-  late_marks = marks.added_since(original.design, draft)
+  late_marks = marks.added_since(original, draft)
   Rechecked { original, layouts, late_marks, verdict: audit.judge(chosen, late_marks) }
 }
 
-spec fn frame_exposes_nothing(design: Design, draft: Design, frame: Frame) -> Bool {
+spec fn frame_exposes_nothing(live: Release, draft: Draft, frame: Frame) -> Bool {
   every name: Name, u: Int, v: Int {
-    if marks.is_private_in_either(design, draft, name, u, v) {
+    if marks.is_private_in_either(live, draft, name, u, v) {
       safety.hides_pixel(frame.pieces, name, u, v)
     }
   }
 }
 
-spec fn edition_exposes_nothing(design: Design, draft: Design, cue: Cue, edition: Edition) -> Bool {
-  film.frames(design, cue, edition) returns frames
-    and every frame in frames { frame_exposes_nothing(design, draft, frame) }
+spec fn edition_exposes_nothing(live: Release, draft: Draft, cue: Cue, edition: Edition) -> Bool {
+  film.frames(live.design, cue, edition) returns frames
+    and every frame in frames { frame_exposes_nothing(live, draft, frame) }
 }
 
-// No frame of the design shows a pixel that's private in it, or in the draft.
-spec fn exposes_nothing(design: Design, draft: Design) -> Bool {
+// No frame of the release shows a pixel that's private in it, or in the draft.
+spec fn exposes_nothing(live: Release, draft: Draft) -> Bool {
   every cue: Cue, edition: Edition {
-    if cue.is_in(design) { edition_exposes_nothing(design, draft, cue, edition) }
+    if cue.is_in(live.design) { edition_exposes_nothing(live, draft, cue, edition) }
   }
 }
 
-proof fn late_marks_are_enough(part: Design, whole: Design, draft: Design, late_marks: Marks) {
-  require every name: Name { part.sources.get(name) == whole.sources.get(name) }
+proof fn late_marks_are_enough(part: Release, whole: Release, draft: Draft, late_marks: Marks) {
+  require part.revision == whole.revision
+  require every name: Name {
+    part.design.sources.get(name) == whole.design.sources.get(name)
+  }
+
   require marks.are_added_since(late_marks, whole, draft)
-  require audit.is_safe(part), audit.hides(part, late_marks)
+  require audit.is_safe(part.design), audit.hides(part.design, late_marks)
   claim exposes_nothing(part, draft)
 
   prove every frame: Frame {
-    if safety.hides_private(part.sources, frame.pieces)
+    if safety.hides_private(part.design.sources, frame.pieces)
         and safety.hides_marks(late_marks, frame.pieces) {
       frame_exposes_nothing(part, draft, frame)
     }
@@ -289,7 +293,7 @@ spec fn is_still_so(
 ) -> Bool {
   opaque
   state.kept_of(studio, id) == original
-    and late_marks == marks.added_since(original.design, state.draft_of(studio).design)
+    and late_marks == marks.added_since(original, state.draft_of(studio))
 }
 
 // Returns none if the check is out of date.
@@ -309,7 +313,7 @@ fn put_back(edit state: State, edit tx: Tx, studio: Str, id: Str, checked: Reche
   }
 
   claim if succeeds and result is some(:live(live)) {
-    exposes_nothing(live.design, state.draft_of(studio).design)
+    exposes_nothing(live, state.draft_of(studio))
   }
 
   // Only the streamer can, and nothing in the draft stops them but its private marks.
@@ -326,12 +330,13 @@ fn put_back(edit state: State, edit tx: Tx, studio: Str, id: Str, checked: Reche
   Rechecked { original, late_marks, verdict, .. } = try checked
   if kept.release != original { return none }
   draft = crew.draft(state)
-  if marks.added_since(original.design, draft.design) != late_marks { return none }
+  if marks.added_since(original, draft) != late_marks { return none }
   match verdict {
     :refused(findings) => :refused(findings)
     :approved(approved) => {
-      proof late_marks_are_enough(approved.design, original.design, draft.design, late_marks)
-      :live(crew.go_live(edit state, approved, original.revision, id, edit tx))
+      live = crew.go_live(edit state, approved, original.revision, id, edit tx)
+      proof late_marks_are_enough(live, original, draft, late_marks)
+      :live(live)
     }
   }
 }

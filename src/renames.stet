@@ -42,8 +42,17 @@ fn former_names_after(draft: Draft, from: Name, to: Name) -> List<FormerName> {
   moved + [FormerName { name: from, now: to, until: draft.revision }]
 }
 
+// The source that's called `now` has had this name, at the revision `since` or later.
+pub spec fn has_been_called(draft: Draft, now: Name, name: Name, since: Int) -> Bool {
+  now == name or any former in draft.former_names {
+    former.now == now and former.name == name and former.until >= since
+  }
+}
+
 // What the sources that have been called `name`, at this revision or later, are called now.
 pub fn names_now(draft: Draft, name: Name, since: Int) -> List<Name> {
+  claim every now: Name { result.has(now) == has_been_called(draft, now, name, since) }
+
   var names: List<Name> = [name]
   for former in draft.former_names {
     if since <= former.until and former.name == name { names.push_unique(former.now) }
