@@ -65,12 +65,12 @@ pub data WouldUnmark {}
 
 pub fn Crew.save_draft(self, edit state: State, take draft: Draft, asks_to_unmark: Bool) {
   claim succeeds
-    == (marks.keeps_marks((old state).draft_of(@reader.owner).design, (old draft).design)
+    == (marks.edit_keeps_marks((old state).draft_of(@reader.owner), old draft)
       or (@member == @reader.owner and asks_to_unmark))
 
   claim if fails { identical(state, old state) }
 
-  if not marks.keeps_marks(@draft(state).design, draft.design) {
+  if not marks.edit_keeps_marks(@draft(state), draft) {
     @permit(:unmark)
     if not asks_to_unmark { fail WouldUnmark {} }
   }

@@ -10,7 +10,8 @@ import ./audit { Finding }
 import ./design { Design, Layout, Name, Scene, Source, Transition }
 import ./film { Cue }
 import ./impact
-import ./state { database }
+import ./renames
+import ./state { database, Draft }
 
 pub fn add_routes(edit router: http.Router<Text>) {
   router.read("GET /studios/:studio/draft", show)
@@ -22,6 +23,7 @@ pub fn add_routes(edit router: http.Router<Text>) {
   router.write("DELETE /studios/:studio/draft/scenes/:name", delete_scene)
   router.write("DELETE /studios/:studio/draft/layouts/:name", delete_layout)
   router.write("DELETE /studios/:studio/draft/transitions/:name", delete_transition)
+  router.write("POST /studios/:studio/draft/sources/:name/rename", rename_source)
 }
 
 data DraftReply is Json { revision: Int, design: Design }
@@ -33,18 +35,24 @@ fn show(caller: SignedIn<Text>, request: Request, studio: Str) -> DraftReply {
   })
 }
 
-// A part's new value, or none to delete it.
-type Edit = source(Source?) | scene(Scene?) | layout(Layout?) | transition(Transition?)
+// A part's new value, or none to delete it. Or a source's new name.
+type Edit =
+  | source(Source?)
+  | scene(Scene?)
+  | layout(Layout?)
+  | transition(Transition?)
+  | rename_source(Name)
 
-fn apply(edit design: Design, name: Name, change: Edit) {
+fn apply(edit draft: Draft, name: Name, change: Edit) {
   match change {
-    :source(source) => put_or_delete(edit design.sources, name, source)
-    :scene(scene) => put_or_delete(edit design.scenes, name, scene)
-    :layout(layout) => put_or_delete(edit design.layouts, name, layout)
-    :transition(transition) => put_or_delete(edit design.transitions, name, transition)
+    :source(source) => put_or_delete(edit draft.design.sources, name, source)
+    :scene(scene) => put_or_delete(edit draft.design.scenes, name, scene)
+    :layout(layout) => put_or_delete(edit draft.design.layouts, name, layout)
+    :transition(transition) => put_or_delete(edit draft.design.transitions, name, transition)
+    :rename_source(to) => renames.rename(edit draft, name, to)
   }
 
-  if not design.is_within_quota() {
+  if not draft.design.is_within_quota() {
     fail error.conflict("The draft has as many of those as it can hold.", code: "over_quota")
   }
 }
@@ -63,13 +71,15 @@ data Recheck { checked: List<Cue>, findings: List<Finding> }
 const recheck_time = 2s
 
 // Checks all that the edit would change. Returns none if the edit can't be made.
-fn recheck_after(take design: Design, name: Name, change: Edit) -> Recheck? {
-  apply(edit design, name, change) catch _ { return none }  // Saving it will say why.
+fn recheck_after(take draft: Draft, name: Name, change: Edit) -> Recheck? {
+  apply(edit draft, name, change) catch _ { return none }  // Saving it will say why.
+  design = draft.design
   checked: List<Cue> = match change {
     :source(_) => impact.of_content(design, :source(name))
     :scene(_) => impact.of_content(design, :scene(name))
     :layout(_) => impact.of_layouts(design, [name])
     :transition(transition) => if transition is none { [] } else { [:transition(name)] }
+    :rename_source(to) => impact.of_content(design, :source(to))
   }
 
   Recheck { checked, findings: checked.flat_map(cue => audit.findings_in(design, cue)) }
@@ -92,14 +102,14 @@ fn save(
   seen = database.read(request, state => access.crew_for(state, caller, studio).draft(state))
   recheck = tasks.limit_waits(
     recheck_time,
-    () => cores.compute(() => recheck_after(seen.design, name, change)),
+    () => cores.compute(() => recheck_after(seen, name, change)),
   ) else none
 
   database.write(request, caller, (state, tx) => {
     crew = access.crew_in_change(state, tx, studio)
     var draft = crew.draft(state)
     is_as_seen = draft.revision == seen.revision
-    apply(edit draft.design, name, change)
+    apply(edit draft, name, change)
     draft.revision += 1
     saved = Saved { revision: draft.revision, recheck: if is_as_seen { recheck } else { none } }
     crew.save_draft(edit state, draft, asks_to_unmark) catch access.WouldUnmark(_) {
@@ -189,4 +199,17 @@ fn delete_transition(
   name: Name,
 ) -> Response {
   save(caller, request, studio, name, :transition(none))
+}
+
+data Renaming is Json { to: Name }
+
+// `name` isn't a Name, whose 404 would come before the 400 for a bad `to`.
+fn rename_source(
+  caller: SignedIn<Text>,
+  request: Request,
+  studio: Str,
+  name: Str,
+  renaming: Renaming,
+) -> Response {
+  save(caller, request, studio, error.found(Name.of(name)), :rename_source(renaming.to))
 }

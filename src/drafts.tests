@@ -12,6 +12,7 @@ type Step =
   | scene(name: Part, shows: Shows?)
   | layout(name: Part, scenes: (Part, Part)?)
   | transition(name: Part, layouts: (Part, Part)?)
+  | rename_source(name: Part, to: Part)
 
 type Steps = List<Step> where it.size <= 12
 
@@ -59,6 +60,7 @@ fn Step.as_edit(self) -> (Name, Edit) {
         steps: 2,
       })),
     )
+    :rename_source(part, to) => (part.name, :rename_source(to.name))
   }
 }
 
@@ -87,12 +89,13 @@ fn outcomes(design: Design, cue: Cue) -> List<audit.Outcome> {
 
 test "an edit rechecks all whose frames or findings it changes" (steps: Steps) {
   cues = Part.all.flat_map(part => [Cue.layout(part.name), :transition(part.name)])
-  var design = Design {}
+  var draft = Draft {}
   for step in first_steps + steps {
     (name, change) = step.as_edit()
-    before = copy design
-    recheck = recheck_after(design, name, change) else continue
-    apply(edit design, name, change)
+    before = copy draft.design
+    recheck = recheck_after(draft, name, change) else continue
+    apply(edit draft, name, change)
+    design = draft.design
     for cue in cues.filter(each => each.is_in(design)) {
       expect recheck.checked.has(cue) or outcomes(design, cue) == outcomes(before, cue)
     }

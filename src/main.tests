@@ -1211,8 +1211,8 @@ fn fetch_frames(client: TestClient) -> List<Text> {
   })
 }
 
-// Ann releases her captioned desk, a card, and a slide between them, at revision 8. Bob helps her.
-fn open_studio() -> Studio {
+// Ann drafts her captioned desk, a card, and a slide between them, up to revision 8. Bob helps her.
+fn draft_studio() -> (Person, Person) {
   ann = sign_up("ann")
   for (path, body) in [
     ("sources/desktop", desktop_with([mail_mark])),
@@ -1227,11 +1227,17 @@ fn open_studio() -> Studio {
     expect ann.draft(path, body).status() == 200
   }
 
+  (ann, ann.add_helper("bob"))
+}
+
+// Ann releases that draft.
+fn open_studio() -> Studio {
+  (ann, bob) = draft_studio()
   first = ann.release(8).text_at("release")
   client = broadcaster(ann.new_key())
   frames = fetch_frames(client)
   expect frames.all(each => each.starts_with("[["))
-  Studio { ann, bob: ann.add_helper("bob"), client, first, frames }
+  Studio { ann, bob, client, first, frames }
 }
 
 // The ids of the kept releases, with a star after the one that's live.
@@ -1718,6 +1724,140 @@ test "past releases are closed to a stranger and to the studio's key" {
   })
 }
 
+fn Person.rename(self, from: Str, to: Str) -> Reply {
+  @client.post(@at("draft/sources/{from}/rename"), json.object().put("to", to).finish())
+}
+
+// The reply to an edit that rechecks this layout and the transition "out", and finds nothing.
+fn safe_edit(revision: Int, layout_name: Str) -> Text {
+  checked = "[\{\"layout\":\"{layout_name}\"},\{\"transition\":\"out\"}]"
+  "\{\"revision\":{revision},\"recheck\":\{\"checked\":{checked},\"findings\":[]}}"
+}
+
+fn as_gaming_pc(body: Str) -> Text { body.replace(`"desktop"`, `"gaming-pc"`) }
+
+test "a helper renames a source, which keeps its marks and its layers" {
+  with_server(() => {
+    (ann, bob) = draft_studio()
+    before = ann.get("draft").json_at("design")
+    renamed = bob.rename("desktop", "gaming-pc")
+    expect renamed.status() == 200 and renamed.body == safe_edit(9, "work")
+    expect ann.get("draft").body == "\{\"revision\":9,\"design\":{as_gaming_pc(before)}}"
+
+    by_bob = bob.draft("sources/gaming-pc", desktop_with([]))
+    expect by_bob.status() == 403 and by_bob.text_at("error") == "streamer_only"
+    by_ann = ann.draft("sources/gaming-pc", desktop_with([]))
+    expect by_ann.status() == 409 and by_ann.text_at("error") == "would_unmark"
+  })
+}
+
+test "the client is told a new name only once it's released" {
+  with_server(() => {
+    Studio { ann, bob, client, frames, .. } = open_studio()
+    sent = client.get("/broadcast/layouts/work/wide")
+    expect bob.rename("desktop", "gaming-pc").status() == 200
+    expect client.get("/broadcast/layouts/work/wide").body == sent.body
+    expect changes_in(ann.get("draft/changes")) == [
+      `sources.added ["gaming-pc"]`,
+      `sources.removed ["desktop"]`,
+      `scenes.changed ["desk"]`,
+      "work wide []",
+      "work vertical []",
+      "out wide []",
+      "out vertical []",
+    ]
+
+    expect ann.release(9).status() == 201
+    expect fetch_frames(client) == frames.map(each => as_gaming_pc(each))
+    expect client.get("/broadcast/layouts/work/wide").json_at("sources")
+      == as_gaming_pc(sent.json_at("sources"))
+  })
+}
+
+test "a source is renamed in an unsafe draft, whose findings have the new name" {
+  with_server(() => {
+    (_, bob) = draft_studio()
+    screen = layer("screen", "source", "desktop", whole)
+    _ = bob.draft("scenes/desk", scene([
+      screen,
+      layer("lid", "cover", "#000000", mail, `,"opacity":90`),
+    ]))
+    renamed = bob.rename("desktop", "gaming-pc")
+    expect renamed.int_at("revision") == 10 and renamed.int_at("recheck.findings.size") == 2
+    for i, edition in ["work wide", "out wide"] {
+      finding = "recheck.findings.{i}"
+      expect edition_at(renamed, finding) == edition and renamed.int_at("{finding}.frame") == 0
+      expect ["kind", "source", "region"].map(
+        field => renamed.text_at("{finding}.faults.0.{field}")
+      ) == ["exposed", "gaming-pc", "mail"]
+    }
+  })
+}
+
+test "a layer that named a missing source shows the renamed one, and a scene keeps its name" {
+  with_server(() => {
+    (_, bob) = draft_studio()
+    face = layer("face", "source", "cam", area(0, 0, 640, 480))
+    _ = bob.draft("sources/desk", `{"width":640,"height":480}`)
+    _ = bob.draft("scenes/card", scene([layer("fill", "cover", "#000000", whole), face]))
+    scenes = bob.get("draft").json_at("design.scenes")
+    expect bob.rename("desk", "cam").body == safe_edit(11, "brb")
+    expect bob.get("draft").json_at("design.scenes") == scenes
+  })
+}
+
+test "a refused rename changes nothing" {
+  with_server(() => {
+    (ann, bob) = draft_studio()
+    before = ann.get("draft").body
+    for to in ["cap", "desktop"] {
+      refused = bob.rename("desktop", to)
+      expect refused.status() == 409 and refused.text_at("error") == "name_taken"
+    }
+
+    for from in ["desktop", "nope", "No-Name"] {
+      expect bob.rename(from, "Gaming PC").status() == 400
+      expect bob.client.post(bob.at("draft/sources/{from}/rename"), "\{}").status() == 400
+    }
+
+    for from in ["nope", "No-Name", "desk"] { expect bob.rename(from, "cap").status() == 404 }
+    expect Person { ..sign_up("cat"), studio: ann.studio }.rename("desktop", "pc").status() == 404
+    expect Person { ..ann, client: broadcaster(ann.new_key()) }.rename("desktop", "pc").status()
+      == 401
+    expect ann.get("draft").body == before
+  })
+}
+
+test "a source is renamed in a full draft, once under one key, and stays so" {
+  with_server(() => {
+    (ann, bob) = draft_studio()
+    for i in 0..98 { expect bob.draft("sources/n{i}", camera).status() == 200 }
+    cap = ann.get("draft").json_at("design.sources.cap")
+    retrying = Person { ..bob, client: bob.client.with_header("idempotency-key", "k") }
+    for _ in 0..2 {
+      expect retrying.rename("cap", "subtitles").body == safe_edit(107, "work")
+    }
+
+    kill()
+    start([])
+    draft = ann.get("draft")
+    expect draft.int_at("revision") == 107 and draft.json_at("design.sources.subtitles") == cap
+    expect draft.text_at("design.scenes.show.layers.1.name") == "cap"
+    expect draft.text_at("design.scenes.show.layers.1.shows.source") == "subtitles"
+  })
+}
+
+test "a source's old name is free for another" {
+  with_server(() => {
+    (ann, _) = draft_studio()
+    expect ann.rename("desktop", "gaming-pc").status() == 200
+    expect ann.draft("sources/desktop", camera).body
+      == `{"revision":10,"recheck":{"checked":[],"findings":[]}}`
+    expect not ann.get("draft").json_at("design.scenes").contains("desktop")
+    expect ann.get("draft/check").json_at("findings") == "[]"
+  })
+}
+
 test "a stranger can't put or delete any part of a draft" {
   with_server(() => {
     ann = sign_up("ann")
@@ -1755,6 +1895,7 @@ fn set_up_customer(name: Str) -> Customer {
   _ = streamer.draft("transitions/{name}-again", transition("{name}-talk", "{name}-talk"))
   released = streamer.release(6).text_at("release")
   streamer.draft_show()
+  expect streamer.rename("{name}-camera", "{name}-webcam").status() == 200
   expect streamer.get("draft/changes?since={released}").status() == 200
   key = streamer.new_key("{name}-key")
   client = TestClient { ..broadcaster(key), name: "{name}-client" }

@@ -24,8 +24,15 @@ spec fn stays_marked(before: Source, after: Source) -> Bool {
     and every caption in before.readable { stays_readable(caption, after) }
 }
 
-// Whether an edit takes no mark off, and makes none weaker.
-pub fn keeps_marks(before: Design, after: Design) -> Bool {
+// Whether an edit takes no mark off, and makes none weaker. Forgetting a source's former name would
+// take its marks off the releases that have that name.
+pub fn edit_keeps_marks(before: Draft, after: Draft) -> Bool {
+  (before.former_names == after.former_names and keeps_marks(before.design, after.design))
+    or renames.is_rename(before, after)
+}
+
+// Each source keeps its marks under the same name.
+fn keeps_marks(before: Design, after: Design) -> Bool {
   claim result == every name, source in before.sources {
     (source.private.is_empty() and source.readable.is_empty())
       or (after.sources.get(name) is some(now) and stays_marked(source, now))

@@ -17,6 +17,14 @@ pub fn rename(edit draft: Draft, from: Name, to: Name) {
   draft.former_names = former_names_after(draft, from, to)
 }
 
+// Whether `after` is `before` with one source renamed, leaving the revision aside.
+pub fn is_rename(before: Draft, after: Draft) -> Bool {
+  latest = after.former_names.last() else return false
+  var renamed = copy before
+  rename(edit renamed, latest.name, latest.now) catch _ { return false }
+  renamed.design == after.design and renamed.former_names == after.former_names
+}
+
 fn rename_in_design(edit design: Design, from: Name, to: Name) {
   design.sources =
     Map.of_pairs(design.sources.map((name, source) => (name_after(name, from, to), source)))

@@ -192,8 +192,7 @@ pub State is saved_state.Stored {
     stays_marked = drafts.all_changes(before.drafts, (studio, old_row, row) => {
       reader = private_rows.read_as(studio)
       was = old_row?.read(reader) else return true
-      studio == tx.user_id
-        or (row?.read(reader) is some(now) and marks.keeps_marks(was.design, now.design))
+      studio == tx.user_id or (row?.read(reader) is some(now) and marks.edit_keeps_marks(was, now))
     })
 
     kept_stays_marked = tx.keeps_rule("only the streamer takes a mark off", stays_marked)

@@ -78,6 +78,34 @@ test "only the streamer weakens a readable mark" {
   expect not may_set_scale("hal", 49)
 }
 
+// Hal renames Ann's source, and alters the result.
+fn may_rename(alter: fn(edit Draft)) -> Bool {
+  var draft = Draft { revision: 1, design: desk() }
+  renames.rename(edit draft, "desktop", "pc")
+  draft.revision = 2
+  alter(edit draft)
+  is_allowed("hal", state => state.drafts.put("ann", Private("ann", draft)))
+}
+
+test "a helper may rename a source, but not take a mark off under cover of that" {
+  expect may_rename(_ => {})
+  expect not may_rename(draft => draft.design.sources["pc"].private = [])
+  expect not may_rename(draft => draft.design.sources["pc"].width = 10)
+  expect not may_rename(draft => draft.former_names.clear())
+  expect not may_rename(draft => draft.former_names[0].until = 0)
+}
+
+test "only the streamer makes a draft forget a former name" {
+  user_id = each("ann", "hal")
+  var before = two_studios(), tx = saved_state.fake_tx(user_id, Moment.epoch())
+  former_names: List<FormerName> = [FormerName { name: "screen", now: "desktop", until: 0 }]
+  before.drafts.put("ann", Private("ann", Draft { revision: 1, design: desk(), former_names }))
+  var after = copy before
+  put_draft(edit after, "ann", 2)
+  saved_state.run_rules(before, after, edit tx)
+  expect (tx.broken_rule is none) == (user_id == "ann")
+}
+
 test "each change to a draft takes the next revision" {
   expect is_allowed("cy", state => put_draft(edit state, "cy", 1))
   expect not is_allowed("cy", state => put_draft(edit state, "cy", each(0, 2)))
