@@ -1858,6 +1858,162 @@ test "a source's old name is free for another" {
   })
 }
 
+test "a rename lifts no withholding, and a mark under the new name protects what's live" {
+  with_server(() => {
+    show = start_show()
+    show.bob_marks("bank", bank)
+    expect show.bob.rename("desktop", "gaming-pc").status() == 200
+    expect show.bob.draft("sources/desktop", camera).status() == 200
+    show.expect_withheld(["work wide", "pan wide"])
+
+    expect show.bob.rename("gaming-pc", "pc").status() == 200
+    marks: List<Text> = [mail_mark, mark("bank", bank), mark("pin", area(620, 500, 20, 20))]
+    expect show.bob.draft("sources/pc", desktop_with(marks)).status() == 200
+    kill()
+    start([])
+    show.expect_withheld(["work wide", "pan wide", "pan vertical"])
+
+    expect show.ann.client.delete(show.ann.at("draft/sources/pc?unmark=true")).status() == 200
+    show.expect_withheld([])
+    expect show.bob.draft("sources/pc", desktop_with(marks[..2])).status() == 200
+    show.expect_withheld(["work wide", "pan wide"])
+  })
+}
+
+test "going back to before a rename heeds the renamed source's marks" {
+  with_server(() => {
+    Studio { ann, bob, client, first, frames } = open_studio()
+    _ = bob.rename("desktop", "gaming-pc")
+    expect ann.release(9).status() == 201
+    restored = ann.restore(first).text_at("release")
+    expect fetch_frames(client) == frames
+
+    _ = bob.draft("sources/gaming-pc", desktop_with([mail_mark, mark("bank", bank)]))
+    expect fetch_frames(client) == ["409", frames[1], frames[2], frames[3], "409", frames[5]]
+    for id in [first, restored] {
+      expect findings_in(ann.restore(id))
+        == ["work wide 0: bank exposed", "out wide 0: bank exposed"]
+    }
+  })
+}
+
+test "a renamed source's marks leave alone a later release of another under its old name" {
+  with_server(() => {
+    (ann, bob) = draft_studio()
+    _ = bob.rename("desktop", "gaming-pc")
+    _ = bob.draft("sources/desktop", desktop_with([]))
+    _ = bob.draft("scenes/card", scene([layer("second", "source", "desktop", whole)]))
+    expect ann.release(11).status() == 201
+    expect ann.get("release").json_at("withheld") == "[]"
+  })
+}
+
+// The scene "desk" shows the first of two captures, which trade these names.
+type Capture = shown | unused
+type Alias = desktop | spare | pc
+
+type Move = rename(Capture, Alias) | mark(Capture, has_bank: Bool) | release | restore(Age) | crash
+
+type Moves = List<Move> where it.size <= 9
+
+// `names` has both captures' names at each revision from 9 on.
+data Captures { names: List<[Alias; 2]>, has_bank: [Bool; 2] }
+
+// Whether the bank is marked on a capture that has since had the shown one's name at this index.
+fn Captures.is_exposed(self, released: Int) -> Bool {
+  name = @names[released][0]
+  [0, 1].any(i => @has_bank[i] and @names[released..].any(names => names[i] == name))
+}
+
+test "marks protect what's live and what's restored through any renames" (moves: Moves) {
+  set_time_limit(3m)
+  with_server(() => {
+    (ann, bob) = draft_studio()
+    _ = bob.draft("sources/spare", desktop_with([mail_mark]))
+    client = broadcaster(ann.new_key())
+    var model = Captures { names: [[:desktop, :spare]], has_bank: [false, false] }
+    var past = List<(Text, Int)>()
+    for move in [Move.release] + moves {
+      latest = model.names.size - 1
+      var names = model.names[latest]
+      match move {
+        :rename(capture, to) => {
+          reply = bob.rename(names[Int(capture)].name, to.name)
+          expect reply.status() == if names.has(to) { 409 } else { 200 }
+          names[Int(capture)] = to
+          if reply.status() == 200 { model.names.push(names) }
+        }
+        :mark(capture, has_bank) => {
+          marks: List<Text> = if has_bank { [mail_mark, mark("bank", bank)] } else { [mail_mark] }
+          path = "sources/{names[Int(capture)].name}?unmark=true"
+          expect ann.draft(path, desktop_with(marks)).status() == 200
+          model.has_bank[Int(capture)] = has_bank
+          model.names.push(names)
+        }
+        :release | :restore(_) => {
+          (reply, index) = if move is :restore(age) {
+            (id, released) = past[age % past.size]
+            (ann.restore(id), released)
+          } else {
+            (ann.release(9 + latest), latest)
+          }
+
+          expect reply.status() == if model.is_exposed(index) { 422 } else { 201 }
+          if reply.status() == 201 { past.insert(0, (reply.text_at("release"), index)) }
+        }
+        :crash => {
+          kill()
+          start([])
+        }
+      }
+
+      (live, sent) = (past[0].1, client.get("/broadcast/layouts/work/wide"))
+      if model.is_exposed(live) {
+        expect sent.body == unsafe_reply
+      } else {
+        expect not model.has_bank[0]
+        expect sent.text_at("frames.0.0.shows.source.name") == model.names[live][0].name
+      }
+    }
+  })
+}
+
+test "two renames and a new mark at the same time take turns, and the mark holds" {
+  with_server(() => {
+    show = start_show()
+    with_bank = desktop_with([mail_mark, mark("bank", bank)])
+    replies = simulate(only: [], () => tasks.map_index(3, i => match i {
+      0 => show.ann.rename("desktop", "pc-0")
+      1 => show.bob.rename("desktop", "pc-1")
+      else => show.bob.draft("sources/desktop", with_bank)
+    }))
+
+    // If the mark comes between the renames, it makes a new "desktop" for the second one.
+    turns = replies.map(reply => if reply.status() == 404 { 99 } else { reply.int_at("revision") })
+    first = if turns[0] < turns[1] { 0 } else { 1 }
+    expect (turns[first], turns[2], turns[1 - first]) is (9, 8, 99) | (8, 9, 99) | (8, 9, 10)
+    draft = show.ann.get("draft")
+    expect draft.text_at("design.scenes.desk.layers.0.shows.source") == "pc-{first}"
+    expect draft.int_at("design.sources.pc-{first}.private.size")
+      == if turns[2] == 8 { 2 } else { 1 }
+    show.expect_withheld(["work wide", "pan wide"])
+  })
+}
+
+test "whatever fails, a rename is all or nothing, and a retry makes it once" {
+  with_server(() => {
+    (ann, _) = draft_studio()
+    before = ann.get("draft").body
+    renamed = as_gaming_pc(before).replace(`"revision":8`, `"revision":9`)
+    retrying = Person { ..ann, client: ann.client.with_header("idempotency-key", "k") }
+    tried = simulate(() => retrying.rename("desktop", "gaming-pc"))
+    draft = ann.get("draft").body
+    expect draft == renamed or (draft == before and tried.end is not :status(200))
+    expect retrying.rename("desktop", "gaming-pc").int_at("revision") == 9
+    expect ann.get("draft").body == renamed
+  })
+}
+
 test "a stranger can't put or delete any part of a draft" {
   with_server(() => {
     ann = sign_up("ann")
@@ -1978,6 +2134,7 @@ test "Ann's own client, and a helper she dismissed, can't tell that her draft ha
     _ = ann.draft("scenes/desk", desk(area(0, 0, 1, 1)))
     _ = ann.draft("layouts/new", layout("work"))
     expect ann.client.delete(ann.at("draft/layouts/chat")).int_at("revision") == 11
+    expect ann.rename("desktop", "pc").status() == 200
     expect outsiders.map(outsider => outsider.pry()) == before
   })
 }
