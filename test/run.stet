@@ -1,6 +1,6 @@
 // Takes the largest draft through the built server, which is then killed and has to serve it again,
-// compare with it and go back to it, until a new mark withholds it. Tests of behavior, races and
-// failures are in src/main.tests.
+// compare with it and go back to it, until a new mark withholds it, even after a rename. Tests of
+// behavior, races and failures are in src/main.tests.
 import exec
 import json { Json }
 import settings
@@ -13,6 +13,7 @@ import /src/geometry { Rect }
 data Joined is Json { id: Text, token: Text }
 data Key is Json { key: Text }
 data Summary is Json { release: Text, withheld: List<json.RawJson> }
+data Saved is Json { revision: Int }
 data Changes is Json { affected: List<json.RawJson> }
 data Playback is Json { frames: List<List<Piece>> }
 
@@ -119,6 +120,11 @@ fn main() {
   // These marks reach below the cover in each of the 500 editions.
   put(streamer, ann.id, "sources", 63, json.encode(marked_source(private_height: 590)))
   if api.get_json<Summary>("/broadcast").withheld.size != 500 { panic("a new mark is ignored") }
+
+  // Every scene shows this source.
+  rename: Url = "/studios/{ann.id}/draft/sources/{long_name(63)}/rename"
+  if streamer.post_json<Saved>(rename, `{"to":"pc"}`).revision != 454 { panic("it isn't one edit") }
+  if api.get_json<Summary>("/broadcast").withheld.size != 500 { panic("a rename loses a mark") }
 
   // On Windows, :term is a kill.
   stopped = exec.stop(server, :term, 10s)
