@@ -7,7 +7,66 @@ import ./state { Draft }
 // was.
 pub data FormerName { name: Name, now: Name, until: Int }
 
+spec fn is_layer_renamed(before: Layer, after: Layer, from: Name, to: Name) -> Bool {
+  (after.name, after.at, after.crop, after.opacity)
+      == (before.name, before.at, before.crop, before.opacity)
+    and after.shows
+      == if before.shows is :source(name) and name == from { :source(to) } else { before.shows }
+}
+
+spec fn is_scene_renamed(before: Scene, after: Scene, from: Name, to: Name) -> Bool {
+  (after.width, after.height, after.layers.size)
+      == (before.width, before.height, before.layers.size)
+    and every i in 0..before.layers.size {
+      is_layer_renamed(before.layers[i], after.layers[i], from, to)
+    }
+}
+
+// The source has the new name, as does each layer's reference to it, and nothing else differs.
+pub spec fn is_renamed(before: Design, after: Design, from: Name, to: Name) -> Bool {
+  before.sources.has(from)
+    and not before.sources.has(to)
+    and after.sources.get(to) == before.sources.get(from)
+    and not after.sources.has(from)
+    and (every name: Name {
+      name == from or name == to or after.sources.get(name) == before.sources.get(name)
+    })
+    and (every name: Name {
+      match (before.scenes.get(name), after.scenes.get(name)) {
+        (some(was), some(now)) => is_scene_renamed(was, now, from, to)
+        (none, none) => true
+        else => false
+      }
+    })
+    and after.layouts == before.layouts
+    and after.transitions == before.transitions
+}
+
+// Whatever the source was called before, it's still known to have been. So are the others.
+pub spec fn remembers_names(before: Draft, after: Draft, from: Name, to: Name) -> Bool {
+  every now: Name, name: Name, since: Int {
+    if since <= before.revision and has_been_called(before, now, name, since) {
+      has_been_called(after, if now == from { to } else { now }, name, since)
+    }
+  }
+}
+
 pub fn rename(edit draft: Draft, from: Name, to: Name) {
+  claim succeeds
+    == ((old draft).design.sources.has(from) and not (old draft).design.sources.has(to))
+  claim if fails { identical(draft, old draft) }
+  claim if succeeds {
+    is_renamed((old draft).design, draft.design, from, to)
+      and remembers_names(old draft, draft, from, to)
+  }
+
+  // No layer is left showing the old name.
+  claim if succeeds {
+    every _, scene in draft.design.scenes {
+      every layer in scene.layers { layer.shows != :source(from) }
+    }
+  }
+
   if not draft.design.sources.has(from) { fail error.not_found() }
   if draft.design.sources.has(to) {
     fail error.conflict("The draft already has a source of that name.", code: "name_taken")
@@ -19,6 +78,12 @@ pub fn rename(edit draft: Draft, from: Name, to: Name) {
 
 // Whether `after` is `before` with one source renamed, leaving the revision aside.
 pub fn is_rename(before: Draft, after: Draft) -> Bool {
+  claim if result {
+    after.former_names.last() is some(FormerName { name, now, .. })
+      and is_renamed(before.design, after.design, name, now)
+      and remembers_names(before, after, name, now)
+  }
+
   latest = after.former_names.last() else return false
   var renamed = copy before
   rename(edit renamed, latest.name, latest.now) catch _ { return false }
