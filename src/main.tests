@@ -1908,6 +1908,45 @@ test "a renamed source's marks leave alone a later release of another under its 
   })
 }
 
+const cam = `{"width":640,"height":480}`
+const chat_mark = mark("chat", area(0, 0, 300, 300))
+const desktop_with_chat = desktop_with([mail_mark, chat_mark])
+
+// The editions that are listed as withheld, such as "work wide".
+fn Person.withheld(self) -> List<Text> {
+  live = @get("release")
+  List.filled_by(live.int_at("withheld.size"), i => edition_at(live, "withheld.{i}"))
+}
+
+test "a source that's renamed to a deleted one's name doesn't get its former names" {
+  with_server(() => {
+    Studio { ann, bob, .. } = open_studio()
+    _ = ann.draft("sources/cam", cam)
+    _ = ann.draft("scenes/card", scene([layer("face", "source", "cam", whole)]))
+    with_cam = ann.release(10).text_at("release")
+    expect bob.rename("cam", "old").status() == 200
+    expect bob.client.delete(bob.at("draft/sources/old")).status() == 200
+    expect bob.rename("desktop", "old").status() == 200
+    expect ann.withheld() == [] and ann.restore(with_cam).status() == 201
+
+    expect bob.draft("sources/old", desktop_with_chat).status() == 200
+    expect ann.withheld() == ["work wide", "out wide"]
+  })
+}
+
+test "a deleted source that's saved again has its former names, whoever had its name meanwhile" {
+  with_server(() => {
+    Studio { ann, bob, client, .. } = open_studio()
+    expect ann.rename("desktop", "pc").status() == 200
+    expect ann.client.delete(ann.at("draft/sources/pc?unmark=true&revision=9")).status() == 200
+    expect bob.rename("cap", "pc").status() == 200 and bob.rename("pc", "cap").status() == 200
+    expect ann.draft("sources/pc?reuse=true", desktop_with_chat).status() == 200
+    expect ann.withheld() == ["work wide", "out wide"]
+    refused = client.get("/broadcast/layouts/work/wide")
+    expect refused.status() == 409 and refused.body == unsafe_reply
+  })
+}
+
 // The scene "desk" shows the first of two captures, which trade these names.
 type Capture = shown | unused
 type Alias = desktop | spare | pc
