@@ -1,6 +1,8 @@
 import ./design { Content, Layer, Region, View }
 import ./film { Edition }
 import ./grid { rect }
+import ./marks
+import ./state { Release }
 
 // Every kind of part has the same three names, so that parts often refer to each other.
 type Part = a | b | c
@@ -101,5 +103,64 @@ test "an edit rechecks all whose frames or findings it changes" (steps: Steps) {
     }
 
     expect recheck.findings == audit.findings(design).filter(each => recheck.checked.has(each.of))
+  }
+}
+
+type Naming = save(Part) | delete(Part) | rename(Part, Part)
+type Namings = List<Naming> where it.size <= 16
+
+// Random steps seldom get as far as a deleted source that has a former name.
+const first_namings: List<Naming> = [:save(:a), :save(:b), :rename(:a, :c), :delete(:c), :save(:a)]
+
+// One source, with the name that it had at each revision that it was in the draft.
+data Life { name: Part, is_deleted: Bool = false, had: List<(Part, Int)> = [] }
+
+fn follow(edit lives: List<Life>, naming: Naming) {
+  match naming {
+    :save(name) => {
+      if lives.any(life => life.name == name and not life.is_deleted) { return }
+      had = lives.filter(life => life.name == name).flat_map(life => life.had)
+      lives.retain(life => life.name != name)
+      lives.push(Life { name, had })
+    }
+    :delete(name) => for edit life in lives {
+      if life.name == name { life.is_deleted = true }
+    }
+    :rename(from, to) => for edit life in lives {
+      if life.name == from and not life.is_deleted { life.name = to }
+    }
+  }
+}
+
+test "a source's marks apply under each name that it has had since a release, and no other" (
+  namings: Namings,
+) {
+  unmarked = Design { sources: Map.of(Part.all, part => (Name(part.name), source_of(false))) }
+  var draft = Draft {}, lives = List<Life>()
+  for naming in first_namings + namings {
+    (name, change): (Name, Edit) = match naming {
+      :save(part) => (part.name, :source(source_of(false)))
+      :delete(part) => (part.name, :source(none))
+      :rename(from, to) => (from.name, :rename_source(to.name))
+    }
+
+    apply(edit draft, name, change) catch _ { continue }
+    draft.revision += 1
+    follow(edit lives, naming)
+    for edit life in lives {
+      if not life.is_deleted { life.had.push((life.name, draft.revision)) }
+    }
+
+    for life in lives.filter(each => not each.is_deleted) {
+      var marked = copy draft
+      marked.design.sources[life.name.name] = source_of(true)
+      for revision in 1..=draft.revision {
+        release = Release { id: "r", revision, released_at: Moment.epoch(), design: unmarked }
+        added = marks.added_since(release, marked)
+        for part in Part.all {
+          expect added.has(part.name) == life.had.any(((had, at)) => had == part and at >= revision)
+        }
+      }
+    }
   }
 }

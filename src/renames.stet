@@ -42,11 +42,13 @@ pub spec fn is_renamed(before: Design, after: Design, from: Name, to: Name) -> B
     and after.transitions == before.transitions
 }
 
-// Whatever the source was called before, it's still known to have been. So are the others.
+// Each source of the draft is known by just the names that it was, and the renamed one by its new
+// name too.
 pub spec fn remembers_names(before: Draft, after: Draft, from: Name, to: Name) -> Bool {
   every now: Name, name: Name, since: Int {
-    if since <= before.revision and has_been_called(before, now, name, since) {
+    if since <= before.revision and before.design.sources.has(now) {
       has_been_called(after, if now == from { to } else { now }, name, since)
+        == (has_been_called(before, now, name, since) or (now == from and name == to))
     }
   }
 }
