@@ -27,16 +27,17 @@
 12. A rename is all or nothing: no layer in the draft is left showing the old name.
 13. Every edition of the draft that could be drawn before a rename has the same frames afterwards,
     apart from the name, and passes or fails its check as it did.
+14. A source's private marks apply to a release under each name that it has had since that
+    release's revision, and no other.
 
 ## Other rules
 - An unsafe or unfinished edit is saved, and shows up as a finding. Only a release is refused.
 - If two people edit the same part, the later edit wins, unless it would take a mark off.
 - `unmark` is read only when a source is saved or deleted. An empty or repeated one gets 400.
-- Rules 1 and 9 outlast a rename: a source's private marks, old or new, apply to a release under
-  each name that the source has had since that release's revision.
 - A source that takes a freed name is matched by that name too, so two sources' marks can apply to
   one released source. Swapping two names can therefore withhold editions until the next release.
-- A source that's deleted and saved again under the same name still has its former names.
+- If several sources were deleted under one name, saving it again brings back the former names of
+  them all. Saving over a source that has been renamed to that name brings back none.
 - A renamed source keeps its place in the draft's `sources`.
 - An edit's `recheck` is null if it took over 2 seconds, or if another edit was saved meanwhile.
 - A finding lists at most 20 faults. The frame's preview has them all.

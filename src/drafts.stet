@@ -45,7 +45,10 @@ type Edit =
 
 fn apply(edit draft: Draft, name: Name, change: Edit) {
   match change {
-    :source(source) => put_or_delete(edit draft.design.sources, name, source)
+    :source(source) => {
+      if source is not none { renames.bring_back(edit draft, name) }
+      put_or_delete(edit draft.design.sources, name, source)
+    }
     :scene(scene) => put_or_delete(edit draft.design.scenes, name, scene)
     :layout(layout) => put_or_delete(edit draft.design.layouts, name, layout)
     :transition(transition) => put_or_delete(edit draft.design.transitions, name, transition)

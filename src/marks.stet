@@ -27,7 +27,7 @@ spec fn stays_marked(before: Source, after: Source) -> Bool {
 // Whether an edit takes no mark off, and makes none weaker. Forgetting a source's former name would
 // take its marks off the releases that have that name.
 pub fn edit_keeps_marks(before: Draft, after: Draft) -> Bool {
-  (before.former_names == after.former_names and keeps_marks(before.design, after.design))
+  (renames.keeps_former_names(before, after) and keeps_marks(before.design, after.design))
     or renames.is_rename(before, after)
 }
 

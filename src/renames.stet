@@ -4,8 +4,11 @@ import ./design { Design, Layer, Name, Scene }
 import ./state { Draft }
 
 // The source that's called `now` was called `name`, and `until` is the last revision at which it
-// was.
-pub data FormerName { name: Name, now: Name, until: Int }
+// was. A deleted source keeps its former names, in case it's saved again. They're set aside if
+// another source is renamed to `now` meanwhile, so that they don't pass for that one's.
+pub data FormerName { name: Name, now: Name, until: Int, is_set_aside: Bool = false }
+
+fn FormerName.is_of(self, source: Name) -> Bool { @now == source and not @is_set_aside }
 
 spec fn is_layer_renamed(before: Layer, after: Layer, from: Name, to: Name) -> Bool {
   (after.name, after.at, after.crop, after.opacity)
@@ -112,15 +115,38 @@ fn layer_after(layer: Layer, from: Name, to: Name) -> Layer {
 
 // The new entry is last. It replaces any for the same name, so going back and forth adds none.
 fn former_names_after(draft: Draft, from: Name, to: Name) -> List<FormerName> {
-  others = draft.former_names.filter(former => not (former.name == from and former.now == from))
-  moved = others.map(former => FormerName { ..former, now: name_after(former.now, from, to) })
+  others = draft.former_names.filter(former => not (former.name == from and former.is_of(from)))
+  moved = others.map(former => former_name_after(former, from, to))
   moved + [FormerName { name: from, now: to, until: draft.revision }]
+}
+
+fn former_name_after(former: FormerName, from: Name, to: Name) -> FormerName {
+  if former.is_of(from) { return FormerName { ..former, now: to } }
+  if former.now == to { FormerName { ..former, is_set_aside: true } } else { former }
+}
+
+// Call this before saving a source. If it was deleted, it gets its former names back.
+pub fn bring_back(edit draft: Draft, source: Name) {
+  if draft.design.sources.has(source) { return }
+  for edit former in draft.former_names {
+    if former.now == source { former.is_set_aside = false }
+  }
+}
+
+// Whether the former names are the same, except that a deleted source may have got its own back.
+pub fn keeps_former_names(before: Draft, after: Draft) -> Bool {
+  before.former_names.size == after.former_names.size and every i in 0..before.former_names.size {
+    (was, now) = (before.former_names[i], after.former_names[i])
+    now == was
+      or (now == FormerName { ..was, is_set_aside: false }
+        and not before.design.sources.has(was.now))
+  }
 }
 
 // The source that's called `now` has had this name, at the revision `since` or later.
 pub spec fn has_been_called(draft: Draft, now: Name, name: Name, since: Int) -> Bool {
   now == name or any former in draft.former_names {
-    former.now == now and former.name == name and former.until >= since
+    former.now == now and not former.is_set_aside and former.name == name and former.until >= since
   }
 }
 
@@ -130,7 +156,9 @@ pub fn names_now(draft: Draft, name: Name, since: Int) -> List<Name> {
 
   var names: List<Name> = [name]
   for former in draft.former_names {
-    if since <= former.until and former.name == name { names.push_unique(former.now) }
+    if since <= former.until and former.name == name and not former.is_set_aside {
+      names.push_unique(former.now)
+    }
   }
 
   names

@@ -100,8 +100,12 @@ test "only the streamer makes a draft forget a former name" {
   var before = two_studios(), tx = saved_state.fake_tx(user_id, Moment.epoch())
   former_names: List<FormerName> = [FormerName { name: "screen", now: "desktop", until: 0 }]
   before.drafts.put("ann", Private("ann", Draft { revision: 1, design: desk(), former_names }))
-  var after = copy before
-  put_draft(edit after, "ann", 2)
+  var after = copy before, draft = Draft { revision: 2, design: desk() }
+  if each(true, false) {
+    draft.former_names = [FormerName { ..former_names[0], is_set_aside: true }]
+  }
+
+  after.drafts.put("ann", Private("ann", draft))
   saved_state.run_rules(before, after, edit tx)
   expect (tx.broken_rule is none) == (user_id == "ann")
 }
