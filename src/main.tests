@@ -1724,8 +1724,8 @@ test "past releases are closed to a stranger and to the studio's key" {
   })
 }
 
-fn Person.rename(self, from: Str, to: Str) -> Reply {
-  @client.post(@at("draft/sources/{from}/rename"), json.object().put("to", to).finish())
+fn Person.rename(self, from: Str, to: Str, query: Str = "") -> Reply {
+  @client.post(@at("draft/sources/{from}/rename{query}"), json.object().put("to", to).finish())
 }
 
 // The reply to an edit that rechecks this layout and the transition "out", and finds nothing.
@@ -1944,6 +1944,41 @@ test "a deleted source that's saved again has its former names, whoever had its 
     expect ann.withheld() == ["work wide", "out wide"]
     refused = client.get("/broadcast/layouts/work/wide")
     expect refused.status() == 409 and refused.body == unsafe_reply
+  })
+}
+
+// The status and the error's code, as in "403 streamer_only".
+fn refusal(reply: Reply) -> Text {
+  if reply.status() < 400 {
+    "{reply.status()}"
+  } else {
+    "{reply.status()} {reply.text_at("error")}"
+  }
+}
+
+test "a helper can't give a marked source's old name to another, but can give it back" {
+  with_server(() => {
+    Studio { bob, .. } = open_studio()
+    expect bob.draft("sources/cam", cam).status() == 200
+    expect bob.rename("desktop", "spare").status() == 200
+    expect bob.rename("cap", "words").status() == 200
+    for _ in 0..2 {
+      for query in ["", "?reuse=true"] {
+        for reply in [
+          bob.draft("sources/desktop{query}", desktop_with([])),
+          bob.draft("sources/cap{query}", cap_with([])),
+          bob.rename("cam", "desktop", query),
+        ] {
+          expect refusal(reply) == "403 streamer_only"
+        }
+      }
+
+      kill()
+      start([])
+    }
+
+    expect bob.get("draft").int_at("revision") == 11
+    expect bob.rename("spare", "desktop").int_at("revision") == 12
   })
 }
 
