@@ -31,6 +31,23 @@ pub fn edit_keeps_marks(before: Draft, after: Draft) -> Bool {
     or renames.is_rename(before, after)
 }
 
+// Whether an edit gives no other source a name that a marked one holds. A client may still know the
+// marked capture by that name.
+pub fn edit_keeps_held_names(before: Draft, after: Draft) -> Bool {
+  claim result == every holder: Name {
+    not (renames.displaces(before, after.design, holder) and has_marked(before.design, holder))
+  }
+
+  renames.displaced_holders(before, after.design).all(holder => {
+    source = before.design.sources[holder]
+    source.private.is_empty() and source.readable.is_empty()
+  })
+}
+
+spec fn has_marked(design: Design, name: Name) -> Bool {
+  design.sources.get(name) is some(source) and source.private.size + source.readable.size > 0
+}
+
 // Each source keeps its marks under the same name.
 fn keeps_marks(before: Design, after: Design) -> Bool {
   claim result == every name, source in before.sources {

@@ -163,3 +163,35 @@ pub fn names_now(draft: Draft, name: Name, since: Int) -> List<Name> {
 
   names
 }
+
+// No source has this name, and `holder` is in the draft and was the last to be renamed from it.
+pub spec fn holds(draft: Draft, holder: Name, name: Name) -> Bool {
+  names = draft.former_names
+  not draft.design.sources.has(name)
+    and draft.design.sources.has(holder)
+    and any i in 0..names.size {
+      (names[i].name, names[i].now, names[i].is_set_aside) == (name, holder, false)
+        and every later in i + 1..names.size { names[later].name != name }
+    }
+}
+
+fn holder_of(draft: Draft, name: Name) -> Name? {
+  claim every holder: Name { (result == holder) == holds(draft, holder, name) }
+
+  if draft.design.sources.has(name) { return none }
+  latest = try draft.former_names.last_where(former => former.name == name)
+  if not latest.is_set_aside and draft.design.sources.has(latest.now) { latest.now } else { none }
+}
+
+// `after` gives a name that `holder` held to another source. A holder that's renamed back is no
+// longer there under its own.
+pub spec fn displaces(before: Draft, after: Design, holder: Name) -> Bool {
+  after.sources.has(holder) and any name, _ in after.sources { holds(before, holder, name) }
+}
+
+pub fn displaced_holders(before: Draft, after: Design) -> List<Name> {
+  claim every holder: Name { result.has(holder) == displaces(before, after, holder) }
+
+  holders = after.sources.keys().filter_map(name => holder_of(before, name))
+  holders.filter(holder => after.sources.has(holder))
+}

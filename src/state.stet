@@ -198,6 +198,17 @@ pub State is saved_state.Stored {
     kept_stays_marked = tx.keeps_rule("only the streamer takes a mark off", stays_marked)
     proved require kept_stays_marked
 
+    stays_held = drafts.all_changes(before.drafts, (studio, old_row, row) => {
+      reader = private_rows.read_as(studio)
+      was = old_row?.read(reader) else return true
+      now = row?.read(reader) else return true
+      studio == tx.user_id or marks.edit_keeps_held_names(was, now)
+    })
+
+    kept_stays_held =
+      tx.keeps_rule("only the streamer reuses a name that a marked source holds", stays_held)
+    proved require kept_stays_held
+
     // A draft that was removed would start counting again, so it goes only with its streamer.
     is_numbered = drafts.all_changes(before.drafts, (studio, old_row, row) => {
       if row is none { return tx.members.get(studio) is none }

@@ -110,6 +110,25 @@ test "only the streamer makes a draft forget a former name" {
   expect (tx.broken_rule is none) == (user_id == "ann")
 }
 
+test "only the streamer reuses a name that a marked source holds" {
+  (user_id, is_marked) = (each("ann", "hal"), each(true, false))
+  var before = two_studios(), tx = saved_state.fake_tx(user_id, Moment.epoch())
+  var draft = Draft { revision: 1, design: desk() }
+  if not is_marked {
+    draft.design.sources["desktop"] = Source { width: 9, height: 9 }
+  }
+
+  renames.rename(edit draft, "desktop", "pc")
+  before.drafts.put("ann", Private("ann", draft))
+
+  var after = copy before
+  draft.design.sources["desktop"] = Source { width: 9, height: 9 }
+  draft.revision = 2
+  after.drafts.put("ann", Private("ann", draft))
+  saved_state.run_rules(before, after, edit tx)
+  expect (tx.broken_rule is none) == (user_id == "ann" or not is_marked)
+}
+
 test "each change to a draft takes the next revision" {
   expect is_allowed("cy", state => put_draft(edit state, "cy", 1))
   expect not is_allowed("cy", state => put_draft(edit state, "cy", each(0, 2)))
