@@ -1,11 +1,5 @@
 # Notes
 
-## Open questions
-- Should only the streamer reuse a marked source's old name? The ticket frees it, so a helper can
-  rename `desktop`, add an unmarked `desktop` and show that. What's live stays protected, and the
-  changes list `desktop` as changed. But if the streamer releases it while the client still calls
-  the old capture `desktop`, that capture is drawn with no marks. For now it's allowed.
-
 ## What must always hold
 1. The audience never sees a pixel of a private region: not in the wide edition or the vertical
    one, and not for one frame of a transition. My client is never sent a frame that exposes a pixel
@@ -29,6 +23,7 @@
     apart from the name, and passes or fails its check as it did.
 14. A source's private marks apply to a release under each name that it has had since that
     release's revision, and no other.
+15. A helper never gives another source a name that a marked source holds.
 
 ## Other rules
 - An unsafe or unfinished edit is saved, and shows up as a finding. Only a release is refused.

@@ -35,7 +35,7 @@ pub fn crew_in_change(state: State, tx: Tx, studio: Str) -> Crew {
 pub fn Crew.studio(self) -> Str { @reader.owner }
 
 // What only the streamer may do. The whole crew may read and edit the draft.
-pub type Privilege = choose_helpers | release | manage_keys | unmark
+pub type Privilege = choose_helpers | release | manage_keys | unmark | reuse_marked_name
 
 pub fn Crew.permit(self, privilege: Privilege) {
   claim succeeds == (@member == @reader.owner)
@@ -46,6 +46,8 @@ pub fn Crew.permit(self, privilege: Privilege) {
     :release => error.forbidden("Only the streamer changes what's live.", code: "streamer_only")
     :manage_keys => error.forbidden("Only the streamer manages keys.", code: "streamer_only")
     :unmark => error.forbidden("Only the streamer takes a mark off.", code: "streamer_only")
+    :reuse_marked_name =>
+      error.forbidden("Only the streamer reuses a marked source's old name.", code: "streamer_only")
   }
 }
 
@@ -64,13 +66,17 @@ pub fn Crew.draft(self, state: State) -> Draft {
 pub data WouldUnmark {}
 
 pub fn Crew.save_draft(self, edit state: State, take draft: Draft, asks_to_unmark: Bool) {
+  spec was = (old state).draft_of(@reader.owner)
+  spec is_streamer = @member == @reader.owner
   claim succeeds
-    == (marks.edit_keeps_marks((old state).draft_of(@reader.owner), old draft)
-      or (@member == @reader.owner and asks_to_unmark))
+    == ((marks.edit_keeps_marks(was, old draft) or (is_streamer and asks_to_unmark))
+      and (marks.edit_keeps_held_names(was, old draft) or is_streamer))
 
   claim if fails { identical(state, old state) }
 
-  if not marks.edit_keeps_marks(@draft(state), draft) {
+  before = @draft(state)
+  if not marks.edit_keeps_held_names(before, draft) { @permit(:reuse_marked_name) }
+  if not marks.edit_keeps_marks(before, draft) {
     @permit(:unmark)
     if not asks_to_unmark { fail WouldUnmark {} }
   }

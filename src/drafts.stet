@@ -54,10 +54,6 @@ fn apply(edit draft: Draft, name: Name, change: Edit) {
     :transition(transition) => put_or_delete(edit draft.design.transitions, name, transition)
     :rename_source(to) => renames.rename(edit draft, name, to)
   }
-
-  if not draft.design.is_within_quota() {
-    fail error.conflict("The draft has as many of those as it can hold.", code: "over_quota")
-  }
 }
 
 fn put_or_delete<T: Copy + Owned>(edit parts: Map<Name, T>, name: Name, part: T?) {
@@ -115,8 +111,14 @@ fn save(
     apply(edit draft, name, change)
     draft.revision += 1
     saved = Saved { revision: draft.revision, recheck: if is_as_seen { recheck } else { none } }
+    fits = draft.design.is_within_quota()
     crew.save_draft(edit state, draft, asks_to_unmark) catch access.WouldUnmark(_) {
       return would_unmark(name)
+    }
+
+    // This comes last, so that a full draft doesn't hide that a name is held.
+    if not fits {
+      fail error.conflict("The draft has as many of those as it can hold.", code: "over_quota")
     }
 
     http.json_of(200, saved)

@@ -1844,6 +1844,7 @@ test "a source is renamed in a full draft, once under one key, and stays so" {
     expect draft.int_at("revision") == 107 and draft.json_at("design.sources.subtitles") == cap
     expect draft.text_at("design.scenes.show.layers.1.name") == "cap"
     expect draft.text_at("design.scenes.show.layers.1.shows.source") == "subtitles"
+    expect refusal(bob.draft("sources/cap", camera)) == "403 streamer_only"
   })
 }
 
@@ -1863,7 +1864,7 @@ test "a rename lifts no withholding, and a mark under the new name protects what
     show = start_show()
     show.bob_marks("bank", bank)
     expect show.bob.rename("desktop", "gaming-pc").status() == 200
-    expect show.bob.draft("sources/desktop", camera).status() == 200
+    expect show.ann.draft("sources/desktop?reuse=true", camera).status() == 200
     show.expect_withheld(["work wide", "pan wide"])
 
     expect show.bob.rename("gaming-pc", "pc").status() == 200
@@ -1901,7 +1902,7 @@ test "a renamed source's marks leave alone a later release of another under its 
   with_server(() => {
     (ann, bob) = draft_studio()
     _ = bob.rename("desktop", "gaming-pc")
-    _ = bob.draft("sources/desktop", desktop_with([]))
+    _ = ann.draft("sources/desktop?reuse=true", desktop_with([]))
     _ = bob.draft("scenes/card", scene([layer("second", "source", "desktop", whole)]))
     expect ann.release(11).status() == 201
     expect ann.get("release").json_at("withheld") == "[]"
@@ -2012,7 +2013,15 @@ test "marks protect what's live and what's restored through any renames" (moves:
       var names = model.names[latest]
       match move {
         :rename(capture, to) => {
-          reply = bob.rename(names[Int(capture)].name, to.name)
+          // Both are marked, so only Ann may give one a name that the other holds.
+          var reply = bob.rename(names[Int(capture)].name, to.name)
+          is_held = not names.has(to)
+            and model.names.last_where(each => each.has(to))?.find(to) == 1 - Int(capture)
+          if is_held {
+            expect refusal(reply) == "403 streamer_only"
+            reply = ann.rename(names[Int(capture)].name, to.name, "?reuse=true")
+          }
+
           expect reply.status() == if names.has(to) { 409 } else { 200 }
           names[Int(capture)] = to
           if reply.status() == 200 { model.names.push(names) }
@@ -2062,14 +2071,18 @@ test "two renames and a new mark at the same time take turns, and the mark holds
       else => show.bob.draft("sources/desktop", with_bank)
     }))
 
-    // If the mark comes between the renames, it makes a new "desktop" for the second one.
-    turns = replies.map(reply => if reply.status() == 404 { 99 } else { reply.int_at("revision") })
-    first = if turns[0] < turns[1] { 0 } else { 1 }
-    expect (turns[first], turns[2], turns[1 - first]) is (9, 8, 99) | (8, 9, 99) | (8, 9, 10)
+    first = if replies[0].status() == 200 { 0 } else { 1 }
+    expect replies[1 - first].status() == 404
+    if replies[first].int_at("revision") == 9 {
+      expect replies[2].int_at("revision") == 8
+    } else {
+      expect refusal(replies[2]) == "403 streamer_only"
+      expect show.bob.draft("sources/pc-{first}", with_bank).int_at("revision") == 9
+    }
+
     draft = show.ann.get("draft")
     expect draft.text_at("design.scenes.desk.layers.0.shows.source") == "pc-{first}"
-    expect draft.int_at("design.sources.pc-{first}.private.size")
-      == if turns[2] == 8 { 2 } else { 1 }
+    expect draft.int_at("design.sources.pc-{first}.private.size") == 2
     show.expect_withheld(["work wide", "pan wide"])
   })
 }
