@@ -1983,6 +1983,42 @@ test "a helper can't give a marked source's old name to another, but can give it
   })
 }
 
+fn renamed_to(refused: Reply) -> Text {
+  expect refusal(refused) == "409 was_renamed"
+  refused.text_at("now")
+}
+
+test "a save under a source's old name is refused, and says what it's called now" {
+  with_server(() => {
+    Studio { ann, bob, .. } = open_studio()
+    expect bob.rename("desktop", "x").status() == 200 and bob.rename("x", "pc").status() == 200
+    expect renamed_to(ann.draft("sources/desktop", desktop_with_chat)) == "pc"
+    expect ann.withheld() == []
+
+    expect ann.draft("sources/pc", desktop_with_chat).int_at("revision") == 11
+    expect ann.withheld() == ["work wide", "out wide"] and ann.release(11).status() == 422
+
+    expect renamed_to(ann.draft("sources/desktop", camera)) == "pc"
+    expect ann.draft("sources/desktop?reuse=1", camera).status() == 400
+    expect ann.draft("sources/desktop?reuse=true", camera).status() == 200
+  })
+}
+
+test "a helper may reuse an unmarked source's old name, and the last to leave a name holds it" {
+  with_server(() => {
+    Studio { ann, bob, .. } = open_studio()
+    expect bob.draft("sources/cam", cam).status() == 200
+    expect bob.rename("cam", "face").status() == 200
+    marked = desktop_with([chat_mark], 640, 480)
+    expect renamed_to(bob.draft("sources/cam", marked)) == "face"
+    expect bob.draft("sources/cam?reuse=true", marked).int_at("revision") == 11
+
+    expect bob.rename("cam", "side").status() == 200
+    expect refusal(bob.rename("face", "cam")) == "403 streamer_only"
+    expect renamed_to(ann.rename("face", "cam")) == "side"
+  })
+}
+
 // The scene "desk" shows the first of two captures, which trade these names.
 type Capture = shown | unused
 type Alias = desktop | spare | pc
