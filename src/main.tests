@@ -2019,6 +2019,107 @@ test "a helper may reuse an unmarked source's old name, and the last to leave a 
   })
 }
 
+type Marked = unmarked | private | readable
+
+// A save always has the marks that the source had, if it's in the draft.
+type Naming =
+  | save(who: Who, name: Alias, marked: Marked, reuse: Bool?)
+  | rename(who: Who, from: Alias, to: Alias, reuse: Bool?)
+  | delete(Alias)
+
+type Namings = List<Naming> where it.size <= 12
+
+// A source, which may have been deleted, and the names that it was the last to be renamed from.
+data Named { name: Alias, marked: Marked, is_deleted: Bool = false, left: List<Alias> = [] }
+data Roster { sources: List<Named> = [] }
+
+fn Roster.find(self, name: Alias) -> Size? {
+  @sources.find_where(source => source.name == name and not source.is_deleted)
+}
+
+// What's said to a request that gives this name to a new source, or to the one called `from`.
+fn Roster.objection(self, who: Who, name: Alias, from: Alias?, reuse: Bool?) -> Text? {
+  holder = try @sources.first_where(source => source.left.has(name) and not source.is_deleted)
+  if holder.name == from { return none }
+  if who is :hal and holder.marked is not :unmarked { return "403 streamer_only" }
+  if reuse == true { none } else { "409 was_renamed {holder.name.name}" }
+}
+
+// Returns what the server should answer.
+fn Roster.follow(edit self, naming: Naming) -> Text {
+  match naming {
+    :save(who, name, marked, reuse) => if @find(name) is none {
+      if @objection(who, name, none, reuse) is some(objection) { return objection }
+      left = @sources.filter(source => source.name == name).flat_map(source => source.left)
+      @sources.retain(source => source.name != name)
+      @sources.push(Named { name, marked, left })
+    }
+    :rename(who, from, to, reuse) => {
+      index = @find(from) else return "404 not_found"
+      if @find(to) is not none { return "409 name_taken" }
+      if @objection(who, to, from, reuse) is some(objection) { return objection }
+      for edit source in @sources { source.left.retain(name => name != from) }
+      @sources[index].left.push(from)
+      @sources[index].name = to
+    }
+    :delete(name) => @sources[@find(name) else return "404 not_found"].is_deleted = true
+  }
+
+  "200"
+}
+
+fn Marked.source(self) -> Text {
+  match self {
+    :unmarked => copy cam
+    :private => desktop_with([mail_mark])
+    :readable => cap_with([mark("line", area(0, 0, 1200, 100))])
+  }
+}
+
+fn reuse_query(reuse: Bool?) -> Text {
+  if reuse is some(flag) { "?reuse={flag}" } else { "" }
+}
+
+test "a held name goes to another source only on request, and no other is refused" (
+  marked: Marked,
+  namings: Namings,
+) {
+  set_time_limit(2m)
+  with_server(() => {
+    ann = sign_up("ann")
+    crew = [ann, ann.add_helper("hal")]
+    first: List<Naming> = [
+      :save(:hal, :desktop, marked, none),
+      :rename(:hal, :desktop, :pc, none),
+      :save(:hal, :spare, :unmarked, none),
+    ]
+
+    var roster = Roster {}, revision = 0
+    for naming in first + namings {
+      reply = match naming {
+        :save(who, name, wanted, reuse) => {
+          kept = roster.find(name).map(index => roster.sources[index].marked) else wanted
+          crew[Int(who)].draft("sources/{name.name}{reuse_query(reuse)}", kept.source())
+        }
+        :rename(who, from, to, reuse) =>
+          crew[Int(who)].rename(from.name, to.name, reuse_query(reuse))
+        :delete(name) =>
+          ann.client.delete(ann.at("draft/sources/{name.name}?unmark=true&revision={revision}"))
+      }
+
+      holder = if refusal(reply) == "409 was_renamed" { " {reply.text_at("now")}" } else { "" }
+      expect refusal(reply) + holder == roster.follow(naming)
+      if reply.status() == 200 { revision += 1 }
+      draft = ann.get("draft")
+      sources = json.decode<Design>(draft.json_at("design")).sources
+      expect draft.int_at("revision") == revision
+      for name in Alias.all {
+        expect sources.has(name.name) == (roster.find(name) is not none)
+      }
+    }
+  })
+}
+
 // The scene "desk" shows the first of two captures, which trade these names.
 type Capture = shown | unused
 type Alias = desktop | spare | pc
