@@ -28,8 +28,12 @@
 ## Other rules
 - An unsafe or unfinished edit is saved, and shows up as a finding. Only a release is refused.
 - If two people edit the same part, the later edit wins, unless it would take a mark off.
-- `unmark` is read only when a source is saved or deleted. An empty or repeated one gets 400.
-- A source that takes a freed name is matched by that name too, so two sources' marks can apply to
+- `unmark` is read only when a source is saved or deleted, and `reuse` only when one is saved or
+  renamed. An empty or repeated one gets 400.
+- If the source that was last renamed from a name is deleted, nothing holds the name until that
+  source is saved again, even if another had it earlier.
+- A held name is refused ahead of `over_quota`, and after a rename's other refusals.
+- A source that reuses an old name is matched by that name too, so two sources' marks can apply to
   one released source. Swapping two names can therefore withhold editions until the next release.
 - If several sources were deleted under one name, saving it again brings back the former names of
   them all. Saving over a source that has been renamed to that name brings back none.

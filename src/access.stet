@@ -7,8 +7,10 @@ import server/members { Members }
 import server/private_rows { Private, Reader }
 import server/saved_state { Tx }
 import ./audit { Approved }
+import ./design { Name }
 import ./live { Live }
 import ./marks
+import ./renames
 import ./state { Draft, Kept, Release, State }
 
 // Someone who works in a studio: its streamer or a helper.
@@ -62,23 +64,33 @@ pub fn Crew.draft(self, state: State) -> Draft {
   opened(row, @reader)
 }
 
-// The streamer's edit would take a mark off, and they didn't ask for that.
-pub data WouldUnmark {}
+// What the sender of an edit has asked to let through.
+pub data Consent { unmark: Bool = false, reuse: Bool = false }
 
-pub fn Crew.save_draft(self, edit state: State, take draft: Draft, asks_to_unmark: Bool) {
+// The edit takes a mark off, or a name that the source `now` holds, and its sender could have asked
+// for that but didn't.
+pub type Unasked = would_unmark | was_renamed(now: Name)
+
+pub fn Crew.save_draft(self, edit state: State, take draft: Draft, consent: Consent) {
   spec was = (old state).draft_of(@reader.owner)
   spec is_streamer = @member == @reader.owner
   claim succeeds
-    == ((marks.edit_keeps_marks(was, old draft) or (is_streamer and asks_to_unmark))
-      and (marks.edit_keeps_held_names(was, old draft) or is_streamer))
+    == ((marks.edit_keeps_marks(was, old draft) or (is_streamer and consent.unmark))
+      and (marks.edit_keeps_held_names(was, old draft) or is_streamer)
+      and (consent.reuse
+        or every holder: Name { not renames.displaces(was, (old draft).design, holder) }))
 
   claim if fails { identical(state, old state) }
 
   before = @draft(state)
   if not marks.edit_keeps_held_names(before, draft) { @permit(:reuse_marked_name) }
+  if not consent.reuse and renames.displaced_holders(before, draft.design).first() is some(holder) {
+    fail Unasked.was_renamed(holder)
+  }
+
   if not marks.edit_keeps_marks(before, draft) {
     @permit(:unmark)
-    if not asks_to_unmark { fail WouldUnmark {} }
+    if not consent.unmark { fail Unasked.would_unmark }
   }
 
   state.drafts.put(@reader.owner, Private(@reader.owner, draft))

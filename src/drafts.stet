@@ -5,7 +5,7 @@ import json { Json }
 import tasks
 import server/http { Request, Response, SignedIn }
 import server/verbs { Verbs }
-import ./access
+import ./access { Consent, Unasked }
 import ./audit { Finding }
 import ./design { Design, Layout, Name, Scene, Source, Transition }
 import ./film { Cue }
@@ -95,7 +95,7 @@ fn save(
   studio: Str,
   name: Name,
   change: Edit,
-  asks_to_unmark: Bool = false,
+  consent: Consent = Consent {},
 ) -> Response {
   // A retry skips the change, so this is also what keeps a dismissed helper from their old reply.
   seen = database.read(request, state => access.crew_for(state, caller, studio).draft(state))
@@ -112,9 +112,7 @@ fn save(
     draft.revision += 1
     saved = Saved { revision: draft.revision, recheck: if is_as_seen { recheck } else { none } }
     fits = draft.design.is_within_quota()
-    crew.save_draft(edit state, draft, asks_to_unmark) catch access.WouldUnmark(_) {
-      return would_unmark(name)
-    }
+    crew.save_draft(edit state, draft, consent) catch Unasked(why) { return refusal(why, name) }
 
     // This comes last, so that a full draft doesn't hide that a name is held.
     if not fits {
@@ -125,28 +123,40 @@ fn save(
   })
 }
 
-data Refusal is Json { error: Text, message: Text }
+data Refusal is Json { error: Text, message: Text, now: Name? = none }
 
 // This isn't an error.Error, whose message would put a draft's name in the log.
-fn would_unmark(source: Name) -> Response {
-  message = "This takes a mark off the source {source}. If you mean to, add ?unmark=true."
-  http.json(409, json.encode(Refusal { error: "would_unmark", message }))
+fn refusal(why: Unasked, source: Name) -> Response {
+  http.json(409, json.encode(match why {
+    :would_unmark => Refusal {
+      error: "would_unmark",
+      message: "This takes a mark off the source {source}. If you mean to, add ?unmark=true.",
+    }
+    :was_renamed(now) => Refusal {
+      error: "was_renamed",
+      message: "That's the old name of the source {now}. To give it to another, add ?reuse=true.",
+      now,
+    }
+  }))
 }
 
 // A Bool would take other spellings too, such as "1".
 type Flag = Text where it == "true" or it == "false", "must be true or false"
 
-data SourceOptions is http.Query { unmark: Flag = "false" }
+data Unmarking is http.Query { unmark: Flag = "false" }
+data Reusing is http.Query { reuse: Flag = "false" }
 
 fn put_source(
   caller: SignedIn<Text>,
   request: Request,
   studio: Str,
   name: Name,
-  options: SourceOptions,
+  unmarking: Unmarking,
+  reusing: Reusing,
   source: Source,
 ) -> Response {
-  save(caller, request, studio, name, :source(source), asks_to_unmark: options.unmark == "true")
+  consent = Consent { unmark: unmarking.unmark == "true", reuse: reusing.reuse == "true" }
+  save(caller, request, studio, name, :source(source), consent)
 }
 
 fn put_scene(
@@ -184,9 +194,9 @@ fn delete_source(
   request: Request,
   studio: Str,
   name: Name,
-  options: SourceOptions,
+  unmarking: Unmarking,
 ) -> Response {
-  save(caller, request, studio, name, :source(none), asks_to_unmark: options.unmark == "true")
+  save(caller, request, studio, name, :source(none), Consent { unmark: unmarking.unmark == "true" })
 }
 
 fn delete_scene(caller: SignedIn<Text>, request: Request, studio: Str, name: Name) -> Response {
@@ -214,7 +224,9 @@ fn rename_source(
   request: Request,
   studio: Str,
   name: Str,
+  reusing: Reusing,
   renaming: Renaming,
 ) -> Response {
-  save(caller, request, studio, error.found(Name.of(name)), :rename_source(renaming.to))
+  consent = Consent { reuse: reusing.reuse == "true" }
+  save(caller, request, studio, error.found(Name.of(name)), :rename_source(renaming.to), consent)
 }

@@ -1845,14 +1845,16 @@ test "a source is renamed in a full draft, once under one key, and stays so" {
     expect draft.text_at("design.scenes.show.layers.1.name") == "cap"
     expect draft.text_at("design.scenes.show.layers.1.shows.source") == "subtitles"
     expect refusal(bob.draft("sources/cap", camera)) == "403 streamer_only"
+    expect refusal(ann.draft("sources/cap", camera)) == "409 was_renamed"
+    expect refusal(ann.draft("sources/cap?reuse=true", camera)) == "409 over_quota"
   })
 }
 
-test "a source's old name is free for another" {
+test "the streamer may give a source's old name to another" {
   with_server(() => {
     (ann, _) = draft_studio()
     expect ann.rename("desktop", "gaming-pc").status() == 200
-    expect ann.draft("sources/desktop", camera).body
+    expect ann.draft("sources/desktop?reuse=true", camera).body
       == `{"revision":10,"recheck":{"checked":[],"findings":[]}}`
     expect not ann.get("draft").json_at("design.scenes").contains("desktop")
     expect ann.get("draft/check").json_at("findings") == "[]"
@@ -2016,6 +2018,19 @@ test "a helper may reuse an unmarked source's old name, and the last to leave a 
     expect bob.rename("cam", "side").status() == 200
     expect refusal(bob.rename("face", "cam")) == "403 streamer_only"
     expect renamed_to(ann.rename("face", "cam")) == "side"
+  })
+}
+
+test "reuse is true or false, and is harmless where no name is held" {
+  with_server(() => {
+    ann = sign_up("ann")
+    expect ann.draft("sources/camera?reuse=true", camera).int_at("revision") == 1
+    for query in ["=", "", "=1", "=0", "=on", "=yes", "=TRUE", "=true+", "=false&reuse=true"] {
+      expect ann.draft("sources/camera?reuse{query}", camera).status() == 400
+      expect ann.rename("camera", "face", "?reuse{query}").status() == 400
+    }
+
+    expect ann.rename("camera", "face", "?reuse=true").int_at("revision") == 2
   })
 }
 
@@ -2267,7 +2282,7 @@ fn set_up_customer(name: Str) -> Customer {
 
   // The access test copies a layer out of `GET /draft`, by the same path for each customer. A
   // scene's name is in that path, so the customer's name goes on its layer instead.
-  _ = streamer.draft("sources/{name}-camera?unmark=true", camera)
+  _ = streamer.draft("sources/{name}-camera?unmark=true&reuse=true", camera)
   _ = streamer.draft("scenes/face", scene([layer("{name}-face", "source", "{name}-camera", whole)]))
   _ = streamer.draft("scenes/blank", scene([layer("{name}-lid", "cover", "#000000", whole)]))
   _ = streamer.draft("scenes/talk", scene([layer("{name}-all", "scene", "face", whole)]))
@@ -2275,7 +2290,7 @@ fn set_up_customer(name: Str) -> Customer {
   _ = streamer.draft("transitions/{name}-again", transition("{name}-talk", "{name}-talk"))
   released = streamer.release(6).text_at("release")
   streamer.draft_show()
-  expect streamer.rename("{name}-camera", "{name}-webcam").status() == 200
+  expect streamer.rename("{name}-camera", "{name}-webcam", "?reuse=true").status() == 200
   expect streamer.get("draft/changes?since={released}").status() == 200
   key = streamer.new_key("{name}-key")
   client = TestClient { ..broadcaster(key), name: "{name}-client" }
