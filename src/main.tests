@@ -2135,6 +2135,36 @@ test "a held name goes to another source only on request, and no other is refuse
   })
 }
 
+test "the streamer's resize of an old copy doesn't take off a mark that she hasn't seen" {
+  with_server(() => {
+    Studio { ann, bob, .. } = open_studio()
+    expect bob.draft("sources/desktop", desktop_with_chat).int_at("revision") == 9
+    resized = desktop_with([mark("mail", area(3000, 0, 840, 600))], 3840, 2160)
+    for (query, answer) in [
+      ("?unmark=true", "409 would_unmark"),
+      ("?revision=9", "409 would_unmark"),
+      ("?unmark=true&revision=8", "409 stale_revision"),
+      ("?unmark=true&revision=x", "400"),
+    ] {
+      for reply in [
+        ann.draft("sources/desktop{query}", resized),
+        ann.client.delete(ann.at("draft/sources/desktop{query}")),
+      ] {
+        expect refusal(reply).starts_with(answer)
+        if answer == "409 would_unmark" {
+          expect reply.text_at("message").contains("?unmark=true&revision=")
+        }
+      }
+    }
+
+    expect ann.withheld() == ["work wide", "out wide"]
+    expect bob.draft("sources/desktop?unmark=true&revision=9", resized).status() == 403
+    expect ann.draft("sources/desktop?unmark=true&revision=9", resized).int_at("revision") == 10
+    expect ann.withheld() == []
+    expect ann.draft("sources/desktop?unmark=true&revision=8", resized).status() == 200
+  })
+}
+
 // The scene "desk" shows the first of two captures, which trade these names.
 type Capture = shown | unused
 type Alias = desktop | spare | pc
