@@ -751,18 +751,24 @@ fn takes_mark_off(before: Strip, after: Strip?) -> Bool {
     or before.readable.any(((line, min_scale)) => not now.keeps_readable(line, min_scale))
 }
 
-// It deletes the source if `strip` is none.
-data Save { who: Who, unmark: Bool?, strip: Strip? }
+type Lag = Int where -1 <= it <= 1
+
+// It deletes the source if `strip` is none. The revision that it names is `lag` behind the draft's.
+data Save { who: Who, unmark: Bool?, lag: Lag?, strip: Strip? }
 type Saves = List<Save> where it.size <= 12
 
-test "no mark comes off unless the streamer asks, and no other edit is refused" (saves: Saves) {
+test "a mark comes off just if the streamer asks at the draft's revision" (saves: Saves) {
   set_time_limit(2m)
   with_server(() => {
     ann = sign_up("ann")
     crew = [ann, ann.add_helper("hal")]
+    marked = Strip { is_wide: false, private: [Span { from: 1, to: 2 }], readable: [] }
     var saved: Strip? = none, revision = 0
-    for save in saves {
-      query = if save.unmark is some(unmark) { "?unmark={unmark}" } else { "" }
+    for save in [Save { who: :hal, unmark: none, lag: none, strip: marked }] + saves {
+      var options = List<Text>()
+      if save.unmark is some(unmark) { options.push("unmark={unmark}") }
+      if save.lag is some(lag) { options.push("revision={revision - lag}") }
+      query = if options.is_empty() { "" } else { "?{options.join("&")}" }
       (client, path) = (crew[Int(save.who)].client, ann.at("draft/sources/strip{query}"))
       reply = if save.strip is some(strip) {
         client.put(path, json.encode(strip.source()))
@@ -773,8 +779,10 @@ test "no mark comes off unless the streamer asks, and no other edit is refused" 
       is_taken_off = saved is some(before) and takes_mark_off(before, save.strip)
       if is_taken_off and save.who is :hal {
         expect reply.status() == 403 and reply.text_at("error") == "streamer_only"
-      } else if is_taken_off and save.unmark != true {
+      } else if is_taken_off and (save.unmark != true or save.lag is none) {
         expect reply.status() == 409 and reply.text_at("error") == "would_unmark"
+      } else if is_taken_off and save.lag != 0 {
+        expect reply.status() == 409 and reply.text_at("error") == "stale_revision"
       } else if saved is none and save.strip is none {
         expect reply.status() == 404
       } else {
@@ -2162,6 +2170,20 @@ test "the streamer's resize of an old copy doesn't take off a mark that she hasn
     expect ann.draft("sources/desktop?unmark=true&revision=9", resized).int_at("revision") == 10
     expect ann.withheld() == []
     expect ann.draft("sources/desktop?unmark=true&revision=8", resized).status() == 200
+  })
+}
+
+test "a mark that races the streamer's unmarking is never lost" {
+  with_server(() => {
+    Studio { ann, bob, .. } = open_studio()
+    replies = simulate(only: [], () => tasks.map_index(2, i => match i {
+      0 => ann.draft("sources/desktop?unmark=true&revision=8", desktop_with([]))
+      else => bob.draft("sources/desktop", desktop_with_chat)
+    }))
+
+    is_bob_first = replies[1].int_at("revision") == 9
+    expect refusal(replies[0]) == if is_bob_first { "409 stale_revision" } else { "200" }
+    expect ann.withheld() == ["work wide", "out wide"]
   })
 }
 
