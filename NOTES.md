@@ -12,7 +12,8 @@
 6. My broadcasting client never gets a frame that I didn't release. What's withheld is all that it
    learns of the draft, and it learns nothing of past releases.
 7. Only my helpers and I can see or change my draft.
-8. No mark comes off or gets weaker unless I ask for that.
+8. No mark comes off or gets weaker unless I ask for that, and then only from the revision that I
+   named.
 9. Going back puts on the air only frames that I released before, exactly as they were, and none
    that exposes a pixel which is private now.
 10. A kept release never changes, and only my helpers and I can see one that isn't live.
@@ -28,8 +29,8 @@
 ## Other rules
 - An unsafe or unfinished edit is saved, and shows up as a finding. Only a release is refused.
 - If two people edit the same part, the later edit wins, unless it would take a mark off.
-- `unmark` is read only when a source is saved or deleted, and `reuse` only when one is saved or
-  renamed. An empty or repeated one gets 400.
+- `unmark` and `revision` are read only when a source is saved or deleted, and `reuse` only when one
+  is saved or renamed. An empty or repeated one gets 400, as does a `revision` below 0 or over 2^63 - 1.
 - If the source that was last renamed from a name is deleted, nothing holds the name until that
   source is saved again, even if another had it earlier.
 - A held name is refused ahead of `over_quota`, and after a rename's other refusals.

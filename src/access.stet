@@ -64,8 +64,9 @@ pub fn Crew.draft(self, state: State) -> Draft {
   opened(row, @reader)
 }
 
-// What the sender of an edit has asked to let through.
-pub data Consent { unmark: Bool = false, reuse: Bool = false }
+// What the sender of an edit has asked to let through. `unmark_from` is the revision whose marks
+// they've looked at, and are willing to lose.
+pub data Consent { unmark_from: Int? = none, reuse: Bool = false }
 
 // The edit takes a mark off, or a name that the source `now` holds, and its sender could have asked
 // for that but didn't.
@@ -75,7 +76,8 @@ pub fn Crew.save_draft(self, edit state: State, take draft: Draft, consent: Cons
   spec was = (old state).draft_of(@reader.owner)
   spec is_streamer = @member == @reader.owner
   claim succeeds
-    == ((marks.edit_keeps_marks(was, old draft) or (is_streamer and consent.unmark))
+    == ((marks.edit_keeps_marks(was, old draft)
+        or (is_streamer and consent.unmark_from == was.revision))
       and (marks.edit_keeps_held_names(was, old draft) or is_streamer)
       and (consent.reuse
         or every holder: Name { not renames.displaces(was, (old draft).design, holder) }))
@@ -90,10 +92,15 @@ pub fn Crew.save_draft(self, edit state: State, take draft: Draft, consent: Cons
 
   if not marks.edit_keeps_marks(before, draft) {
     @permit(:unmark)
-    if not consent.unmark { fail Unasked.would_unmark }
+    seen = consent.unmark_from else fail Unasked.would_unmark
+    if seen != before.revision { fail stale() }
   }
 
   state.drafts.put(@reader.owner, Private(@reader.owner, draft))
+}
+
+pub fn stale() -> error.Error {
+  error.conflict("The draft isn't at that revision. Look at it again.", code: "stale_revision")
 }
 
 pub fn Crew.live(self, state: State) -> Live? { read_live(state, @reader) }

@@ -130,7 +130,8 @@ fn refusal(why: Unasked, source: Name) -> Response {
   http.json(409, json.encode(match why {
     :would_unmark => Refusal {
       error: "would_unmark",
-      message: "This takes a mark off the source {source}. If you mean to, add ?unmark=true.",
+      message: "This takes a mark off the source {source}. If you mean to, add "
+        + "?unmark=true&revision=N, where N is the revision that you looked at.",
     }
     :was_renamed(now) => Refusal {
       error: "was_renamed",
@@ -143,7 +144,15 @@ fn refusal(why: Unasked, source: Name) -> Response {
 // A Bool would take other spellings too, such as "1".
 type Flag = Text where it == "true" or it == "false", "must be true or false"
 
-data Unmarking is http.Query { unmark: Flag = "false" }
+type Revision = Int where it >= 0, "must be a whole number"
+
+data Unmarking { unmark: Flag = "false", revision: Revision? = none }
+Unmarking is http.Query { null_is_none = false }
+
+fn Unmarking.asked_from(self) -> Int? {
+  if @unmark == "true" { @revision } else { none }
+}
+
 data Reusing is http.Query { reuse: Flag = "false" }
 
 fn put_source(
@@ -155,7 +164,7 @@ fn put_source(
   reusing: Reusing,
   source: Source,
 ) -> Response {
-  consent = Consent { unmark: unmarking.unmark == "true", reuse: reusing.reuse == "true" }
+  consent = Consent { unmark_from: unmarking.asked_from(), reuse: reusing.reuse == "true" }
   save(caller, request, studio, name, :source(source), consent)
 }
 
@@ -196,7 +205,9 @@ fn delete_source(
   name: Name,
   unmarking: Unmarking,
 ) -> Response {
-  save(caller, request, studio, name, :source(none), Consent { unmark: unmarking.unmark == "true" })
+  save(caller, request, studio, name, :source(none), Consent {
+    unmark_from: unmarking.asked_from(),
+  })
 }
 
 fn delete_scene(caller: SignedIn<Text>, request: Request, studio: Str, name: Name) -> Response {

@@ -97,6 +97,9 @@ fn Person.draft_show(self) {
 
 fn Person.get(self, path: Str) -> Reply { @client.get(@at(path)) }
 
+// The query that lets an edit take marks off the draft as it is now.
+fn Person.unmark(self) -> Text { "?unmark=true&revision={@get("draft").int_at("revision")}" }
+
 fn Person.new_key(self, label: Str = "desk") -> Reply {
   @client.post(@at("keys"), json.object().put("label", label).finish())
 }
@@ -244,7 +247,7 @@ test "a helper can't take a private mark off" {
     unmarked = `{"width":1920,"height":1080}`
     expect hal.draft("sources/desktop", unmarked).status() == 403
     expect hal.client.delete(hal.at("draft/sources/desktop")).status() == 403
-    expect ann.draft("sources/desktop?unmark=true", unmarked).int_at("revision") == 9
+    expect ann.draft("sources/desktop{ann.unmark()}", unmarked).int_at("revision") == 9
   })
 }
 
@@ -392,7 +395,7 @@ test "a preview says why a layout can't be drawn" {
   with_server(() => {
     ann = sign_up("ann")
     ann.draft_show()
-    _ = ann.client.delete(ann.at("draft/sources/desktop?unmark=true"))
+    _ = ann.client.delete(ann.at("draft/sources/desktop{ann.unmark()}"))
     broken = ann.get("draft/layouts/work/wide")
     expect broken.status() == 422
     expect broken.json_at("flaw")
@@ -640,7 +643,7 @@ test "the marks of a resized source are scaled to the size that was released" {
     large_mail = mark("mail", area(3000, 0, 840, 600))
     doubled = desktop_with([large_mail], 3840, 2160)
     expect show.ann.draft("sources/desktop", doubled).text_at("error") == "would_unmark"
-    expect show.ann.draft("sources/desktop?unmark=true", doubled).status() == 200
+    expect show.ann.draft("sources/desktop{show.ann.unmark()}", doubled).status() == 200
     show.expect_withheld([])
 
     with_bank = desktop_with([large_mail, mark("bank", area(2600, 800, 600, 600))], 3840, 2160)
@@ -660,11 +663,11 @@ test "the streamer's save of an old copy doesn't drop a helper's new mark, unles
       expect refused.text_at("message").contains("desktop")
     }
 
-    expect show.bob.draft("sources/desktop?unmark=true", old_copy).status() == 403
+    expect show.bob.draft("sources/desktop{show.ann.unmark()}", old_copy).status() == 403
     expect show.ann.get("draft").body == before
     show.expect_withheld(["work wide", "pan wide"])
 
-    expect show.ann.draft("sources/desktop?unmark=true", old_copy).int_at("revision") == 9
+    expect show.ann.draft("sources/desktop{show.ann.unmark()}", old_copy).int_at("revision") == 9
     show.expect_withheld([])
   })
 }
@@ -679,6 +682,20 @@ test "unmark is true or false, and is harmless on an edit that takes no mark off
 
     expect ann.draft("sources/camera?unmark=true", camera).int_at("revision") == 1
     expect ann.client.delete(ann.at("draft/sources/camera?unmark=true")).int_at("revision") == 2
+  })
+}
+
+test "revision is one whole number, and binds only an edit that takes a mark off" {
+  with_server(() => {
+    ann = sign_up("ann")
+    for query in ["=", "", "=x", "=-1", "=1.0", "=1e1", "=0x1", "=1+", "=0&revision=0"] {
+      expect ann.draft("sources/camera?revision{query}", camera).status() == 400
+      expect ann.client.delete(ann.at("draft/sources/camera?revision{query}")).status() == 400
+    }
+
+    path = "sources/camera?unmark=true&revision=7"
+    expect ann.draft(path, camera).int_at("revision") == 1
+    expect ann.client.delete(ann.at("draft/{path}")).int_at("revision") == 2
   })
 }
 
@@ -706,7 +723,7 @@ test "a helper can't take a readable mark off or weaken it, and the streamer has
 
     refused = ann.client.delete(ann.at("draft/sources/cap"))
     expect refused.status() == 409 and refused.text_at("error") == "would_unmark"
-    expect ann.client.delete(ann.at("draft/sources/cap?unmark=true")).status() == 200
+    expect ann.client.delete(ann.at("draft/sources/cap{ann.unmark()}")).status() == 200
   })
 }
 
@@ -888,7 +905,6 @@ test "an edition is withheld just while its frames show what's private now" (ste
   with_server(() => {
     show = start_show()
     sent = show.sent.map(body => json.decode<Sent>(body))
-    path = "sources/desktop?unmark=true"
     var monitor = Monitor.released, spots = List<Spot>()
     for step in [Marking.ann_deletes] + steps {
       if step is :ann_replaces(other, _) { monitor = other }
@@ -897,6 +913,7 @@ test "an edition is withheld just while its frames show what's private now" (ste
 
       private = spots.map(spot => mark("spot", json.encode(spot.on(monitor))))
       desktop = desktop_with(private, monitor.width, monitor.height)
+      path = "sources/desktop{show.ann.unmark()}"
       match step {
         :bob_adds(_) => expect show.bob.draft("sources/desktop", desktop).status() == 200
         :ann_replaces(_, _) => expect show.ann.draft(path, desktop).status() == 200
@@ -1436,7 +1453,7 @@ test "going back scales the draft's marks, and later ones withhold its editions"
   with_server(() => {
     Studio { ann, bob, client, first, frames } = open_studio()
     large_mail = mark("mail", area(3000, 0, 840, 600))
-    _ = ann.draft("sources/desktop?unmark=true", desktop_with([large_mail], 3840, 2160))
+    _ = ann.draft("sources/desktop{ann.unmark()}", desktop_with([large_mail], 3840, 2160))
     expect ann.restore(first).status() == 201
     expect client.get("/broadcast/layouts/work/wide").json_at("sources.desktop")
       == `{"width":1920,"height":1080}`
@@ -1456,11 +1473,11 @@ test "each of the draft's 16 private marks counts, beside a release's own 16" {
   with_server(() => {
     Studio { ann, .. } = open_studio()
     row = List.filled_by(16, i => mark("m{i}", area(1500 + 20 * i, 0, 10, 10)))
-    _ = ann.draft("sources/desktop?unmark=true", desktop_with(row))
+    _ = ann.draft("sources/desktop{ann.unmark()}", desktop_with(row))
     full = ann.release(9).text_at("release")
 
     lower = List.filled_by(16, i => mark("m{i}", area(1500 + 20 * i, 290, 10, 10)))
-    _ = ann.draft("sources/desktop?unmark=true", desktop_with(lower))
+    _ = ann.draft("sources/desktop{ann.unmark()}", desktop_with(lower))
     expect ann.restore(full).status() == 201
 
     last = mark("m15", area(1800, 290, 10, 11))
@@ -1521,7 +1538,7 @@ test "a restore goes by the marks as they are when it takes effect, whatever els
     Studio { ann, bob, client, first, frames } = open_studio()
     is_exposed = each(true, false)
     spot = mark("spot", if is_exposed { bank } else { mail })
-    _ = ann.draft("sources/desktop?unmark=true", desktop_with([]))
+    _ = ann.draft("sources/desktop{ann.unmark()}", desktop_with([]))
     unmarked = ann.release(9).text_at("release")
     replies = simulate(only: [], () => tasks.map_index(3, i => match i {
       0 => ann.restore(unmarked)
@@ -1682,7 +1699,7 @@ test "the past is kept, compared and restored as the client saw it" (turns: Turn
           }
 
           desktop = desktop_with(marks, monitor.width, monitor.height)
-          expect ann.draft("sources/desktop?unmark=true", desktop).status() == 200
+          expect ann.draft("sources/desktop{ann.unmark()}", desktop).status() == 200
         }
         :restore(age, only_work) =>
           new = studio.restore_if_hidden(past[age % past.size], only_work, private)
@@ -1884,7 +1901,8 @@ test "a rename lifts no withholding, and a mark under the new name protects what
     start([])
     show.expect_withheld(["work wide", "pan wide", "pan vertical"])
 
-    expect show.ann.client.delete(show.ann.at("draft/sources/pc?unmark=true")).status() == 200
+    expect show.ann.client.delete(show.ann.at("draft/sources/pc{show.ann.unmark()}")).status()
+      == 200
     show.expect_withheld([])
     expect show.bob.draft("sources/pc", desktop_with(marks[..2])).status() == 200
     show.expect_withheld(["work wide", "pan wide"])
@@ -2232,7 +2250,7 @@ test "marks protect what's live and what's restored through any renames" (moves:
         }
         :mark(capture, has_bank) => {
           marks: List<Text> = if has_bank { [mail_mark, mark("bank", bank)] } else { [mail_mark] }
-          path = "sources/{names[Int(capture)].name}?unmark=true"
+          path = "sources/{names[Int(capture)].name}{ann.unmark()}"
           expect ann.draft(path, desktop_with(marks)).status() == 200
           model.has_bank[Int(capture)] = has_bank
           model.names.push(names)
@@ -2334,7 +2352,7 @@ fn set_up_customer(name: Str) -> Customer {
 
   // The access test copies a layer out of `GET /draft`, by the same path for each customer. A
   // scene's name is in that path, so the customer's name goes on its layer instead.
-  _ = streamer.draft("sources/{name}-camera?unmark=true&reuse=true", camera)
+  _ = streamer.draft("sources/{name}-camera", camera)
   _ = streamer.draft("scenes/face", scene([layer("{name}-face", "source", "{name}-camera", whole)]))
   _ = streamer.draft("scenes/blank", scene([layer("{name}-lid", "cover", "#000000", whole)]))
   _ = streamer.draft("scenes/talk", scene([layer("{name}-all", "scene", "face", whole)]))
@@ -2343,7 +2361,18 @@ fn set_up_customer(name: Str) -> Customer {
   released = streamer.release(6).text_at("release")
   streamer.draft_show()
   expect streamer.rename("{name}-camera", "{name}-webcam", "?reuse=true").status() == 200
+
+  // The tests repeat this save. It has no marks, since taking one off works at only one revision.
+  options = "unmark=true&revision=0&reuse=true"
+  expect streamer.draft("sources/{name}-webcam?{options}", camera).status() == 200
   expect streamer.get("draft/changes?since={released}").status() == 200
+  for edition in ["wide", "vertical"] {
+    expect streamer.get("draft/layouts/{name}-talk/{edition}").status() == 200
+    expect streamer.get("draft/transitions/{name}-again/{edition}/0").status() == 200
+  }
+
+  expect streamer.release(16, `,"layouts":["work","chat"]`).status() == 201
+  expect streamer.get("draft/changes").contains("{name}-talk")
   key = streamer.new_key("{name}-key")
   client = TestClient { ..broadcaster(key), name: "{name}-client" }
   dismissal = streamer.client.new_request("DELETE", streamer.at("helpers/{dismissed.id}"), "")

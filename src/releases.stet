@@ -128,16 +128,12 @@ fn publish(edit state: State, edit tx: Tx, studio: Str, checked: Checked?) -> Ou
 
   crew = access.crew_in_change(state, tx, studio)
   crew.permit(:release)
-  Checked { draft, wanted, verdict } = checked else fail stale()
-  if draft.revision != wanted.revision or crew.draft(state) != draft { fail stale() }
+  Checked { draft, wanted, verdict } = checked else fail access.stale()
+  if draft.revision != wanted.revision or crew.draft(state) != draft { fail access.stale() }
   match verdict {
     :refused(findings) => :refused(findings)
     :approved(approved) => :live(crew.go_live(edit state, approved, draft.revision, none, edit tx))
   }
-}
-
-fn stale() -> error.Error {
-  error.conflict("The draft isn't at that revision. Look at it again.", code: "stale_revision")
 }
 
 spec fn is_chosen(layouts: List<Name>?, name: Name) -> Bool {
