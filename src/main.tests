@@ -2323,6 +2323,88 @@ test "whatever fails, a rename is all or nothing, and a retry makes it once" {
   })
 }
 
+fn Person.withdraw(self) -> Reply { @client.delete(@at("release")) }
+
+// Releases the draft with a source that no layer shows, at revision 9.
+fn Studio.release_with_cam(self) -> Text {
+  expect @ann.draft("sources/cam", cam).status() == 200
+  @ann.release(9).text_at("release")
+}
+
+// A check takes no simulated time. So Bob marks that source while the disk is slow, which has the
+// restore checked again after the requests that `meanwhile` sends.
+fn Studio.slow_restore(self, with_cam: Str, meanwhile: fn()) -> Reply {
+  spot = mark("spot", area(0, 0, @ann.get("draft").int_at("revision"), 1))
+  set_disk_fault(:slow(2s))
+  (_, marked, restored) = tasks.all(
+    () => {
+      wait(200ms)
+      meanwhile()
+    },
+    () => @bob.draft("sources/cam", desktop_with([spot], 640, 480)),
+    () => {
+      wait(100ms)
+      @ann.restore(with_cam)
+    },
+  )
+
+  set_disk_fault(:ok)
+  expect marked.status() == 200
+  restored
+}
+
+test "going off the air stops a restore that's being checked, even from off the air" {
+  with_server(() => {
+    studio = open_studio()
+    Studio { ann, client, first, .. } = studio
+    second = studio.release_with_cam()
+    for _ in 0..2 {
+      restored = studio.slow_restore(second, () => expect ann.withdraw().status() == 204)
+      expect refusal(restored) == "409 superseded"
+      expect client.get("/broadcast").text_at("error") == "off_air"
+      expect ann.history() == [second, first]
+    }
+
+    expect ann.release(11).status() == 201
+  })
+}
+
+test "a slow restore doesn't replace a quick one that was sent after it" {
+  with_server(() => {
+    studio = open_studio()
+    Studio { ann, first, .. } = studio
+    restored = studio.slow_restore(studio.release_with_cam(), () => {
+      expect ann.restore(first, `{"layouts":["brb"]}`).status() == 201
+    })
+
+    expect refusal(restored) == "409 superseded"
+    expect ann.get("release").json_at("layouts") == `["brb"]` and ann.history().size == 3
+  })
+}
+
+test "a request that's refused or only repeated supersedes nothing" {
+  with_server(() => {
+    studio = open_studio()
+    Studio { ann, bob, first, .. } = studio
+    second = studio.release_with_cam()
+    retrying = Person { ..ann, client: ann.client.with_header("idempotency-key", "k") }
+    expect retrying.withdraw().status() == 204
+    restored = studio.slow_restore(second, () => {
+      replies = tasks.map_index(4, i => match i {
+        0 => bob.withdraw()
+        1 => ann.release(7)
+        2 => ann.restore(first, `{"layouts":[]}`)
+        else => retrying.withdraw()
+      })
+
+      expect replies.map(reply => refusal(reply))
+        == ["403 streamer_only", "409 stale_revision", "422 no_layouts", "204"]
+    })
+
+    expect restored.status() == 201 and ann.get("release").body == restored.body
+  })
+}
+
 test "a stranger can't put or delete any part of a draft" {
   with_server(() => {
     ann = sign_up("ann")

@@ -1,9 +1,12 @@
 // Takes the largest draft through the built server, which is then killed and has to serve it again,
-// compare with it and go back to it, until a new mark withholds it, even after a rename. Tests of
-// behavior, races and failures are in src/main.tests.
+// compare with it and go back to it, until a new mark withholds it, even after a rename. Its checks
+// are slow enough for later requests to overtake them. Other tests of behavior, races and failures
+// are in src/main.tests.
+import error
 import exec
 import json { Json }
 import settings
+import tasks
 import unix
 import web
 import /src/design { Caption, Layer, Layout, Name, Region, Scene, Source, Transition, View }
@@ -13,6 +16,8 @@ import /src/geometry { Rect }
 data Joined is Json { id: Text, token: Text }
 data Key is Json { key: Text }
 data Summary is Json { release: Text, withheld: List<json.RawJson> }
+data Kept is Json { releases: List<json.RawJson> }
+data Refusal is Json { error: Text }
 data Saved is Json { revision: Int }
 data Changes is Json { affected: List<json.RawJson> }
 data Playback is Json { frames: List<List<Piece>> }
@@ -88,6 +93,47 @@ fn draft_largest(api: web.Client, studio: Str) {
   for i in reverse 0..100 { put(api, studio, "sources", i, json.encode(marked_source())) }
 }
 
+// Returns the code of the reply's error, or "" if it has none.
+fn error_of(result: web.SendResult) -> Text {
+  :response(response) = result else panic("there's no reply")
+  json.try_decode<Refusal>(response.body.utf8_lossy())?.error else ""
+}
+
+// Sends a release or a restore, and calls `later` while it's being checked. Returns its error.
+fn overtake(api: web.Client, path: Url, body: Str, later: fn() fails error.Error) -> Text {
+  request = web.Request { method: "POST", body: :json(body) }
+  (_, result) = tasks.all(
+    () => {
+      _ = tasks.sleep(500ms)
+      later()
+    },
+    () => api.send(path, request),
+  )
+
+  error_of(result)
+}
+
+// The studio is at revision 450, and keeps just the release `first`.
+fn overtake_checks(api: web.Client, studio: Str, first: Str) {
+  live: Url = "/studios/{studio}/release"
+  restore: Url = "/studios/{studio}/releases/{first}/restore"
+  for (path, body) in [(live, `{"revision":450}`), (restore, "\{}")] {
+    refused =
+      overtake(api, path, body, () => _ = api.request(live, web.Request { method: "DELETE" }))
+    if refused != "superseded" or error_of(api.send(live, web.Request {})) != "not_found" {
+      panic("going off the air didn't last")
+    }
+  }
+
+  kept = api.get_json<Kept>("/studios/{studio}/releases")
+  if kept.releases.size != 1 { panic("a superseded release is kept") }
+
+  var quick = ""
+  one_layout: Text = "\{\"revision\":450,\"layouts\":[\"{long_name(0)}\"]}"
+  _ = overtake(api, restore, "\{}", () => quick = api.post_json<Summary>(live, one_layout).release)
+  if api.get_json<Summary>(live).release != quick { panic("a restore undid a later release") }
+}
+
 fn main() {
   url = settings.url("URL") else panic("URL isn't set")
   var api = web.Client { site: web.site(url), timeout: 3m }, server = start()
@@ -105,11 +151,13 @@ fn main() {
     panic("the release is lost")
   }
 
-  // One layout has this scene, and eight transitions have that layout.
   var streamer = copy api
   streamer.auth = web.bearer_from_secret(copy ann.token, url)
+  overtake_checks(streamer, ann.id, first)
+
+  // One layout has this scene, and eight transitions have that layout.
   put(streamer, ann.id, "scenes", 0, json.encode(tiled_scene(1)))
-  changes = streamer.get_json<Changes>("/studios/{ann.id}/draft/changes")
+  changes = streamer.get_json<Changes>("/studios/{ann.id}/draft/changes?since={first}")
   if changes.affected.size != 9 { panic("the changes are wrong") }
 
   // These marks are new, and are under the covers.
