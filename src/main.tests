@@ -2331,26 +2331,36 @@ fn Studio.release_with_cam(self) -> Text {
   @ann.release(9).text_at("release")
 }
 
-// A check takes no simulated time. So Bob marks that source while the disk is slow, which has the
-// restore checked again after the requests that `meanwhile` sends.
-fn Studio.slow_restore(self, with_cam: Str, meanwhile: fn()) -> Reply {
+// A check takes no simulated time. So Bob marks that source while the disk is slow, and a restore
+// of that release which `requests` sends is checked again two seconds later.
+fn Studio.with_slow_restores<T: Owned>(self, requests: fn() -> T) -> T {
   spot = mark("spot", area(0, 0, @ann.get("draft").int_at("revision"), 1))
   set_disk_fault(:slow(2s))
-  (_, marked, restored) = tasks.all(
-    () => {
-      wait(200ms)
-      meanwhile()
-    },
-    () => @bob.draft("sources/cam", desktop_with([spot], 640, 480)),
+  (replies, marked) = tasks.all(
     () => {
       wait(100ms)
-      @ann.restore(with_cam)
+      requests()
     },
+    () => @bob.draft("sources/cam", desktop_with([spot], 640, 480)),
   )
 
   set_disk_fault(:ok)
   expect marked.status() == 200
-  restored
+  replies
+}
+
+fn Studio.slow_restore(self, with_cam: Str, meanwhile: fn()) -> Reply {
+  @with_slow_restores(() => {
+    (_, restored) = tasks.all(
+      () => {
+        wait(100ms)
+        meanwhile()
+      },
+      () => @ann.restore(with_cam),
+    )
+
+    restored
+  })
 }
 
 test "going off the air stops a restore that's being checked, even from off the air" {
@@ -2402,6 +2412,61 @@ test "a request that's refused or only repeated supersedes nothing" {
     })
 
     expect restored.status() == 201 and ann.get("release").body == restored.body
+  })
+}
+
+table Command   | takes_effect: Bool {
+  slow_restore  | true
+  quick_restore | true
+  withdraw      | true
+  bob_withdraws | false
+  stale_release | false
+}
+
+type Commands = List<Command> where it.size <= 5
+
+test "whichever finishes last, the last request to arrive decides what's on the air" (
+  later: Commands,
+) {
+  set_time_limit(2m)
+  with_server(() => {
+    studio = open_studio()
+    Studio { ann, bob, first, .. } = studio
+    second = studio.release_with_cam()
+    commands = [Command.slow_restore] + later
+    replies = studio.with_slow_restores(() => tasks.map_index(commands.size, i => {
+      wait(100ms * i)
+      match commands[i] {
+        :slow_restore => ann.restore(second)
+        :quick_restore => ann.restore(first)
+        :withdraw => ann.withdraw()
+        :bob_withdraws => bob.withdraw()
+        :stale_release => ann.release(7)
+      }
+    }))
+
+    // Two slow restores may finish in either order.
+    for i, command in commands {
+      answer = refusal(replies[i])
+      expect match command {
+        :slow_restore if commands[i + 1..].any(each => each is :quick_restore | :withdraw) =>
+          answer == "409 superseded"
+        :slow_restore if commands[i + 1..].has(:slow_restore) => answer is "201" | "409 superseded"
+        :slow_restore | :quick_restore => answer == "201"
+        :withdraw => answer == "204"
+        :bob_withdraws => answer == "403 streamer_only"
+        :stale_release => answer == "409 stale_revision"
+      }
+    }
+
+    last = commands.find_last_where(command => command.takes_effect) else panic("the first does")
+    if commands[last] is :withdraw {
+      expect ann.get("release").status() == 404
+    } else {
+      expect ann.get("release").body == replies[last].body
+    }
+
+    expect ann.history().size == 2 + replies.count(reply => reply.status() == 201)
   })
 }
 
