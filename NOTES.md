@@ -25,6 +25,7 @@
 14. A source's private marks apply to a release under each name that it has had since that
     release's revision, and no other.
 15. A helper never gives another source a name that a marked source holds.
+16. Nothing that I sent earlier undoes my going off the air, or a later release.
 
 ## Other rules
 - An unsafe or unfinished edit is saved, and shows up as a finding. Only a release is refused.
@@ -48,6 +49,11 @@
 - A stored release that a later version of this program finds unsafe by its own marks gets 409
   `unsafe` too, but `withheld` lists only what the draft's new marks hold back.
 - A release or a restore replaces the whole of what's live, and the 10 newest are kept.
+- A request arrives when the server has read all of it. Two that arrive at almost the same moment
+  may count in either order.
+- A `DELETE /release` that's overtaken by a later release gets 204, and leaves that release live.
+- A retry that gets its first reply supersedes nothing. A retry of a refused request, even of a
+  superseded one, is a new request, and can go live.
 - A restore's check starts again if a private mark that the old release lacks is added, changed or
   taken off meanwhile. The 2 minutes are for all of its tries.
 - A helper who tries to restore gets 403, whether or not the studio keeps that id.

@@ -6,6 +6,7 @@ import server/http { SignedIn }
 import server/members { Members }
 import server/private_rows { Private, Reader }
 import server/saved_state { Tx }
+import ./arrivals { Arrival }
 import ./audit { Approved }
 import ./design { Name }
 import ./live { Live }
@@ -119,12 +120,17 @@ pub fn Crew.go_live(
   approved: Approved,
   revision: Int,
   restored_from: Text?,
+  arrival: Arrival,
   edit tx: Tx,
 ) -> Release {
-  state.go_live(@reader, approved, revision, restored_from, edit tx)
+  if state.is_superseded(@reader.owner, arrival) {
+    fail error.conflict("A later request has changed what's on the air.", code: "superseded")
+  }
+
+  state.go_live(@reader, approved, revision, restored_from, arrival, edit tx)
 }
 
-pub fn Crew.withdraw(self, edit state: State) { state.withdraw(@reader) }
+pub fn Crew.withdraw(self, edit state: State, arrival: Arrival) { state.withdraw(@reader, arrival) }
 
 // A broadcasting client isn't crew. It gets what its studio has on the air, and no way to read
 // anything else.

@@ -1018,7 +1018,10 @@ fn Model.follow(edit self, action: Action) -> Int {
       @live = OnAir { revision: @revision, lid: @lid, only_work }
       201
     }
-    :withdraw(_) => if @live.take() is none { 404 } else { 204 }
+    :withdraw(_) => {
+      @live = none
+      204
+    }
     :dismiss_or_rehire => {
       @has_helper = not @has_helper
       if @has_helper { 201 } else { 204 }
@@ -1574,8 +1577,13 @@ test "a restore that races the release which would drop it, and its own retry, i
       else => ann.release(8)
     }))
 
-    released = "{replies[2].text_at("release")}*"
     expect replies[0].body == replies[1].body
+    if refusal(replies[2]) == "409 superseded" {
+      expect ann.history() == ["{replies[0].text_at("release")}*"] + later
+      return
+    }
+
+    released = "{replies[2].text_at("release")}*"
     if replies[0].status() == 201 {
       expect ann.history() == [released, replies[0].text_at("release")] + later[..8]
     } else {
@@ -2467,6 +2475,33 @@ test "whichever finishes last, the last request to arrive decides what's on the 
     }
 
     expect ann.history().size == 2 + replies.count(reply => reply.status() == 201)
+  })
+}
+
+test "a release, a restore and going off the air at the same time take turns" {
+  with_server(() => {
+    Studio { ann, first, .. } = open_studio()
+    replies = simulate(only: [], () => tasks.map_index(3, i => match i {
+      0 => ann.release(8, `,"layouts":["brb"]`)
+      1 => ann.restore(first)
+      else => ann.withdraw()
+    }))
+
+    aired = replies[..2].filter(reply => refusal(reply) != "409 superseded")
+    kept = aired.map(reply => reply.text_at("release")).sorted().reversed() + [first]
+    is_live = ann.get("release").status() == 200
+    expect replies[2].status() == 204 and not (is_live and aired.is_empty())
+    expect ann.history() == [if is_live { "{kept[0]}*" } else { copy kept[0] }] + kept[1..]
+  })
+}
+
+test "going off the air before a restart doesn't supersede a release after it" {
+  with_server(() => {
+    (ann, _) = draft_studio()
+    for _ in 0..3 { expect ann.withdraw().status() == 204 }
+    kill()
+    start([])
+    expect ann.release(8).status() == 201
   })
 }
 

@@ -5,6 +5,7 @@ import server/http { Created, Reply, Request, Response, SignedIn }
 import server/saved_state { Tx }
 import server/verbs { Verbs }
 import ./access
+import ./arrivals { Arrival, Arrivals }
 import ./audit { Finding, Verdict }
 import ./design { Design, Name, Transition }
 import ./film { Cue, Edition }
@@ -55,6 +56,10 @@ data Refusal is Json { error: Text, message: Text, findings: List<Finding> }
 // The check can take seconds, so it runs before the change, which then makes sure that the draft
 // is still the one that was checked.
 fn release(caller: SignedIn<Text>, request: Request, studio: Str, wanted: Wanted) -> Response {
+  claim before checked_for(_, _) { Arrivals.next called }
+  claim Arrivals.next.calls.size <= 1
+
+  arrival = Arrivals.next()
   draft = database.read(request, state => {
     crew = access.crew_for(state, caller, studio)
     crew.permit(:release)
@@ -69,7 +74,7 @@ fn release(caller: SignedIn<Text>, request: Request, studio: Str, wanted: Wanted
   }
 
   database.write(request, caller, (state, tx) => {
-    publish(edit state, edit tx, studio, checked).reply()
+    publish(edit state, edit tx, studio, checked, arrival).reply()
   })
 }
 
@@ -100,10 +105,16 @@ fn Outcome.reply(self) -> Response {
   }
 }
 
-fn publish(edit state: State, edit tx: Tx, studio: Str, checked: Checked?) -> Outcome {
+fn publish(
+  edit state: State,
+  edit tx: Tx,
+  studio: Str,
+  checked: Checked?,
+  arrival: Arrival,
+) -> Outcome {
   // What goes live is what was wanted, from the draft as it is now, at the revision that was named.
   claim if succeeds and result is :live(live) {
-    state.has_released(old state, studio, live, none)
+    state.has_released(old state, studio, live, none, arrival)
       and identical(state.release_of(studio), some(live))
       and checked is some(Checked { wanted, .. })
       and live.revision == wanted.revision
@@ -114,12 +125,14 @@ fn publish(edit state: State, edit tx: Tx, studio: Str, checked: Checked?) -> Ou
       and audit.is_safe(live.design)
   }
 
-  // The streamer can always release an approved draft that hasn't changed, and nobody else can.
+  // The streamer can always release an approved draft that hasn't changed, unless a later request
+  // of theirs has been obeyed, and nobody else can.
   claim (succeeds and result is :live(_))
     == (tx.user_id == studio
       and checked is some(Checked { draft, wanted, verdict: :approved(_) })
       and (old state).draft_of(studio) == draft
-      and draft.revision == wanted.revision)
+      and draft.revision == wanted.revision
+      and not (old state).is_superseded(studio, arrival))
 
   claim (succeeds and result is :live(_)) or identical(state, old state)
   claim state.releases.differs_only_at(old state.releases, studio)
@@ -132,7 +145,8 @@ fn publish(edit state: State, edit tx: Tx, studio: Str, checked: Checked?) -> Ou
   if draft.revision != wanted.revision or crew.draft(state) != draft { fail access.stale() }
   match verdict {
     :refused(findings) => :refused(findings)
-    :approved(approved) => :live(crew.go_live(edit state, approved, draft.revision, none, edit tx))
+    :approved(approved) =>
+      :live(crew.go_live(edit state, approved, draft.revision, none, arrival, edit tx))
   }
 }
 
@@ -194,6 +208,10 @@ fn restore(
   id: Str,
   choice: Choice,
 ) -> Response {
+  claim before rechecked_for(_, _, _) { Arrivals.next called }
+  claim Arrivals.next.calls.size <= 1
+
+  arrival = Arrivals.next()
   loop {
     (kept, draft) = database.read(request, state => {
       crew = access.crew_for(state, caller, studio)
@@ -210,7 +228,7 @@ fn restore(
     }
 
     return database.write(request, caller, (state, tx) => {
-      if put_back(edit state, edit tx, studio, id, checked) is some(outcome) {
+      if put_back(edit state, edit tx, studio, id, checked, arrival) is some(outcome) {
         return outcome.reply()
       }
 
@@ -293,9 +311,16 @@ spec fn is_still_so(
 }
 
 // Returns none if the check is out of date.
-fn put_back(edit state: State, edit tx: Tx, studio: Str, id: Str, checked: Rechecked?) -> Outcome? {
+fn put_back(
+  edit state: State,
+  edit tx: Tx,
+  studio: Str,
+  id: Str,
+  checked: Rechecked?,
+  arrival: Arrival,
+) -> Outcome? {
   claim if succeeds and result is some(:live(live)) {
-    state.has_released(old state, studio, live, id)
+    state.has_released(old state, studio, live, id, arrival)
   }
 
   // What goes live is the chosen layouts of the release that was named, at its revision.
@@ -312,11 +337,12 @@ fn put_back(edit state: State, edit tx: Tx, studio: Str, id: Str, checked: Reche
     exposes_nothing(live, state.draft_of(studio))
   }
 
-  // Only the streamer can, and nothing in the draft stops them but its private marks.
+  // Only the streamer can, and nothing stops them but the draft's private marks or a later request.
   claim (succeeds and result is some(:live(_)))
     == (tx.user_id == studio
       and checked is some(Rechecked { original, late_marks, verdict: :approved(_), .. })
-      and is_still_so(original, late_marks, old state, studio, id))
+      and is_still_so(original, late_marks, old state, studio, id)
+      and not (old state).is_superseded(studio, arrival))
 
   claim (succeeds and result is some(:live(_))) or identical(state, old state)
 
@@ -330,7 +356,7 @@ fn put_back(edit state: State, edit tx: Tx, studio: Str, id: Str, checked: Reche
   match verdict {
     :refused(findings) => :refused(findings)
     :approved(approved) => {
-      live = crew.go_live(edit state, approved, original.revision, id, edit tx)
+      live = crew.go_live(edit state, approved, original.revision, id, arrival, edit tx)
       proof late_marks_are_enough(live, original, draft, late_marks)
       :live(live)
     }
@@ -338,12 +364,12 @@ fn put_back(edit state: State, edit tx: Tx, studio: Str, id: Str, checked: Reche
 }
 
 fn withdraw(caller: SignedIn<Text>, request: Request, studio: Str) -> Response {
+  arrival = Arrivals.next()
   database.write(request, caller, (state, tx) => {
     crew = access.crew_in_change(state, tx, studio)
     crew.permit(:release)
-    if not state.releases.has(studio) { fail error.not_found() }
     tx.allow_when_full()
-    crew.withdraw(edit state)
+    crew.withdraw(edit state, arrival)
     http.empty(204)
   })
 }

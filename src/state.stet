@@ -4,6 +4,7 @@ import server/api_keys
 import server/private_rows { Private, Reader }
 import server/saved_state { Tx }
 import server/store
+import ./arrivals { Arrival }
 import ./audit { Approved }
 import ./design { Design }
 import ./marks
@@ -40,6 +41,10 @@ pub type State {
   // Each studio's newest releases, including the live one, by studio and id. Later ids sort last.
   pub readonly kept: store.Table<(Text, Text), Private<Kept>> = store.Table(),
 
+  // The request that last put each studio on or off the air. It only has to outlast those that are
+  // still being checked, and none of them outlasts a restart.
+  pub readonly last_obeyed: store.Table<Text, Arrival, store.Unsaved> = store.Table(),
+
   // When each helper was added, by studio and member.
   pub helpers: store.Table<(Text, Text), Moment, store.InMemory, HelperIndexes> = store.Table(),
 }
@@ -50,6 +55,11 @@ pub const database = saved_state.Database<State>.new()
 
 pub fn State.is_crew(self, member: Str, studio: Str) -> Bool {
   member == studio or @helpers.has((studio, member))
+}
+
+// Whether it's too late for this request to change what's live.
+pub fn State.is_superseded(self, studio: Str, arrival: Arrival) -> Bool {
+  @last_obeyed.get(studio) is some(last) and last.number >= arrival.number
 }
 
 // These let a claim look inside a studio's rows.
@@ -96,16 +106,25 @@ fn State.keep_live(edit self, reader: Reader) {
   @kept.insert((reader.owner, found.release.id), Private(reader.owner, found))
 }
 
-// The release is now live and kept. The studio's other kept rows have changed only by keeping what
-// was live, or by making room, and nothing else has changed at all.
+// This request is the studio's last to be obeyed, and it arrived after the one before.
+pub spec fn State.has_obeyed(self, before: State, studio: Str, arrival: Arrival) -> Bool {
+  @last_obeyed.row(studio) == arrival
+    and @last_obeyed.differs_only_at(before.last_obeyed, studio)
+    and if before.last_obeyed.row(studio) is some(last) { last.number < arrival.number }
+}
+
+// The release is now live and kept, at this request. The studio's other kept rows have changed only
+// by keeping what was live, or by making room, and nothing else has changed at all.
 pub spec fn State.has_released(
   self,
   before: State,
   studio: Str,
   release: Release,
   restored_from: Text?,
+  arrival: Arrival,
 ) -> Bool {
   identical(@releases.row(studio), some(Private(studio, release)))
+    and @has_obeyed(before, studio, arrival)
     and @releases.differs_only_at(before.releases, studio)
     and @kept.has_same_origin(before.kept)
     and identical(@drafts, before.drafts)
@@ -136,11 +155,13 @@ pub fn State.go_live(
   approved: Approved,
   revision: Int,
   restored_from: Text?,
+  arrival: Arrival,
   edit tx: Tx,
 ) -> Release {
+  require not @is_superseded(reader.owner, arrival)
   claim audit.is_safe(result.design)
   claim identical(result.design, approved.design) and result.revision == revision
-  claim @has_released(old self, reader.owner, result, restored_from)
+  claim @has_released(old self, reader.owner, result, restored_from, arrival)
 
   studio = reader.owner
   @keep_live(reader)
@@ -149,27 +170,38 @@ pub fn State.go_live(
   @kept.insert((studio, release.id), Private(studio, Kept { release, restored_from }))
   if older.size >= max_kept { @kept.remove(older[0]) }
   @releases.put(studio, Private(studio, release))
+  @last_obeyed.put(studio, arrival)
   release
 }
 
-pub fn State.withdraw(edit self, reader: Reader) {
+// If a later request has been obeyed already, this one is as good as done and undone.
+pub fn State.withdraw(edit self, reader: Reader, arrival: Arrival) {
+  claim if (old self).is_superseded(reader.owner, arrival) {
+    identical(self, old self)
+  } else {
+    @release_of(reader.owner) is none and @has_obeyed(old self, reader.owner, arrival)
+  }
+
   claim every id: Text {
     identical(@kept_of(reader.owner, id), (old self).kept_of(reader.owner, id))
   }
 
+  if @is_superseded(reader.owner, arrival) { return }
   @keep_live(reader)
   @releases.remove(reader.owner)
+  @last_obeyed.put(reader.owner, arrival)
 }
 
 // Deletes a removed member's studio, and their places in others. The library calls it as that
 // member.
 pub fn State.remove_member(edit self, edit tx: Tx, _member_id: Str) {
   // A new table won't compile until it's listed here.
-  State { drafts: _, releases: _, kept: _, helpers: _ } = self
+  State { drafts: _, releases: _, kept: _, last_obeyed: _, helpers: _ } = self
   api_keys.revoke_team_keys(edit tx, tx.user_id)
   if tx.members.get(tx.user_id) is not none { panic("only a removed member's studio is deleted") }
   @drafts.remove(tx.user_id)
   @releases.remove(tx.user_id)
+  @last_obeyed.remove(tx.user_id)
   _ = @kept.remove_range(:under(tx.user_id))
   _ = @helpers.remove_range(:under(tx.user_id))
   for key in @helpers.all_with_key(it => it.member, tx.user_id).keys() { @helpers.remove(key) }
@@ -182,7 +214,7 @@ pub State is saved_state.Stored {
   // It's also proved that no route or job breaks one that has a `proved require`.
   fn rules(before: State, after: State, edit tx: Tx) {
     // A new table won't compile until it's listed here.
-    State { drafts, releases, kept, helpers } = after
+    State { drafts, releases, kept, last_obeyed, helpers } = after
 
     by_crew =
       drafts.all_changes(before.drafts, (studio, _, _) => before.is_crew(tx.user_id, studio))
@@ -233,6 +265,19 @@ pub State is saved_state.Stored {
     kept_released_by_streamer =
       tx.keeps_rule("only the streamer changes what's live", released_by_streamer)
     proved require kept_released_by_streamer
+
+    is_in_turn = releases.all_changes(before.releases, (studio, _, row) => {
+      (row is none and tx.members.get(studio) is none)
+        or last_obeyed.get(studio) != before.last_obeyed.get(studio)
+    })
+      and last_obeyed.all_changes(before.last_obeyed, (studio, was, now) => {
+        arrival = now else return tx.members.get(studio) is none
+        studio == tx.user_id and not (was is some(last) and last.number >= arrival.number)
+      })
+
+    kept_is_in_turn =
+      tx.keeps_rule("only the streamer's later request changes what's live", is_in_turn)
+    proved require kept_is_in_turn
 
     is_current = releases.all_changes(before.releases, (studio, _, row) => {
       reader = private_rows.read_as(studio)

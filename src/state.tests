@@ -20,9 +20,18 @@ fn put_draft(edit state: State, studio: Str, revision: Int, private_width: Int =
   state.drafts.put(studio, Private(studio, Draft { revision, design: desk(private_width) }))
 }
 
+fn next_arrival(state: State, studio: Str) -> Arrival {
+  Arrival { number: (state.last_obeyed.get(studio)?.number else 0) + 1 }
+}
+
+fn put_live(edit state: State, studio: Str, take release: Release, owner: Str = "ann") {
+  state.releases.put(studio, Private(owner, release))
+  state.last_obeyed.put(studio, next_arrival(state, studio))
+}
+
 fn put_release(edit state: State, studio: Str, revision: Int, owner: Str = "ann") {
   release = Release { id: "r", revision, released_at: Moment.epoch(), design: desk() }
-  state.releases.put(studio, Private(owner, release))
+  put_live(edit state, studio, release, owner)
 }
 
 fn put_kept(edit state: State, studio: Str, id: Str, revision: Int = 1, owner: Str = "ann") {
@@ -162,8 +171,30 @@ test "only the streamer chooses helpers, though one may leave" {
 test "only the streamer changes what's live" {
   expect is_allowed("ann", state => put_release(edit state, "ann", 1))
   expect not is_allowed("hal", state => put_release(edit state, "ann", 1))
-  expect is_allowed("bo", state => state.withdraw(private_rows.read_as("bo")))
+  expect is_allowed(
+    "bo",
+    state => state.withdraw(private_rows.read_as("bo"), next_arrival(state, "bo")),
+  )
   expect not is_allowed("ann", state => state.releases.remove("bo"))
+}
+
+// Bo's release went live at the first request.
+test "only the streamer's later request changes what's live" {
+  number = each(0, 1, 2)
+  expect (number == 2) == is_allowed("bo", state => {
+    release = Release { id: "new", revision: 1, released_at: Moment.epoch(), design: desk() }
+    state.releases.put("bo", Private("bo", release))
+    state.last_obeyed.put("bo", Arrival { number })
+  })
+
+  expect not is_allowed("hal", state => state.last_obeyed.put("ann", Arrival { number }))
+}
+
+test "going off the air doesn't undo a release that arrived later" {
+  var state = two_studios()
+  number = each(0, 2)
+  state.withdraw(private_rows.read_as("bo"), Arrival { number })
+  expect state.releases.has("bo") == (number == 0)
 }
 
 test "a release is of the draft as it is now" {
@@ -174,7 +205,7 @@ test "a release is of the draft as it is now" {
 fn may_release(alter: fn(edit Design)) -> Bool {
   var release = Release { id: "r", revision: 1, released_at: Moment.epoch(), design: desk() }
   alter(edit release.design)
-  is_allowed("ann", state => state.releases.put("ann", Private("ann", release)))
+  is_allowed("ann", state => put_live(edit state, "ann", release))
 }
 
 test "a release may leave out the draft's layouts and transitions, but change nothing" {
@@ -193,7 +224,7 @@ fn may_restore(revision: Int, restored_from: Text?, alter: fn(edit Design)) -> B
   var release = Release { id: "r", revision, released_at: Moment.epoch(), design: desk() }
   alter(edit release.design)
   is_allowed("ann", state => {
-    state.releases.put("ann", Private("ann", release))
+    put_live(edit state, "ann", release)
     state.kept.put(("ann", "r"), Private("ann", Kept { release, restored_from }))
   })
 }
@@ -218,7 +249,7 @@ test "only the streamer adds or drops a kept release" {
 fn release_as(edit state: State, id: Str) {
   put_kept(edit state, "ann", id)
   kept = state.find_kept(private_rows.read_as("ann"), id) else panic("it was just kept")
-  state.releases.put("ann", Private("ann", kept.release))
+  put_live(edit state, "ann", kept.release)
 }
 
 test "a kept release never changes" {
@@ -258,12 +289,12 @@ test "a release that was live before releases were kept is the first one kept" {
 
   before = copy state
   if each(true, false) {
-    state.withdraw(reader)
+    state.withdraw(reader, next_arrival(state, "bo"))
     expect state.kept_ids(reader) == ["0"]
   } else {
     :approved(approved) = audit.judge(Design { ..desk(), layouts: Map(), transitions: Map() })
       else panic("it shows nothing")
-    second = state.go_live(reader, approved, 1, none, edit tx)
+    second = state.go_live(reader, approved, 1, none, next_arrival(state, "bo"), edit tx)
     expect state.kept_ids(reader) == [second.id, "0"]
   }
 
@@ -286,4 +317,5 @@ test "a removed member's studio is deleted, and nobody else's is" {
   state.remove_member(edit tx, "ann")
   expect state.drafts.all().keys() == ["bo"] and state.helpers.size() == 0
   expect state.releases.all().keys() == ["bo"] and state.kept.all().keys() == [("bo", "r")]
+  expect state.last_obeyed.all().keys() == ["bo"]
 }

@@ -1,29 +1,24 @@
 // Takes the largest draft through the built server, which is then killed and has to serve it again,
-// compare with it and go back to it, until a new mark withholds it, even after a rename. Its checks
-// are slow enough for later requests to overtake them. Other tests of behavior, races and failures
-// are in src/main.tests.
-import error
+// compare with it and go back to it, until a new mark withholds it, even after a rename. Tests of
+// behavior, races and failures are in src/main.tests.
 import exec
 import json { Json }
 import settings
-import tasks
 import unix
 import web
 import /src/design { Caption, Layer, Layout, Name, Region, Scene, Source, Transition, View }
 import /src/flatten { Piece }
 import /src/geometry { Rect }
 
-data Joined is Json { id: Text, token: Text }
+pub data Joined is Json { id: Text, token: Text }
 data Key is Json { key: Text }
-data Summary is Json { release: Text, withheld: List<json.RawJson> }
-data Kept is Json { releases: List<json.RawJson> }
-data Refusal is Json { error: Text }
+pub data Summary is Json { release: Text, withheld: List<json.RawJson> }
 data Saved is Json { revision: Int }
 data Changes is Json { affected: List<json.RawJson> }
 data Playback is Json { frames: List<List<Piece>> }
 
 // Starts the server, and waits until it says that it's ready.
-fn start() -> exec.Child {
+pub fn start() -> exec.Child {
   program = settings.program("PROGRAM") else panic("PROGRAM isn't set")
   options = exec.Start { output: :pipe, error: :inherit, overrides: exec.any_environment() }
   :started(server) = exec.start(program, options) else panic("the server didn't start")
@@ -31,7 +26,9 @@ fn start() -> exec.Child {
   server
 }
 
-fn long_name(number: Int) -> Name { Name.of(number.zero_pad(40)) else panic("digits are a name") }
+pub fn long_name(number: Int) -> Name {
+  Name.of(number.zero_pad(40)) else panic("digits are a name")
+}
 
 // Its top is private, and its bottom has captions.
 fn marked_source(private_height: Int = 500) -> Source {
@@ -69,7 +66,7 @@ fn put(api: web.Client, studio: Str, kind: Str, number: Int, body: Str) {
 }
 
 // This goes from the top down, so that there's little to recheck until the last sources come.
-fn draft_largest(api: web.Client, studio: Str) {
+pub fn draft_largest(api: web.Client, studio: Str) {
   for i in 0..200 {
     (from, to) = (long_name(i % 50), long_name((i + 1 + i / 50) % 50))
     put(api, studio, "transitions", i, json.encode(Transition {
@@ -93,47 +90,6 @@ fn draft_largest(api: web.Client, studio: Str) {
   for i in reverse 0..100 { put(api, studio, "sources", i, json.encode(marked_source())) }
 }
 
-// Returns the code of the reply's error, or "" if it has none.
-fn error_of(result: web.SendResult) -> Text {
-  :response(response) = result else panic("there's no reply")
-  json.try_decode<Refusal>(response.body.utf8_lossy())?.error else ""
-}
-
-// Sends a release or a restore, and calls `later` while it's being checked. Returns its error.
-fn overtake(api: web.Client, path: Url, body: Str, later: fn() fails error.Error) -> Text {
-  request = web.Request { method: "POST", body: :json(body) }
-  (_, result) = tasks.all(
-    () => {
-      _ = tasks.sleep(500ms)
-      later()
-    },
-    () => api.send(path, request),
-  )
-
-  error_of(result)
-}
-
-// The studio is at revision 450, and keeps just the release `first`.
-fn overtake_checks(api: web.Client, studio: Str, first: Str) {
-  live: Url = "/studios/{studio}/release"
-  restore: Url = "/studios/{studio}/releases/{first}/restore"
-  for (path, body) in [(live, `{"revision":450}`), (restore, "\{}")] {
-    refused =
-      overtake(api, path, body, () => _ = api.request(live, web.Request { method: "DELETE" }))
-    if refused != "superseded" or error_of(api.send(live, web.Request {})) != "not_found" {
-      panic("going off the air didn't last")
-    }
-  }
-
-  kept = api.get_json<Kept>("/studios/{studio}/releases")
-  if kept.releases.size != 1 { panic("a superseded release is kept") }
-
-  var quick = ""
-  one_layout: Text = "\{\"revision\":450,\"layouts\":[\"{long_name(0)}\"]}"
-  _ = overtake(api, restore, "\{}", () => quick = api.post_json<Summary>(live, one_layout).release)
-  if api.get_json<Summary>(live).release != quick { panic("a restore undid a later release") }
-}
-
 fn main() {
   url = settings.url("URL") else panic("URL isn't set")
   var api = web.Client { site: web.site(url), timeout: 3m }, server = start()
@@ -151,13 +107,11 @@ fn main() {
     panic("the release is lost")
   }
 
+  // One layout has this scene, and eight transitions have that layout.
   var streamer = copy api
   streamer.auth = web.bearer_from_secret(copy ann.token, url)
-  overtake_checks(streamer, ann.id, first)
-
-  // One layout has this scene, and eight transitions have that layout.
   put(streamer, ann.id, "scenes", 0, json.encode(tiled_scene(1)))
-  changes = streamer.get_json<Changes>("/studios/{ann.id}/draft/changes?since={first}")
+  changes = streamer.get_json<Changes>("/studios/{ann.id}/draft/changes")
   if changes.affected.size != 9 { panic("the changes are wrong") }
 
   // These marks are new, and are under the covers.
