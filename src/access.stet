@@ -79,11 +79,15 @@ pub fn Crew.save_draft(self, edit state: State, take draft: Draft, consent: Cons
   claim succeeds
     == ((marks.edit_keeps_marks(was, old draft)
         or (is_streamer and consent.unmark_from == was.revision))
-      and (marks.edit_keeps_held_names(was, old draft) or is_streamer)
+      and (marks.displaces_no_marked(was, (old draft).design) or is_streamer)
       and (consent.reuse
         or every holder: Name { not renames.displaces(was, (old draft).design, holder) }))
 
   claim if fails { identical(state, old state) }
+  claim if succeeds {
+    identical(state.drafts.row(@reader.owner), some(Private(@reader.owner, old draft)))
+      and state.drafts.differs_only_at(old state.drafts, @reader.owner)
+  }
 
   before = @draft(state)
   if not marks.edit_keeps_held_names(before, draft) { @permit(:reuse_marked_name) }

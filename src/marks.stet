@@ -34,14 +34,19 @@ pub fn edit_keeps_marks(before: Draft, after: Draft) -> Bool {
 // Whether an edit gives no other source a name that a marked one holds. A client may still know the
 // marked capture by that name.
 pub fn edit_keeps_held_names(before: Draft, after: Draft) -> Bool {
-  claim result == every holder: Name {
-    not (renames.displaces(before, after.design, holder) and has_marked(before.design, holder))
-  }
+  claim result == displaces_no_marked(before, after.design)
 
   renames.displaced_holders(before, after.design).all(holder => {
     source = before.design.sources[holder]
     source.private.is_empty() and source.readable.is_empty()
   })
+}
+
+pub spec fn displaces_no_marked(before: Draft, after: Design) -> Bool {
+  opaque
+  every holder: Name {
+    not (renames.displaces(before, after, holder) and has_marked(before.design, holder))
+  }
 }
 
 spec fn has_marked(design: Design, name: Name) -> Bool {

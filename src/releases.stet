@@ -114,7 +114,7 @@ fn publish(
 ) -> Outcome {
   // What goes live is what was wanted, from the draft as it is now, at the revision that was named.
   claim if succeeds and result is :live(live) {
-    state.has_released(old state, studio, live, none, arrival)
+    state.has_released(old state, studio, live, none)
       and identical(state.release_of(studio), some(live))
       and checked is some(Checked { wanted, .. })
       and live.revision == wanted.revision
@@ -123,6 +123,10 @@ fn publish(
       and live.design.is_part_of(state.draft_of(studio).design)
       and state.drafts.row(studio)?.owner == studio
       and audit.is_safe(live.design)
+  }
+
+  claim if succeeds and result is :live(_) {
+    state.has_obeyed(old state, studio, arrival) and state.is_current(old state, studio)
   }
 
   // The streamer can always release an approved draft that hasn't changed, unless a later request
@@ -310,6 +314,19 @@ spec fn is_still_so(
     and late_marks == marks.added_since(original, state.draft_of(studio))
 }
 
+proof fn selection_is_part(part: Design, checked: Design, kept: Design, layouts: List<Name>?) {
+  require is_selection(part, checked, layouts), checked == kept
+  claim is_selection(part, kept, layouts) and part.is_part_of(kept)
+}
+
+proof fn restored_is_current(before: State, after: State, studio: Str, id: Str, live: Release) {
+  require after.has_released(before, studio, live, id)
+  require before.kept_of(studio, id) is some(original)
+    and live.revision == original.revision
+    and live.design.is_part_of(original.design)
+  claim after.is_current(before, studio)
+}
+
 // Returns none if the check is out of date.
 fn put_back(
   edit state: State,
@@ -320,8 +337,10 @@ fn put_back(
   arrival: Arrival,
 ) -> Outcome? {
   claim if succeeds and result is some(:live(live)) {
-    state.has_released(old state, studio, live, id, arrival)
+    state.has_released(old state, studio, live, id)
   }
+
+  claim if succeeds and result is some(:live(_)) { state.has_obeyed(old state, studio, arrival) }
 
   // What goes live is the chosen layouts of the release that was named, at its revision.
   claim if succeeds and result is some(:live(live)) {
@@ -345,11 +364,12 @@ fn put_back(
       and not (old state).is_superseded(studio, arrival))
 
   claim (succeeds and result is some(:live(_))) or identical(state, old state)
+  claim if succeeds and result is some(:live(_)) { state.is_current(old state, studio) }
 
   crew = access.crew_in_change(state, tx, studio)
   crew.permit(:release)
   kept = error.found(crew.kept(state, id))
-  Rechecked { original, late_marks, verdict, .. } = try checked
+  Rechecked { original, layouts, late_marks, verdict } = try checked
   if kept.release != original { return none }
   draft = crew.draft(state)
   if marks.added_since(original, draft) != late_marks { return none }
@@ -358,6 +378,8 @@ fn put_back(
     :approved(approved) => {
       live = crew.go_live(edit state, approved, original.revision, id, arrival, edit tx)
       proof late_marks_are_enough(live, original, draft, late_marks)
+      proof selection_is_part(live.design, original.design, kept.release.design, layouts)
+      proof restored_is_current(old state, state, studio, id, live)
       :live(live)
     }
   }

@@ -113,18 +113,16 @@ pub spec fn State.has_obeyed(self, before: State, studio: Str, arrival: Arrival)
     and if before.last_obeyed.row(studio) is some(last) { last.number < arrival.number }
 }
 
-// The release is now live and kept, at this request. The studio's other kept rows have changed only
-// by keeping what was live, or by making room, and nothing else has changed at all.
+// The release is now live and kept. The studio's other kept rows have changed only by keeping what
+// was live, or by making room, and no other saved row has changed at all.
 pub spec fn State.has_released(
   self,
   before: State,
   studio: Str,
   release: Release,
   restored_from: Text?,
-  arrival: Arrival,
 ) -> Bool {
   identical(@releases.row(studio), some(Private(studio, release)))
-    and @has_obeyed(before, studio, arrival)
     and @releases.differs_only_at(before.releases, studio)
     and @kept.has_same_origin(before.kept)
     and identical(@drafts, before.drafts)
@@ -161,7 +159,8 @@ pub fn State.go_live(
   require not @is_superseded(reader.owner, arrival)
   claim audit.is_safe(result.design)
   claim identical(result.design, approved.design) and result.revision == revision
-  claim @has_released(old self, reader.owner, result, restored_from, arrival)
+  claim @has_released(old self, reader.owner, result, restored_from)
+  claim @has_obeyed(old self, reader.owner, arrival)
 
   studio = reader.owner
   @keep_live(reader)
@@ -205,6 +204,19 @@ pub fn State.remove_member(edit self, edit tx: Tx, _member_id: Str) {
   _ = @kept.remove_range(:under(tx.user_id))
   _ = @helpers.remove_range(:under(tx.user_id))
   for key in @helpers.all_with_key(it => it.member, tx.user_id).keys() { @helpers.remove(key) }
+}
+
+// Whether what's live is of the draft as it is now, or of the release in `before` that it restores.
+pub fn State.is_current(self, before: State, studio: Str) -> Bool {
+  reader = private_rows.read_as(studio)
+  release = @releases.get(studio)?.read(reader) else return true
+  if @kept.get((studio, release.id))?.read(reader)?.restored_from is some(id) {
+    original = before.find_kept(reader, id)?.release else return false
+    return release.revision == original.revision and release.design.is_part_of(original.design)
+  }
+
+  draft = @drafts.get(studio)?.read(reader) else return false
+  release.revision == draft.revision and release.design.is_part_of(draft.design)
 }
 
 pub State is saved_state.Stored {
@@ -279,18 +291,8 @@ pub State is saved_state.Stored {
       tx.keeps_rule("only the streamer's later request changes what's live", is_in_turn)
     proved require kept_is_in_turn
 
-    is_current = releases.all_changes(before.releases, (studio, _, row) => {
-      reader = private_rows.read_as(studio)
-      release = row?.read(reader) else return true
-      if kept.get((studio, release.id))?.read(reader)?.restored_from is some(id) {
-        original = before.find_kept(reader, id)?.release else return false
-        return release.revision == original.revision and release.design.is_part_of(original.design)
-      }
-
-      draft = drafts.get(studio)?.read(reader) else return false
-      release.revision == draft.revision and release.design.is_part_of(draft.design)
-    })
-
+    is_current =
+      releases.all_changes(before.releases, (studio, _, _) => after.is_current(before, studio))
     kept_is_current =
       tx.keeps_rule("a release is of the draft as it is now, or of the one it restores", is_current)
     proved require kept_is_current
