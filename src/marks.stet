@@ -53,6 +53,83 @@ spec fn has_marked(design: Design, name: Name) -> Bool {
   design.sources.get(name) is some(source) and source.private.size + source.readable.size > 0
 }
 
+spec fn leads_to_marks(draft: Draft, name: Name) -> Bool {
+  has_marked(draft.design, name) or any holder: Name {
+    renames.holds(draft, holder, name) and has_marked(draft.design, holder)
+  }
+}
+
+// So however many edits helpers make, no unmarked source gets a name that a marked one had.
+pub proof fn names_stay_marked(before: Draft, after: Draft, name: Name) {
+  require edit_keeps_marks(before, after), edit_keeps_held_names(before, after)
+  claim if leads_to_marks(before, name) { leads_to_marks(after, name) }
+
+  if renames.keeps_former_names(before, after) and keeps_marks(before.design, after.design) {
+    names_stay_marked_in_save(before, after, name)
+  } else if after.former_names.last() is some(latest) {
+    names_stay_marked_in_rename(before, after, latest.name, latest.now, name)
+  }
+}
+
+proof fn names_stay_marked_in_save(before: Draft, after: Draft, name: Name) {
+  require renames.keeps_former_names(before, after), keeps_marks(before.design, after.design)
+  require displaces_no_marked(before, after.design)
+  claim if leads_to_marks(before, name) { leads_to_marks(after, name) }
+
+  prove every source: Name {
+    if has_marked(before.design, source) { has_marked(after.design, source) }
+  } by {
+    source_stays_marked(before.design, after.design, source)
+  }
+
+  prove every holder: Name {
+    if renames.holds(before, holder, name) and has_marked(before.design, holder) {
+      renames.holds(after, holder, name)
+    }
+  } by {
+    prove not renames.displaces(before, after.design, holder)
+    prove not after.design.sources.has(name)
+  }
+}
+
+proof fn source_stays_marked(before: Design, after: Design, name: Name) {
+  require keeps_marks(before, after), has_marked(before, name)
+  claim has_marked(after, name)
+
+  source = before.sources[name]
+  prove after.sources.get(name) is some(now) and stays_marked(source, now)
+  if source.private.first() is some(region) {
+    prove is_private(source, region.area.x, region.area.y)
+  } else {
+    prove stays_readable(source.readable[0], after.sources[name])
+  }
+}
+
+proof fn names_stay_marked_in_rename(
+  before: Draft,
+  after: Draft,
+  from: Name,
+  to: Name,
+  name: Name,
+) {
+  require renames.is_renamed(before.design, after.design, from, to)
+  require renames.keeps_holds(before, after, from, to), displaces_no_marked(before, after.design)
+  claim if leads_to_marks(before, name) { leads_to_marks(after, name) }
+
+  prove renames.holds(after, to, from)
+  prove if has_marked(before.design, name) { leads_to_marks(after, name) }
+  prove every holder: Name {
+    if renames.holds(before, holder, name) and has_marked(before.design, holder) {
+      leads_to_marks(after, name)
+    }
+  } by {
+    spec now = if holder == from { to } else { holder }
+    prove has_marked(after.design, now)
+    prove not renames.displaces(before, after.design, holder)
+    prove if name == to { holder == from } else { renames.holds(after, now, name) }
+  }
+}
+
 // Each source keeps its marks under the same name.
 fn keeps_marks(before: Design, after: Design) -> Bool {
   claim result == every name, source in before.sources {

@@ -56,6 +56,16 @@ pub spec fn remembers_names(before: Draft, after: Draft, from: Name, to: Name) -
   }
 }
 
+// The old name is now held, and each other one that's still unused is held by the same source.
+pub spec fn keeps_holds(before: Draft, after: Draft, from: Name, to: Name) -> Bool {
+  opaque
+  holds(after, to, from) and every holder: Name, name: Name {
+    if name != to and holds(before, holder, name) {
+      holds(after, if holder == from { to } else { holder }, name)
+    }
+  }
+}
+
 pub fn rename(edit draft: Draft, from: Name, to: Name) {
   claim succeeds
     == ((old draft).design.sources.has(from) and not (old draft).design.sources.has(to))
@@ -64,6 +74,8 @@ pub fn rename(edit draft: Draft, from: Name, to: Name) {
     is_renamed((old draft).design, draft.design, from, to)
       and remembers_names(old draft, draft, from, to)
   }
+
+  claim if succeeds { keeps_holds(old draft, draft, from, to) }
 
   // No layer is left showing the old name.
   claim if succeeds {
@@ -87,6 +99,7 @@ pub fn is_rename(before: Draft, after: Draft) -> Bool {
     after.former_names.last() is some(FormerName { name, now, .. })
       and is_renamed(before.design, after.design, name, now)
       and remembers_names(before, after, name, now)
+      and keeps_holds(before, after, name, now)
   }
 
   latest = after.former_names.last() else return false
