@@ -1,5 +1,13 @@
 # Notes
 
+## Open questions
+- Should a retry of a superseded release or restore stay refused? A refusal isn't kept under its
+  `Idempotency-Key`, so a client that retries by itself after the streamer went off the air would put
+  them back on. For now, each retry of a refused request counts as a new one.
+- Should a marked source hold its old name again once a later holder is deleted? If the streamer
+  reuses `desktop` for an unmarked source, a helper can rename that, delete it and save a new
+  `desktop`. For now, only the last source that was renamed from a name can hold it.
+
 ## What must always hold
 1. The audience never sees a pixel of a private region: not in the wide edition or the vertical
    one, and not for one frame of a transition. My client is never sent a frame that exposes a pixel
@@ -31,9 +39,9 @@
 - An unsafe or unfinished edit is saved, and shows up as a finding. Only a release is refused.
 - If two people edit the same part, the later edit wins, unless it would take a mark off.
 - `unmark` and `revision` are read only when a source is saved or deleted, and `reuse` only when one
-  is saved or renamed. An empty or repeated one gets 400, as does a `revision` below 0 or over 2^63 - 1.
-- If the source that was last renamed from a name is deleted, nothing holds the name until that
-  source is saved again, even if another had it earlier.
+  is saved or renamed. An empty or repeated one gets 400, as does a `revision` that's negative
+  or doesn't fit in 64 bits.
+- A deleted source that's saved again holds its old names again.
 - A held name is refused ahead of `over_quota`, and after a rename's other refusals.
 - A source that reuses an old name is matched by that name too, so two sources' marks can apply to
   one released source. Swapping two names can therefore withhold editions until the next release.
@@ -52,8 +60,7 @@
 - A request arrives when the server has read all of it. Two that arrive at almost the same moment
   may count in either order.
 - A `DELETE /release` that's overtaken by a later release gets 204, and leaves that release live.
-- A retry that gets its first reply supersedes nothing. A retry of a refused request, even of a
-  superseded one, is a new request, and can go live.
+- A retry that gets its first reply supersedes nothing.
 - A restore's check starts again if a private mark that the old release lacks is added, changed or
   taken off meanwhile. The 2 minutes are for all of its tries.
 - A helper who tries to restore gets 403, whether or not the studio keeps that id.
