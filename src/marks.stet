@@ -81,15 +81,6 @@ proof fn names_stay_marked_in_save(before: Draft, after: Draft, name: Name) {
   } by {
     source_stays_marked(before.design, after.design, source)
   }
-
-  prove every holder: Name {
-    if renames.holds(before, holder, name) and has_marked(before.design, holder) {
-      renames.holds(after, holder, name)
-    }
-  } by {
-    prove not renames.displaces(before, after.design, holder)
-    prove not after.design.sources.has(name)
-  }
 }
 
 proof fn source_stays_marked(before: Design, after: Design, name: Name) {
@@ -97,11 +88,8 @@ proof fn source_stays_marked(before: Design, after: Design, name: Name) {
   claim has_marked(after, name)
 
   source = before.sources[name]
-  prove after.sources.get(name) is some(now) and stays_marked(source, now)
   if source.private.first() is some(region) {
     prove is_private(source, region.area.x, region.area.y)
-  } else {
-    prove stays_readable(source.readable[0], after.sources[name])
   }
 }
 
@@ -115,19 +103,6 @@ proof fn names_stay_marked_in_rename(
   require renames.is_renamed(before.design, after.design, from, to)
   require renames.keeps_holds(before, after, from, to), displaces_no_marked(before, after.design)
   claim if leads_to_marks(before, name) { leads_to_marks(after, name) }
-
-  prove renames.holds(after, to, from)
-  prove if has_marked(before.design, name) { leads_to_marks(after, name) }
-  prove every holder: Name {
-    if renames.holds(before, holder, name) and has_marked(before.design, holder) {
-      leads_to_marks(after, name)
-    }
-  } by {
-    spec now = if holder == from { to } else { holder }
-    prove has_marked(after.design, now)
-    prove not renames.displaces(before, after.design, holder)
-    prove if name == to { holder == from } else { renames.holds(after, now, name) }
-  }
 }
 
 // Each source keeps its marks under the same name.
