@@ -16,6 +16,11 @@ with scenarios
 
 fn with_server(scenario: fn()) { scenarios.run(main, scenario) }
 
+fn crash_and_restart() {
+  kill()
+  start([])
+}
+
 data Person { client: TestClient, id: Text, studio: Text }
 
 fn sign_up(name: Str) -> Person {
@@ -40,7 +45,7 @@ fn Person.add_helper(self, name: Str) -> Person {
   Person { ..helper, studio: @studio }
 }
 
-const camera = `{"width":1280,"height":720,"private":[],"readable":[]}`
+const camera = `{"width":640,"height":480,"private":[],"readable":[]}`
 
 fn area(x: Int, y: Int, width: Int, height: Int) -> Text {
   json.encode(Rect { x, y, width, height })
@@ -68,11 +73,14 @@ const whole = area(0, 0, 1920, 1080)
 const mail = area(1500, 0, 420, 300)
 
 // The desktop, with a cover that may hide its private mail.
-fn desk(lid_at: Str = mail, more: Str = "") -> Text {
-  scene([
-    layer("desktop", "source", "desktop", whole),
-    layer("lid", "cover", "#000000", lid_at, more),
-  ])
+fn desk(
+  lid_at: Str = mail,
+  opacity: Int = 100,
+  color: Str = "#000000",
+  above: [Text] = [],
+) -> Text {
+  lid = layer("lid", "cover", color, lid_at, ",\"opacity\":{opacity}")
+  scene([layer("screen", "source", "desktop", whole), lid] + above)
 }
 
 // Drafts two safe layouts, "work" and "chat", which share the scene "desk", and a safe transition
@@ -97,6 +105,15 @@ fn Person.draft_show(self) {
 
 fn Person.get(self, path: Str) -> Reply { @client.get(@at(path)) }
 
+fn Person.delete(self, path: Str) -> Reply { @client.delete(@at(path)) }
+
+// The same person, who sends each request under this `Idempotency-Key`.
+fn Person.keyed(self, key: Str) -> Person {
+  Person { ..self, client: @client.with_header("idempotency-key", key) }
+}
+
+fn Person.withdraw(self) -> Reply { @delete("release") }
+
 // The query that lets an edit take marks off the draft as it is now.
 fn Person.unmark(self) -> Text { "?unmark=true&revision={@get("draft").int_at("revision")}" }
 
@@ -116,8 +133,7 @@ test "each edit makes a new revision, which survives a crash" {
   with_server(() => {
     ann = sign_up("ann")
     expect ann.draft("sources/camera", camera).int_at("revision") == 1
-    kill()
-    start([])
+    crash_and_restart()
     expect ann.get("draft").json_at("design.sources.camera") == camera
     expect ann.draft("sources/camera", camera).int_at("revision") == 2
   })
@@ -147,8 +163,8 @@ test "scenes and layouts are saved, replaced and deleted" {
     expect saved.int_at("design.scenes.talk.layers.0.opacity") == 100
     expect saved.text_at("design.layouts.talk.vertical.scene") == "talk"
 
-    expect ann.client.delete(ann.at("draft/scenes/talk")).int_at("revision") == 4
-    expect ann.client.delete(ann.at("draft/scenes/talk")).status() == 404
+    expect ann.delete("draft/scenes/talk").int_at("revision") == 4
+    expect ann.delete("draft/scenes/talk").status() == 404
     expect ann.get("draft").json_at("design.scenes") == "\{}"
   })
 }
@@ -205,7 +221,7 @@ test "a helper drafts until they're removed" {
     expect ann.get("helpers").text_at("helpers.0.name") == "hal"
     expect hal.draft("sources/camera", camera).status() == 200
 
-    expect ann.client.delete(ann.at("helpers/{hal.id}")).status() == 204
+    expect ann.delete("helpers/{hal.id}").status() == 204
     expect hal.draft("sources/camera", camera).status() == 404
     expect hal.get("draft").status() == 404
     expect hal.client.get("/helping").int_at("studios.size") == 0
@@ -218,8 +234,8 @@ test "a helper can leave, but can't add or remove another" {
     (hal, ivy) = (ann.add_helper("hal"), ann.add_helper("ivy"))
     _ = sign_up("bo")
     expect hal.client.post(hal.at("helpers"), `{"name":"bo"}`).status() == 403
-    expect hal.client.delete(hal.at("helpers/{ivy.id}")).status() == 403
-    expect hal.client.delete(hal.at("helpers/{hal.id}")).status() == 204
+    expect hal.delete("helpers/{ivy.id}").status() == 403
+    expect hal.delete("helpers/{hal.id}").status() == 204
 
     expect ann.client.post(ann.at("helpers"), `{"name":"ivy"}`).status() == 409
     expect ann.client.post(ann.at("helpers"), `{"name":"ann"}`).status() == 409
@@ -246,7 +262,7 @@ test "a helper can't take a private mark off" {
     hal.draft_show()
     unmarked = `{"width":1920,"height":1080}`
     expect hal.draft("sources/desktop", unmarked).status() == 403
-    expect hal.client.delete(hal.at("draft/sources/desktop")).status() == 403
+    expect hal.delete("draft/sources/desktop").status() == 403
     expect ann.draft("sources/desktop{ann.unmark()}", unmarked).int_at("revision") == 9
   })
 }
@@ -262,7 +278,7 @@ test "a helper can resize a source only while it has no mark" {
     expect hal.draft("sources/desktop", desktop.replace("300", "400")).status() == 200
     expect hal.draft("sources/captions", camera).status() == 403
     expect hal.draft("sources/camera", camera).status() == 200
-    expect hal.draft("sources/camera", camera.replace("1280", "640")).status() == 200
+    expect hal.draft("sources/camera", camera.replace("640", "320")).status() == 200
   })
 }
 
@@ -282,7 +298,7 @@ test "a preview shows what's visible, and where a panel leaks" {
     ann = sign_up("ann")
     ann.draft_show()
     seen = ann.get("draft/layouts/chat/wide")
-    expect seen.json_at("safe") == "true" and seen.text_at("pieces.0.layer") == "desk/desktop"
+    expect seen.json_at("safe") == "true" and seen.text_at("pieces.0.layer") == "desk/screen"
     expect seen.json_at("pieces.0.visible") == "[{area(0, 0, 750, 150)},{area(0, 150, 960, 390)}]"
 
     _ = ann.draft("scenes/desk", desk(area(1500, 0, 420, 298)))
@@ -317,7 +333,7 @@ test "each frame of a transition can be previewed" {
       expect ann.get("draft/transitions/shrink/wide/{frame}").status() == 404
     }
 
-    _ = ann.client.delete(ann.at("draft/layouts/chat"))
+    _ = ann.delete("draft/layouts/chat")
     expect ann.get("draft/transitions/shrink/wide/0").text_at("flaw.kind") == "unknown_layout"
   })
 }
@@ -328,7 +344,7 @@ test "a change to a shared scene is found in every layout and transition that ha
     ann.draft_show()
     expect ann.get("draft/check").body == `{"revision":8,"safe":true,"findings":[]}`
 
-    _ = ann.draft("scenes/desk", desk(mail, `,"opacity":99`))
+    _ = ann.draft("scenes/desk", desk(opacity: 99))
     report = ann.get("draft/check")
     expect report.json_at("safe") == "false" and report.int_at("findings.size") == 6
     for i, cue in [`{"layout":"work"}`, `{"layout":"chat"}`, `{"transition":"shrink"}`] {
@@ -343,7 +359,7 @@ test "an edit's reply rechecks just what contains it" {
   with_server(() => {
     ann = sign_up("ann")
     ann.draft_show()
-    shared = ann.draft("scenes/desk", desk(mail, `,"opacity":99`))
+    shared = ann.draft("scenes/desk", desk(opacity: 99))
     expect shared.json_at("recheck.checked")
       == `[{"layout":"work"},{"layout":"chat"},{"transition":"shrink"}]`
     expect shared.int_at("recheck.findings.size") == 6
@@ -351,9 +367,9 @@ test "an edit's reply rechecks just what contains it" {
     expect ann.draft("scenes/chat", scene([])).json_at("recheck.checked")
       == `[{"layout":"chat"},{"transition":"shrink"}]`
     expect ann.draft("sources/camera", camera).json_at("recheck") == `{"checked":[],"findings":[]}`
-    expect ann.client.delete(ann.at("draft/layouts/work")).text_at("recheck.findings.0.flaw.kind")
+    expect ann.delete("draft/layouts/work").text_at("recheck.findings.0.flaw.kind")
       == "unknown_layout"
-    expect ann.client.delete(ann.at("draft/transitions/shrink")).int_at("recheck.checked.size") == 0
+    expect ann.delete("draft/transitions/shrink").int_at("recheck.checked.size") == 0
   })
 }
 
@@ -395,11 +411,11 @@ test "a preview says why a layout can't be drawn" {
   with_server(() => {
     ann = sign_up("ann")
     ann.draft_show()
-    _ = ann.client.delete(ann.at("draft/sources/desktop{ann.unmark()}"))
+    _ = ann.delete("draft/sources/desktop{ann.unmark()}")
     broken = ann.get("draft/layouts/work/wide")
     expect broken.status() == 422
     expect broken.json_at("flaw")
-      == `{"kind":"unknown_source","name":"desktop","layer":"desk/desktop"}`
+      == `{"kind":"unknown_source","name":"desktop","layer":"desk/screen"}`
     expect ann.get("draft/layouts/game/wide").status() == 404
     expect ann.get("draft/layouts/work/square").status() == 404
   })
@@ -422,8 +438,8 @@ test "only the streamer releases, and only the revision that they name" {
     expect released.status() == 201 and released.json_at("layouts") == `["work","chat"]`
     expect hal.get("release").body == released.body
 
-    expect hal.client.delete(hal.at("release")).status() == 403
-    expect ann.client.delete(ann.at("release")).status() == 204
+    expect hal.withdraw().status() == 403
+    expect ann.withdraw().status() == 204
     expect ann.get("release").status() == 404
   })
 }
@@ -476,8 +492,7 @@ test "the broadcasting client gets what was released, whatever the draft says no
     _ = ann.draft("scenes/desk", desk(area(0, 0, 1, 1)))
     _ = ann.draft("layouts/new", layout("work"))
     expect ann.release(10).status() == 422
-    kill()
-    start([])
+    crash_and_restart()
     expect client.get("/broadcast/transitions/shrink/wide").body == shrink.body
     expect client.get("/broadcast/layouts/new/wide").status() == 404
 
@@ -486,7 +501,7 @@ test "the broadcasting client gets what was released, whatever the draft says no
     expect client.get("/broadcast/layouts/chat/wide").status() == 404
     expect client.get("/broadcast/transitions/shrink/wide").status() == 404
 
-    _ = ann.client.delete(ann.at("release"))
+    _ = ann.withdraw()
     expect client.get("/broadcast/layouts/work/wide").text_at("error") == "off_air"
   })
 }
@@ -546,11 +561,10 @@ fn fetch_editions(client: TestClient) -> List<Reply> {
 // Ann releases two layouts of her desk, and a pan between them, at revision 7. Bob is her helper.
 fn start_show() -> Show {
   ann = sign_up("ann")
-  screen = layer("screen", "source", "desktop", whole)
   for (path, body) in [
     ("sources/desktop", desktop_with([mail_mark])),
     ("sources/cap", cap_with([mark("line", area(0, 0, 1200, 100))])),
-    ("scenes/desk", scene([screen, layer("lid", "cover", "#000000", mail)])),
+    ("scenes/desk", desk()),
     ("scenes/card", scene([layer("fill", "cover", "#000000", whole)])),
     ("layouts/work", strip_layout("desk", 656)),
     ("layouts/west", strip_layout("card", 0)),
@@ -597,16 +611,10 @@ test "a new private mark withholds what shows it, until a cover for it is releas
     show.bob_marks("bank", bank)
     show.expect_withheld(["work wide", "pan wide"])
 
-    covered = scene([
-      layer("screen", "source", "desktop", whole),
-      layer("lid", "cover", "#000000", mail),
-      layer("safe", "cover", "#000000", bank),
-    ])
-
+    covered = desk(above: [layer("safe", "cover", "#000000", bank)])
     expect show.bob.draft("scenes/desk", covered).status() == 200
     show.expect_withheld(["work wide", "pan wide"])
-    kill()
-    start([])
+    crash_and_restart()
     show.expect_withheld(["work wide", "pan wide"])
 
     released = show.ann.release(9)
@@ -677,11 +685,11 @@ test "unmark is true or false, and is harmless on an edit that takes no mark off
     ann = sign_up("ann")
     for query in ["=", "", "=1", "=0", "=on", "=yes", "=TRUE", "=true+", "=false&unmark=true"] {
       expect ann.draft("sources/camera?unmark{query}", camera).status() == 400
-      expect ann.client.delete(ann.at("draft/sources/camera?unmark{query}")).status() == 400
+      expect ann.delete("draft/sources/camera?unmark{query}").status() == 400
     }
 
     expect ann.draft("sources/camera?unmark=true", camera).int_at("revision") == 1
-    expect ann.client.delete(ann.at("draft/sources/camera?unmark=true")).int_at("revision") == 2
+    expect ann.delete("draft/sources/camera?unmark=true").int_at("revision") == 2
   })
 }
 
@@ -690,12 +698,12 @@ test "revision is one whole number, and binds only an edit that takes a mark off
     ann = sign_up("ann")
     for query in ["=", "", "=x", "=-1", "=1.0", "=1e1", "=0x1", "=1+", "=0&revision=0"] {
       expect ann.draft("sources/camera?revision{query}", camera).status() == 400
-      expect ann.client.delete(ann.at("draft/sources/camera?revision{query}")).status() == 400
+      expect ann.delete("draft/sources/camera?revision{query}").status() == 400
     }
 
     path = "sources/camera?unmark=true&revision=7"
     expect ann.draft(path, camera).int_at("revision") == 1
-    expect ann.client.delete(ann.at("draft/{path}")).int_at("revision") == 2
+    expect ann.delete("draft/{path}").int_at("revision") == 2
   })
 }
 
@@ -716,14 +724,14 @@ test "a helper can't take a readable mark off or weaken it, and the streamer has
       expect ann.draft("sources/cap", weaker).text_at("error") == "would_unmark"
     }
 
-    expect bob.client.delete(bob.at("draft/sources/cap")).text_at("error") == "streamer_only"
+    expect bob.delete("draft/sources/cap").text_at("error") == "streamer_only"
     expect ann.get("draft").body == before
     stronger = cap_with([mark("renamed", line, `,"min_scale":80`)])
     expect bob.draft("sources/cap", stronger).status() == 200
 
-    refused = ann.client.delete(ann.at("draft/sources/cap"))
+    refused = ann.delete("draft/sources/cap")
     expect refused.status() == 409 and refused.text_at("error") == "would_unmark"
-    expect ann.client.delete(ann.at("draft/sources/cap{ann.unmark()}")).status() == 200
+    expect ann.delete("draft/sources/cap{ann.unmark()}").status() == 200
   })
 }
 
@@ -917,13 +925,10 @@ test "an edition is withheld just while its frames show what's private now" (ste
       match step {
         :bob_adds(_) => expect show.bob.draft("sources/desktop", desktop).status() == 200
         :ann_replaces(_, _) => expect show.ann.draft(path, desktop).status() == 200
-        :ann_deletes => _ = show.ann.client.delete(show.ann.at("draft/{path}"))
+        :ann_deletes => _ = show.ann.delete("draft/{path}")
         :bob_covers_all =>
           _ = show.bob.draft("scenes/desk", scene([layer("all", "cover", "#000000", whole)]))
-        :crash => {
-          kill()
-          start([])
-        }
+        :crash => crash_and_restart()
       }
 
       var exposing = List<Text>()
@@ -971,7 +976,7 @@ test "a key reaches only its own studio's release, until it's revoked or the str
     with_key = Person { ..ann, client: broadcaster(first) }
     expect with_key.get("draft").status() == 401 and with_key.release(8).status() == 401
 
-    expect ann.client.delete(ann.at("keys/{first.text_at("id")}")).status() == 204
+    expect ann.delete("keys/{first.text_at("id")}").status() == 204
     expect broadcaster(first).get("/broadcast").status() == 401
     expect broadcaster(second).get("/broadcast").status() == 200
     expect ann.client.delete("/me").status() == 204
@@ -1034,19 +1039,18 @@ fn send(action: Action, ann: Person, hal: Person, model: Model) -> Reply {
   crew = [ann, hal]
   match action {
     :set_lid(who, lid) => {
-      body = desk(area(1500, 0, 420, lid.height), ",\"opacity\":{lid.opacity}")
+      body = desk(area(1500, 0, 420, lid.height), lid.opacity)
       crew[Int(who)].draft("scenes/desk", body)
     }
     :release(who, is_stale, only_work) => {
       revision = if is_stale { model.revision - 1 } else { model.revision }
       crew[Int(who)].release(revision, if only_work { `,"layouts":["work"]` } else { "" })
     }
-    :withdraw(who) => crew[Int(who)].client.delete(ann.at("release"))
-    :dismiss_or_rehire if model.has_helper => ann.client.delete(ann.at("helpers/{hal.id}"))
+    :withdraw(who) => crew[Int(who)].withdraw()
+    :dismiss_or_rehire if model.has_helper => ann.delete("helpers/{hal.id}")
     :dismiss_or_rehire => ann.client.post(ann.at("helpers"), `{"name":"hal"}`)
     :crash => {
-      kill()
-      start([])
+      crash_and_restart()
       ann.get("draft")
     }
   }
@@ -1093,7 +1097,7 @@ test "the client is sent each piece's crop, place, clip and opacity, and each so
     _ = ann.release(4)
     sent = broadcaster(ann.new_key()).get("/broadcast/layouts/talk/wide")
     expect sent.json_at("screen") == `{"width":1920,"height":1080}`
-    expect sent.json_at("sources") == `{"camera":{"width":1280,"height":720}}`
+    expect sent.json_at("sources") == `{"camera":{"width":640,"height":480}}`
     expect sent.int_at("frames.size") == 1 and sent.int_at("frames.0.size") == 2
     expect sent.json_at("frames.0.0.shows")
       == "\{\"source\":\{\"name\":\"camera\",\"crop\":{crop}}}"
@@ -1129,7 +1133,7 @@ test "whatever fails, an acknowledged release is kept, and a retry gets the same
   with_server(() => {
     ann = sign_up("ann")
     ann.draft_show()
-    retrying = Person { ..ann, client: ann.client.with_header("idempotency-key", "k") }
+    retrying = ann.keyed("k")
     first = simulate(() => retrying.release(8))
     if first.end is :status(201) { expect ann.get("release").body == first.body }
 
@@ -1153,7 +1157,7 @@ test "a stranger who adds and dismisses Ann doesn't spoil her retry" {
     (ann, bo) = (sign_up("ann"), sign_up("bo"))
     first = add_camera(ann, 0)
     expect bo.client.post(bo.at("helpers"), `{"name":"ann"}`).status() == 201
-    expect bo.client.delete(bo.at("helpers/{ann.id}")).status() == 204
+    expect bo.delete("helpers/{ann.id}").status() == 204
     expect add_camera(ann, 0).body == first.body
   })
 }
@@ -1180,7 +1184,7 @@ fn Person.keyed_writes(self) -> List<Text> {
 
   List.filled_by(writes.size, i => {
     (method, path, body) = writes[i]
-    reply = @client.with_header("idempotency-key", "{@studio}-{i}").call(method, @at(path), body)
+    reply = @keyed("{@studio}-{i}").client.call(method, @at(path), body)
     "{reply.status()} {reply.body}"
   })
 }
@@ -1198,7 +1202,7 @@ test "a retry gets its first reply just while its sender is in that studio" (car
     for event in career {
       _ = match event {
         :hired => bo.client.post(bo.at("helpers"), `{"name":"ann"}`)
-        :dismissed => bo.client.delete(bo.at("helpers/{ann.id}"))
+        :dismissed => bo.delete("helpers/{ann.id}")
         :leaves => ann.client.delete(bo.at("helpers/{ann.id}"))
         :studio_deleted => bo.client.delete("/me")
       }
@@ -1215,16 +1219,11 @@ test "a retry gets its first reply just while its sender is in that studio" (car
 }
 
 fn add_camera(person: Person, number: Int) -> Reply {
-  client = person.client.with_header("idempotency-key", "key-{number}")
-  client.put(person.at("draft/sources/camera-{number}"), camera)
+  person.keyed("key-{number}").draft("sources/camera-{number}", camera)
 }
 
 const cap_layer = layer("cap", "source", "cap", area(360, 950, 1200, 100))
 const desk_layer = layer("desk", "scene", "desk", whole)
-
-fn lidded_desk(color: Str = "#000000", more: [Text] = []) -> Text {
-  scene([layer("screen", "source", "desktop", whole), layer("lid", "cover", color, mail)] + more)
-}
 
 // `first` is the id of Ann's first release, and `frames` is what her client got of it.
 data Studio { ann: Person, bob: Person, client: TestClient, first: Text, frames: List<Text> }
@@ -1245,7 +1244,7 @@ fn draft_studio() -> (Person, Person) {
   for (path, body) in [
     ("sources/desktop", desktop_with([mail_mark])),
     ("sources/cap", cap_with([mark("line", area(0, 0, 1200, 100))])),
-    ("scenes/desk", lidded_desk()),
+    ("scenes/desk", desk()),
     ("scenes/show", scene([desk_layer, cap_layer])),
     ("scenes/card", scene([layer("fill", "cover", "#000000", whole)])),
     ("layouts/work", strip_layout("show", 656)),
@@ -1303,9 +1302,8 @@ test "the ten newest releases are kept, off the air too, until the account is de
     set_disk_fault(:full)
     expect ann.release(8).status() == 507
     set_disk_fault(:ok)
-    expect ann.client.delete(ann.at("release")).status() == 204
-    kill()
-    start([])
+    expect ann.withdraw().status() == 204
+    crash_and_restart()
     expect ann.history() == later + [first]
 
     newest = ann.release(8).text_at("release")
@@ -1361,7 +1359,7 @@ test "the changes show dropped captions, until the scene is saved back as it was
 test "an edition that crops a changed layer away isn't affected" {
   with_server(() => {
     Studio { ann, bob, .. } = open_studio()
-    _ = bob.draft("scenes/desk", lidded_desk("#ff0000"))
+    _ = bob.draft("scenes/desk", desk(color: "#ff0000"))
     expect changes_in(ann.get("draft/changes"))
       == [`scenes.changed ["desk"]`, "work wide []", "out wide []"]
   })
@@ -1378,7 +1376,7 @@ test "the changes are since the live release, or a kept one that's named" {
     for id in ["", "nope"] { expect ann.get("draft/changes?since={id}").status() == 404 }
     expect ann.get("draft/changes?since={first}&since={first}").status() == 400
 
-    _ = ann.client.delete(ann.at("release"))
+    _ = ann.withdraw()
     expect ann.get("draft/changes").status() == 404
     expect ann.get("draft/changes?since={first}").text_at("release") == first
   })
@@ -1436,7 +1434,7 @@ test "a release that shows what's private now comes back only without those layo
   with_server(() => {
     Studio { ann, bob, first, .. } = open_studio()
     _ = bob.draft("sources/desktop", desktop_with([mail_mark, mark("bank", bank)]))
-    _ = bob.draft("scenes/desk", lidded_desk(more: [layer("safe", "cover", "#000000", bank)]))
+    _ = bob.draft("scenes/desk", desk(above: [layer("safe", "cover", "#000000", bank)]))
     second = ann.release(10).text_at("release")
     expect findings_in(ann.restore(first))
       == ["work wide 0: bank exposed", "out wide 0: bank exposed"]
@@ -1492,7 +1490,7 @@ test "each of the draft's 16 private marks counts, beside a release's own 16" {
 test "a release comes back from off the air, though the draft is broken" {
   with_server(() => {
     Studio { ann, bob, client, first, frames } = open_studio()
-    _ = bob.client.delete(bob.at("draft/scenes/card"))
+    _ = bob.delete("draft/scenes/card")
     _ = bob.draft("sources/cam", camera)
     changes = ann.get("draft/changes")
     expect changes_in(changes) == [
@@ -1504,9 +1502,8 @@ test "a release comes back from off the air, though the draft is broken" {
       "out vertical []",
     ]
 
-    _ = ann.client.delete(ann.at("release"))
-    kill()
-    start([])
+    _ = ann.withdraw()
+    crash_and_restart()
     expect ann.history() == [first] and ann.get("draft/changes").status() == 404
     expect ann.get("draft/changes?since={first}").body == changes.body
     expect ann.restore(first).status() == 201 and fetch_frames(client) == frames
@@ -1523,7 +1520,7 @@ test "restoring the oldest release drops it, and a retry still gets the first re
     Studio { ann, first, .. } = open_studio()
     design = ann.get("releases/{first}").json_at("design")
     later = List.filled_by(9, _ => ann.release(8, `,"layouts":["brb"]`).text_at("release"))
-    retrying = Person { ..ann, client: ann.client.with_header("idempotency-key", "k") }
+    retrying = ann.keyed("k")
     restored = retrying.restore(first)
     newest = restored.text_at("release")
     expect restored.status() == 201 and ann.history() == ["{newest}*"] + later.reversed()
@@ -1571,14 +1568,14 @@ test "a restore that races the release which would drop it, and its own retry, i
   with_server(() => {
     Studio { ann, first, .. } = open_studio()
     later = List.filled_by(9, _ => ann.release(8).text_at("release")).reversed()
-    retrying = Person { ..ann, client: ann.client.with_header("idempotency-key", "k") }
+    retrying = ann.keyed("k")
     replies = simulate(only: [], () => tasks.map_index(3, i => match i {
       0 | 1 => retrying.restore(first)
       else => ann.release(8)
     }))
 
     expect replies[0].body == replies[1].body
-    if refusal(replies[2]) == "409 superseded" {
+    if answer_of(replies[2]) == "409 superseded" {
       expect ann.history() == ["{replies[0].text_at("release")}*"] + later
       return
     }
@@ -1595,7 +1592,7 @@ test "a restore that races the release which would drop it, and its own retry, i
 test "whatever fails, an acknowledged restore is kept, and a retry adds no second one" {
   with_server(() => {
     Studio { ann, first, .. } = open_studio()
-    retrying = Person { ..ann, client: ann.client.with_header("idempotency-key", "k") }
+    retrying = ann.keyed("k")
     tried = simulate(() => retrying.restore(first))
     if tried.end is :status(201) { expect ann.get("release").body == tried.body }
 
@@ -1692,10 +1689,7 @@ test "the past is kept, compared and restored as the client saw it" (turns: Turn
         :edit_and_release(lid, has_captions, only_work) => {
           layers: List<Text> = if has_captions { [desk_layer, cap_layer] } else { [desk_layer] }
           _ = bob.draft("scenes/show", scene(layers))
-          _ = bob.draft(
-            "scenes/desk",
-            desk(area(1500, 0, 420, lid.height), ",\"opacity\":{lid.opacity}"),
-          )
+          _ = bob.draft("scenes/desk", desk(area(1500, 0, 420, lid.height), lid.opacity))
           new = studio.release_as_foretold(past, only_work)
         }
         :mark(spot, monitor) => {
@@ -1712,13 +1706,10 @@ test "the past is kept, compared and restored as the client saw it" (turns: Turn
         :restore(age, only_work) =>
           new = studio.restore_if_hidden(past[age % past.size], only_work, private)
         :withdraw => {
-          _ = ann.client.delete(ann.at("release"))
+          _ = ann.withdraw()
           is_live = false
         }
-        :crash => {
-          kill()
-          start([])
-        }
+        :crash => crash_and_restart()
       }
 
       if new is some(aired) {
@@ -1810,11 +1801,7 @@ test "the client is told a new name only once it's released" {
 test "a source is renamed in an unsafe draft, whose findings have the new name" {
   with_server(() => {
     (_, bob) = draft_studio()
-    screen = layer("screen", "source", "desktop", whole)
-    _ = bob.draft("scenes/desk", scene([
-      screen,
-      layer("lid", "cover", "#000000", mail, `,"opacity":90`),
-    ]))
+    _ = bob.draft("scenes/desk", desk(opacity: 90))
     renamed = bob.rename("desktop", "gaming-pc")
     expect renamed.int_at("revision") == 10 and renamed.int_at("recheck.findings.size") == 2
     for i, edition in ["work wide", "out wide"] {
@@ -1831,7 +1818,7 @@ test "a layer that named a missing source shows the renamed one, and a scene kee
   with_server(() => {
     (_, bob) = draft_studio()
     face = layer("face", "source", "cam", area(0, 0, 640, 480))
-    _ = bob.draft("sources/desk", `{"width":640,"height":480}`)
+    _ = bob.draft("sources/desk", camera)
     _ = bob.draft("scenes/card", scene([layer("fill", "cover", "#000000", whole), face]))
     scenes = bob.get("draft").json_at("design.scenes")
     expect bob.rename("desk", "cam").body == safe_edit(11, "brb")
@@ -1866,20 +1853,19 @@ test "a source is renamed in a full draft, once under one key, and stays so" {
     (ann, bob) = draft_studio()
     for i in 0..98 { expect bob.draft("sources/n{i}", camera).status() == 200 }
     cap = ann.get("draft").json_at("design.sources.cap")
-    retrying = Person { ..bob, client: bob.client.with_header("idempotency-key", "k") }
+    retrying = bob.keyed("k")
     for _ in 0..2 {
       expect retrying.rename("cap", "subtitles").body == safe_edit(107, "work")
     }
 
-    kill()
-    start([])
+    crash_and_restart()
     draft = ann.get("draft")
     expect draft.int_at("revision") == 107 and draft.json_at("design.sources.subtitles") == cap
     expect draft.text_at("design.scenes.show.layers.1.name") == "cap"
     expect draft.text_at("design.scenes.show.layers.1.shows.source") == "subtitles"
-    expect refusal(bob.draft("sources/cap", camera)) == "403 streamer_only"
-    expect refusal(ann.draft("sources/cap", camera)) == "409 was_renamed"
-    expect refusal(ann.draft("sources/cap?reuse=true", camera)) == "409 over_quota"
+    expect answer_of(bob.draft("sources/cap", camera)) == "403 streamer_only"
+    expect answer_of(ann.draft("sources/cap", camera)) == "409 was_renamed"
+    expect answer_of(ann.draft("sources/cap?reuse=true", camera)) == "409 over_quota"
   })
 }
 
@@ -1905,12 +1891,10 @@ test "a rename lifts no withholding, and a mark under the new name protects what
     expect show.bob.rename("gaming-pc", "pc").status() == 200
     marks: List<Text> = [mail_mark, mark("bank", bank), mark("pin", area(620, 500, 20, 20))]
     expect show.bob.draft("sources/pc", desktop_with(marks)).status() == 200
-    kill()
-    start([])
+    crash_and_restart()
     show.expect_withheld(["work wide", "pan wide", "pan vertical"])
 
-    expect show.ann.client.delete(show.ann.at("draft/sources/pc{show.ann.unmark()}")).status()
-      == 200
+    expect show.ann.delete("draft/sources/pc{show.ann.unmark()}").status() == 200
     show.expect_withheld([])
     expect show.bob.draft("sources/pc", desktop_with(marks[..2])).status() == 200
     show.expect_withheld(["work wide", "pan wide"])
@@ -1945,7 +1929,6 @@ test "a renamed source's marks leave alone a later release of another under its 
   })
 }
 
-const cam = `{"width":640,"height":480}`
 const chat_mark = mark("chat", area(0, 0, 300, 300))
 const desktop_with_chat = desktop_with([mail_mark, chat_mark])
 
@@ -1958,11 +1941,11 @@ fn Person.withheld(self) -> List<Text> {
 test "a source that's renamed to a deleted one's name doesn't get its former names" {
   with_server(() => {
     Studio { ann, bob, .. } = open_studio()
-    _ = ann.draft("sources/cam", cam)
+    _ = ann.draft("sources/cam", camera)
     _ = ann.draft("scenes/card", scene([layer("face", "source", "cam", whole)]))
     with_cam = ann.release(10).text_at("release")
     expect bob.rename("cam", "old").status() == 200
-    expect bob.client.delete(bob.at("draft/sources/old")).status() == 200
+    expect bob.delete("draft/sources/old").status() == 200
     expect bob.rename("desktop", "old").status() == 200
     expect ann.withheld() == [] and ann.restore(with_cam).status() == 201
 
@@ -1975,7 +1958,7 @@ test "a deleted source that's saved again has its former names, whoever had its 
   with_server(() => {
     Studio { ann, bob, client, .. } = open_studio()
     expect ann.rename("desktop", "pc").status() == 200
-    expect ann.client.delete(ann.at("draft/sources/pc?unmark=true&revision=9")).status() == 200
+    expect ann.delete("draft/sources/pc?unmark=true&revision=9").status() == 200
     expect bob.rename("cap", "pc").status() == 200 and bob.rename("pc", "cap").status() == 200
     expect ann.draft("sources/pc?reuse=true", desktop_with_chat).status() == 200
     expect ann.withheld() == ["work wide", "out wide"]
@@ -1984,8 +1967,8 @@ test "a deleted source that's saved again has its former names, whoever had its 
   })
 }
 
-// The status and the error's code, as in "403 streamer_only".
-fn refusal(reply: Reply) -> Text {
+// The status, and the error's code if there is one, as in "201" or "403 streamer_only".
+fn answer_of(reply: Reply) -> Text {
   if reply.status() < 400 {
     "{reply.status()}"
   } else {
@@ -1996,7 +1979,7 @@ fn refusal(reply: Reply) -> Text {
 test "a helper can't give a marked source's old name to another, but can give it back" {
   with_server(() => {
     Studio { bob, .. } = open_studio()
-    expect bob.draft("sources/cam", cam).status() == 200
+    expect bob.draft("sources/cam", camera).status() == 200
     expect bob.rename("desktop", "spare").status() == 200
     expect bob.rename("cap", "words").status() == 200
     for _ in 0..2 {
@@ -2006,12 +1989,11 @@ test "a helper can't give a marked source's old name to another, but can give it
           bob.draft("sources/cap{query}", cap_with([])),
           bob.rename("cam", "desktop", query),
         ] {
-          expect refusal(reply) == "403 streamer_only"
+          expect answer_of(reply) == "403 streamer_only"
         }
       }
 
-      kill()
-      start([])
+      crash_and_restart()
     }
 
     expect bob.get("draft").int_at("revision") == 11
@@ -2020,7 +2002,7 @@ test "a helper can't give a marked source's old name to another, but can give it
 }
 
 fn renamed_to(refused: Reply) -> Text {
-  expect refusal(refused) == "409 was_renamed"
+  expect answer_of(refused) == "409 was_renamed"
   refused.text_at("now")
 }
 
@@ -2043,14 +2025,14 @@ test "a save under a source's old name is refused, and says what it's called now
 test "a helper may reuse an unmarked source's old name, and the last to leave a name holds it" {
   with_server(() => {
     Studio { ann, bob, .. } = open_studio()
-    expect bob.draft("sources/cam", cam).status() == 200
+    expect bob.draft("sources/cam", camera).status() == 200
     expect bob.rename("cam", "face").status() == 200
     marked = desktop_with([chat_mark], 640, 480)
     expect renamed_to(bob.draft("sources/cam", marked)) == "face"
     expect bob.draft("sources/cam?reuse=true", marked).int_at("revision") == 11
 
     expect bob.rename("cam", "side").status() == 200
-    expect refusal(bob.rename("face", "cam")) == "403 streamer_only"
+    expect answer_of(bob.rename("face", "cam")) == "403 streamer_only"
     expect renamed_to(ann.rename("face", "cam")) == "side"
   })
 }
@@ -2119,7 +2101,7 @@ fn Roster.follow(edit self, naming: Naming) -> Text {
 
 fn Marked.source(self) -> Text {
   match self {
-    :unmarked => copy cam
+    :unmarked => copy camera
     :private => desktop_with([mail_mark])
     :readable => cap_with([mark("line", area(0, 0, 1200, 100))])
   }
@@ -2152,12 +2134,11 @@ test "a held name goes to another source only on request, and no other is refuse
         }
         :rename(who, from, to, reuse) =>
           crew[Int(who)].rename(from.name, to.name, reuse_query(reuse))
-        :delete(name) =>
-          ann.client.delete(ann.at("draft/sources/{name.name}?unmark=true&revision={revision}"))
+        :delete(name) => ann.delete("draft/sources/{name.name}?unmark=true&revision={revision}")
       }
 
-      holder = if refusal(reply) == "409 was_renamed" { " {reply.text_at("now")}" } else { "" }
-      expect refusal(reply) + holder == roster.follow(naming)
+      holder = if answer_of(reply) == "409 was_renamed" { " {reply.text_at("now")}" } else { "" }
+      expect answer_of(reply) + holder == roster.follow(naming)
       if reply.status() == 200 { revision += 1 }
       draft = ann.get("draft")
       sources = json.decode<Design>(draft.json_at("design")).sources
@@ -2182,9 +2163,9 @@ test "the streamer's resize of an old copy doesn't take off a mark that she hasn
     ] {
       for reply in [
         ann.draft("sources/desktop{query}", resized),
-        ann.client.delete(ann.at("draft/sources/desktop{query}")),
+        ann.delete("draft/sources/desktop{query}"),
       ] {
-        expect refusal(reply).starts_with(answer)
+        expect answer_of(reply).starts_with(answer)
         if answer == "409 would_unmark" {
           expect reply.text_at("message").contains("?unmark=true&revision=")
         }
@@ -2208,7 +2189,7 @@ test "a mark that races the streamer's unmarking is never lost" {
     }))
 
     is_bob_first = replies[1].int_at("revision") == 9
-    expect refusal(replies[0]) == if is_bob_first { "409 stale_revision" } else { "200" }
+    expect answer_of(replies[0]) == if is_bob_first { "409 stale_revision" } else { "200" }
     expect ann.withheld() == ["work wide", "out wide"]
   })
 }
@@ -2248,7 +2229,7 @@ test "marks protect what's live and what's restored through any renames" (moves:
           is_held = not names.has(to)
             and model.names.last_where(each => each.has(to))?.find(to) == 1 - Int(capture)
           if is_held {
-            expect refusal(reply) == "403 streamer_only"
+            expect answer_of(reply) == "403 streamer_only"
             reply = ann.rename(names[Int(capture)].name, to.name, "?reuse=true")
           }
 
@@ -2274,10 +2255,7 @@ test "marks protect what's live and what's restored through any renames" (moves:
           expect reply.status() == if model.is_exposed(index) { 422 } else { 201 }
           if reply.status() == 201 { past.insert(0, (reply.text_at("release"), index)) }
         }
-        :crash => {
-          kill()
-          start([])
-        }
+        :crash => crash_and_restart()
       }
 
       (live, sent) = (past[0].1, client.get("/broadcast/layouts/work/wide"))
@@ -2306,7 +2284,7 @@ test "two renames and a new mark at the same time take turns, and the mark holds
     if replies[first].int_at("revision") == 9 {
       expect replies[2].int_at("revision") == 8
     } else {
-      expect refusal(replies[2]) == "403 streamer_only"
+      expect answer_of(replies[2]) == "403 streamer_only"
       expect show.bob.draft("sources/pc-{first}", with_bank).int_at("revision") == 9
     }
 
@@ -2322,7 +2300,7 @@ test "whatever fails, a rename is all or nothing, and a retry makes it once" {
     (ann, _) = draft_studio()
     before = ann.get("draft").body
     renamed = as_gaming_pc(before).replace(`"revision":8`, `"revision":9`)
-    retrying = Person { ..ann, client: ann.client.with_header("idempotency-key", "k") }
+    retrying = ann.keyed("k")
     tried = simulate(() => retrying.rename("desktop", "gaming-pc"))
     draft = ann.get("draft").body
     expect draft == renamed or (draft == before and tried.end is not :status(200))
@@ -2331,11 +2309,9 @@ test "whatever fails, a rename is all or nothing, and a retry makes it once" {
   })
 }
 
-fn Person.withdraw(self) -> Reply { @client.delete(@at("release")) }
-
 // Releases the draft with a source that no layer shows, at revision 9.
 fn Studio.release_with_cam(self) -> Text {
-  expect @ann.draft("sources/cam", cam).status() == 200
+  expect @ann.draft("sources/cam", camera).status() == 200
   @ann.release(9).text_at("release")
 }
 
@@ -2378,7 +2354,7 @@ test "going off the air stops a restore that's being checked, even from off the 
     second = studio.release_with_cam()
     for _ in 0..2 {
       restored = studio.slow_restore(second, () => expect ann.withdraw().status() == 204)
-      expect refusal(restored) == "409 superseded"
+      expect answer_of(restored) == "409 superseded"
       expect client.get("/broadcast").text_at("error") == "off_air"
       expect ann.history() == [second, first]
     }
@@ -2395,7 +2371,7 @@ test "a slow restore doesn't replace a quick one that was sent after it" {
       expect ann.restore(first, `{"layouts":["brb"]}`).status() == 201
     })
 
-    expect refusal(restored) == "409 superseded"
+    expect answer_of(restored) == "409 superseded"
     expect ann.get("release").json_at("layouts") == `["brb"]` and ann.history().size == 3
   })
 }
@@ -2405,7 +2381,7 @@ test "a request that's refused or only repeated supersedes nothing" {
     studio = open_studio()
     Studio { ann, bob, first, .. } = studio
     second = studio.release_with_cam()
-    retrying = Person { ..ann, client: ann.client.with_header("idempotency-key", "k") }
+    retrying = ann.keyed("k")
     expect retrying.withdraw().status() == 204
     restored = studio.slow_restore(second, () => {
       replies = tasks.map_index(4, i => match i {
@@ -2415,7 +2391,7 @@ test "a request that's refused or only repeated supersedes nothing" {
         else => retrying.withdraw()
       })
 
-      expect replies.map(reply => refusal(reply))
+      expect replies.map(reply => answer_of(reply))
         == ["403 streamer_only", "409 stale_revision", "422 no_layouts", "204"]
     })
 
@@ -2455,7 +2431,7 @@ test "whichever finishes last, the last request to arrive decides what's on the 
 
     // Two slow restores may finish in either order.
     for i, command in commands {
-      answer = refusal(replies[i])
+      answer = answer_of(replies[i])
       expect match command {
         :slow_restore if commands[i + 1..].any(each => each is :quick_restore | :withdraw) =>
           answer == "409 superseded"
@@ -2487,7 +2463,7 @@ test "a release, a restore and going off the air at the same time take turns" {
       else => ann.withdraw()
     }))
 
-    aired = replies[..2].filter(reply => refusal(reply) != "409 superseded")
+    aired = replies[..2].filter(reply => answer_of(reply) != "409 superseded")
     kept = aired.map(reply => reply.text_at("release")).sorted().reversed() + [first]
     is_live = ann.get("release").status() == 200
     expect replies[2].status() == 204 and not (is_live and aired.is_empty())
@@ -2499,8 +2475,7 @@ test "going off the air before a restart doesn't supersede a release after it" {
   with_server(() => {
     (ann, _) = draft_studio()
     for _ in 0..3 { expect ann.withdraw().status() == 204 }
-    kill()
-    start([])
+    crash_and_restart()
     expect ann.release(8).status() == 201
   })
 }
@@ -2518,7 +2493,7 @@ test "a stranger can't put or delete any part of a draft" {
       ("transitions/shrink", transition("chat", "work")),
     ] {
       expect bo.draft(path, body).status() == 404
-      expect bo.client.delete(bo.at("draft/{path}")).status() == 404
+      expect bo.delete("draft/{path}").status() == 404
     }
 
     expect ann.get("draft").body == before
@@ -2614,11 +2589,11 @@ fn Person.pry(self) -> List<Text> {
     replies.push(@client.get("/broadcast/layouts/{name}/wide"))
     replies.push(@client.get("/broadcast/transitions/{name}/vertical"))
     replies.push(@draft("layouts/{name}", layout("work")))
-    replies.push(@client.delete(@at("draft/layouts/{name}")))
+    replies.push(@delete("draft/layouts/{name}"))
   }
 
   for revision in 8..=11 { replies.push(@release(revision)) }
-  replies.push(@client.delete(@at("release")))
+  replies.push(@withdraw())
   replies.map(reply => "{reply.status()} {reply.body}")
 }
 
@@ -2628,14 +2603,14 @@ test "Ann's own client, and a helper she dismissed, can't tell that her draft ha
     hal = ann.add_helper("hal")
     hal.draft_show()
     expect ann.release(8, `,"layouts":["work"]`).status() == 201
-    expect ann.client.delete(ann.at("helpers/{hal.id}")).status() == 204
+    expect ann.delete("helpers/{hal.id}").status() == 204
     outsiders = [hal, Person { ..ann, client: broadcaster(ann.new_key()) }]
     before = outsiders.map(outsider => outsider.pry())
     expect before[1].count(reply => reply.starts_with("200")) == 2
 
     _ = ann.draft("scenes/desk", desk(area(0, 0, 1, 1)))
     _ = ann.draft("layouts/new", layout("work"))
-    expect ann.client.delete(ann.at("draft/layouts/chat")).int_at("revision") == 11
+    expect ann.delete("draft/layouts/chat").int_at("revision") == 11
     expect ann.rename("desktop", "pc").status() == 200
     expect outsiders.map(outsider => outsider.pry()) == before
   })
