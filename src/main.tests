@@ -65,8 +65,13 @@ fn layout(scene_name: Str) -> Text {
   json.object().object("wide", view).object("vertical", view).finish()
 }
 
-fn transition(from: Str, to: Str) -> Text {
-  json.object().put("from", from).put("to", to).put("direction", "left").put("steps", 30).finish()
+fn transition(from: Str, to: Str, steps: Int = 30) -> Text {
+  json.object()
+    .put("from", from)
+    .put("to", to)
+    .put("direction", "left")
+    .put("steps", steps)
+    .finish()
 }
 
 const whole = area(0, 0, 1920, 1080)
@@ -81,26 +86,6 @@ fn desk(
 ) -> Text {
   lid = layer("lid", "cover", color, lid_at, ",\"opacity\":{opacity}")
   scene([layer("screen", "source", "desktop", whole), lid] + above)
-}
-
-// Drafts two safe layouts, "work" and "chat", which share the scene "desk", and a safe transition
-// between them.
-fn Person.draft_show(self) {
-  desktop = "\{\"width\":1920,\"height\":1080,\"private\":[\{\"name\":\"mail\",\"area\":{mail}}]}"
-  line = "\{\"name\":\"line\",\"area\":{area(0, 0, 800, 100)}}"
-  captions = layer("captions", "source", "captions", area(560, 960, 800, 100))
-  for (path, body) in [
-    ("sources/desktop", desktop),
-    ("sources/captions", "\{\"width\":800,\"height\":100,\"readable\":[{line}]}"),
-    ("scenes/desk", desk()),
-    ("scenes/work", scene([layer("desk", "scene", "desk", whole), captions])),
-    ("scenes/chat", scene([layer("desk", "scene", "desk", area(0, 0, 960, 540)), captions])),
-    ("layouts/work", layout("work")),
-    ("layouts/chat", layout("chat")),
-    ("transitions/shrink", transition("work", "chat")),
-  ] {
-    expect @draft(path, body).status() == 200
-  }
 }
 
 fn Person.get(self, path: Str) -> Reply { @client.get(@at(path)) }
@@ -259,7 +244,7 @@ test "a helper can't take a private mark off" {
   with_server(() => {
     ann = sign_up("ann")
     hal = ann.add_helper("hal")
-    hal.draft_show()
+    hal.draft_parts()
     unmarked = `{"width":1920,"height":1080}`
     expect hal.draft("sources/desktop", unmarked).status() == 403
     expect hal.delete("draft/sources/desktop").status() == 403
@@ -271,12 +256,12 @@ test "a helper can resize a source only while it has no mark" {
   with_server(() => {
     ann = sign_up("ann")
     hal = ann.add_helper("hal")
-    hal.draft_show()
+    hal.draft_parts()
     desktop = hal.get("draft").json_at("design.sources.desktop")
     expect hal.draft("sources/desktop", desktop.replace("1920", "3840")).status() == 403
     expect hal.draft("sources/desktop", desktop.replace("1080", "2160")).status() == 403
     expect hal.draft("sources/desktop", desktop.replace("300", "400")).status() == 200
-    expect hal.draft("sources/captions", camera).status() == 403
+    expect hal.draft("sources/cap", camera).status() == 403
     expect hal.draft("sources/camera", camera).status() == 200
     expect hal.draft("sources/camera", camera.replace("640", "320")).status() == 200
   })
@@ -296,7 +281,7 @@ test "edits that are made at the same time are all kept" {
 test "a preview shows what's visible, and where a panel leaks" {
   with_server(() => {
     ann = sign_up("ann")
-    ann.draft_show()
+    ann.draft_parts(with_chat)
     seen = ann.get("draft/layouts/chat/wide")
     expect seen.json_at("safe") == "true" and seen.text_at("pieces.0.layer") == "desk/screen"
     expect seen.json_at("pieces.0.visible") == "[{area(0, 0, 750, 150)},{area(0, 150, 960, 390)}]"
@@ -311,10 +296,10 @@ test "a preview shows what's visible, and where a panel leaks" {
 test "the vertical edition is checked by itself" {
   with_server(() => {
     ann = sign_up("ann")
-    ann.draft_show()
-    for (x, fault) in [(656, "cut_off"), (1400, "not_shown")] {
-      vertical = "\{\"scene\":\"work\",\"crop\":{area(x, 0, 520, 1080)}}"
-      _ = ann.draft("layouts/work", "\{\"wide\":\{\"scene\":\"work\"},\"vertical\":{vertical}}")
+    ann.draft_parts()
+    for (x, fault) in [(656, "cut_off"), (1600, "not_shown")] {
+      vertical = "\{\"scene\":\"show\",\"crop\":{area(x, 0, 320, 1080)}}"
+      _ = ann.draft("layouts/work", "\{\"wide\":\{\"scene\":\"show\"},\"vertical\":{vertical}}")
       expect ann.get("draft/layouts/work/wide").int_at("faults.size") == 0
       expect ann.get("draft/layouts/work/vertical").text_at("faults.0.kind") == fault
     }
@@ -324,7 +309,7 @@ test "the vertical edition is checked by itself" {
 test "each frame of a transition can be previewed" {
   with_server(() => {
     ann = sign_up("ann")
-    ann.draft_show()
+    ann.draft_parts(with_chat)
     expect ann.get("draft/transitions/shrink/wide/15").json_at("pieces.0.to")
       == area(0, 0, 1440, 810)
     expect ann.get("draft/transitions/shrink/wide/30").body
@@ -341,16 +326,23 @@ test "each frame of a transition can be previewed" {
 test "a change to a shared scene is found in every layout and transition that has it" {
   with_server(() => {
     ann = sign_up("ann")
-    ann.draft_show()
-    expect ann.get("draft/check").body == `{"revision":8,"safe":true,"findings":[]}`
+    ann.draft_parts(with_chat)
+    expect ann.get("draft/check").body == `{"revision":11,"safe":true,"findings":[]}`
 
     _ = ann.draft("scenes/desk", desk(opacity: 99))
     report = ann.get("draft/check")
     expect report.json_at("safe") == "false" and report.int_at("findings.size") == 6
-    for i, cue in [`{"layout":"work"}`, `{"layout":"chat"}`, `{"transition":"shrink"}`] {
-      expect report.json_at("findings.{2 * i}.of") == cue
-      expect report.text_at("findings.{2 * i + 1}.edition") == "vertical"
-      expect report.text_at("findings.{2 * i}.faults.0.kind") == "exposed"
+    for i, (cue, edition) in [
+      (`{"layout":"work"}`, "wide"),
+      (`{"layout":"chat"}`, "wide"),
+      (`{"layout":"chat"}`, "vertical"),
+      (`{"transition":"out"}`, "wide"),
+      (`{"transition":"shrink"}`, "wide"),
+      (`{"transition":"shrink"}`, "vertical"),
+    ] {
+      expect report.json_at("findings.{i}.of") == cue
+      expect report.text_at("findings.{i}.edition") == edition
+      expect report.text_at("findings.{i}.faults.0.kind") == "exposed"
     }
   })
 }
@@ -358,10 +350,10 @@ test "a change to a shared scene is found in every layout and transition that ha
 test "an edit's reply rechecks just what contains it" {
   with_server(() => {
     ann = sign_up("ann")
-    ann.draft_show()
+    ann.draft_parts(with_chat)
     shared = ann.draft("scenes/desk", desk(opacity: 99))
     expect shared.json_at("recheck.checked")
-      == `[{"layout":"work"},{"layout":"chat"},{"transition":"shrink"}]`
+      == `[{"layout":"work"},{"layout":"chat"},{"transition":"out"},{"transition":"shrink"}]`
     expect shared.int_at("recheck.findings.size") == 6
 
     expect ann.draft("scenes/chat", scene([])).json_at("recheck.checked")
@@ -377,17 +369,17 @@ test "two edits that are only unsafe together aren't both called safe" {
   with_server(() => {
     ann = sign_up("ann")
     hal = ann.add_helper("hal")
-    ann.draft_show()
-    with_lid =
-      scene([layer("desk", "scene", "desk", whole), layer("lid", "cover", "#000000", mail)])
-    _ = ann.draft("scenes/work", with_lid)
-    _ = ann.draft("scenes/chat", with_lid)
+    ann.draft_parts()
+    with_lid = scene([desk_layer, layer("lid", "cover", "#000000", mail)])
+    _ = ann.draft("scenes/show", with_lid)
     replies = simulate(only: [], () => tasks.map_index(2, i => match i {
       0 => ann.draft("scenes/desk", desk(area(0, 0, 1, 1)))
-      else => hal.draft("scenes/work", scene([layer("desk", "scene", "desk", whole)]))
+      else => hal.draft("scenes/show", scene([desk_layer]))
     }))
 
-    last = replies.first_where(reply => reply.int_at("revision") == 12) else panic("both are saved")
+    first = replies.first_where(reply => reply.int_at("revision") == 10) else panic("one is first")
+    expect first.json_at("recheck.findings") == "[]"
+    last = replies.first_where(reply => reply.int_at("revision") == 11) else panic("both are saved")
     expect last.json_at("recheck") == "null" or last.int_at("recheck.findings.size") > 0
   })
 }
@@ -395,7 +387,7 @@ test "two edits that are only unsafe together aren't both called safe" {
 test "the check names the first unsafe frame between two safe layouts" {
   with_server(() => {
     ann = sign_up("ann")
-    ann.draft_show()
+    ann.draft_parts()
     _ = ann.draft("scenes/other", desk().replace("lid", "patch"))
     for name in ["desk", "other"] { _ = ann.draft("layouts/{name}", layout(name)) }
     _ = ann.draft("transitions/swap", transition("desk", "other"))
@@ -410,7 +402,7 @@ test "the check names the first unsafe frame between two safe layouts" {
 test "a preview says why a layout can't be drawn" {
   with_server(() => {
     ann = sign_up("ann")
-    ann.draft_show()
+    ann.draft_parts()
     _ = ann.delete("draft/sources/desktop{ann.unmark()}")
     broken = ann.get("draft/layouts/work/wide")
     expect broken.status() == 422
@@ -426,7 +418,7 @@ test "only the streamer releases, and only the revision that they name" {
     ann = sign_up("ann")
     hal = ann.add_helper("hal")
     expect ann.release(0).text_at("error") == "no_layouts"
-    hal.draft_show()
+    hal.draft_parts()
     expect hal.release(8).status() == 403
     for revision in [7, 9] {
       expect ann.release(revision).text_at("error") == "stale_revision"
@@ -435,7 +427,7 @@ test "only the streamer releases, and only the revision that they name" {
     expect ann.get("release").status() == 404
 
     released = ann.release(8)
-    expect released.status() == 201 and released.json_at("layouts") == `["work","chat"]`
+    expect released.status() == 201 and released.json_at("layouts") == `["work","brb"]`
     expect hal.get("release").body == released.body
 
     expect hal.withdraw().status() == 403
@@ -447,13 +439,13 @@ test "only the streamer releases, and only the revision that they name" {
 test "a shared scene that breaks one layout stops the release, unless that one is left out" {
   with_server(() => {
     ann = sign_up("ann")
-    ann.draft_show()
+    ann.draft_parts()
     live = ann.release(8)
 
     logo = layer("logo", "cover", "#ffffff", area(0, 0, 10, 10))
     _ = ann.draft("scenes/badge", scene([]))
     _ = ann.draft("scenes/corner", scene([
-      layer("captions", "source", "captions", whole),
+      layer("cap", "source", "cap", whole),
       layer("badge", "scene", "badge", whole),
     ]))
     _ = ann.draft("layouts/corner", layout("corner"))
@@ -467,37 +459,37 @@ test "a shared scene that breaks one layout stops the release, unless that one i
 
     expect ann.release(12, `,"layouts":["work","game"]`).text_at("error") == "unknown_layout"
     expect ann.release(12, `,"layouts":["work"]`).json_at("transitions") == "\{}"
-    expect ann.release(12, `,"layouts":["work","chat"]`).text_at("transitions.shrink.to") == "chat"
+    expect ann.release(12, `,"layouts":["work","brb"]`).text_at("transitions.out.to") == "brb"
   })
 }
 
 test "the broadcasting client gets what was released, whatever the draft says now" {
   with_server(() => {
     ann = sign_up("ann")
-    ann.draft_show()
+    ann.draft_parts(with_chat)
     client = broadcaster(ann.new_key())
     expect client.get("/broadcast").text_at("error") == "off_air"
     expect client.get("/broadcast/layouts/work/wide").status() == 404
 
-    released = ann.release(8)
+    released = ann.release(11)
     expect client.get("/broadcast").body == released.body
     shrink = client.get("/broadcast/transitions/shrink/wide")
     expect shrink.text_at("release") == released.text_at("release")
-    expect shrink.int_at("frames.size") == 31 and shrink.int_at("sources.captions.width") == 800
+    expect shrink.int_at("frames.size") == 31 and shrink.int_at("sources.cap.width") == 1200
     expect shrink.json_at("frames.30")
       == client.get("/broadcast/layouts/chat/wide").json_at("frames.0")
     expect shrink.json_at("frames.0.1.clip") == mail and not shrink.contains("mail")
     expect client.get("/broadcast/layouts/chat/vertical").int_at("screen.height") == 1920
 
     _ = ann.draft("scenes/desk", desk(area(0, 0, 1, 1)))
-    _ = ann.draft("layouts/new", layout("work"))
-    expect ann.release(10).status() == 422
+    _ = ann.draft("layouts/new", layout("show"))
+    expect ann.release(13).status() == 422
     crash_and_restart()
     expect client.get("/broadcast/transitions/shrink/wide").body == shrink.body
     expect client.get("/broadcast/layouts/new/wide").status() == 404
 
     _ = ann.draft("scenes/desk", desk())
-    expect ann.release(11, `,"layouts":["work"]`).status() == 201
+    expect ann.release(14, `,"layouts":["work"]`).status() == 201
     expect client.get("/broadcast/layouts/chat/wide").status() == 404
     expect client.get("/broadcast/transitions/shrink/wide").status() == 404
 
@@ -510,7 +502,7 @@ test "a wider private mark withholds what shows it, and stops the next release" 
   with_server(() => {
     ann = sign_up("ann")
     hal = ann.add_helper("hal")
-    ann.draft_show()
+    ann.draft_parts()
     _ = ann.release(8)
     client = broadcaster(ann.new_key())
     live = client.get("/broadcast/layouts/work/wide")
@@ -541,46 +533,7 @@ fn strip_layout(wide: Str, x: Int) -> Text {
 const mail_mark = mark("mail", mail)
 const bank = area(1300, 400, 300, 300)
 
-// `sent` is what the client got for each of `editions` just after the release.
-data Show { ann: Person, bob: Person, client: TestClient, release: Text, sent: List<Text> }
-
-// In the order of findings.
-const editions: List<(Text, Text, Text)> = [
-  ("layout", "work", "wide"),
-  ("layout", "work", "vertical"),
-  ("layout", "west", "wide"),
-  ("layout", "west", "vertical"),
-  ("transition", "pan", "wide"),
-  ("transition", "pan", "vertical"),
-]
-
-fn fetch_editions(client: TestClient) -> List<Reply> {
-  editions.map(((kind, name, edition)) => client.get("/broadcast/{kind}s/{name}/{edition}"))
-}
-
-// Ann releases two layouts of her desk, and a pan between them, at revision 7. Bob is her helper.
-fn start_show() -> Show {
-  ann = sign_up("ann")
-  for (path, body) in [
-    ("sources/desktop", desktop_with([mail_mark])),
-    ("sources/cap", cap_with([mark("line", area(0, 0, 1200, 100))])),
-    ("scenes/desk", desk()),
-    ("scenes/card", scene([layer("fill", "cover", "#000000", whole)])),
-    ("layouts/work", strip_layout("desk", 656)),
-    ("layouts/west", strip_layout("card", 0)),
-    ("transitions/pan", `{"from":"work","to":"west","direction":"left","steps":10}`),
-  ] {
-    expect ann.draft(path, body).status() == 200
-  }
-
-  release = ann.release(7).text_at("release")
-  client = broadcaster(ann.new_key())
-  sent = fetch_editions(client)
-  expect sent.all(reply => reply.status() == 200)
-  Show { ann, bob: ann.add_helper("bob"), client, release, sent: sent.map(reply => reply.body) }
-}
-
-fn Show.bob_marks(self, name: Str, at: Str) {
+fn Studio.bob_marks(self, name: Str, at: Str) {
   expect @bob.draft("sources/desktop", desktop_with([mail_mark, mark(name, at)])).status() == 200
 }
 
@@ -588,7 +541,9 @@ const unsafe_reply =
   `{"error":"unsafe","message":"This no longer passes the check. Release it again."}`
 
 // Just these editions, such as "work wide", are listed and refused. The rest are as they were.
-fn Show.expect_withheld(self, wanted: [Text]) {
+// `live_id` is for when the same draft has been released again.
+fn Studio.expect_withheld(self, wanted: [Text], live_id: Text? = none) {
+  release = live_id else @first
   var listed = List<Text>()
   for i, reply in fetch_editions(@client) {
     (kind, name, edition) = editions[i]
@@ -596,87 +551,88 @@ fn Show.expect_withheld(self, wanted: [Text]) {
       expect reply.status() == 409 and reply.body == unsafe_reply
       listed.push("\{\"of\":\{\"{kind}\":\"{name}\"},\"edition\":\"{edition}\"}")
     } else {
-      expect reply.body == @sent[i]
+      expect reply.body == @sent[i].body.replace(@first, release)
     }
   }
 
   summary = @client.get("/broadcast")
   expect listed.size == wanted.size and summary.json_at("withheld") == "[{listed.join(",")}]"
-  expect summary.text_at("release") == @release and @bob.get("release").body == summary.body
+  expect summary.text_at("release") == release and @bob.get("release").body == summary.body
 }
 
 test "a new private mark withholds what shows it, until a cover for it is released" {
   with_server(() => {
-    show = start_show()
-    show.bob_marks("bank", bank)
-    show.expect_withheld(["work wide", "pan wide"])
+    studio = open_studio(with_pan)
+    studio.bob_marks("bank", bank)
+    studio.expect_withheld(["work wide", "out wide"])
 
     covered = desk(above: [layer("safe", "cover", "#000000", bank)])
-    expect show.bob.draft("scenes/desk", covered).status() == 200
-    show.expect_withheld(["work wide", "pan wide"])
+    expect studio.bob.draft("scenes/desk", covered).status() == 200
+    studio.expect_withheld(["work wide", "out wide"])
     crash_and_restart()
-    show.expect_withheld(["work wide", "pan wide"])
+    studio.expect_withheld(["work wide", "out wide"])
 
-    released = show.ann.release(9)
+    released = studio.ann.release(11)
     expect released.json_at("withheld") == "[]"
-    expect show.client.get("/broadcast").body == released.body
-    expect fetch_editions(show.client).all(reply => reply.status() == 200)
+    expect studio.client.get("/broadcast").body == released.body
+    expect fetch_editions(studio.client).all(reply => reply.status() == 200)
   })
 }
 
 test "a new private mark that only a pan crosses withholds the pan" {
   with_server(() => {
-    show = start_show()
-    show.bob_marks("pin", area(620, 500, 20, 20))
-    show.expect_withheld(["work wide", "pan wide", "pan vertical"])
+    studio = open_studio(with_pan)
+    studio.bob_marks("pin", area(620, 500, 20, 20))
+    studio.expect_withheld(["work wide", "out wide", "out vertical"])
   })
 }
 
 test "a new mark withholds nothing if it's under a released cover, or is a readable one" {
   with_server(() => {
-    show = start_show()
-    show.bob_marks("code", area(1600, 50, 100, 100))
-    show.expect_withheld([])
+    studio = open_studio(with_pan)
+    studio.bob_marks("code", area(1600, 50, 100, 100))
+    studio.expect_withheld([])
 
     hidden = ",\"readable\":[{mark("clock", mail)}],\"private\""
     desktop = desktop_with([mail_mark]).replace(`,"private"`, hidden)
-    expect show.bob.draft("sources/desktop", desktop).int_at("recheck.findings.size") > 0
-    show.expect_withheld([])
+    expect studio.bob.draft("sources/desktop", desktop).int_at("recheck.findings.size") > 0
+    studio.expect_withheld([])
   })
 }
 
 test "the marks of a resized source are scaled to the size that was released" {
   with_server(() => {
-    show = start_show()
+    studio = open_studio(with_pan)
     large_mail = mark("mail", area(3000, 0, 840, 600))
     doubled = desktop_with([large_mail], 3840, 2160)
-    expect show.ann.draft("sources/desktop", doubled).text_at("error") == "would_unmark"
-    expect show.ann.draft("sources/desktop{show.ann.unmark()}", doubled).status() == 200
-    show.expect_withheld([])
+    expect studio.ann.draft("sources/desktop", doubled).text_at("error") == "would_unmark"
+    expect studio.ann.draft("sources/desktop{studio.ann.unmark()}", doubled).status() == 200
+    studio.expect_withheld([])
 
     with_bank = desktop_with([large_mail, mark("bank", area(2600, 800, 600, 600))], 3840, 2160)
-    expect show.bob.draft("sources/desktop", with_bank).status() == 200
-    show.expect_withheld(["work wide", "pan wide"])
+    expect studio.bob.draft("sources/desktop", with_bank).status() == 200
+    studio.expect_withheld(["work wide", "out wide"])
   })
 }
 
 test "the streamer's save of an old copy doesn't drop a helper's new mark, unless she asks" {
   with_server(() => {
-    show = start_show()
-    show.bob_marks("bank", bank)
-    (old_copy, before) = (desktop_with([mail_mark]), show.ann.get("draft").body)
+    studio = open_studio(with_pan)
+    studio.bob_marks("bank", bank)
+    (old_copy, before) = (desktop_with([mail_mark]), studio.ann.get("draft").body)
     for query in ["", "?unmark=false"] {
-      refused = show.ann.draft("sources/desktop{query}", old_copy)
+      refused = studio.ann.draft("sources/desktop{query}", old_copy)
       expect refused.status() == 409 and refused.text_at("error") == "would_unmark"
       expect refused.text_at("message").contains("desktop")
     }
 
-    expect show.bob.draft("sources/desktop{show.ann.unmark()}", old_copy).status() == 403
-    expect show.ann.get("draft").body == before
-    show.expect_withheld(["work wide", "pan wide"])
+    expect studio.bob.draft("sources/desktop{studio.ann.unmark()}", old_copy).status() == 403
+    expect studio.ann.get("draft").body == before
+    studio.expect_withheld(["work wide", "out wide"])
 
-    expect show.ann.draft("sources/desktop{show.ann.unmark()}", old_copy).int_at("revision") == 9
-    show.expect_withheld([])
+    expect studio.ann.draft("sources/desktop{studio.ann.unmark()}", old_copy).int_at("revision")
+      == 11
+    studio.expect_withheld([])
   })
 }
 
@@ -709,7 +665,7 @@ test "revision is one whole number, and binds only an edit that takes a mark off
 
 test "a helper can't take a readable mark off or weaken it, and the streamer has to ask" {
   with_server(() => {
-    Show { ann, bob, .. } = start_show()
+    Studio { ann, bob, .. } = open_studio()
     line = area(0, 0, 1200, 100)
     before = ann.get("draft").body
     for weaker in [
@@ -826,20 +782,19 @@ test "a mark comes off just if the streamer asks at the draft's revision" (saves
 
 test "a mark that races a release and a fetch protects whichever release is live" {
   with_server(() => {
-    show = start_show()
+    studio = open_studio(with_pan)
     with_bank = desktop_with([mail_mark, mark("bank", bank)])
     replies = simulate(only: [], () => tasks.map_index(4, i => match i {
-      0 => show.ann.release(7)
-      1 => show.bob.draft("sources/desktop", with_bank)
-      2 => show.client.get("/broadcast/layouts/work/vertical")
-      else => show.client.get("/broadcast/layouts/work/wide")
+      0 => studio.ann.release(9)
+      1 => studio.bob.draft("sources/desktop", with_bank)
+      2 => studio.client.get("/broadcast/layouts/work/vertical")
+      else => studio.client.get("/broadcast/layouts/work/wide")
     }))
 
     expect replies[1].status() == 200 and replies[2].status() == 200
     expect replies[3].status() == 200 or replies[3].body == unsafe_reply
-    release = if replies[0].status() == 201 { replies[0].text_at("release") } else { show.release }
-    sent = show.sent.map(body => body.replace(show.release, release))
-    Show { ..show, release, sent }.expect_withheld(["work wide", "pan wide"])
+    live_id = if replies[0].status() == 201 { replies[0].text_at("release") } else { studio.first }
+    studio.expect_withheld(["work wide", "out wide"], live_id)
   })
 }
 
@@ -911,8 +866,8 @@ type Markings = List<Marking> where it.size <= 6
 test "an edition is withheld just while its frames show what's private now" (steps: Markings) {
   set_time_limit(2m)
   with_server(() => {
-    show = start_show()
-    sent = show.sent.map(body => json.decode<Sent>(body))
+    studio = open_studio(with_pan)
+    sent = studio.sent.map(reply => json.decode<Sent>(reply.body))
     var monitor = Monitor.released, spots = List<Spot>()
     for step in [Marking.ann_deletes] + steps {
       if step is :ann_replaces(other, _) { monitor = other }
@@ -921,13 +876,13 @@ test "an edition is withheld just while its frames show what's private now" (ste
 
       private = spots.map(spot => mark("spot", json.encode(spot.on(monitor))))
       desktop = desktop_with(private, monitor.width, monitor.height)
-      path = "sources/desktop{show.ann.unmark()}"
+      path = "sources/desktop{studio.ann.unmark()}"
       match step {
-        :bob_adds(_) => expect show.bob.draft("sources/desktop", desktop).status() == 200
-        :ann_replaces(_, _) => expect show.ann.draft(path, desktop).status() == 200
-        :ann_deletes => _ = show.ann.delete("draft/{path}")
+        :bob_adds(_) => expect studio.bob.draft("sources/desktop", desktop).status() == 200
+        :ann_replaces(_, _) => expect studio.ann.draft(path, desktop).status() == 200
+        :ann_deletes => _ = studio.ann.delete("draft/{path}")
         :bob_covers_all =>
-          _ = show.bob.draft("scenes/desk", scene([layer("all", "cover", "#000000", whole)]))
+          _ = studio.bob.draft("scenes/desk", scene([layer("all", "cover", "#000000", whole)]))
         :crash => crash_and_restart()
       }
 
@@ -938,7 +893,7 @@ test "an edition is withheld just while its frames show what's private now" (ste
         }
       }
 
-      show.expect_withheld(exposing)
+      studio.expect_withheld(exposing)
     }
   })
 }
@@ -964,7 +919,7 @@ test "a helper's edit that races a new private mark never takes it off" {
 test "a key reaches only its own studio's release, until it's revoked or the streamer leaves" {
   with_server(() => {
     (ann, bo) = (sign_up("ann"), sign_up("bo"))
-    ann.draft_show()
+    ann.draft_parts()
     _ = ann.release(8)
     expect ann.add_helper("hal").new_key().status() == 403
     expect Person { ..bo, studio: ann.studio }.new_key().status() == 404
@@ -1004,7 +959,7 @@ type Action =
 type Actions = List<Action> where it.size <= 12
 data OnAir { revision: Int, lid: Lid, only_work: Bool }
 
-// The studio of `draft_show`, which Ann has released, and in which only the lid is edited.
+// A studio `with_chat`, which Ann has released, and in which only the lid is edited.
 data Model { revision: Int, lid: Lid, has_helper: Bool, live: OnAir? }
 
 // Returns the status that the server should answer with.
@@ -1061,11 +1016,11 @@ test "the client always gets the last safe draft that the streamer released" (ac
   with_server(() => {
     ann = sign_up("ann")
     hal = ann.add_helper("hal")
-    ann.draft_show()
+    ann.draft_parts(with_chat)
     client = broadcaster(ann.new_key())
-    expect ann.release(8).status() == 201
-    released = OnAir { revision: 8, lid: :exact, only_work: false }
-    var model = Model { revision: 8, lid: :exact, has_helper: true, live: released }
+    expect ann.release(11).status() == 201
+    released = OnAir { revision: 11, lid: :exact, only_work: false }
+    var model = Model { revision: 11, lid: :exact, has_helper: true, live: released }
     for action in actions {
       reply = send(action, ann, hal, model)
       expect reply.status() == model.follow(action)
@@ -1111,7 +1066,7 @@ test "an edit that races a release never goes live unchecked" {
   with_server(() => {
     ann = sign_up("ann")
     hal = ann.add_helper("hal")
-    ann.draft_show()
+    ann.draft_parts()
     client = broadcaster(ann.new_key())
     replies = simulate(only: [], () => tasks.map_index(3, i => match i {
       0 => ann.release(8)
@@ -1132,7 +1087,7 @@ test "an edit that races a release never goes live unchecked" {
 test "whatever fails, an acknowledged release is kept, and a retry gets the same one" {
   with_server(() => {
     ann = sign_up("ann")
-    ann.draft_show()
+    ann.draft_parts()
     retrying = ann.keyed("k")
     first = simulate(() => retrying.release(8))
     if first.end is :status(201) { expect ann.get("release").body == first.body }
@@ -1225,47 +1180,80 @@ fn add_camera(person: Person, number: Int) -> Reply {
 const cap_layer = layer("cap", "source", "cap", area(360, 950, 1200, 100))
 const desk_layer = layer("desk", "scene", "desk", whole)
 
-// `first` is the id of Ann's first release, and `frames` is what her client got of it.
-data Studio { ann: Person, bob: Person, client: TestClient, first: Text, frames: List<Text> }
+// Parts of a draft, each with its path under `draft/` and its body.
+type Parts = List<(Text, Text)>
 
-// The `frames` of each edition in the order of findings, or the status that it's refused with.
-fn fetch_frames(client: TestClient) -> List<Text> {
-  ["layouts/work", "layouts/brb", "transitions/out"].flat_map(cue => {
-    ["wide", "vertical"].map(edition => {
-      reply = client.get("/broadcast/{cue}/{edition}")
-      if reply.status() == 200 { reply.json_at("frames") } else { "{reply.status()}" }
-    })
-  })
+// A captioned desk, a card, and a slide between them. All of it is safe.
+const studio_parts: Parts = [
+  ("sources/desktop", desktop_with([mail_mark])),
+  ("sources/cap", cap_with([mark("line", area(0, 0, 1200, 100))])),
+  ("scenes/desk", desk()),
+  ("scenes/show", scene([desk_layer, cap_layer])),
+  ("scenes/card", scene([layer("fill", "cover", "#000000", whole)])),
+  ("layouts/work", strip_layout("show", 656)),
+  ("layouts/brb", layout("card")),
+  ("transitions/out", transition("work", "brb", steps: 10)),
+]
+
+// Adds a second layout that shares the scene "desk", at half its size.
+const with_chat: Parts = [
+  ("scenes/chat", scene([layer("desk", "scene", "desk", area(0, 0, 960, 540)), cap_layer])),
+  ("layouts/chat", layout("chat")),
+  ("transitions/shrink", transition("work", "chat")),
+]
+
+// Makes the vertical edition of "out" a pan across the desk, from one strip of it to another.
+const with_pan: Parts = [("layouts/brb", strip_layout("card", 0))]
+
+// Saves `studio_parts`, which takes 8 revisions, and then `more`, which takes one for each.
+fn Person.draft_parts(self, more: Parts = []) {
+  for (path, body) in studio_parts + more { expect @draft(path, body).status() == 200 }
 }
 
-// Ann drafts her captioned desk, a card, and a slide between them, up to revision 8. Bob helps her.
-fn draft_studio() -> (Person, Person) {
+// Returns Ann, who has drafted those parts, and her helper Bob.
+fn draft_studio(more: Parts = []) -> (Person, Person) {
   ann = sign_up("ann")
-  for (path, body) in [
-    ("sources/desktop", desktop_with([mail_mark])),
-    ("sources/cap", cap_with([mark("line", area(0, 0, 1200, 100))])),
-    ("scenes/desk", desk()),
-    ("scenes/show", scene([desk_layer, cap_layer])),
-    ("scenes/card", scene([layer("fill", "cover", "#000000", whole)])),
-    ("layouts/work", strip_layout("show", 656)),
-    ("layouts/brb", layout("card")),
-    ("transitions/out", `{"from":"work","to":"brb","direction":"left","steps":10}`),
-  ] {
-    expect ann.draft(path, body).status() == 200
-  }
-
+  ann.draft_parts(more)
   (ann, ann.add_helper("bob"))
 }
 
+// `first` is the id of Ann's first release, and `sent` is what her client got of its `editions`.
+data Studio { ann: Person, bob: Person, client: TestClient, first: Text, sent: List<Reply> }
+
 // Ann releases that draft.
-fn open_studio() -> Studio {
-  (ann, bob) = draft_studio()
-  first = ann.release(8).text_at("release")
+fn open_studio(more: Parts = []) -> Studio {
+  (ann, bob) = draft_studio(more)
+  first = ann.release(studio_parts.size + more.size).text_at("release")
   client = broadcaster(ann.new_key())
-  frames = fetch_frames(client)
-  expect frames.all(each => each.starts_with("[["))
-  Studio { ann, bob, client, first, frames }
+  sent = fetch_editions(client)
+  expect sent.all(reply => reply.status() == 200 and reply.json_at("frames").starts_with("[["))
+  Studio { ann, bob, client, first, sent }
 }
+
+// The editions of `studio_parts`, in the order of findings.
+const editions: List<(Text, Text, Text)> = [
+  ("layout", "work", "wide"),
+  ("layout", "work", "vertical"),
+  ("layout", "brb", "wide"),
+  ("layout", "brb", "vertical"),
+  ("transition", "out", "wide"),
+  ("transition", "out", "vertical"),
+]
+
+fn fetch_editions(client: TestClient) -> List<Reply> {
+  editions.map(((kind, name, edition)) => client.get("/broadcast/{kind}s/{name}/{edition}"))
+}
+
+// The `frames` of each reply, or the status that it was refused with.
+fn frames_in(replies: [Reply]) -> List<Text> {
+  replies.map(reply => if reply.status() == 200 {
+    reply.json_at("frames")
+  } else {
+    "{reply.status()}"
+  })
+}
+
+fn fetch_frames(client: TestClient) -> List<Text> { frames_in(fetch_editions(client)) }
 
 // The ids of the kept releases, with a star after the one that's live.
 fn Person.history(self) -> List<Text> {
@@ -1402,7 +1390,7 @@ fn findings_in(refused: Reply) -> List<Text> {
 
 test "going back makes a new release of the old frames, and leaves the draft alone" {
   with_server(() => {
-    Studio { ann, bob, client, first, frames } = open_studio()
+    Studio { ann, bob, client, first, sent } = open_studio()
     _ = bob.draft("scenes/show", scene([desk_layer]))
     (second, draft) = (ann.release(9).text_at("release"), ann.get("draft").body)
     for id in [first, "nope"] {
@@ -1417,7 +1405,7 @@ test "going back makes a new release of the old frames, and leaves the draft alo
     expect restored.status() == 201 and restored.int_at("revision") == 8
     expect restored.json_at("withheld") == "[]"
     expect restored.text_at("released_at") > ann.get("releases/{second}").text_at("released_at")
-    expect fetch_frames(client) == frames
+    expect fetch_frames(client) == frames_in(sent)
     expect client.get("/broadcast").body == restored.body and not restored.contains(first)
 
     third = restored.text_at("release")
@@ -1452,7 +1440,8 @@ test "a release that shows what's private now comes back only without those layo
 
 test "going back scales the draft's marks, and later ones withhold its editions" {
   with_server(() => {
-    Studio { ann, bob, client, first, frames } = open_studio()
+    Studio { ann, bob, client, first, sent } = open_studio()
+    frames = frames_in(sent)
     large_mail = mark("mail", area(3000, 0, 840, 600))
     _ = ann.draft("sources/desktop{ann.unmark()}", desktop_with([large_mail], 3840, 2160))
     expect ann.restore(first).status() == 201
@@ -1489,7 +1478,7 @@ test "each of the draft's 16 private marks counts, beside a release's own 16" {
 
 test "a release comes back from off the air, though the draft is broken" {
   with_server(() => {
-    Studio { ann, bob, client, first, frames } = open_studio()
+    Studio { ann, bob, client, first, sent } = open_studio()
     _ = bob.delete("draft/scenes/card")
     _ = bob.draft("sources/cam", camera)
     changes = ann.get("draft/changes")
@@ -1506,12 +1495,12 @@ test "a release comes back from off the air, though the draft is broken" {
     crash_and_restart()
     expect ann.history() == [first] and ann.get("draft/changes").status() == 404
     expect ann.get("draft/changes?since={first}").body == changes.body
-    expect ann.restore(first).status() == 201 and fetch_frames(client) == frames
+    expect ann.restore(first).status() == 201 and fetch_frames(client) == frames_in(sent)
 
     hidden = ",\"readable\":[{mark("clock", mail)}],\"private\""
     desktop = desktop_with([mail_mark]).replace(`,"private"`, hidden)
     expect bob.draft("sources/desktop", desktop).status() == 200
-    expect ann.restore(first).status() == 201 and fetch_frames(client) == frames
+    expect ann.restore(first).status() == 201 and fetch_frames(client) == frames_in(sent)
   })
 }
 
@@ -1535,7 +1524,8 @@ test "restoring the oldest release drops it, and a retry still gets the first re
 
 test "a restore goes by the marks as they are when it takes effect, whatever else is edited" {
   with_server(() => {
-    Studio { ann, bob, client, first, frames } = open_studio()
+    Studio { ann, bob, client, first, sent } = open_studio()
+    frames = frames_in(sent)
     is_exposed = each(true, false)
     spot = mark("spot", if is_exposed { bank } else { mail })
     _ = ann.draft("sources/desktop{ann.unmark()}", desktop_with([]))
@@ -1602,10 +1592,7 @@ test "whatever fails, an acknowledged restore is kept, and a retry adds no secon
   })
 }
 
-// `fetch_frames` gives these, in this order.
-const studio_editions: List<Text> = [
-  "work wide", "work vertical", "brb wide", "brb vertical", "out wide", "out vertical",
-]
+const edition_names: List<Text> = editions.map(((_, name, edition)) => "{name} {edition}")
 
 type Age = Int where 0 <= it <= 9
 
@@ -1638,7 +1625,7 @@ fn Studio.release_as_foretold(self, past: [Aired], only_work: Bool) -> Aired? {
   for age, changes in foretold {
     listed =
       List.filled_by(changes.int_at("affected.size"), i => edition_at(changes, "affected.{i}"))
-    for i, edition in studio_editions {
+    for i, edition in edition_names {
       (was, now) = (past[age].frames[i], new.frames[i])
       if now != "404" { expect listed.has(edition) == (was != "404" and was != now) }
     }
@@ -1660,7 +1647,7 @@ fn Studio.restore_if_hidden(
     if sent != "404"
         and private is some((spot, monitor))
         and json.decode<Sent>("\{\"frames\":{sent}}").shows(spot, monitor) {
-      exposing.push(studio_editions[i])
+      exposing.push(edition_names[i])
     }
   }
 
@@ -1741,7 +1728,7 @@ test "past releases are closed to a stranger and to the studio's key" {
       expect outsider.restore(first).status() == status
     }
 
-    cat.draft_show()
+    cat.draft_parts()
     expect cat.release(8).status() == 201
     expect cat.get("releases/{first}").status() == 404 and cat.restore(first).status() == 404
     expect cat.get("draft/changes?since={first}").status() == 404
@@ -1777,10 +1764,9 @@ test "a helper renames a source, which keeps its marks and its layers" {
 
 test "the client is told a new name only once it's released" {
   with_server(() => {
-    Studio { ann, bob, client, frames, .. } = open_studio()
-    sent = client.get("/broadcast/layouts/work/wide")
+    Studio { ann, bob, client, sent, .. } = open_studio()
     expect bob.rename("desktop", "gaming-pc").status() == 200
-    expect client.get("/broadcast/layouts/work/wide").body == sent.body
+    expect client.get("/broadcast/layouts/work/wide").body == sent[0].body
     expect changes_in(ann.get("draft/changes")) == [
       `sources.added ["gaming-pc"]`,
       `sources.removed ["desktop"]`,
@@ -1792,9 +1778,9 @@ test "the client is told a new name only once it's released" {
     ]
 
     expect ann.release(9).status() == 201
-    expect fetch_frames(client) == frames.map(each => as_gaming_pc(each))
+    expect fetch_frames(client) == frames_in(sent).map(each => as_gaming_pc(each))
     expect client.get("/broadcast/layouts/work/wide").json_at("sources")
-      == as_gaming_pc(sent.json_at("sources"))
+      == as_gaming_pc(sent[0].json_at("sources"))
   })
 }
 
@@ -1882,28 +1868,29 @@ test "the streamer may give a source's old name to another" {
 
 test "a rename lifts no withholding, and a mark under the new name protects what's live" {
   with_server(() => {
-    show = start_show()
-    show.bob_marks("bank", bank)
-    expect show.bob.rename("desktop", "gaming-pc").status() == 200
-    expect show.ann.draft("sources/desktop?reuse=true", camera).status() == 200
-    show.expect_withheld(["work wide", "pan wide"])
+    studio = open_studio(with_pan)
+    studio.bob_marks("bank", bank)
+    expect studio.bob.rename("desktop", "gaming-pc").status() == 200
+    expect studio.ann.draft("sources/desktop?reuse=true", camera).status() == 200
+    studio.expect_withheld(["work wide", "out wide"])
 
-    expect show.bob.rename("gaming-pc", "pc").status() == 200
+    expect studio.bob.rename("gaming-pc", "pc").status() == 200
     marks: List<Text> = [mail_mark, mark("bank", bank), mark("pin", area(620, 500, 20, 20))]
-    expect show.bob.draft("sources/pc", desktop_with(marks)).status() == 200
+    expect studio.bob.draft("sources/pc", desktop_with(marks)).status() == 200
     crash_and_restart()
-    show.expect_withheld(["work wide", "pan wide", "pan vertical"])
+    studio.expect_withheld(["work wide", "out wide", "out vertical"])
 
-    expect show.ann.delete("draft/sources/pc{show.ann.unmark()}").status() == 200
-    show.expect_withheld([])
-    expect show.bob.draft("sources/pc", desktop_with(marks[..2])).status() == 200
-    show.expect_withheld(["work wide", "pan wide"])
+    expect studio.ann.delete("draft/sources/pc{studio.ann.unmark()}").status() == 200
+    studio.expect_withheld([])
+    expect studio.bob.draft("sources/pc", desktop_with(marks[..2])).status() == 200
+    studio.expect_withheld(["work wide", "out wide"])
   })
 }
 
 test "going back to before a rename heeds the renamed source's marks" {
   with_server(() => {
-    Studio { ann, bob, client, first, frames } = open_studio()
+    Studio { ann, bob, client, first, sent } = open_studio()
+    frames = frames_in(sent)
     _ = bob.rename("desktop", "gaming-pc")
     expect ann.release(9).status() == 201
     restored = ann.restore(first).text_at("release")
@@ -2271,27 +2258,27 @@ test "marks protect what's live and what's restored through any renames" (moves:
 
 test "two renames and a new mark at the same time take turns, and the mark holds" {
   with_server(() => {
-    show = start_show()
+    studio = open_studio(with_pan)
     with_bank = desktop_with([mail_mark, mark("bank", bank)])
     replies = simulate(only: [], () => tasks.map_index(3, i => match i {
-      0 => show.ann.rename("desktop", "pc-0")
-      1 => show.bob.rename("desktop", "pc-1")
-      else => show.bob.draft("sources/desktop", with_bank)
+      0 => studio.ann.rename("desktop", "pc-0")
+      1 => studio.bob.rename("desktop", "pc-1")
+      else => studio.bob.draft("sources/desktop", with_bank)
     }))
 
     first = if replies[0].status() == 200 { 0 } else { 1 }
     expect replies[1 - first].status() == 404
-    if replies[first].int_at("revision") == 9 {
-      expect replies[2].int_at("revision") == 8
+    if replies[first].int_at("revision") == 11 {
+      expect replies[2].int_at("revision") == 10
     } else {
       expect answer_of(replies[2]) == "403 streamer_only"
-      expect show.bob.draft("sources/pc-{first}", with_bank).int_at("revision") == 9
+      expect studio.bob.draft("sources/pc-{first}", with_bank).int_at("revision") == 11
     }
 
-    draft = show.ann.get("draft")
+    draft = studio.ann.get("draft")
     expect draft.text_at("design.scenes.desk.layers.0.shows.source") == "pc-{first}"
     expect draft.int_at("design.sources.pc-{first}.private.size") == 2
-    show.expect_withheld(["work wide", "pan wide"])
+    studio.expect_withheld(["work wide", "out wide"])
   })
 }
 
@@ -2483,14 +2470,14 @@ test "going off the air before a restart doesn't supersede a release after it" {
 test "a stranger can't put or delete any part of a draft" {
   with_server(() => {
     ann = sign_up("ann")
-    ann.draft_show()
+    ann.draft_parts()
     before = ann.get("draft").body
     bo = Person { ..sign_up("bo"), studio: ann.studio }
     for (path, body) in [
-      ("sources/captions", camera),
+      ("sources/cap", camera),
       ("scenes/desk", scene([])),
-      ("layouts/work", layout("chat")),
-      ("transitions/shrink", transition("chat", "work")),
+      ("layouts/work", layout("card")),
+      ("transitions/out", transition("brb", "work")),
     ] {
       expect bo.draft(path, body).status() == 404
       expect bo.delete("draft/{path}").status() == 404
@@ -2516,7 +2503,7 @@ fn set_up_customer(name: Str) -> Customer {
   _ = streamer.draft("layouts/{name}-talk", layout("talk"))
   _ = streamer.draft("transitions/{name}-again", transition("{name}-talk", "{name}-talk"))
   released = streamer.release(6).text_at("release")
-  streamer.draft_show()
+  streamer.draft_parts()
   expect streamer.rename("{name}-camera", "{name}-webcam", "?reuse=true").status() == 200
 
   // The tests repeat this save. It has no marks, since taking one off works at only one revision.
@@ -2528,7 +2515,7 @@ fn set_up_customer(name: Str) -> Customer {
     expect streamer.get("draft/transitions/{name}-again/{edition}/0").status() == 200
   }
 
-  expect streamer.release(16, `,"layouts":["work","chat"]`).status() == 201
+  expect streamer.release(16, `,"layouts":["work","brb"]`).status() == 201
   expect streamer.get("draft/changes").contains("{name}-talk")
   key = streamer.new_key("{name}-key")
   client = TestClient { ..broadcaster(key), name: "{name}-client" }
@@ -2583,12 +2570,12 @@ fn Person.pry(self) -> List<Text> {
   }
 
   for path in ["/helping", "/broadcast"] { replies.push(@client.get(path)) }
-  for name in ["work", "chat", "shrink", "new"] {
+  for name in ["work", "brb", "out", "new"] {
     replies.push(@get("draft/layouts/{name}/wide"))
     replies.push(@get("draft/transitions/{name}/wide/1"))
     replies.push(@client.get("/broadcast/layouts/{name}/wide"))
     replies.push(@client.get("/broadcast/transitions/{name}/vertical"))
-    replies.push(@draft("layouts/{name}", layout("work")))
+    replies.push(@draft("layouts/{name}", layout("show")))
     replies.push(@delete("draft/layouts/{name}"))
   }
 
@@ -2601,7 +2588,7 @@ test "Ann's own client, and a helper she dismissed, can't tell that her draft ha
   with_server(() => {
     ann = sign_up("ann")
     hal = ann.add_helper("hal")
-    hal.draft_show()
+    hal.draft_parts()
     expect ann.release(8, `,"layouts":["work"]`).status() == 201
     expect ann.delete("helpers/{hal.id}").status() == 204
     outsiders = [hal, Person { ..ann, client: broadcaster(ann.new_key()) }]
@@ -2609,8 +2596,8 @@ test "Ann's own client, and a helper she dismissed, can't tell that her draft ha
     expect before[1].count(reply => reply.starts_with("200")) == 2
 
     _ = ann.draft("scenes/desk", desk(area(0, 0, 1, 1)))
-    _ = ann.draft("layouts/new", layout("work"))
-    expect ann.delete("draft/layouts/chat").int_at("revision") == 11
+    _ = ann.draft("layouts/new", layout("show"))
+    expect ann.delete("draft/layouts/brb").int_at("revision") == 11
     expect ann.rename("desktop", "pc").status() == 200
     expect outsiders.map(outsider => outsider.pry()) == before
   })
@@ -2618,15 +2605,15 @@ test "Ann's own client, and a helper she dismissed, can't tell that her draft ha
 
 test "Ann's client can't tell apart marks that withhold the same editions" {
   with_server(() => {
-    show = start_show()
-    client = Person { ..show.ann, client: show.client }
+    studio = open_studio(with_pan)
+    client = Person { ..studio.ann, client: studio.client }
     unmarked = client.pry()
-    show.bob_marks("code", area(1600, 50, 100, 100))
+    studio.bob_marks("code", area(1600, 50, 100, 100))
     expect client.pry() == unmarked
 
-    show.bob_marks("bank", area(1300, 0, 400, 700))
+    studio.bob_marks("bank", area(1300, 0, 400, 700))
     marked = client.pry()
-    show.bob_marks("wallet", area(1270, 0, 650, 1080))
+    studio.bob_marks("wallet", area(1270, 0, 650, 1080))
     expect marked != unmarked and client.pry() == marked
   })
 }
@@ -2650,7 +2637,7 @@ test "Ann's client can't tell what she released before, or that she went back" {
 test "nobody else can tell that Ann is on the air" {
   with_server(() => {
     (ann, bo) = (sign_up("ann"), sign_up("bo"))
-    ann.draft_show()
+    ann.draft_parts()
     clients = [bo.client, broadcaster(bo.new_key()), anonymous()]
     outsiders = clients.map(client => Person { ..ann, client })
     before = outsiders.map(outsider => outsider.pry())
@@ -2663,7 +2650,7 @@ test "a deleted account's studio is gone for its helpers, and for a newcomer wit
   with_server(() => {
     ann = sign_up("ann")
     hal = ann.add_helper("hal")
-    ann.draft_show()
+    ann.draft_parts()
     expect ann.release(8).status() == 201
     expect ann.client.delete("/me").status() == 204
     wait(1m)
