@@ -1,117 +1,35 @@
-// These tests run the real server on a simulated network, disk and clock.
-import json { Json }
+// The tests in server_tests/ use these to run the real server on a simulated network, disk and
+// clock.
+import json
 import tasks
 import server/access_test { Customer }
 import server/request_search
-import server/scenarios {
-  Reply, TestClient, anonymous, as_user, day, kill, set_disk_fault, start, wait,
-}
+import server/scenarios { Reply, TestClient, anonymous, day, kill, set_disk_fault, start, wait }
 import server/two_worlds
 import ./design { Caption, Design, Region, Source }
-import ./flatten { Picture, Piece }
 import ./geometry { Rect }
 import ./grid { is_in, pixels }
+import ./server_tests/support/bodies {
+  Alias, Lid, area, bank, camera, cap_layer, cap_with, chat_mark, desk, desk_layer, desktop_with,
+  desktop_with_chat, layer, layout, mail, mail_mark, mark, scene, transition, whole,
+}
+import ./server_tests/support/painter { Monitor, Sent, Spot }
+import ./server_tests/support/people { Person, Who, add_camera, broadcaster, log_in, sign_up }
+import ./server_tests/support/replies {
+  answer_of, changes_in, edition_at, findings_in, frames_in, unsafe_reply,
+}
+import ./server_tests/support/studio {
+  Age, Studio, draft_parts, draft_studio, dropped_captions, editions, fetch_editions, fetch_frames,
+  open_studio, with_chat, with_pan,
+}
 
 with scenarios
 
-fn with_server(scenario: fn()) { scenarios.run(main, scenario) }
+pub fn with_server(scenario: fn()) { scenarios.run(main, scenario) }
 
-fn crash_and_restart() {
+pub fn crash_and_restart() {
   kill()
   start([])
-}
-
-data Person { client: TestClient, id: Text, studio: Text }
-
-fn sign_up(name: Str) -> Person {
-  joined = anonymous().post("/join", "name={name}&password={name}+password", :form)
-  id = joined.text_at("id")
-  Person { client: as_user(name).with_login(joined), id, studio: id }
-}
-
-fn log_in(name: Str) -> TestClient {
-  as_user(name)
-    .with_login(anonymous().post("/login", "name={name}&password={name}+password", :form))
-}
-
-fn Person.at(self, path: Str) -> Text { "/studios/{@studio}/{path}" }
-
-fn Person.draft(self, path: Str, body: Str) -> Reply { @client.put(@at("draft/{path}"), body) }
-
-// Signs up a helper for this person's studio. The result's paths and edits are in that studio.
-fn Person.add_helper(self, name: Str) -> Person {
-  helper = sign_up(name)
-  expect @client.post(@at("helpers"), json.object().put("name", name).finish()).status() == 201
-  Person { ..helper, studio: @studio }
-}
-
-const camera = `{"width":640,"height":480,"private":[],"readable":[]}`
-
-fn area(x: Int, y: Int, width: Int, height: Int) -> Text {
-  json.encode(Rect { x, y, width, height })
-}
-
-// `kind` is source, scene or cover, and `more` is any other members, after a comma.
-fn layer(name: Str, kind: Str, content: Str, at: Str, more: Str = "") -> Text {
-  "\{\"name\":\"{name}\",\"shows\":\{\"{kind}\":\"{content}\"},\"at\":{at}{more}}"
-}
-
-fn scene(layers: [Text]) -> Text {
-  "\{\"width\":1920,\"height\":1080,\"layers\":[{layers.join(",")}]}"
-}
-
-fn layout(scene_name: Str) -> Text {
-  view = json.object().put("scene", scene_name)
-  json.object().object("wide", view).object("vertical", view).finish()
-}
-
-fn transition(from: Str, to: Str, steps: Int = 30) -> Text {
-  json.object()
-    .put("from", from)
-    .put("to", to)
-    .put("direction", "left")
-    .put("steps", steps)
-    .finish()
-}
-
-const whole = area(0, 0, 1920, 1080)
-const mail = area(1500, 0, 420, 300)
-
-// The desktop, with a cover that may hide its private mail.
-fn desk(
-  lid_at: Str = mail,
-  opacity: Int = 100,
-  color: Str = "#000000",
-  above: [Text] = [],
-) -> Text {
-  lid = layer("lid", "cover", color, lid_at, ",\"opacity\":{opacity}")
-  scene([layer("screen", "source", "desktop", whole), lid] + above)
-}
-
-fn Person.get(self, path: Str) -> Reply { @client.get(@at(path)) }
-
-fn Person.delete(self, path: Str) -> Reply { @client.delete(@at(path)) }
-
-// The same person, who sends each request under this `Idempotency-Key`.
-fn Person.keyed(self, key: Str) -> Person {
-  Person { ..self, client: @client.with_header("idempotency-key", key) }
-}
-
-fn Person.withdraw(self) -> Reply { @delete("release") }
-
-// The query that lets an edit take marks off the draft as it is now.
-fn Person.unmark(self) -> Text { "?unmark=true&revision={@get("draft").int_at("revision")}" }
-
-fn Person.new_key(self, label: Str = "desk") -> Reply {
-  @client.post(@at("keys"), json.object().put("label", label).finish())
-}
-
-fn broadcaster(key: Reply) -> TestClient {
-  as_user("client").with_header("authorization", "Bearer {key.text_at("key")}")
-}
-
-fn Person.release(self, revision: Int, more: Str = "") -> Reply {
-  @client.post(@at("release"), "\{\"revision\":{revision}{more}}")
 }
 
 test "each edit makes a new revision, which survives a crash" {
@@ -244,7 +162,7 @@ test "a helper can't take a private mark off" {
   with_server(() => {
     ann = sign_up("ann")
     hal = ann.add_helper("hal")
-    hal.draft_parts()
+    draft_parts(hal)
     unmarked = `{"width":1920,"height":1080}`
     expect hal.draft("sources/desktop", unmarked).status() == 403
     expect hal.delete("draft/sources/desktop").status() == 403
@@ -256,7 +174,7 @@ test "a helper can resize a source only while it has no mark" {
   with_server(() => {
     ann = sign_up("ann")
     hal = ann.add_helper("hal")
-    hal.draft_parts()
+    draft_parts(hal)
     desktop = hal.get("draft").json_at("design.sources.desktop")
     expect hal.draft("sources/desktop", desktop.replace("1920", "3840")).status() == 403
     expect hal.draft("sources/desktop", desktop.replace("1080", "2160")).status() == 403
@@ -281,7 +199,7 @@ test "edits that are made at the same time are all kept" {
 test "a preview shows what's visible, and where a panel leaks" {
   with_server(() => {
     ann = sign_up("ann")
-    ann.draft_parts(with_chat)
+    draft_parts(ann, with_chat)
     seen = ann.get("draft/layouts/chat/wide")
     expect seen.json_at("safe") == "true" and seen.text_at("pieces.0.layer") == "desk/screen"
     expect seen.json_at("pieces.0.visible") == "[{area(0, 0, 750, 150)},{area(0, 150, 960, 390)}]"
@@ -296,7 +214,7 @@ test "a preview shows what's visible, and where a panel leaks" {
 test "the vertical edition is checked by itself" {
   with_server(() => {
     ann = sign_up("ann")
-    ann.draft_parts()
+    draft_parts(ann)
     for (x, fault) in [(656, "cut_off"), (1600, "not_shown")] {
       vertical = "\{\"scene\":\"show\",\"crop\":{area(x, 0, 320, 1080)}}"
       _ = ann.draft("layouts/work", "\{\"wide\":\{\"scene\":\"show\"},\"vertical\":{vertical}}")
@@ -309,7 +227,7 @@ test "the vertical edition is checked by itself" {
 test "each frame of a transition can be previewed" {
   with_server(() => {
     ann = sign_up("ann")
-    ann.draft_parts(with_chat)
+    draft_parts(ann, with_chat)
     expect ann.get("draft/transitions/shrink/wide/15").json_at("pieces.0.to")
       == area(0, 0, 1440, 810)
     expect ann.get("draft/transitions/shrink/wide/30").body
@@ -326,7 +244,7 @@ test "each frame of a transition can be previewed" {
 test "a change to a shared scene is found in every layout and transition that has it" {
   with_server(() => {
     ann = sign_up("ann")
-    ann.draft_parts(with_chat)
+    draft_parts(ann, with_chat)
     expect ann.get("draft/check").body == `{"revision":11,"safe":true,"findings":[]}`
 
     _ = ann.draft("scenes/desk", desk(opacity: 99))
@@ -350,7 +268,7 @@ test "a change to a shared scene is found in every layout and transition that ha
 test "an edit's reply rechecks just what contains it" {
   with_server(() => {
     ann = sign_up("ann")
-    ann.draft_parts(with_chat)
+    draft_parts(ann, with_chat)
     shared = ann.draft("scenes/desk", desk(opacity: 99))
     expect shared.json_at("recheck.checked")
       == `[{"layout":"work"},{"layout":"chat"},{"transition":"out"},{"transition":"shrink"}]`
@@ -369,7 +287,7 @@ test "two edits that are only unsafe together aren't both called safe" {
   with_server(() => {
     ann = sign_up("ann")
     hal = ann.add_helper("hal")
-    ann.draft_parts()
+    draft_parts(ann)
     with_lid = scene([desk_layer, layer("lid", "cover", "#000000", mail)])
     _ = ann.draft("scenes/show", with_lid)
     replies = simulate(only: [], () => tasks.map_index(2, i => match i {
@@ -387,7 +305,7 @@ test "two edits that are only unsafe together aren't both called safe" {
 test "the check names the first unsafe frame between two safe layouts" {
   with_server(() => {
     ann = sign_up("ann")
-    ann.draft_parts()
+    draft_parts(ann)
     _ = ann.draft("scenes/other", desk().replace("lid", "patch"))
     for name in ["desk", "other"] { _ = ann.draft("layouts/{name}", layout(name)) }
     _ = ann.draft("transitions/swap", transition("desk", "other"))
@@ -402,7 +320,7 @@ test "the check names the first unsafe frame between two safe layouts" {
 test "a preview says why a layout can't be drawn" {
   with_server(() => {
     ann = sign_up("ann")
-    ann.draft_parts()
+    draft_parts(ann)
     _ = ann.delete("draft/sources/desktop{ann.unmark()}")
     broken = ann.get("draft/layouts/work/wide")
     expect broken.status() == 422
@@ -418,7 +336,7 @@ test "only the streamer releases, and only the revision that they name" {
     ann = sign_up("ann")
     hal = ann.add_helper("hal")
     expect ann.release(0).text_at("error") == "no_layouts"
-    hal.draft_parts()
+    draft_parts(hal)
     expect hal.release(8).status() == 403
     for revision in [7, 9] {
       expect ann.release(revision).text_at("error") == "stale_revision"
@@ -439,7 +357,7 @@ test "only the streamer releases, and only the revision that they name" {
 test "a shared scene that breaks one layout stops the release, unless that one is left out" {
   with_server(() => {
     ann = sign_up("ann")
-    ann.draft_parts()
+    draft_parts(ann)
     live = ann.release(8)
 
     logo = layer("logo", "cover", "#ffffff", area(0, 0, 10, 10))
@@ -466,7 +384,7 @@ test "a shared scene that breaks one layout stops the release, unless that one i
 test "the broadcasting client gets what was released, whatever the draft says now" {
   with_server(() => {
     ann = sign_up("ann")
-    ann.draft_parts(with_chat)
+    draft_parts(ann, with_chat)
     client = broadcaster(ann.new_key())
     expect client.get("/broadcast").text_at("error") == "off_air"
     expect client.get("/broadcast/layouts/work/wide").status() == 404
@@ -502,7 +420,7 @@ test "a wider private mark withholds what shows it, and stops the next release" 
   with_server(() => {
     ann = sign_up("ann")
     hal = ann.add_helper("hal")
-    ann.draft_parts()
+    draft_parts(ann)
     _ = ann.release(8)
     client = broadcaster(ann.new_key())
     live = client.get("/broadcast/layouts/work/wide")
@@ -512,52 +430,6 @@ test "a wider private mark withholds what shows it, and stops the next release" 
     expect ann.release(9).text_at("findings.0.faults.0.kind") == "exposed"
     expect live.status() == 200 and client.get("/broadcast/layouts/work/wide").status() == 409
   })
-}
-
-fn mark(name: Str, at: Str, more: Str = "") -> Text { "\{\"name\":\"{name}\",\"area\":{at}{more}}" }
-
-fn desktop_with(private: [Text], width: Int = 1920, height: Int = 1080) -> Text {
-  "\{\"width\":{width},\"height\":{height},\"private\":[{private.join(",")}]}"
-}
-
-fn cap_with(readable: [Text]) -> Text {
-  "\{\"width\":1200,\"height\":100,\"readable\":[{readable.join(",")}]}"
-}
-
-// `desk` is cropped to a strip that starts at `x` for the vertical edition.
-fn strip_layout(wide: Str, x: Int) -> Text {
-  vertical = "\{\"scene\":\"desk\",\"crop\":{area(x, 0, 608, 1080)}}"
-  "\{\"wide\":\{\"scene\":\"{wide}\"},\"vertical\":{vertical}}"
-}
-
-const mail_mark = mark("mail", mail)
-const bank = area(1300, 400, 300, 300)
-
-fn Studio.bob_marks(self, name: Str, at: Str) {
-  expect @bob.draft("sources/desktop", desktop_with([mail_mark, mark(name, at)])).status() == 200
-}
-
-const unsafe_reply =
-  `{"error":"unsafe","message":"This no longer passes the check. Release it again."}`
-
-// Just these editions, such as "work wide", are listed and refused. The rest are as they were.
-// `live_id` is for when the same draft has been released again.
-fn Studio.expect_withheld(self, wanted: [Text], live_id: Text? = none) {
-  release = live_id else @first
-  var listed = List<Text>()
-  for i, reply in fetch_editions(@client) {
-    (kind, name, edition) = editions[i]
-    if wanted.has("{name} {edition}") {
-      expect reply.status() == 409 and reply.body == unsafe_reply
-      listed.push("\{\"of\":\{\"{kind}\":\"{name}\"},\"edition\":\"{edition}\"}")
-    } else {
-      expect reply.body == @sent[i].body.replace(@first, release)
-    }
-  }
-
-  summary = @client.get("/broadcast")
-  expect listed.size == wanted.size and summary.json_at("withheld") == "[{listed.join(",")}]"
-  expect summary.text_at("release") == release and @bob.get("release").body == summary.body
 }
 
 test "a new private mark withholds what shows it, until a cover for it is released" {
@@ -693,10 +565,15 @@ test "a helper can't take a readable mark off or weaken it, and the streamer has
 
 // A source that's one pixel high, so that its marks often overlap, touch or hold each other.
 type Column = Int where 0 <= it <= 3
+
 data Span { from: Column, to: Column }
+
 type Spans = List<Span> where it.size <= 2
+
 type Percent = Int where 49 <= it <= 51
+
 type Lines = List<(Span, Percent)> where it.size <= 2
+
 data Strip { is_wide: Bool, private: Spans, readable: Lines }
 
 fn Span.rect(self) -> Rect {
@@ -736,6 +613,7 @@ type Lag = Int where -1 <= it <= 1
 
 // It deletes the source if `strip` is none. The revision that it names is `lag` behind the draft's.
 data Save { who: Who, unmark: Bool?, lag: Lag?, strip: Strip? }
+
 type Saves = List<Save> where it.size <= 12
 
 test "a mark comes off just if the streamer asks at the draft's revision" (saves: Saves) {
@@ -798,69 +676,8 @@ test "a mark that races a release and a fetch protects whichever release is live
   })
 }
 
-// The released desktop's edges: of the two vertical strips, and of the lid.
-table Edge   | x: Int {
-  west_end   | 608
-  work_start | 656
-  work_end   | 1264
-  lid_start  | 1500
-  lid_middle | 1700
-}
-
-table Monitor | width: Int | height: Int {
-  released    | 1920       | 1080
-  doubled     | 3840       | 2160
-  small       | 640        | 360
-  odd         | 1001       | 777
-}
-
-type Nudge = Int where -3 <= it <= 1
-type Side = Int where 1 <= it <= 3
-
-// A small private mark, near where an edge meets the bottom of the lid.
-data Spot { edge: Edge, dx: Nudge, dy: Nudge, width: Side, height: Side }
-
-fn Spot.on(self, monitor: Monitor) -> Rect {
-  (x, y) = (@edge.x * monitor.width / 1920, 300 * monitor.height / 1080)
-  Rect { x: x + @dx, y: y + @dy, width: @width, height: @height }
-}
-
-// Cuts a line in `n` and in `m`, and returns which of the `m` touch the `n`'s `first` to `end`.
-fn touched(first: Int, end: Int, n: Int, m: Int) -> List<Int> {
-  List.filled_by(m, j => j).filter(j => first * m < (j + 1) * n and j * n < end * m)
-}
-
-// The pixels along one axis of the screen that a piece draws from these pixels of its source.
-fn drawn_from(marked: [Int], crop: (Int, Int), to: (Int, Int)) -> List<Int> {
-  shown = marked.map(at => at - crop.0).filter(at => 0 <= at < crop.1)
-  shown.flat_map(at => touched(at, at + 1, crop.1, to.1)).map(at => at + to.0)
-}
-
-data Sent is Json { frames: List<List<Piece>> }
-
-// Paints the frames that a client was sent, and looks for a pixel of this area of the desktop.
-fn Sent.shows(self, marked: Rect, monitor: Monitor) -> Bool {
-  across = touched(marked.x, marked.x + marked.width, monitor.width, 1920)
-  down = touched(marked.y, marked.y + marked.height, monitor.height, 1080)
-  for pieces in @frames {
-    for index, piece in pieces {
-      :source(Picture { crop, .. }) = piece.shows else continue
-      covers = pieces[index + 1..].filter(each => each.shows is :cover(_) and each.opacity == 100)
-      rows = drawn_from(down, (crop.y, crop.height), (piece.to.y, piece.to.height))
-      for x in drawn_from(across, (crop.x, crop.width), (piece.to.x, piece.to.width)) {
-        for y in rows {
-          if is_in(piece.clip, x, y) and not covers.any(each => is_in(each.clip, x, y)) {
-            return true
-          }
-        }
-      }
-    }
-  }
-
-  false
-}
-
 type Marking = bob_adds(Spot) | ann_replaces(Monitor, Spot?) | ann_deletes | bob_covers_all | crash
+
 type Markings = List<Marking> where it.size <= 6
 
 test "an edition is withheld just while its frames show what's private now" (steps: Markings) {
@@ -919,7 +736,7 @@ test "a helper's edit that races a new private mark never takes it off" {
 test "a key reaches only its own studio's release, until it's revoked or the streamer leaves" {
   with_server(() => {
     (ann, bo) = (sign_up("ann"), sign_up("bo"))
-    ann.draft_parts()
+    draft_parts(ann)
     _ = ann.release(8)
     expect ann.add_helper("hal").new_key().status() == 403
     expect Person { ..bo, studio: ann.studio }.new_key().status() == 404
@@ -940,15 +757,6 @@ test "a key reaches only its own studio's release, until it's revoked or the str
   })
 }
 
-table Lid | height: Int | opacity: Int | hides_mail: Bool {
-  exact   | 300         | 100          | true
-  tall    | 400         | 100          | true
-  short   | 299         | 100          | false
-  tinted  | 300         | 99           | false
-}
-
-type Who = ann | hal
-
 type Action =
   | set_lid(who: Who, lid: Lid)
   | release(who: Who, is_stale: Bool, only_work: Bool)
@@ -957,6 +765,7 @@ type Action =
   | crash
 
 type Actions = List<Action> where it.size <= 12
+
 data OnAir { revision: Int, lid: Lid, only_work: Bool }
 
 // A studio `with_chat`, which Ann has released, and in which only the lid is edited.
@@ -1016,7 +825,7 @@ test "the client always gets the last safe draft that the streamer released" (ac
   with_server(() => {
     ann = sign_up("ann")
     hal = ann.add_helper("hal")
-    ann.draft_parts(with_chat)
+    draft_parts(ann, with_chat)
     client = broadcaster(ann.new_key())
     expect ann.release(11).status() == 201
     released = OnAir { revision: 11, lid: :exact, only_work: false }
@@ -1066,7 +875,7 @@ test "an edit that races a release never goes live unchecked" {
   with_server(() => {
     ann = sign_up("ann")
     hal = ann.add_helper("hal")
-    ann.draft_parts()
+    draft_parts(ann)
     client = broadcaster(ann.new_key())
     replies = simulate(only: [], () => tasks.map_index(3, i => match i {
       0 => ann.release(8)
@@ -1087,7 +896,7 @@ test "an edit that races a release never goes live unchecked" {
 test "whatever fails, an acknowledged release is kept, and a retry gets the same one" {
   with_server(() => {
     ann = sign_up("ann")
-    ann.draft_parts()
+    draft_parts(ann)
     retrying = ann.keyed("k")
     first = simulate(() => retrying.release(8))
     if first.end is :status(201) { expect ann.get("release").body == first.body }
@@ -1119,6 +928,7 @@ test "a stranger who adds and dismisses Ann doesn't spoil her retry" {
 
 // What can happen to Ann in someone else's studio.
 type Elsewhere = hired | dismissed | leaves | studio_deleted
+
 type Career = List<Elsewhere> where it.size <= 5
 
 // Sends one of each write whose reply is kept for a retry, always under the same keys.
@@ -1173,97 +983,6 @@ test "a retry gets its first reply just while its sender is in that studio" (car
   })
 }
 
-fn add_camera(person: Person, number: Int) -> Reply {
-  person.keyed("key-{number}").draft("sources/camera-{number}", camera)
-}
-
-const cap_layer = layer("cap", "source", "cap", area(360, 950, 1200, 100))
-const desk_layer = layer("desk", "scene", "desk", whole)
-
-// Parts of a draft, each with its path under `draft/` and its body.
-type Parts = List<(Text, Text)>
-
-// A captioned desk, a card, and a slide between them. All of it is safe.
-const studio_parts: Parts = [
-  ("sources/desktop", desktop_with([mail_mark])),
-  ("sources/cap", cap_with([mark("line", area(0, 0, 1200, 100))])),
-  ("scenes/desk", desk()),
-  ("scenes/show", scene([desk_layer, cap_layer])),
-  ("scenes/card", scene([layer("fill", "cover", "#000000", whole)])),
-  ("layouts/work", strip_layout("show", 656)),
-  ("layouts/brb", layout("card")),
-  ("transitions/out", transition("work", "brb", steps: 10)),
-]
-
-// Adds a second layout that shares the scene "desk", at half its size.
-const with_chat: Parts = [
-  ("scenes/chat", scene([layer("desk", "scene", "desk", area(0, 0, 960, 540)), cap_layer])),
-  ("layouts/chat", layout("chat")),
-  ("transitions/shrink", transition("work", "chat")),
-]
-
-// Makes the vertical edition of "out" a pan across the desk, from one strip of it to another.
-const with_pan: Parts = [("layouts/brb", strip_layout("card", 0))]
-
-// Saves `studio_parts`, which takes 8 revisions, and then `more`, which takes one for each.
-fn Person.draft_parts(self, more: Parts = []) {
-  for (path, body) in studio_parts + more { expect @draft(path, body).status() == 200 }
-}
-
-// Returns Ann, who has drafted those parts, and her helper Bob.
-fn draft_studio(more: Parts = []) -> (Person, Person) {
-  ann = sign_up("ann")
-  ann.draft_parts(more)
-  (ann, ann.add_helper("bob"))
-}
-
-// `first` is the id of Ann's first release, and `sent` is what her client got of its `editions`.
-data Studio { ann: Person, bob: Person, client: TestClient, first: Text, sent: List<Reply> }
-
-// Ann releases that draft.
-fn open_studio(more: Parts = []) -> Studio {
-  (ann, bob) = draft_studio(more)
-  first = ann.release(studio_parts.size + more.size).text_at("release")
-  client = broadcaster(ann.new_key())
-  sent = fetch_editions(client)
-  expect sent.all(reply => reply.status() == 200 and reply.json_at("frames").starts_with("[["))
-  Studio { ann, bob, client, first, sent }
-}
-
-// The editions of `studio_parts`, in the order of findings.
-const editions: List<(Text, Text, Text)> = [
-  ("layout", "work", "wide"),
-  ("layout", "work", "vertical"),
-  ("layout", "brb", "wide"),
-  ("layout", "brb", "vertical"),
-  ("transition", "out", "wide"),
-  ("transition", "out", "vertical"),
-]
-
-fn fetch_editions(client: TestClient) -> List<Reply> {
-  editions.map(((kind, name, edition)) => client.get("/broadcast/{kind}s/{name}/{edition}"))
-}
-
-// The `frames` of each reply, or the status that it was refused with.
-fn frames_in(replies: [Reply]) -> List<Text> {
-  replies.map(reply => if reply.status() == 200 {
-    reply.json_at("frames")
-  } else {
-    "{reply.status()}"
-  })
-}
-
-fn fetch_frames(client: TestClient) -> List<Text> { frames_in(fetch_editions(client)) }
-
-// The ids of the kept releases, with a star after the one that's live.
-fn Person.history(self) -> List<Text> {
-  listed = @get("releases")
-  List.filled_by(listed.int_at("releases.size"), i => {
-    star = if listed.json_at("releases.{i}.live") == "true" { "*" } else { "" }
-    "{listed.text_at("releases.{i}.release")}{star}"
-  })
-}
-
 test "a past release is listed as it was when live, and shown with its design" {
   with_server(() => {
     Studio { ann, bob, first, .. } = open_studio()
@@ -1304,31 +1023,6 @@ test "the ten newest releases are kept, off the air too, until the account is de
   })
 }
 
-// The lists of a reply from `draft/changes` that aren't empty, as in `scenes.changed ["show"]`,
-// and then what's affected, as in `work wide ["cap"]`.
-fn changes_in(reply: Reply) -> List<Text> {
-  var lines = List<Text>()
-  for kind in ["sources", "scenes", "layouts", "transitions"] {
-    for list in ["added", "changed", "removed"] {
-      names = reply.json_at("{kind}.{list}")
-      if names != "[]" { lines.push("{kind}.{list} {names}") }
-    }
-  }
-
-  for i in 0..reply.int_at("affected.size") {
-    lines.push("{edition_at(reply, "affected.{i}")} {reply.json_at("affected.{i}.lost_captions")}")
-  }
-
-  lines
-}
-
-fn edition_at(reply: Reply, path: Str) -> Text {
-  kind = if reply.json_at("{path}.of").starts_with(`{"layout"`) { "layout" } else { "transition" }
-  "{reply.text_at("{path}.of.{kind}")} {reply.text_at("{path}.edition")}"
-}
-
-const dropped_captions: List<Text> = [`scenes.changed ["show"]`, `work wide ["cap"]`, "out wide []"]
-
 test "the changes show dropped captions, until the scene is saved back as it was" {
   with_server(() => {
     Studio { ann, bob, first, .. } = open_studio()
@@ -1367,24 +1061,6 @@ test "the changes are since the live release, or a kept one that's named" {
     _ = ann.withdraw()
     expect ann.get("draft/changes").status() == 404
     expect ann.get("draft/changes?since={first}").text_at("release") == first
-  })
-}
-
-fn Person.restore(self, id: Str, body: Str = "\{}") -> Reply {
-  @client.post(@at("releases/{id}/restore"), body)
-}
-
-// The findings of a 422, each with its frame and faults, as in "work wide 0: bank exposed".
-fn findings_in(refused: Reply) -> List<Text> {
-  expect refused.status() == 422 and refused.text_at("error") == "unsafe"
-  List.filled_by(refused.int_at("findings.size"), i => {
-    faults = List.filled_by(refused.int_at("findings.{i}.faults.size"), j => {
-      fault = "findings.{i}.faults.{j}"
-      "{refused.text_at("{fault}.region")} {refused.text_at("{fault}.kind")}"
-    })
-
-    frame = refused.int_at("findings.{i}.frame")
-    "{edition_at(refused, "findings.{i}")} {frame}: {faults.join(", ")}"
   })
 }
 
@@ -1594,8 +1270,6 @@ test "whatever fails, an acknowledged restore is kept, and a retry adds no secon
 
 const edition_names: List<Text> = editions.map(((_, name, edition)) => "{name} {edition}")
 
-type Age = Int where 0 <= it <= 9
-
 // A restore's `age` wraps round, so that it always names a kept release.
 type Turn =
   | edit_and_release(lid: Lid, has_captions: Bool, only_work: Bool)
@@ -1728,15 +1402,11 @@ test "past releases are closed to a stranger and to the studio's key" {
       expect outsider.restore(first).status() == status
     }
 
-    cat.draft_parts()
+    draft_parts(cat)
     expect cat.release(8).status() == 201
     expect cat.get("releases/{first}").status() == 404 and cat.restore(first).status() == 404
     expect cat.get("draft/changes?since={first}").status() == 404
   })
-}
-
-fn Person.rename(self, from: Str, to: Str, query: Str = "") -> Reply {
-  @client.post(@at("draft/sources/{from}/rename{query}"), json.object().put("to", to).finish())
 }
 
 // The reply to an edit that rechecks this layout and the transition "out", and finds nothing.
@@ -1916,15 +1586,6 @@ test "a renamed source's marks leave alone a later release of another under its 
   })
 }
 
-const chat_mark = mark("chat", area(0, 0, 300, 300))
-const desktop_with_chat = desktop_with([mail_mark, chat_mark])
-
-// The editions that are listed as withheld, such as "work wide".
-fn Person.withheld(self) -> List<Text> {
-  live = @get("release")
-  List.filled_by(live.int_at("withheld.size"), i => edition_at(live, "withheld.{i}"))
-}
-
 test "a source that's renamed to a deleted one's name doesn't get its former names" {
   with_server(() => {
     Studio { ann, bob, .. } = open_studio()
@@ -1952,15 +1613,6 @@ test "a deleted source that's saved again has its former names, whoever had its 
     refused = client.get("/broadcast/layouts/work/wide")
     expect refused.status() == 409 and refused.body == unsafe_reply
   })
-}
-
-// The status, and the error's code if there is one, as in "201" or "403 streamer_only".
-fn answer_of(reply: Reply) -> Text {
-  if reply.status() < 400 {
-    "{reply.status()}"
-  } else {
-    "{reply.status()} {reply.text_at("error")}"
-  }
 }
 
 test "a helper can't give a marked source's old name to another, but can give it back" {
@@ -2049,6 +1701,7 @@ type Namings = List<Naming> where it.size <= 12
 
 // A source, which may have been deleted, and the names that it was the last to be renamed from.
 data Named { name: Alias, marked: Marked, is_deleted: Bool = false, left: List<Alias> = [] }
+
 data Roster { sources: List<Named> = [] }
 
 fn Roster.find(self, name: Alias) -> Size? {
@@ -2181,9 +1834,8 @@ test "a mark that races the streamer's unmarking is never lost" {
   })
 }
 
-// The scene "desk" shows the first of two captures, which trade these names.
+// The scene "desk" shows the first of two captures, which trade names.
 type Capture = shown | unused
-type Alias = desktop | spare | pc
 
 type Move = rename(Capture, Alias) | mark(Capture, has_bank: Bool) | release | restore(Age) | crash
 
@@ -2470,7 +2122,7 @@ test "going off the air before a restart doesn't supersede a release after it" {
 test "a stranger can't put or delete any part of a draft" {
   with_server(() => {
     ann = sign_up("ann")
-    ann.draft_parts()
+    draft_parts(ann)
     before = ann.get("draft").body
     bo = Person { ..sign_up("bo"), studio: ann.studio }
     for (path, body) in [
@@ -2487,7 +2139,7 @@ test "a stranger can't put or delete any part of a draft" {
   })
 }
 
-// The tests below find each route by themselves. This sends the requests that they can't make up.
+// Sends the requests that the tests can't make up.
 fn set_up_customer(name: Str) -> Customer {
   (streamer, spare) = (sign_up(name), log_in(name))
   (helper, dismissed) = (streamer.add_helper("{name}-helper"), streamer.add_helper("{name}-spare"))
@@ -2503,7 +2155,7 @@ fn set_up_customer(name: Str) -> Customer {
   _ = streamer.draft("layouts/{name}-talk", layout("talk"))
   _ = streamer.draft("transitions/{name}-again", transition("{name}-talk", "{name}-talk"))
   released = streamer.release(6).text_at("release")
-  streamer.draft_parts()
+  draft_parts(streamer)
   expect streamer.rename("{name}-camera", "{name}-webcam", "?reuse=true").status() == 200
 
   // The tests repeat this save. It has no marks, since taking one off works at only one revision.
@@ -2588,7 +2240,7 @@ test "Ann's own client, and a helper she dismissed, can't tell that her draft ha
   with_server(() => {
     ann = sign_up("ann")
     hal = ann.add_helper("hal")
-    hal.draft_parts()
+    draft_parts(hal)
     expect ann.release(8, `,"layouts":["work"]`).status() == 201
     expect ann.delete("helpers/{hal.id}").status() == 204
     outsiders = [hal, Person { ..ann, client: broadcaster(ann.new_key()) }]
@@ -2637,7 +2289,7 @@ test "Ann's client can't tell what she released before, or that she went back" {
 test "nobody else can tell that Ann is on the air" {
   with_server(() => {
     (ann, bo) = (sign_up("ann"), sign_up("bo"))
-    ann.draft_parts()
+    draft_parts(ann)
     clients = [bo.client, broadcaster(bo.new_key()), anonymous()]
     outsiders = clients.map(client => Person { ..ann, client })
     before = outsiders.map(outsider => outsider.pry())
@@ -2650,7 +2302,7 @@ test "a deleted account's studio is gone for its helpers, and for a newcomer wit
   with_server(() => {
     ann = sign_up("ann")
     hal = ann.add_helper("hal")
-    ann.draft_parts()
+    draft_parts(ann)
     expect ann.release(8).status() == 201
     expect ann.client.delete("/me").status() == 204
     wait(1m)
