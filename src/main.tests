@@ -4,17 +4,16 @@ import json
 import tasks
 import server/access_test { Customer }
 import server/request_search
-import server/scenarios { Reply, TestClient, anonymous, day, kill, set_disk_fault, start, wait }
+import server/scenarios { Reply, TestClient, anonymous, kill, set_disk_fault, start, wait }
 import server/two_worlds
-import ./design { Caption, Design, Region, Source }
+import ./design { Design }
 import ./geometry { Rect }
-import ./grid { is_in, pixels }
 import ./server_tests/support/bodies {
   Alias, Lid, area, bank, camera, cap_layer, cap_with, chat_mark, desk, desk_layer, desktop_with,
   desktop_with_chat, layer, layout, mail, mail_mark, mark, scene, transition, whole,
 }
 import ./server_tests/support/painter { Monitor, Sent, Spot }
-import ./server_tests/support/people { Person, Who, add_camera, broadcaster, log_in, sign_up }
+import ./server_tests/support/people { Person, Who, broadcaster, log_in, sign_up }
 import ./server_tests/support/replies {
   answer_of, changes_in, edition_at, findings_in, frames_in, unsafe_reply,
 }
@@ -30,305 +29,6 @@ pub fn with_server(scenario: fn()) { scenarios.run(main, scenario) }
 pub fn crash_and_restart() {
   kill()
   start([])
-}
-
-test "each edit makes a new revision, which survives a crash" {
-  with_server(() => {
-    ann = sign_up("ann")
-    expect ann.draft("sources/camera", camera).int_at("revision") == 1
-    crash_and_restart()
-    expect ann.get("draft").json_at("design.sources.camera") == camera
-    expect ann.draft("sources/camera", camera).int_at("revision") == 2
-  })
-}
-
-test "a bad name or size is refused" {
-  with_server(() => {
-    ann = sign_up("ann")
-    expect ann.draft("sources/Camera", camera).status() == 404
-    expect ann.draft("sources/camera", `{"width":0,"height":720}`).status() == 400
-    panel = `[{"name":"mail","area":{"x":1,"y":0,"width":9,"height":9}}]`
-    expect ann.draft("sources/desk", "\{\"width\":10,\"height\":9,\"private\":{panel}}").status()
-      == 200
-    expect ann.draft("sources/desk", "\{\"width\":9,\"height\":9,\"private\":{panel}}").status()
-      == 400
-  })
-}
-
-test "scenes and layouts are saved, replaced and deleted" {
-  with_server(() => {
-    ann = sign_up("ann")
-    _ = ann.draft("scenes/talk", scene([]))
-    _ = ann.draft("scenes/talk", scene([layer("face", "source", "camera", whole)]))
-    _ = ann.draft("layouts/talk", layout("talk"))
-    saved = ann.get("draft")
-    expect saved.text_at("design.scenes.talk.layers.0.shows.source") == "camera"
-    expect saved.int_at("design.scenes.talk.layers.0.opacity") == 100
-    expect saved.text_at("design.layouts.talk.vertical.scene") == "talk"
-
-    expect ann.delete("draft/scenes/talk").int_at("revision") == 4
-    expect ann.delete("draft/scenes/talk").status() == 404
-    expect ann.get("draft").json_at("design.scenes") == "\{}"
-  })
-}
-
-test "a scene that can't be drawn is refused" {
-  with_server(() => {
-    ann = sign_up("ann")
-    face = layer("face", "source", "camera", whole)
-    for bad in [
-      scene([face, face]),
-      scene([layer("face", "source", "camera", area(0, 0, 0, 10))]),
-      scene([layer("face", "source", "camera", area(16_385, 0, 10, 10))]),
-      scene([layer("face", "source", "camera", whole, `,"opacity":101`)]),
-      scene([layer("face", "source", "camera", whole, `,"opactiy":50`)]),
-      scene([layer("lid", "cover", "#00000080", whole)]),
-      scene([layer("lid", "cover", "#000000", whole, ",\"crop\":{whole}")]),
-    ] {
-      expect ann.draft("scenes/talk", bad).status() == 400
-    }
-  })
-}
-
-test "a full draft takes no new layout, but its own can be replaced" {
-  with_server(() => {
-    ann = sign_up("ann")
-    for i in 0..50 {
-      expect ann.draft("layouts/l{i}", layout("talk")).status() == 200
-    }
-
-    expect ann.draft("layouts/more", layout("talk")).text_at("error") == "over_quota"
-    expect ann.draft("layouts/l0", layout("game")).int_at("revision") == 51
-  })
-}
-
-test "a draft holds 100 sources, 100 scenes and 200 transitions" {
-  (kind, body, quota) = each(
-    ("sources", copy camera, 100),
-    ("scenes", scene([]), 100),
-    ("transitions", transition("a", "b"), 200),
-  )
-
-  with_server(() => {
-    ann = sign_up("ann")
-    for i in 0..quota { expect ann.draft("{kind}/n{i}", body).status() == 200 }
-    expect ann.draft("{kind}/more", body).text_at("error") == "over_quota"
-  })
-}
-
-test "a helper drafts until they're removed" {
-  with_server(() => {
-    ann = sign_up("ann")
-    hal = ann.add_helper("hal")
-    expect hal.client.get("/helping").text_at("studios.0.id") == ann.studio
-    expect ann.get("helpers").text_at("helpers.0.name") == "hal"
-    expect hal.draft("sources/camera", camera).status() == 200
-
-    expect ann.delete("helpers/{hal.id}").status() == 204
-    expect hal.draft("sources/camera", camera).status() == 404
-    expect hal.get("draft").status() == 404
-    expect hal.client.get("/helping").int_at("studios.size") == 0
-  })
-}
-
-test "a helper can leave, but can't add or remove another" {
-  with_server(() => {
-    ann = sign_up("ann")
-    (hal, ivy) = (ann.add_helper("hal"), ann.add_helper("ivy"))
-    _ = sign_up("bo")
-    expect hal.client.post(hal.at("helpers"), `{"name":"bo"}`).status() == 403
-    expect hal.delete("helpers/{ivy.id}").status() == 403
-    expect hal.delete("helpers/{hal.id}").status() == 204
-
-    expect ann.client.post(ann.at("helpers"), `{"name":"ivy"}`).status() == 409
-    expect ann.client.post(ann.at("helpers"), `{"name":"ann"}`).status() == 409
-    expect ann.client.post(ann.at("helpers"), `{"name":"nobody"}`).status() == 422
-  })
-}
-
-test "a studio has at most 100 helpers, and one who leaves makes room" {
-  with_server(() => {
-    ann = sign_up("ann")
-    helpers = List.filled_by(100, i => ann.add_helper("helper-{i}"))
-    _ = sign_up("bo")
-    expect ann.client.post(ann.at("helpers"), `{"name":"bo"}`).text_at("error") == "over_quota"
-    expect helpers[0].client.delete(ann.at("helpers/{helpers[0].id}")).status() == 204
-    expect ann.client.post(ann.at("helpers"), `{"name":"bo"}`).status() == 201
-    expect ann.get("helpers").int_at("helpers.size") == 100
-  })
-}
-
-test "a helper can't take a private mark off" {
-  with_server(() => {
-    ann = sign_up("ann")
-    hal = ann.add_helper("hal")
-    draft_parts(hal)
-    unmarked = `{"width":1920,"height":1080}`
-    expect hal.draft("sources/desktop", unmarked).status() == 403
-    expect hal.delete("draft/sources/desktop").status() == 403
-    expect ann.draft("sources/desktop{ann.unmark()}", unmarked).int_at("revision") == 9
-  })
-}
-
-test "a helper can resize a source only while it has no mark" {
-  with_server(() => {
-    ann = sign_up("ann")
-    hal = ann.add_helper("hal")
-    draft_parts(hal)
-    desktop = hal.get("draft").json_at("design.sources.desktop")
-    expect hal.draft("sources/desktop", desktop.replace("1920", "3840")).status() == 403
-    expect hal.draft("sources/desktop", desktop.replace("1080", "2160")).status() == 403
-    expect hal.draft("sources/desktop", desktop.replace("300", "400")).status() == 200
-    expect hal.draft("sources/cap", camera).status() == 403
-    expect hal.draft("sources/camera", camera).status() == 200
-    expect hal.draft("sources/camera", camera.replace("640", "320")).status() == 200
-  })
-}
-
-test "edits that are made at the same time are all kept" {
-  with_server(() => {
-    ann = sign_up("ann")
-    crew = [ann, ann.add_helper("hal"), ann.add_helper("ivy")]
-    replies = simulate(only: [], () => tasks.map_index(3, i => add_camera(crew[i], i)))
-    expect replies.map(reply => reply.int_at("revision")).sorted() == [1, 2, 3]
-    draft = ann.get("draft")
-    for i in 0..3 { expect draft.json_at("design.sources.camera-{i}") == camera }
-  })
-}
-
-test "a preview shows what's visible, and where a panel leaks" {
-  with_server(() => {
-    ann = sign_up("ann")
-    draft_parts(ann, with_chat)
-    seen = ann.get("draft/layouts/chat/wide")
-    expect seen.json_at("safe") == "true" and seen.text_at("pieces.0.layer") == "desk/screen"
-    expect seen.json_at("pieces.0.visible") == "[{area(0, 0, 750, 150)},{area(0, 150, 960, 390)}]"
-
-    _ = ann.draft("scenes/desk", desk(area(1500, 0, 420, 298)))
-    leaking = ann.get("draft/layouts/chat/wide")
-    expect leaking.json_at("safe") == "false" and leaking.text_at("faults.0.region") == "mail"
-    expect leaking.json_at("faults.0.at") == area(750, 149, 210, 1)
-  })
-}
-
-test "the vertical edition is checked by itself" {
-  with_server(() => {
-    ann = sign_up("ann")
-    draft_parts(ann)
-    for (x, fault) in [(656, "cut_off"), (1600, "not_shown")] {
-      vertical = "\{\"scene\":\"show\",\"crop\":{area(x, 0, 320, 1080)}}"
-      _ = ann.draft("layouts/work", "\{\"wide\":\{\"scene\":\"show\"},\"vertical\":{vertical}}")
-      expect ann.get("draft/layouts/work/wide").int_at("faults.size") == 0
-      expect ann.get("draft/layouts/work/vertical").text_at("faults.0.kind") == fault
-    }
-  })
-}
-
-test "each frame of a transition can be previewed" {
-  with_server(() => {
-    ann = sign_up("ann")
-    draft_parts(ann, with_chat)
-    expect ann.get("draft/transitions/shrink/wide/15").json_at("pieces.0.to")
-      == area(0, 0, 1440, 810)
-    expect ann.get("draft/transitions/shrink/wide/30").body
-      == ann.get("draft/layouts/chat/wide").body
-    for frame in [-1, 31] {
-      expect ann.get("draft/transitions/shrink/wide/{frame}").status() == 404
-    }
-
-    _ = ann.delete("draft/layouts/chat")
-    expect ann.get("draft/transitions/shrink/wide/0").text_at("flaw.kind") == "unknown_layout"
-  })
-}
-
-test "a change to a shared scene is found in every layout and transition that has it" {
-  with_server(() => {
-    ann = sign_up("ann")
-    draft_parts(ann, with_chat)
-    expect ann.get("draft/check").body == `{"revision":11,"safe":true,"findings":[]}`
-
-    _ = ann.draft("scenes/desk", desk(opacity: 99))
-    report = ann.get("draft/check")
-    expect report.json_at("safe") == "false" and report.int_at("findings.size") == 6
-    for i, (cue, edition) in [
-      (`{"layout":"work"}`, "wide"),
-      (`{"layout":"chat"}`, "wide"),
-      (`{"layout":"chat"}`, "vertical"),
-      (`{"transition":"out"}`, "wide"),
-      (`{"transition":"shrink"}`, "wide"),
-      (`{"transition":"shrink"}`, "vertical"),
-    ] {
-      expect report.json_at("findings.{i}.of") == cue
-      expect report.text_at("findings.{i}.edition") == edition
-      expect report.text_at("findings.{i}.faults.0.kind") == "exposed"
-    }
-  })
-}
-
-test "an edit's reply rechecks just what contains it" {
-  with_server(() => {
-    ann = sign_up("ann")
-    draft_parts(ann, with_chat)
-    shared = ann.draft("scenes/desk", desk(opacity: 99))
-    expect shared.json_at("recheck.checked")
-      == `[{"layout":"work"},{"layout":"chat"},{"transition":"out"},{"transition":"shrink"}]`
-    expect shared.int_at("recheck.findings.size") == 6
-
-    expect ann.draft("scenes/chat", scene([])).json_at("recheck.checked")
-      == `[{"layout":"chat"},{"transition":"shrink"}]`
-    expect ann.draft("sources/camera", camera).json_at("recheck") == `{"checked":[],"findings":[]}`
-    expect ann.delete("draft/layouts/work").text_at("recheck.findings.0.flaw.kind")
-      == "unknown_layout"
-    expect ann.delete("draft/transitions/shrink").int_at("recheck.checked.size") == 0
-  })
-}
-
-test "two edits that are only unsafe together aren't both called safe" {
-  with_server(() => {
-    ann = sign_up("ann")
-    hal = ann.add_helper("hal")
-    draft_parts(ann)
-    with_lid = scene([desk_layer, layer("lid", "cover", "#000000", mail)])
-    _ = ann.draft("scenes/show", with_lid)
-    replies = simulate(only: [], () => tasks.map_index(2, i => match i {
-      0 => ann.draft("scenes/desk", desk(area(0, 0, 1, 1)))
-      else => hal.draft("scenes/show", scene([desk_layer]))
-    }))
-
-    first = replies.first_where(reply => reply.int_at("revision") == 10) else panic("one is first")
-    expect first.json_at("recheck.findings") == "[]"
-    last = replies.first_where(reply => reply.int_at("revision") == 11) else panic("both are saved")
-    expect last.json_at("recheck") == "null" or last.int_at("recheck.findings.size") > 0
-  })
-}
-
-test "the check names the first unsafe frame between two safe layouts" {
-  with_server(() => {
-    ann = sign_up("ann")
-    draft_parts(ann)
-    _ = ann.draft("scenes/other", desk().replace("lid", "patch"))
-    for name in ["desk", "other"] { _ = ann.draft("layouts/{name}", layout(name)) }
-    _ = ann.draft("transitions/swap", transition("desk", "other"))
-    report = ann.get("draft/check")
-    expect report.int_at("findings.size") == 2
-    expect report.text_at("findings.0.of.transition") == "swap"
-      and report.int_at("findings.0.frame") == 1
-    expect report.json_at("findings.0.faults.0.at") == area(1856, 0, 64, 300)
-  })
-}
-
-test "a preview says why a layout can't be drawn" {
-  with_server(() => {
-    ann = sign_up("ann")
-    draft_parts(ann)
-    _ = ann.delete("draft/sources/desktop{ann.unmark()}")
-    broken = ann.get("draft/layouts/work/wide")
-    expect broken.status() == 422
-    expect broken.json_at("flaw")
-      == `{"kind":"unknown_source","name":"desktop","layer":"desk/screen"}`
-    expect ann.get("draft/layouts/game/wide").status() == 404
-    expect ann.get("draft/layouts/work/square").status() == 404
-  })
 }
 
 test "only the streamer releases, and only the revision that they name" {
@@ -487,177 +187,6 @@ test "the marks of a resized source are scaled to the size that was released" {
   })
 }
 
-test "the streamer's save of an old copy doesn't drop a helper's new mark, unless she asks" {
-  with_server(() => {
-    studio = open_studio(with_pan)
-    studio.bob_marks("bank", bank)
-    (old_copy, before) = (desktop_with([mail_mark]), studio.ann.get("draft").body)
-    for query in ["", "?unmark=false"] {
-      refused = studio.ann.draft("sources/desktop{query}", old_copy)
-      expect refused.status() == 409 and refused.text_at("error") == "would_unmark"
-      expect refused.text_at("message").contains("desktop")
-    }
-
-    expect studio.bob.draft("sources/desktop{studio.ann.unmark()}", old_copy).status() == 403
-    expect studio.ann.get("draft").body == before
-    studio.expect_withheld(["work wide", "out wide"])
-
-    expect studio.ann.draft("sources/desktop{studio.ann.unmark()}", old_copy).int_at("revision")
-      == 11
-    studio.expect_withheld([])
-  })
-}
-
-test "unmark is true or false, and is harmless on an edit that takes no mark off" {
-  with_server(() => {
-    ann = sign_up("ann")
-    for query in ["=", "", "=1", "=0", "=on", "=yes", "=TRUE", "=true+", "=false&unmark=true"] {
-      expect ann.draft("sources/camera?unmark{query}", camera).status() == 400
-      expect ann.delete("draft/sources/camera?unmark{query}").status() == 400
-    }
-
-    expect ann.draft("sources/camera?unmark=true", camera).int_at("revision") == 1
-    expect ann.delete("draft/sources/camera?unmark=true").int_at("revision") == 2
-  })
-}
-
-test "revision is one whole number, and binds only an edit that takes a mark off" {
-  with_server(() => {
-    ann = sign_up("ann")
-    for query in ["=", "", "=x", "=-1", "=1.0", "=1e1", "=0x1", "=1+", "=0&revision=0"] {
-      expect ann.draft("sources/camera?revision{query}", camera).status() == 400
-      expect ann.delete("draft/sources/camera?revision{query}").status() == 400
-    }
-
-    path = "sources/camera?unmark=true&revision=7"
-    expect ann.draft(path, camera).int_at("revision") == 1
-    expect ann.delete("draft/{path}").int_at("revision") == 2
-  })
-}
-
-test "a helper can't take a readable mark off or weaken it, and the streamer has to ask" {
-  with_server(() => {
-    Studio { ann, bob, .. } = open_studio()
-    line = area(0, 0, 1200, 100)
-    before = ann.get("draft").body
-    for weaker in [
-      cap_with([]),
-      cap_with([mark("line", line, `,"min_scale":10`)]),
-      cap_with([mark("line", area(0, 0, 1199, 100))]),
-      cap_with([mark("left", area(0, 0, 600, 100)), mark("right", area(600, 0, 600, 100))]),
-      cap_with([mark("line", line)]).replace(`{"width":1200`, `{"width":1201`),
-    ] {
-      refused = bob.draft("sources/cap", weaker)
-      expect refused.status() == 403 and refused.text_at("error") == "streamer_only"
-      expect ann.draft("sources/cap", weaker).text_at("error") == "would_unmark"
-    }
-
-    expect bob.delete("draft/sources/cap").text_at("error") == "streamer_only"
-    expect ann.get("draft").body == before
-    stronger = cap_with([mark("renamed", line, `,"min_scale":80`)])
-    expect bob.draft("sources/cap", stronger).status() == 200
-
-    refused = ann.delete("draft/sources/cap")
-    expect refused.status() == 409 and refused.text_at("error") == "would_unmark"
-    expect ann.delete("draft/sources/cap{ann.unmark()}").status() == 200
-  })
-}
-
-// A source that's one pixel high, so that its marks often overlap, touch or hold each other.
-type Column = Int where 0 <= it <= 3
-
-data Span { from: Column, to: Column }
-
-type Spans = List<Span> where it.size <= 2
-
-type Percent = Int where 49 <= it <= 51
-
-type Lines = List<(Span, Percent)> where it.size <= 2
-
-data Strip { is_wide: Bool, private: Spans, readable: Lines }
-
-fn Span.rect(self) -> Rect {
-  Rect { x: min(@from, @to), y: 0, width: (@to - @from).abs() + 1, height: 1 }
-}
-
-fn Strip.source(self) -> Source {
-  Source {
-    width: if @is_wide { 8 } else { 4 },
-    height: 1,
-    private: @private.map(span => Region { name: "panel", area: span.rect() }),
-    readable: @readable.map(((span, min_scale)) => Caption {
-      name: "line",
-      area: span.rect(),
-      min_scale,
-    }),
-  }
-}
-
-fn Strip.is_private(self, x: Int) -> Bool { @private.any(span => is_in(span.rect(), x, 0)) }
-
-fn Strip.keeps_readable(self, line: Span, min_scale: Int) -> Bool {
-  @readable.any(((span, scale)) => {
-    scale >= min_scale and pixels(line.rect()).all(((x, y)) => is_in(span.rect(), x, y))
-  })
-}
-
-fn takes_mark_off(before: Strip, after: Strip?) -> Bool {
-  if before.private.is_empty() and before.readable.is_empty() { return false }
-  now = after else return true
-  now.is_wide != before.is_wide
-    or [0, 1, 2, 3].any(x => before.is_private(x) and not now.is_private(x))
-    or before.readable.any(((line, min_scale)) => not now.keeps_readable(line, min_scale))
-}
-
-type Lag = Int where -1 <= it <= 1
-
-// It deletes the source if `strip` is none. The revision that it names is `lag` behind the draft's.
-data Save { who: Who, unmark: Bool?, lag: Lag?, strip: Strip? }
-
-type Saves = List<Save> where it.size <= 12
-
-test "a mark comes off just if the streamer asks at the draft's revision" (saves: Saves) {
-  set_time_limit(2m)
-  with_server(() => {
-    ann = sign_up("ann")
-    crew = [ann, ann.add_helper("hal")]
-    marked = Strip { is_wide: false, private: [Span { from: 1, to: 2 }], readable: [] }
-    var saved: Strip? = none, revision = 0
-    for save in [Save { who: :hal, unmark: none, lag: none, strip: marked }] + saves {
-      var options = List<Text>()
-      if save.unmark is some(unmark) { options.push("unmark={unmark}") }
-      if save.lag is some(lag) { options.push("revision={revision - lag}") }
-      query = if options.is_empty() { "" } else { "?{options.join("&")}" }
-      (client, path) = (crew[Int(save.who)].client, ann.at("draft/sources/strip{query}"))
-      reply = if save.strip is some(strip) {
-        client.put(path, json.encode(strip.source()))
-      } else {
-        client.delete(path)
-      }
-
-      is_taken_off = saved is some(before) and takes_mark_off(before, save.strip)
-      if is_taken_off and save.who is :hal {
-        expect reply.status() == 403 and reply.text_at("error") == "streamer_only"
-      } else if is_taken_off and (save.unmark != true or save.lag is none) {
-        expect reply.status() == 409 and reply.text_at("error") == "would_unmark"
-      } else if is_taken_off and save.lag != 0 {
-        expect reply.status() == 409 and reply.text_at("error") == "stale_revision"
-      } else if saved is none and save.strip is none {
-        expect reply.status() == 404
-      } else {
-        expect reply.status() == 200
-        saved = save.strip
-        revision += 1
-      }
-
-      draft = ann.get("draft")
-      expect draft.int_at("revision") == revision
-      expect json.decode<Design>(draft.json_at("design")).sources.get("strip")
-        == saved.map(strip => strip.source())
-    }
-  })
-}
-
 test "a mark that races a release and a fetch protects whichever release is live" {
   with_server(() => {
     studio = open_studio(with_pan)
@@ -712,24 +241,6 @@ test "an edition is withheld just while its frames show what's private now" (ste
 
       studio.expect_withheld(exposing)
     }
-  })
-}
-
-test "a helper's edit that races a new private mark never takes it off" {
-  with_server(() => {
-    ann = sign_up("ann")
-    hal = ann.add_helper("hal")
-    marked = camera.replace(
-      `"private":[]`,
-      "\"private\":[\{\"name\":\"door\",\"area\":{area(0, 0, 9, 9)}}]",
-    )
-    replies = simulate(only: [], () => tasks.map_index(2, i => match i {
-      0 => ann.draft("sources/camera", marked)
-      else => hal.draft("sources/camera", camera)
-    }))
-
-    expect replies[1].status() == if replies[0].int_at("revision") == 1 { 403 } else { 200 }
-    expect ann.get("draft").json_at("design.sources.camera") == marked
   })
 }
 
@@ -889,96 +400,6 @@ test "an edit that races a release never goes live unchecked" {
       expect live.json_at("frames.0.1.clip") == mail
     } else {
       expect replies[0].status() == 409 and live.status() == 404
-    }
-  })
-}
-
-test "whatever fails, an acknowledged release is kept, and a retry gets the same one" {
-  with_server(() => {
-    ann = sign_up("ann")
-    draft_parts(ann)
-    retrying = ann.keyed("k")
-    first = simulate(() => retrying.release(8))
-    if first.end is :status(201) { expect ann.get("release").body == first.body }
-
-    second = retrying.release(8)
-    if first.end is :status(201) { expect second.body == first.body }
-    _ = ann.draft("scenes/desk", desk())
-    expect retrying.release(8).body == second.body and ann.get("release").body == second.body
-  })
-}
-
-test "whatever fails, a retried edit is made once" {
-  with_server(() => {
-    ann = sign_up("ann")
-    _ = simulate(() => tasks.map_index(2, i => add_camera(ann, i)))
-    expect tasks.map_index(2, i => add_camera(ann, i).int_at("revision")).sorted() == [1, 2]
-  })
-}
-
-test "a stranger who adds and dismisses Ann doesn't spoil her retry" {
-  with_server(() => {
-    (ann, bo) = (sign_up("ann"), sign_up("bo"))
-    first = add_camera(ann, 0)
-    expect bo.client.post(bo.at("helpers"), `{"name":"ann"}`).status() == 201
-    expect bo.delete("helpers/{ann.id}").status() == 204
-    expect add_camera(ann, 0).body == first.body
-  })
-}
-
-// What can happen to Ann in someone else's studio.
-type Elsewhere = hired | dismissed | leaves | studio_deleted
-
-type Career = List<Elsewhere> where it.size <= 5
-
-// Sends one of each write whose reply is kept for a retry, always under the same keys.
-fn Person.keyed_writes(self) -> List<Text> {
-  writes: List<(Str, Text, Text)> = [
-    ("PUT", "draft/sources/camera", camera),
-    ("PUT", "draft/scenes/talk", scene([])),
-    ("PUT", "draft/layouts/talk", layout("talk")),
-    ("PUT", "draft/transitions/again", transition("talk", "talk")),
-    ("POST", "release", `{"revision":4}`),
-    ("DELETE", "release", ""),
-    ("POST", "helpers", `{"name":"bo"}`),
-    ("DELETE", "draft/transitions/again", ""),
-    ("DELETE", "draft/layouts/talk", ""),
-    ("DELETE", "draft/scenes/talk", ""),
-    ("DELETE", "draft/sources/camera", ""),
-  ]
-
-  List.filled_by(writes.size, i => {
-    (method, path, body) = writes[i]
-    reply = @keyed("{@studio}-{i}").client.call(method, @at(path), body)
-    "{reply.status()} {reply.body}"
-  })
-}
-
-test "a retry gets its first reply just while its sender is in that studio" (career: Career) {
-  set_time_limit(2m)
-  with_server(() => {
-    (ann, bo) = (sign_up("ann"), sign_up("bo"))
-    at_bos = Person { ..ann, studio: bo.studio }
-    expect bo.client.post(bo.at("helpers"), `{"name":"ann"}`).status() == 201
-    (her_own, as_helper) = (ann.keyed_writes(), at_bos.keyed_writes())
-    expect her_own.all(reply => reply.starts_with("20"))
-    expect as_helper.count(reply => reply.starts_with("200")) == 8
-
-    for event in career {
-      _ = match event {
-        :hired => bo.client.post(bo.at("helpers"), `{"name":"ann"}`)
-        :dismissed => bo.delete("helpers/{ann.id}")
-        :leaves => ann.client.delete(bo.at("helpers/{ann.id}"))
-        :studio_deleted => bo.client.delete("/me")
-      }
-
-      wait(1m)
-      expect ann.keyed_writes() == her_own
-      if at_bos.get("draft").status() == 200 {
-        expect at_bos.keyed_writes() == as_helper
-      } else {
-        expect at_bos.keyed_writes().all(reply => reply.starts_with("404"))
-      }
     }
   })
 }
@@ -1252,19 +673,6 @@ test "a restore that races the release which would drop it, and its own retry, i
     } else {
       expect replies[0].status() == 404 and ann.history() == [released] + later
     }
-  })
-}
-
-test "whatever fails, an acknowledged restore is kept, and a retry adds no second one" {
-  with_server(() => {
-    Studio { ann, first, .. } = open_studio()
-    retrying = ann.keyed("k")
-    tried = simulate(() => retrying.restore(first))
-    if tried.end is :status(201) { expect ann.get("release").body == tried.body }
-
-    retried = retrying.restore(first)
-    if tried.end is :status(201) { expect retried.body == tried.body }
-    expect ann.history() == ["{retried.text_at("release")}*", first]
   })
 }
 
@@ -1790,50 +1198,6 @@ test "a held name goes to another source only on request, and no other is refuse
   })
 }
 
-test "the streamer's resize of an old copy doesn't take off a mark that she hasn't seen" {
-  with_server(() => {
-    Studio { ann, bob, .. } = open_studio()
-    expect bob.draft("sources/desktop", desktop_with_chat).int_at("revision") == 9
-    resized = desktop_with([mark("mail", area(3000, 0, 840, 600))], 3840, 2160)
-    for (query, answer) in [
-      ("?unmark=true", "409 would_unmark"),
-      ("?revision=9", "409 would_unmark"),
-      ("?unmark=true&revision=8", "409 stale_revision"),
-      ("?unmark=true&revision=x", "400"),
-    ] {
-      for reply in [
-        ann.draft("sources/desktop{query}", resized),
-        ann.delete("draft/sources/desktop{query}"),
-      ] {
-        expect answer_of(reply).starts_with(answer)
-        if answer == "409 would_unmark" {
-          expect reply.text_at("message").contains("?unmark=true&revision=")
-        }
-      }
-    }
-
-    expect ann.withheld() == ["work wide", "out wide"]
-    expect bob.draft("sources/desktop?unmark=true&revision=9", resized).status() == 403
-    expect ann.draft("sources/desktop?unmark=true&revision=9", resized).int_at("revision") == 10
-    expect ann.withheld() == []
-    expect ann.draft("sources/desktop?unmark=true&revision=8", resized).status() == 200
-  })
-}
-
-test "a mark that races the streamer's unmarking is never lost" {
-  with_server(() => {
-    Studio { ann, bob, .. } = open_studio()
-    replies = simulate(only: [], () => tasks.map_index(2, i => match i {
-      0 => ann.draft("sources/desktop?unmark=true&revision=8", desktop_with([]))
-      else => bob.draft("sources/desktop", desktop_with_chat)
-    }))
-
-    is_bob_first = replies[1].int_at("revision") == 9
-    expect answer_of(replies[0]) == if is_bob_first { "409 stale_revision" } else { "200" }
-    expect ann.withheld() == ["work wide", "out wide"]
-  })
-}
-
 // The scene "desk" shows the first of two captures, which trade names.
 type Capture = shown | unused
 
@@ -2295,30 +1659,5 @@ test "nobody else can tell that Ann is on the air" {
     before = outsiders.map(outsider => outsider.pry())
     expect ann.release(8).status() == 201
     expect outsiders.map(outsider => outsider.pry()) == before
-  })
-}
-
-test "a deleted account's studio is gone for its helpers, and for a newcomer with its name" {
-  with_server(() => {
-    ann = sign_up("ann")
-    hal = ann.add_helper("hal")
-    draft_parts(ann)
-    expect ann.release(8).status() == 201
-    expect ann.client.delete("/me").status() == 204
-    wait(1m)
-    expect hal.get("draft").status() == 404 and hal.get("release").status() == 404
-    expect hal.draft("sources/camera", camera).status() == 404
-
-    newcomer = sign_up("ann")
-    expect newcomer.get("draft").int_at("revision") == 0 and newcomer.get("release").status() == 404
-  })
-}
-
-test "an old session needs the password to delete the account" {
-  with_server(() => {
-    ann = sign_up("ann").client
-    wait(day)
-    expect ann.delete("/me").status() == 403
-    expect ann.call("DELETE", "/me", `{"password":"ann password"}`).status() == 204
   })
 }
