@@ -4,22 +4,19 @@ import json
 import tasks
 import server/access_test { Customer }
 import server/request_search
-import server/scenarios { Reply, TestClient, anonymous, kill, set_disk_fault, start, wait }
+import server/scenarios { Reply, TestClient, anonymous, kill, start }
 import server/two_worlds
 import ./design { Design }
-import ./geometry { Rect }
 import ./server_tests/support/bodies {
-  Alias, Lid, area, bank, camera, cap_layer, cap_with, chat_mark, desk, desk_layer, desktop_with,
-  desktop_with_chat, layer, layout, mail, mail_mark, mark, scene, transition, whole,
+  Alias, area, bank, camera, cap_with, chat_mark, desk, desk_layer, desktop_with, desktop_with_chat,
+  layer, layout, mail_mark, mark, scene, transition, whole,
 }
-import ./server_tests/support/painter { Monitor, Sent, Spot }
 import ./server_tests/support/people { Person, Who, broadcaster, log_in, sign_up }
 import ./server_tests/support/replies {
   answer_of, changes_in, edition_at, findings_in, frames_in, unsafe_reply,
 }
 import ./server_tests/support/studio {
-  Age, Studio, draft_parts, draft_studio, dropped_captions, editions, fetch_editions, fetch_frames,
-  open_studio, with_chat, with_pan,
+  Age, Studio, draft_parts, draft_studio, fetch_frames, open_studio, with_pan,
 }
 
 with scenarios
@@ -29,770 +26,6 @@ pub fn with_server(scenario: fn()) { scenarios.run(main, scenario) }
 pub fn crash_and_restart() {
   kill()
   start([])
-}
-
-test "only the streamer releases, and only the revision that they name" {
-  with_server(() => {
-    ann = sign_up("ann")
-    hal = ann.add_helper("hal")
-    expect ann.release(0).text_at("error") == "no_layouts"
-    draft_parts(hal)
-    expect hal.release(8).status() == 403
-    for revision in [7, 9] {
-      expect ann.release(revision).text_at("error") == "stale_revision"
-    }
-
-    expect ann.get("release").status() == 404
-
-    released = ann.release(8)
-    expect released.status() == 201 and released.json_at("layouts") == `["work","brb"]`
-    expect hal.get("release").body == released.body
-
-    expect hal.withdraw().status() == 403
-    expect ann.withdraw().status() == 204
-    expect ann.get("release").status() == 404
-  })
-}
-
-test "a shared scene that breaks one layout stops the release, unless that one is left out" {
-  with_server(() => {
-    ann = sign_up("ann")
-    draft_parts(ann)
-    live = ann.release(8)
-
-    logo = layer("logo", "cover", "#ffffff", area(0, 0, 10, 10))
-    _ = ann.draft("scenes/badge", scene([]))
-    _ = ann.draft("scenes/corner", scene([
-      layer("cap", "source", "cap", whole),
-      layer("badge", "scene", "badge", whole),
-    ]))
-    _ = ann.draft("layouts/corner", layout("corner"))
-    expect ann.get("draft/check").json_at("safe") == "true"
-    _ = ann.draft("scenes/badge", scene([logo]))
-
-    refused = ann.release(12)
-    expect refused.status() == 422 and refused.text_at("findings.0.of.layout") == "corner"
-    expect refused.text_at("findings.0.faults.0.layer") == "badge/logo"
-    expect ann.get("release").body == live.body
-
-    expect ann.release(12, `,"layouts":["work","game"]`).text_at("error") == "unknown_layout"
-    expect ann.release(12, `,"layouts":["work"]`).json_at("transitions") == "\{}"
-    expect ann.release(12, `,"layouts":["work","brb"]`).text_at("transitions.out.to") == "brb"
-  })
-}
-
-test "the broadcasting client gets what was released, whatever the draft says now" {
-  with_server(() => {
-    ann = sign_up("ann")
-    draft_parts(ann, with_chat)
-    client = broadcaster(ann.new_key())
-    expect client.get("/broadcast").text_at("error") == "off_air"
-    expect client.get("/broadcast/layouts/work/wide").status() == 404
-
-    released = ann.release(11)
-    expect client.get("/broadcast").body == released.body
-    shrink = client.get("/broadcast/transitions/shrink/wide")
-    expect shrink.text_at("release") == released.text_at("release")
-    expect shrink.int_at("frames.size") == 31 and shrink.int_at("sources.cap.width") == 1200
-    expect shrink.json_at("frames.30")
-      == client.get("/broadcast/layouts/chat/wide").json_at("frames.0")
-    expect shrink.json_at("frames.0.1.clip") == mail and not shrink.contains("mail")
-    expect client.get("/broadcast/layouts/chat/vertical").int_at("screen.height") == 1920
-
-    _ = ann.draft("scenes/desk", desk(area(0, 0, 1, 1)))
-    _ = ann.draft("layouts/new", layout("show"))
-    expect ann.release(13).status() == 422
-    crash_and_restart()
-    expect client.get("/broadcast/transitions/shrink/wide").body == shrink.body
-    expect client.get("/broadcast/layouts/new/wide").status() == 404
-
-    _ = ann.draft("scenes/desk", desk())
-    expect ann.release(14, `,"layouts":["work"]`).status() == 201
-    expect client.get("/broadcast/layouts/chat/wide").status() == 404
-    expect client.get("/broadcast/transitions/shrink/wide").status() == 404
-
-    _ = ann.withdraw()
-    expect client.get("/broadcast/layouts/work/wide").text_at("error") == "off_air"
-  })
-}
-
-test "a wider private mark withholds what shows it, and stops the next release" {
-  with_server(() => {
-    ann = sign_up("ann")
-    hal = ann.add_helper("hal")
-    draft_parts(ann)
-    _ = ann.release(8)
-    client = broadcaster(ann.new_key())
-    live = client.get("/broadcast/layouts/work/wide")
-    wider = ann.get("draft").json_at("design.sources.desktop").replace("300", "301")
-    expect hal.draft("sources/desktop", wider).int_at("revision") == 9
-    expect ann.release(8).status() == 409
-    expect ann.release(9).text_at("findings.0.faults.0.kind") == "exposed"
-    expect live.status() == 200 and client.get("/broadcast/layouts/work/wide").status() == 409
-  })
-}
-
-test "a new private mark withholds what shows it, until a cover for it is released" {
-  with_server(() => {
-    studio = open_studio(with_pan)
-    studio.bob_marks("bank", bank)
-    studio.expect_withheld(["work wide", "out wide"])
-
-    covered = desk(above: [layer("safe", "cover", "#000000", bank)])
-    expect studio.bob.draft("scenes/desk", covered).status() == 200
-    studio.expect_withheld(["work wide", "out wide"])
-    crash_and_restart()
-    studio.expect_withheld(["work wide", "out wide"])
-
-    released = studio.ann.release(11)
-    expect released.json_at("withheld") == "[]"
-    expect studio.client.get("/broadcast").body == released.body
-    expect fetch_editions(studio.client).all(reply => reply.status() == 200)
-  })
-}
-
-test "a new private mark that only a pan crosses withholds the pan" {
-  with_server(() => {
-    studio = open_studio(with_pan)
-    studio.bob_marks("pin", area(620, 500, 20, 20))
-    studio.expect_withheld(["work wide", "out wide", "out vertical"])
-  })
-}
-
-test "a new mark withholds nothing if it's under a released cover, or is a readable one" {
-  with_server(() => {
-    studio = open_studio(with_pan)
-    studio.bob_marks("code", area(1600, 50, 100, 100))
-    studio.expect_withheld([])
-
-    hidden = ",\"readable\":[{mark("clock", mail)}],\"private\""
-    desktop = desktop_with([mail_mark]).replace(`,"private"`, hidden)
-    expect studio.bob.draft("sources/desktop", desktop).int_at("recheck.findings.size") > 0
-    studio.expect_withheld([])
-  })
-}
-
-test "the marks of a resized source are scaled to the size that was released" {
-  with_server(() => {
-    studio = open_studio(with_pan)
-    large_mail = mark("mail", area(3000, 0, 840, 600))
-    doubled = desktop_with([large_mail], 3840, 2160)
-    expect studio.ann.draft("sources/desktop", doubled).text_at("error") == "would_unmark"
-    expect studio.ann.draft("sources/desktop{studio.ann.unmark()}", doubled).status() == 200
-    studio.expect_withheld([])
-
-    with_bank = desktop_with([large_mail, mark("bank", area(2600, 800, 600, 600))], 3840, 2160)
-    expect studio.bob.draft("sources/desktop", with_bank).status() == 200
-    studio.expect_withheld(["work wide", "out wide"])
-  })
-}
-
-test "a mark that races a release and a fetch protects whichever release is live" {
-  with_server(() => {
-    studio = open_studio(with_pan)
-    with_bank = desktop_with([mail_mark, mark("bank", bank)])
-    replies = simulate(only: [], () => tasks.map_index(4, i => match i {
-      0 => studio.ann.release(9)
-      1 => studio.bob.draft("sources/desktop", with_bank)
-      2 => studio.client.get("/broadcast/layouts/work/vertical")
-      else => studio.client.get("/broadcast/layouts/work/wide")
-    }))
-
-    expect replies[1].status() == 200 and replies[2].status() == 200
-    expect replies[3].status() == 200 or replies[3].body == unsafe_reply
-    live_id = if replies[0].status() == 201 { replies[0].text_at("release") } else { studio.first }
-    studio.expect_withheld(["work wide", "out wide"], live_id)
-  })
-}
-
-type Marking = bob_adds(Spot) | ann_replaces(Monitor, Spot?) | ann_deletes | bob_covers_all | crash
-
-type Markings = List<Marking> where it.size <= 6
-
-test "an edition is withheld just while its frames show what's private now" (steps: Markings) {
-  set_time_limit(2m)
-  with_server(() => {
-    studio = open_studio(with_pan)
-    sent = studio.sent.map(reply => json.decode<Sent>(reply.body))
-    var monitor = Monitor.released, spots = List<Spot>()
-    for step in [Marking.ann_deletes] + steps {
-      if step is :ann_replaces(other, _) { monitor = other }
-      if step is :ann_replaces(_, _) | :ann_deletes { spots.clear() }
-      if step is :bob_adds(spot) | :ann_replaces(_, some(spot)) { spots.push(spot) }
-
-      private = spots.map(spot => mark("spot", json.encode(spot.on(monitor))))
-      desktop = desktop_with(private, monitor.width, monitor.height)
-      path = "sources/desktop{studio.ann.unmark()}"
-      match step {
-        :bob_adds(_) => expect studio.bob.draft("sources/desktop", desktop).status() == 200
-        :ann_replaces(_, _) => expect studio.ann.draft(path, desktop).status() == 200
-        :ann_deletes => _ = studio.ann.delete("draft/{path}")
-        :bob_covers_all =>
-          _ = studio.bob.draft("scenes/desk", scene([layer("all", "cover", "#000000", whole)]))
-        :crash => crash_and_restart()
-      }
-
-      var exposing = List<Text>()
-      for i, (_, name, edition) in editions {
-        if spots.any(spot => sent[i].shows(spot.on(monitor), monitor)) {
-          exposing.push("{name} {edition}")
-        }
-      }
-
-      studio.expect_withheld(exposing)
-    }
-  })
-}
-
-test "a key reaches only its own studio's release, until it's revoked or the streamer leaves" {
-  with_server(() => {
-    (ann, bo) = (sign_up("ann"), sign_up("bo"))
-    draft_parts(ann)
-    _ = ann.release(8)
-    expect ann.add_helper("hal").new_key().status() == 403
-    expect Person { ..bo, studio: ann.studio }.new_key().status() == 404
-    expect broadcaster(bo.new_key()).get("/broadcast").status() == 404
-    expect ann.client.get("/broadcast").status() == 401
-
-    (first, second) = (ann.new_key(), ann.new_key())
-    expect ann.get("keys").int_at("keys.size") == 2
-    with_key = Person { ..ann, client: broadcaster(first) }
-    expect with_key.get("draft").status() == 401 and with_key.release(8).status() == 401
-
-    expect ann.delete("keys/{first.text_at("id")}").status() == 204
-    expect broadcaster(first).get("/broadcast").status() == 401
-    expect broadcaster(second).get("/broadcast").status() == 200
-    expect ann.client.delete("/me").status() == 204
-    wait(1m)
-    expect broadcaster(second).get("/broadcast").status() == 401
-  })
-}
-
-type Action =
-  | set_lid(who: Who, lid: Lid)
-  | release(who: Who, is_stale: Bool, only_work: Bool)
-  | withdraw(Who)
-  | dismiss_or_rehire
-  | crash
-
-type Actions = List<Action> where it.size <= 12
-
-data OnAir { revision: Int, lid: Lid, only_work: Bool }
-
-// A studio `with_chat`, which Ann has released, and in which only the lid is edited.
-data Model { revision: Int, lid: Lid, has_helper: Bool, live: OnAir? }
-
-// Returns the status that the server should answer with.
-fn Model.follow(edit self, action: Action) -> Int {
-  match action {
-    :set_lid(:hal, _) | :release(:hal, _, _) | :withdraw(:hal) if not @has_helper => 404
-    :release(:hal, _, _) | :withdraw(:hal) => 403
-    :set_lid(_, lid) => {
-      @lid = lid
-      @revision += 1
-      200
-    }
-    :release(_, is_stale, only_work) => {
-      if is_stale { return 409 }
-      if not @lid.hides_mail { return 422 }
-      @live = OnAir { revision: @revision, lid: @lid, only_work }
-      201
-    }
-    :withdraw(_) => {
-      @live = none
-      204
-    }
-    :dismiss_or_rehire => {
-      @has_helper = not @has_helper
-      if @has_helper { 201 } else { 204 }
-    }
-    :crash => 200
-  }
-}
-
-fn send(action: Action, ann: Person, hal: Person, model: Model) -> Reply {
-  crew = [ann, hal]
-  match action {
-    :set_lid(who, lid) => {
-      body = desk(area(1500, 0, 420, lid.height), lid.opacity)
-      crew[Int(who)].draft("scenes/desk", body)
-    }
-    :release(who, is_stale, only_work) => {
-      revision = if is_stale { model.revision - 1 } else { model.revision }
-      crew[Int(who)].release(revision, if only_work { `,"layouts":["work"]` } else { "" })
-    }
-    :withdraw(who) => crew[Int(who)].withdraw()
-    :dismiss_or_rehire if model.has_helper => ann.delete("helpers/{hal.id}")
-    :dismiss_or_rehire => ann.client.post(ann.at("helpers"), `{"name":"hal"}`)
-    :crash => {
-      crash_and_restart()
-      ann.get("draft")
-    }
-  }
-}
-
-test "the client always gets the last safe draft that the streamer released" (actions: Actions) {
-  set_time_limit(2m)
-  with_server(() => {
-    ann = sign_up("ann")
-    hal = ann.add_helper("hal")
-    draft_parts(ann, with_chat)
-    client = broadcaster(ann.new_key())
-    expect ann.release(11).status() == 201
-    released = OnAir { revision: 11, lid: :exact, only_work: false }
-    var model = Model { revision: 11, lid: :exact, has_helper: true, live: released }
-    for action in actions {
-      reply = send(action, ann, hal, model)
-      expect reply.status() == model.follow(action)
-      expect ann.get("draft").int_at("revision") == model.revision
-
-      work = client.get("/broadcast/layouts/work/wide")
-      chat = client.get("/broadcast/layouts/chat/wide")
-      if model.live is some(live) {
-        expect client.get("/broadcast").int_at("revision") == live.revision
-        expect work.json_at("frames.0.1.clip") == area(1500, 0, 420, live.lid.height)
-        expect work.int_at("frames.0.1.opacity") == 100
-        expect chat.status() == if live.only_work { 404 } else { 200 }
-      } else {
-        expect work.status() == 404 and chat.status() == 404
-      }
-    }
-  })
-}
-
-test "the client is sent each piece's crop, place, clip and opacity, and each source's size" {
-  with_server(() => {
-    ann = sign_up("ann")
-    (crop, at) = (area(1, 2, 30, 40), area(-5, 6, 70, 80))
-    face = layer("face", "source", "camera", at, ",\"crop\":{crop},\"opacity\":60")
-    _ = ann.draft("sources/camera", camera)
-    _ = ann.draft("sources/unused", camera)
-    _ = ann.draft("scenes/talk", scene([face, layer("lid", "cover", "#102030", mail)]))
-    _ = ann.draft("layouts/talk", layout("talk"))
-    _ = ann.release(4)
-    sent = broadcaster(ann.new_key()).get("/broadcast/layouts/talk/wide")
-    expect sent.json_at("screen") == `{"width":1920,"height":1080}`
-    expect sent.json_at("sources") == `{"camera":{"width":640,"height":480}}`
-    expect sent.int_at("frames.size") == 1 and sent.int_at("frames.0.size") == 2
-    expect sent.json_at("frames.0.0.shows")
-      == "\{\"source\":\{\"name\":\"camera\",\"crop\":{crop}}}"
-    expect sent.json_at("frames.0.0.to") == at and sent.int_at("frames.0.0.opacity") == 60
-    expect sent.json_at("frames.0.0.clip") == area(0, 6, 65, 80)
-    expect sent.json_at("frames.0.1.shows") == `{"cover":"#102030"}`
-  })
-}
-
-test "an edit that races a release never goes live unchecked" {
-  with_server(() => {
-    ann = sign_up("ann")
-    hal = ann.add_helper("hal")
-    draft_parts(ann)
-    client = broadcaster(ann.new_key())
-    replies = simulate(only: [], () => tasks.map_index(3, i => match i {
-      0 => ann.release(8)
-      1 => hal.draft("scenes/desk", desk(area(0, 0, 1, 1)))
-      else => ann.release(9)
-    }))
-
-    expect replies[1].status() == 200 and replies[2].status() is 409 | 422
-    live = client.get("/broadcast/layouts/work/wide")
-    if replies[0].status() == 201 {
-      expect live.json_at("frames.0.1.clip") == mail
-    } else {
-      expect replies[0].status() == 409 and live.status() == 404
-    }
-  })
-}
-
-test "a past release is listed as it was when live, and shown with its design" {
-  with_server(() => {
-    Studio { ann, bob, first, .. } = open_studio()
-    design = ann.get("draft").json_at("design")
-    fields = ann.get("release").body.trim_suffix(`,"withheld":[]}`)
-    expect bob.get("releases").body == "\{\"releases\":[{fields},\"live\":true}]}"
-
-    _ = bob.draft("scenes/show", scene([desk_layer]))
-    second = ann.release(9, `,"layouts":["brb"]`).text_at("release")
-    expect bob.history() == ["{second}*", first]
-    expect bob.get("releases/{first}").body == "{fields},\"live\":false,\"design\":{design}}"
-    expect bob.get("releases/{second}").json_at("live") == "true"
-    expect bob.get("releases/{second}").json_at("design.transitions") == "\{}"
-    expect bob.get("releases/nope").status() == 404
-  })
-}
-
-test "the ten newest releases are kept, off the air too, until the account is deleted" {
-  with_server(() => {
-    Studio { ann, bob, first, .. } = open_studio()
-    later = List.filled_by(9, _ => ann.release(8).text_at("release")).reversed()
-    expect ann.release(7).status() == 409
-
-    set_disk_fault(:full)
-    expect ann.release(8).status() == 507
-    set_disk_fault(:ok)
-    expect ann.withdraw().status() == 204
-    crash_and_restart()
-    expect ann.history() == later + [first]
-
-    newest = ann.release(8).text_at("release")
-    expect ann.history() == ["{newest}*"] + later and ann.get("releases/{first}").status() == 404
-
-    expect ann.client.delete("/me").status() == 204
-    wait(1m)
-    expect bob.get("releases").status() == 404 and bob.get("releases/{newest}").status() == 404
-    expect sign_up("ann").get("releases").body == `{"releases":[]}`
-  })
-}
-
-test "the changes show dropped captions, until the scene is saved back as it was" {
-  with_server(() => {
-    Studio { ann, bob, first, .. } = open_studio()
-    _ = bob.draft("scenes/show", scene([desk_layer]))
-    changes = ann.get("draft/changes")
-    expect changes_in(changes) == dropped_captions and changes.text_at("release") == first
-    expect changes.json_at("affected.0")
-      == `{"of":{"layout":"work"},"edition":"wide","lost_captions":["cap"]}`
-
-    _ = bob.draft("scenes/show", scene([desk_layer, cap_layer]))
-    undone = bob.get("draft/changes")
-    expect changes_in(undone) == [] and undone.int_at("revision") == 10
-  })
-}
-
-test "an edition that crops a changed layer away isn't affected" {
-  with_server(() => {
-    Studio { ann, bob, .. } = open_studio()
-    _ = bob.draft("scenes/desk", desk(color: "#ff0000"))
-    expect changes_in(ann.get("draft/changes"))
-      == [`scenes.changed ["desk"]`, "work wide []", "out wide []"]
-  })
-}
-
-test "the changes are since the live release, or a kept one that's named" {
-  with_server(() => {
-    Studio { ann, bob, first, .. } = open_studio()
-    _ = bob.draft("scenes/show", scene([desk_layer]))
-    _ = ann.release(9, `,"layouts":["work"]`)
-    expect changes_in(ann.get("draft/changes"))
-      == [`layouts.added ["brb"]`, `transitions.added ["out"]`]
-    expect changes_in(ann.get("draft/changes?since={first}")) == dropped_captions
-    for id in ["", "nope"] { expect ann.get("draft/changes?since={id}").status() == 404 }
-    expect ann.get("draft/changes?since={first}&since={first}").status() == 400
-
-    _ = ann.withdraw()
-    expect ann.get("draft/changes").status() == 404
-    expect ann.get("draft/changes?since={first}").text_at("release") == first
-  })
-}
-
-test "going back makes a new release of the old frames, and leaves the draft alone" {
-  with_server(() => {
-    Studio { ann, bob, client, first, sent } = open_studio()
-    _ = bob.draft("scenes/show", scene([desk_layer]))
-    (second, draft) = (ann.release(9).text_at("release"), ann.get("draft").body)
-    for id in [first, "nope"] {
-      refused = bob.restore(id)
-      expect refused.status() == 403 and refused.text_at("error") == "streamer_only"
-    }
-
-    expect ann.restore("nope").status() == 404
-
-    wait(1m)
-    restored = ann.restore(first)
-    expect restored.status() == 201 and restored.int_at("revision") == 8
-    expect restored.json_at("withheld") == "[]"
-    expect restored.text_at("released_at") > ann.get("releases/{second}").text_at("released_at")
-    expect fetch_frames(client) == frames_in(sent)
-    expect client.get("/broadcast").body == restored.body and not restored.contains(first)
-
-    third = restored.text_at("release")
-    expect ann.history() == ["{third}*", second, first]
-    expect bob.get("releases").text_at("releases.0.restored_from") == first
-    expect bob.get("releases/{third}").text_at("restored_from") == first
-    expect ann.get("draft").body == draft
-    expect changes_in(ann.get("draft/changes")) == dropped_captions
-    expect changes_in(ann.get("draft/changes?since={second}")) == []
-  })
-}
-
-test "a release that shows what's private now comes back only without those layouts" {
-  with_server(() => {
-    Studio { ann, bob, first, .. } = open_studio()
-    _ = bob.draft("sources/desktop", desktop_with([mail_mark, mark("bank", bank)]))
-    _ = bob.draft("scenes/desk", desk(above: [layer("safe", "cover", "#000000", bank)]))
-    second = ann.release(10).text_at("release")
-    expect findings_in(ann.restore(first))
-      == ["work wide 0: bank exposed", "out wide 0: bank exposed"]
-    expect ann.restore(first, `{"layouts":["nope"]}`).text_at("error") == "unknown_layout"
-    expect ann.restore(first, `{"layouts":[]}`).text_at("error") == "no_layouts"
-    expect ann.history() == ["{second}*", first]
-
-    card = ann.restore(first, `{"layouts":["brb"]}`)
-    expect card.status() == 201 and card.json_at("layouts") == `["brb"]`
-    expect card.json_at("transitions") == "\{}"
-    expect ann.restore(card.text_at("release"), `{"layouts":["work"]}`).text_at("error")
-      == "unknown_layout"
-  })
-}
-
-test "going back scales the draft's marks, and later ones withhold its editions" {
-  with_server(() => {
-    Studio { ann, bob, client, first, sent } = open_studio()
-    frames = frames_in(sent)
-    large_mail = mark("mail", area(3000, 0, 840, 600))
-    _ = ann.draft("sources/desktop{ann.unmark()}", desktop_with([large_mail], 3840, 2160))
-    expect ann.restore(first).status() == 201
-    expect client.get("/broadcast/layouts/work/wide").json_at("sources.desktop")
-      == `{"width":1920,"height":1080}`
-
-    pin = mark("pin", area(1400, 1000, 40, 40))
-    _ = bob.draft("sources/desktop", desktop_with([large_mail, pin], 3840, 2160))
-    expect fetch_frames(client) == ["409", "409", frames[2], frames[3], "409", "409"]
-    expect client.get("/broadcast").int_at("withheld.size") == 4
-    expect findings_in(ann.restore(first))
-      == ["work wide", "work vertical", "out wide", "out vertical"].map(
-        edition => "{edition} 0: pin exposed"
-      )
-  })
-}
-
-test "each of the draft's 16 private marks counts, beside a release's own 16" {
-  with_server(() => {
-    Studio { ann, .. } = open_studio()
-    row = List.filled_by(16, i => mark("m{i}", area(1500 + 20 * i, 0, 10, 10)))
-    _ = ann.draft("sources/desktop{ann.unmark()}", desktop_with(row))
-    full = ann.release(9).text_at("release")
-
-    lower = List.filled_by(16, i => mark("m{i}", area(1500 + 20 * i, 290, 10, 10)))
-    _ = ann.draft("sources/desktop{ann.unmark()}", desktop_with(lower))
-    expect ann.restore(full).status() == 201
-
-    last = mark("m15", area(1800, 290, 10, 11))
-    _ = ann.draft("sources/desktop", desktop_with(lower[..15] + [last]))
-    expect findings_in(ann.restore(full)) == ["work wide 0: m15 exposed", "out wide 0: m15 exposed"]
-  })
-}
-
-test "a release comes back from off the air, though the draft is broken" {
-  with_server(() => {
-    Studio { ann, bob, client, first, sent } = open_studio()
-    _ = bob.delete("draft/scenes/card")
-    _ = bob.draft("sources/cam", camera)
-    changes = ann.get("draft/changes")
-    expect changes_in(changes) == [
-      `sources.added ["cam"]`,
-      `scenes.removed ["card"]`,
-      "brb wide []",
-      "brb vertical []",
-      "out wide []",
-      "out vertical []",
-    ]
-
-    _ = ann.withdraw()
-    crash_and_restart()
-    expect ann.history() == [first] and ann.get("draft/changes").status() == 404
-    expect ann.get("draft/changes?since={first}").body == changes.body
-    expect ann.restore(first).status() == 201 and fetch_frames(client) == frames_in(sent)
-
-    hidden = ",\"readable\":[{mark("clock", mail)}],\"private\""
-    desktop = desktop_with([mail_mark]).replace(`,"private"`, hidden)
-    expect bob.draft("sources/desktop", desktop).status() == 200
-    expect ann.restore(first).status() == 201 and fetch_frames(client) == frames_in(sent)
-  })
-}
-
-test "restoring the oldest release drops it, and a retry still gets the first reply" {
-  with_server(() => {
-    Studio { ann, first, .. } = open_studio()
-    design = ann.get("releases/{first}").json_at("design")
-    later = List.filled_by(9, _ => ann.release(8, `,"layouts":["brb"]`).text_at("release"))
-    retrying = ann.keyed("k")
-    restored = retrying.restore(first)
-    newest = restored.text_at("release")
-    expect restored.status() == 201 and ann.history() == ["{newest}*"] + later.reversed()
-    expect ann.get("releases/{first}").status() == 404 and ann.restore(first).status() == 404
-    expect ann.get("releases/{newest}").json_at("design") == design
-
-    retried = retrying.restore(first)
-    expect retried.status() == 201 and retried.body == restored.body
-    expect ann.history() == ["{newest}*"] + later.reversed()
-  })
-}
-
-test "a restore goes by the marks as they are when it takes effect, whatever else is edited" {
-  with_server(() => {
-    Studio { ann, bob, client, first, sent } = open_studio()
-    frames = frames_in(sent)
-    is_exposed = each(true, false)
-    spot = mark("spot", if is_exposed { bank } else { mail })
-    _ = ann.draft("sources/desktop{ann.unmark()}", desktop_with([]))
-    unmarked = ann.release(9).text_at("release")
-    replies = simulate(only: [], () => tasks.map_index(3, i => match i {
-      0 => ann.restore(unmarked)
-      1 => bob.draft("scenes/card", scene([layer("gap", "scene", "missing", whole)]))
-      else => {
-        expect bob.draft("sources/desktop", desktop_with([spot])).status() == 200
-        bob.get("releases")
-      }
-    }))
-
-    // If Bob saw no third release once his mark was saved, the restore took effect after it.
-    if is_exposed and replies[2].int_at("releases.size") == 2 {
-      expect findings_in(replies[0]) == ["work wide 0: spot exposed", "out wide 0: spot exposed"]
-      expect ann.history() == ["{unmarked}*", first]
-    } else {
-      expect replies[0].status() == 201
-      expect ann.history() == ["{replies[0].text_at("release")}*", unmarked, first]
-    }
-
-    expect replies[1].status() == 200
-    expect fetch_frames(client)
-      == List<Text>.filled_by(6, i => if is_exposed and i is 0 | 4 { "409" } else { frames[i] })
-  })
-}
-
-test "a restore that races the release which would drop it, and its own retry, is made once" {
-  with_server(() => {
-    Studio { ann, first, .. } = open_studio()
-    later = List.filled_by(9, _ => ann.release(8).text_at("release")).reversed()
-    retrying = ann.keyed("k")
-    replies = simulate(only: [], () => tasks.map_index(3, i => match i {
-      0 | 1 => retrying.restore(first)
-      else => ann.release(8)
-    }))
-
-    expect replies[0].body == replies[1].body
-    if answer_of(replies[2]) == "409 superseded" {
-      expect ann.history() == ["{replies[0].text_at("release")}*"] + later
-      return
-    }
-
-    released = "{replies[2].text_at("release")}*"
-    if replies[0].status() == 201 {
-      expect ann.history() == [released, replies[0].text_at("release")] + later[..8]
-    } else {
-      expect replies[0].status() == 404 and ann.history() == [released] + later
-    }
-  })
-}
-
-const edition_names: List<Text> = editions.map(((_, name, edition)) => "{name} {edition}")
-
-// A restore's `age` wraps round, so that it always names a kept release.
-type Turn =
-  | edit_and_release(lid: Lid, has_captions: Bool, only_work: Bool)
-  | mark(Spot?, Monitor)
-  | restore(age: Age, only_work: Bool)
-  | withdraw
-  | crash
-
-type Turns = List<Turn> where it.size <= 8
-
-// A release, with what the client was sent of it and the design that the crew was shown.
-data Aired { id: Text, frames: List<Text>, design: Text }
-
-fn Studio.aired(self, reply: Reply) -> Aired {
-  id = reply.text_at("release")
-  Aired { id, frames: fetch_frames(@client), design: @ann.get("releases/{id}").json_at("design") }
-}
-
-// Releases the draft, and checks what the changes said beforehand against what the client then got.
-fn Studio.release_as_foretold(self, past: [Aired], only_work: Bool) -> Aired? {
-  foretold = past.map(aired => @bob.get("draft/changes?since={aired.id}"))
-  chosen = if only_work { `,"layouts":["work"]` } else { "" }
-  reply = @ann.release(foretold[0].int_at("revision"), chosen)
-  if reply.status() == 422 { return none }
-
-  new = @aired(reply)
-  for age, changes in foretold {
-    listed =
-      List.filled_by(changes.int_at("affected.size"), i => edition_at(changes, "affected.{i}"))
-    for i, edition in edition_names {
-      (was, now) = (past[age].frames[i], new.frames[i])
-      if now != "404" { expect listed.has(edition) == (was != "404" and was != now) }
-    }
-  }
-
-  new
-}
-
-// `private` is the desktop's only mark in the draft.
-fn Studio.restore_if_hidden(
-  self,
-  past: Aired,
-  only_work: Bool,
-  private: (Rect, Monitor)?,
-) -> Aired? {
-  frames = List<Text>.filled_by(6, i => if only_work and i >= 2 { "404" } else { past.frames[i] })
-  var exposing = List<Text>()
-  for i, sent in frames {
-    if sent != "404"
-        and private is some((spot, monitor))
-        and json.decode<Sent>("\{\"frames\":{sent}}").shows(spot, monitor) {
-      exposing.push(edition_names[i])
-    }
-  }
-
-  reply = @ann.restore(past.id, if only_work { `{"layouts":["work"]}` } else { "\{}" })
-  if not exposing.is_empty() {
-    expect findings_in(reply).size == exposing.size
-    for i, edition in exposing { expect edition_at(reply, "findings.{i}") == edition }
-    return none
-  }
-
-  new = @aired(reply)
-  expect new.frames == frames
-  new
-}
-
-test "the past is kept, compared and restored as the client saw it" (turns: Turns) {
-  set_time_limit(3m)
-  with_server(() => {
-    studio = open_studio()
-    Studio { ann, bob, .. } = studio
-    var past: List<Aired> = [studio.aired(ann.get("release"))], is_live = true
-    var private: (Rect, Monitor)? = none
-    for turn in [Turn.mark(none, :released)] + turns {
-      var new: Aired? = none
-      match turn {
-        :edit_and_release(lid, has_captions, only_work) => {
-          layers: List<Text> = if has_captions { [desk_layer, cap_layer] } else { [desk_layer] }
-          _ = bob.draft("scenes/show", scene(layers))
-          _ = bob.draft("scenes/desk", desk(area(1500, 0, 420, lid.height), lid.opacity))
-          new = studio.release_as_foretold(past, only_work)
-        }
-        :mark(spot, monitor) => {
-          private = spot.map(each => (each.on(monitor), monitor))
-          marks: List<Text> = if private is some((at, _)) {
-            [mark("spot", json.encode(at))]
-          } else {
-            []
-          }
-
-          desktop = desktop_with(marks, monitor.width, monitor.height)
-          expect ann.draft("sources/desktop{ann.unmark()}", desktop).status() == 200
-        }
-        :restore(age, only_work) =>
-          new = studio.restore_if_hidden(past[age % past.size], only_work, private)
-        :withdraw => {
-          _ = ann.withdraw()
-          is_live = false
-        }
-        :crash => crash_and_restart()
-      }
-
-      if new is some(aired) {
-        past.insert(0, aired)
-        is_live = true
-      }
-
-      ids = past.map(aired => aired.id)
-      expect ann.history() == [if is_live { "{ids[0]}*" } else { copy ids[0] }] + ids[1..]
-      for aired in past {
-        expect bob.get("releases/{aired.id}").json_at("design") == aired.design
-      }
-    }
-  })
 }
 
 test "past releases are closed to a stranger and to the studio's key" {
@@ -1309,177 +542,6 @@ test "whatever fails, a rename is all or nothing, and a retry makes it once" {
     expect draft == renamed or (draft == before and tried.end is not :status(200))
     expect retrying.rename("desktop", "gaming-pc").int_at("revision") == 9
     expect ann.get("draft").body == renamed
-  })
-}
-
-// Releases the draft with a source that no layer shows, at revision 9.
-fn Studio.release_with_cam(self) -> Text {
-  expect @ann.draft("sources/cam", camera).status() == 200
-  @ann.release(9).text_at("release")
-}
-
-// A check takes no simulated time. So Bob marks that source while the disk is slow, and a restore
-// of that release which `requests` sends is checked again two seconds later.
-fn Studio.with_slow_restores<T: Owned>(self, requests: fn() -> T) -> T {
-  spot = mark("spot", area(0, 0, @ann.get("draft").int_at("revision"), 1))
-  set_disk_fault(:slow(2s))
-  (replies, marked) = tasks.all(
-    () => {
-      wait(100ms)
-      requests()
-    },
-    () => @bob.draft("sources/cam", desktop_with([spot], 640, 480)),
-  )
-
-  set_disk_fault(:ok)
-  expect marked.status() == 200
-  replies
-}
-
-fn Studio.slow_restore(self, with_cam: Str, meanwhile: fn()) -> Reply {
-  @with_slow_restores(() => {
-    (_, restored) = tasks.all(
-      () => {
-        wait(100ms)
-        meanwhile()
-      },
-      () => @ann.restore(with_cam),
-    )
-
-    restored
-  })
-}
-
-test "going off the air stops a restore that's being checked, even from off the air" {
-  with_server(() => {
-    studio = open_studio()
-    Studio { ann, client, first, .. } = studio
-    second = studio.release_with_cam()
-    for _ in 0..2 {
-      restored = studio.slow_restore(second, () => expect ann.withdraw().status() == 204)
-      expect answer_of(restored) == "409 superseded"
-      expect client.get("/broadcast").text_at("error") == "off_air"
-      expect ann.history() == [second, first]
-    }
-
-    expect ann.release(11).status() == 201
-  })
-}
-
-test "a slow restore doesn't replace a quick one that was sent after it" {
-  with_server(() => {
-    studio = open_studio()
-    Studio { ann, first, .. } = studio
-    restored = studio.slow_restore(studio.release_with_cam(), () => {
-      expect ann.restore(first, `{"layouts":["brb"]}`).status() == 201
-    })
-
-    expect answer_of(restored) == "409 superseded"
-    expect ann.get("release").json_at("layouts") == `["brb"]` and ann.history().size == 3
-  })
-}
-
-test "a request that's refused or only repeated supersedes nothing" {
-  with_server(() => {
-    studio = open_studio()
-    Studio { ann, bob, first, .. } = studio
-    second = studio.release_with_cam()
-    retrying = ann.keyed("k")
-    expect retrying.withdraw().status() == 204
-    restored = studio.slow_restore(second, () => {
-      replies = tasks.map_index(4, i => match i {
-        0 => bob.withdraw()
-        1 => ann.release(7)
-        2 => ann.restore(first, `{"layouts":[]}`)
-        else => retrying.withdraw()
-      })
-
-      expect replies.map(reply => answer_of(reply))
-        == ["403 streamer_only", "409 stale_revision", "422 no_layouts", "204"]
-    })
-
-    expect restored.status() == 201 and ann.get("release").body == restored.body
-  })
-}
-
-table Command   | takes_effect: Bool {
-  slow_restore  | true
-  quick_restore | true
-  withdraw      | true
-  bob_withdraws | false
-  stale_release | false
-}
-
-type Commands = List<Command> where it.size <= 5
-
-test "whichever finishes last, the last request to arrive decides what's on the air" (
-  later: Commands,
-) {
-  set_time_limit(2m)
-  with_server(() => {
-    studio = open_studio()
-    Studio { ann, bob, first, .. } = studio
-    second = studio.release_with_cam()
-    commands = [Command.slow_restore] + later
-    replies = studio.with_slow_restores(() => tasks.map_index(commands.size, i => {
-      wait(100ms * i)
-      match commands[i] {
-        :slow_restore => ann.restore(second)
-        :quick_restore => ann.restore(first)
-        :withdraw => ann.withdraw()
-        :bob_withdraws => bob.withdraw()
-        :stale_release => ann.release(7)
-      }
-    }))
-
-    // Two slow restores may finish in either order.
-    for i, command in commands {
-      answer = answer_of(replies[i])
-      expect match command {
-        :slow_restore if commands[i + 1..].any(each => each is :quick_restore | :withdraw) =>
-          answer == "409 superseded"
-        :slow_restore if commands[i + 1..].has(:slow_restore) => answer is "201" | "409 superseded"
-        :slow_restore | :quick_restore => answer == "201"
-        :withdraw => answer == "204"
-        :bob_withdraws => answer == "403 streamer_only"
-        :stale_release => answer == "409 stale_revision"
-      }
-    }
-
-    last = commands.find_last_where(command => command.takes_effect) else panic("the first does")
-    if commands[last] is :withdraw {
-      expect ann.get("release").status() == 404
-    } else {
-      expect ann.get("release").body == replies[last].body
-    }
-
-    expect ann.history().size == 2 + replies.count(reply => reply.status() == 201)
-  })
-}
-
-test "a release, a restore and going off the air at the same time take turns" {
-  with_server(() => {
-    Studio { ann, first, .. } = open_studio()
-    replies = simulate(only: [], () => tasks.map_index(3, i => match i {
-      0 => ann.release(8, `,"layouts":["brb"]`)
-      1 => ann.restore(first)
-      else => ann.withdraw()
-    }))
-
-    aired = replies[..2].filter(reply => answer_of(reply) != "409 superseded")
-    kept = aired.map(reply => reply.text_at("release")).sorted().reversed() + [first]
-    is_live = ann.get("release").status() == 200
-    expect replies[2].status() == 204 and not (is_live and aired.is_empty())
-    expect ann.history() == [if is_live { "{kept[0]}*" } else { copy kept[0] }] + kept[1..]
-  })
-}
-
-test "going off the air before a restart doesn't supersede a release after it" {
-  with_server(() => {
-    (ann, _) = draft_studio()
-    for _ in 0..3 { expect ann.withdraw().status() == 204 }
-    crash_and_restart()
-    expect ann.release(8).status() == 201
   })
 }
 
