@@ -1,6 +1,6 @@
 // Takes the largest draft through the built server, which is then killed and has to serve it again,
 // compare with it and go back to it, until a new mark withholds it, even after a rename. Tests of
-// behavior, races and failures are in src/main.tests.
+// behavior, races and failures are in src/server_tests/.
 import exec
 import json { Json }
 import settings
