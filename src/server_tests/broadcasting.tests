@@ -1,9 +1,9 @@
 // What a broadcasting client is sent, and the keys that it signs in with.
 import server/scenarios { wait }
 import /src/main { crash_and_restart, with_server }
-import ./support/bodies { area, camera, desk, layer, layout, mail, scene }
+import ./support/bodies { area, camera, desk, desktop_with, layer, layout, mail, scene, transition }
 import ./support/people { Person, broadcaster, sign_up }
-import ./support/studio { draft_parts, with_chat }
+import ./support/studio { Studio, draft_parts, open_studio, with_chat }
 
 with scenarios
 
@@ -61,6 +61,34 @@ test "the client is sent each piece's crop, place, clip and opacity, and each so
     expect sent.json_at("frames.0.0.to") == at and sent.int_at("frames.0.0.opacity") == 60
     expect sent.json_at("frames.0.0.clip") == area(0, 6, 65, 80)
     expect sent.json_at("frames.0.1.shows") == `{"cover":"#102030"}`
+  })
+}
+
+test "a layer that shows another source in the new layout leaves and enters, and doesn't slide" {
+  with_server(() => {
+    Studio { ann, client, .. } = open_studio()
+    for (path, body) in [
+      ("sources/laptop", desktop_with([])),
+      ("sources/phone", desktop_with([])),
+      ("scenes/a", scene([layer("main", "source", "laptop", area(0, 0, 960, 540))])),
+      ("scenes/b", scene([layer("main", "source", "phone", area(960, 540, 960, 540))])),
+      ("layouts/a", layout("a")),
+      ("layouts/b", layout("b")),
+      ("transitions/t", transition("a", "b", steps: 10)),
+    ] {
+      expect ann.draft(path, body).status() == 200
+    }
+
+    expect ann.release(15).status() == 201
+    sent = client.get("/broadcast/transitions/t/wide")
+    expect sent.json_at("frames.5") == "[]"
+    for (frame, source, to) in [
+      (1, "laptop", area(-192, 0, 960, 540)),
+      (9, "phone", area(1152, 540, 960, 540)),
+    ] {
+      expect sent.int_at("frames.{frame}.size") == 1 and sent.json_at("frames.{frame}.0.to") == to
+      expect sent.text_at("frames.{frame}.0.shows.source.name") == source
+    }
   })
 }
 

@@ -2,9 +2,12 @@
 import tasks
 import server/scenarios
 import /src/main { with_server }
-import ./support/bodies { area, camera, desk, desk_layer, layer, layout, mail, scene, transition }
+import ./support/bodies {
+  area, camera, desk, desk_layer, desktop_with, layer, layout, mail, mark, scene, transition, whole,
+}
 import ./support/people { sign_up }
-import ./support/studio { draft_parts, with_chat }
+import ./support/replies { edition_at }
+import ./support/studio { Studio, draft_parts, open_studio, with_chat }
 
 with scenarios
 
@@ -103,6 +106,30 @@ test "the check names the first unsafe frame between two safe layouts" {
     expect report.text_at("findings.0.of.transition") == "swap"
       and report.int_at("findings.0.frame") == 1
     expect report.json_at("findings.0.faults.0.at") == area(1856, 0, 64, 300)
+  })
+}
+
+test "a finding lists the first 20 faults, and the preview has them all" {
+  with_server(() => {
+    Studio { bob, .. } = open_studio()
+    var regions = List<Text>(), layers = List<Text>()
+    for (source, letter) in [("one", "m"), ("two", "n")] {
+      marks = List.filled_by(16, i => mark("{letter}{i}", area(20 * i, 0, 10, 10)))
+      expect bob.draft("sources/{source}", desktop_with(marks)).status() == 200
+      for i in 0..16 { regions.push("{letter}{i}") }
+      layers.push(layer(source, "source", source, whole))
+    }
+
+    _ = bob.draft("scenes/card", scene(layers))
+    (report, preview) = (bob.get("draft/check"), bob.get("draft/layouts/brb/wide"))
+    expect edition_at(report, "findings.0") == "brb wide" and report.int_at("findings.0.frame") == 0
+    expect report.int_at("findings.0.faults.size") == 20 and preview.int_at("faults.size") == 32
+    for i, region in regions {
+      expect preview.text_at("faults.{i}.region") == region
+      if i < 20 {
+        expect report.text_at("findings.0.faults.{i}.region") == region
+      }
+    }
   })
 }
 

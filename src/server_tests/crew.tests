@@ -3,7 +3,7 @@ import server/scenarios { day, wait }
 import /src/main { with_server }
 import ./support/bodies { camera }
 import ./support/people { sign_up }
-import ./support/studio { draft_parts }
+import ./support/studio { Studio, draft_parts, open_studio }
 
 with scenarios
 
@@ -46,6 +46,15 @@ test "a studio has at most 100 helpers, and one who leaves makes room" {
     expect helpers[0].client.delete(ann.at("helpers/{helpers[0].id}")).status() == 204
     expect ann.client.post(ann.at("helpers"), `{"name":"bo"}`).status() == 201
     expect ann.get("helpers").int_at("helpers.size") == 100
+  })
+}
+
+test "logging out ends the streamer's session, and not her helper's or her client's" {
+  with_server(() => {
+    Studio { ann, bob, client, .. } = open_studio()
+    expect ann.client.post("/logout", "").status() == 204
+    expect ann.get("draft").status() == 401 and bob.get("draft").status() == 200
+    expect client.get("/broadcast").status() == 200
   })
 }
 

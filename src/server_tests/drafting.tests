@@ -4,6 +4,8 @@ import server/scenarios
 import /src/main { crash_and_restart, with_server }
 import ./support/bodies { area, camera, layer, layout, scene, transition, whole }
 import ./support/people { add_camera, sign_up }
+import ./support/replies { answer_of }
+import ./support/studio { Studio, open_studio }
 
 with scenarios
 
@@ -88,6 +90,14 @@ test "a draft holds 100 sources, 100 scenes and 200 transitions" {
     ann = sign_up("ann")
     for i in 0..quota { expect ann.draft("{kind}/n{i}", body).status() == 200 }
     expect ann.draft("{kind}/more", body).text_at("error") == "over_quota"
+  })
+}
+
+test "a body may be 256 KiB, and no more" {
+  with_server(() => {
+    Studio { bob, .. } = open_studio()
+    expect bob.draft("sources/cam", camera.pad_end(262_144)).status() == 200
+    expect answer_of(bob.draft("sources/cam", camera.pad_end(262_145))) == "413 too_large"
   })
 }
 

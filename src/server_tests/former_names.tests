@@ -2,9 +2,10 @@
 import server/scenarios
 import /src/main { crash_and_restart, with_server }
 import ./support/bodies {
-  Alias, area, bank, camera, desktop_with, desktop_with_chat, layer, mail_mark, mark, scene, whole,
+  Alias, area, bank, camera, chat_mark, desktop_with, desktop_with_chat, layer, mail_mark, mark,
+  scene, whole,
 }
-import ./support/people { broadcaster }
+import ./support/people { Person, broadcaster }
 import ./support/replies { answer_of, findings_in, frames_in, unsafe_reply }
 import ./support/studio { Age, Studio, draft_studio, fetch_frames, open_studio, with_pan }
 
@@ -86,6 +87,55 @@ test "a deleted source that's saved again has its former names, whoever had its 
     expect ann.withheld() == ["work wide", "out wide"]
     refused = client.get("/broadcast/layouts/work/wide")
     expect refused.status() == 409 and refused.body == unsafe_reply
+  })
+}
+
+test "saving over a source that took a deleted one's name brings back no former name" {
+  with_server(() => {
+    Studio { ann, bob, .. } = open_studio()
+    expect ann.rename("desktop", "pc").status() == 200
+    expect ann.delete("draft/sources/pc?unmark=true&revision=9").status() == 200
+    expect ann.draft("sources/cam", camera).status() == 200
+    expect bob.rename("cam", "pc").status() == 200
+    expect bob.draft("sources/pc", desktop_with([chat_mark], 640, 480)).status() == 200
+    expect ann.withheld() == []
+
+    expect ann.delete("draft/sources/pc?unmark=true&revision=13").status() == 200
+    expect bob.draft("sources/pc", desktop_with_chat).status() == 200
+    expect ann.withheld() == ["work wide", "out wide"]
+  })
+}
+
+fn Person.swap_cam_and_desktop(self) {
+  for (from, to) in [("cam", "x"), ("desktop", "cam"), ("x", "desktop")] {
+    expect @rename(from, to, "?reuse=true").status() == 200
+  }
+}
+
+test "after a swap of names, both sources' marks apply to earlier releases from then on" {
+  with_server(() => {
+    Studio { ann, .. } = open_studio()
+    _ = ann.draft("sources/cam", camera)
+    _ = ann.draft("scenes/card", scene([layer("face", "source", "cam", whole)]))
+    with_cam = ann.release(10).text_at("release")
+    ann.swap_cam_and_desktop()
+    expect ann.withheld() == ["brb wide", "brb vertical", "out wide", "out vertical"]
+    expect ann.release(13).status() == 201 and ann.withheld() == []
+
+    ann.swap_cam_and_desktop()
+    refused = ann.restore(with_cam)
+    expect findings_in(refused) == [
+      "brb wide 0: mail exposed",
+      "brb vertical 0: mail exposed",
+      "out wide 8: mail exposed",
+      "out vertical 8: mail exposed",
+    ]
+
+    for i in 0..4 {
+      expect refused.text_at("findings.{i}.faults.0.source") == "cam"
+    }
+
+    expect ann.restore(with_cam, `{"layouts":["work"]}`).status() == 201
   })
 }
 

@@ -1,7 +1,7 @@
 // The list of past releases, and how the draft differs from one.
 import server/scenarios { set_disk_fault, wait }
 import /src/main { crash_and_restart, with_server }
-import ./support/bodies { cap_layer, desk, desk_layer, scene }
+import ./support/bodies { area, cap_layer, desk, desk_layer, desktop_with, mail_mark, mark, scene }
 import ./support/people { sign_up }
 import ./support/replies { changes_in }
 import ./support/studio { Studio, dropped_captions, open_studio }
@@ -69,6 +69,18 @@ test "an edition that crops a changed layer away isn't affected" {
     _ = bob.draft("scenes/desk", desk(color: "#ff0000"))
     expect changes_in(ann.get("draft/changes"))
       == [`scenes.changed ["desk"]`, "work wide []", "out wide []"]
+  })
+}
+
+test "marks in another order count as a change, which affects and withholds nothing" {
+  with_server(() => {
+    Studio { ann, bob, .. } = open_studio()
+    code = mark("code", area(1600, 50, 100, 100))
+    _ = bob.draft("sources/desktop", desktop_with([mail_mark, code]))
+    expect ann.release(9).status() == 201
+    expect bob.draft("sources/desktop", desktop_with([code, mail_mark])).status() == 200
+    expect changes_in(ann.get("draft/changes")) == [`sources.changed ["desktop"]`]
+    expect ann.withheld() == []
   })
 }
 

@@ -4,6 +4,7 @@ import server/scenarios { wait }
 import /src/main { with_server }
 import ./support/bodies { camera, desk, layout, scene, transition }
 import ./support/people { Person, add_camera, sign_up }
+import ./support/replies { answer_of }
 import ./support/studio { Studio, draft_parts, open_studio }
 
 with scenarios
@@ -41,6 +42,22 @@ test "whatever fails, an acknowledged restore is kept, and a retry adds no secon
     retried = retrying.restore(first)
     if tried.end is :status(201) { expect retried.body == tried.body }
     expect ann.history() == ["{retried.text_at("release")}*", first]
+  })
+}
+
+test "a retry of a refused release is a new request, and a retry of one that went live isn't" {
+  with_server(() => {
+    Studio { ann, bob, client, .. } = open_studio()
+    retrying = ann.keyed("k")
+    expect answer_of(retrying.release(9)) == "409 stale_revision"
+    expect bob.draft("sources/cam", camera).status() == 200 and ann.withdraw().status() == 204
+    released = retrying.release(9)
+    expect released.status() == 201 and client.get("/broadcast").body == released.body
+
+    expect ann.withdraw().status() == 204
+    repeated = retrying.release(9)
+    expect repeated.status() == 201 and repeated.body == released.body
+    expect answer_of(client.get("/broadcast")) == "404 off_air" and ann.history().size == 2
   })
 }
 

@@ -4,7 +4,7 @@ import server/scenarios { Reply }
 import /src/design { Design }
 import /src/main { crash_and_restart, with_server }
 import ./support/bodies {
-  Alias, area, camera, cap_with, chat_mark, desktop_with, desktop_with_chat, mail_mark, mark,
+  Alias, area, camera, cap_with, chat_mark, desktop_with, desktop_with_chat, mail_mark, mark, scene,
 }
 import ./support/people { Who, sign_up }
 import ./support/replies { answer_of }
@@ -84,6 +84,25 @@ test "a helper may reuse an unmarked source's old name, and the last to leave a 
   })
 }
 
+test "once the streamer reuses a marked source's old name, a helper can get that name" {
+  with_server(() => {
+    Studio { ann, bob, .. } = open_studio()
+    expect ann.rename("desktop", "pc").status() == 200
+    expect ann.draft("sources/desktop?reuse=true", camera).status() == 200
+    expect bob.delete("draft/sources/desktop").status() == 200
+    expect answer_of(bob.draft("sources/desktop", camera)) == "403 streamer_only"
+
+    expect ann.draft("sources/desktop?reuse=true", camera).status() == 200
+    expect bob.rename("desktop", "x").status() == 200
+    expect renamed_to(bob.draft("sources/desktop", camera)) == "x"
+    expect bob.delete("draft/sources/x").status() == 200
+    expect bob.draft("sources/desktop", camera).int_at("revision") == 15
+
+    expect bob.draft("sources/pc", desktop_with_chat).status() == 200
+    expect ann.withheld() == ["work wide", "out wide"]
+  })
+}
+
 test "reuse is true or false, and is harmless where no name is held" {
   with_server(() => {
     ann = sign_up("ann")
@@ -94,6 +113,16 @@ test "reuse is true or false, and is harmless where no name is held" {
     }
 
     expect ann.rename("camera", "face", "?reuse=true").int_at("revision") == 2
+  })
+}
+
+test "a route ignores the options that aren't for it, even bad ones" {
+  with_server(() => {
+    ann = sign_up("ann")
+    expect ann.draft("sources/camera", camera).status() == 200
+    expect ann.rename("camera", "face", "?unmark=x&revision=x").status() == 200
+    expect ann.delete("draft/sources/face?reuse=x").status() == 200
+    expect ann.draft("scenes/talk?unmark=x&revision=x&reuse=x", scene([])).status() == 200
   })
 }
 
