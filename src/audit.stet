@@ -75,26 +75,9 @@ pub fn judge(take design: Design, late_marks: Marks = Map()) -> Verdict {
 pub fn findings(design: Design, late_marks: Marks = Map()) -> List<Finding> {
   claim if result.is_empty() { is_safe(design) and hides(design, late_marks) }
 
-  var found = List<Finding>()
-  for name, _ in design.layouts {
-    invariant if found.is_empty() {
-      every done, _ in design.layouts {
-        _rest.has(done) or passes(design, :layout(done), late_marks)
-      }
-    }
-
-    found.append(findings_in(design, :layout(name), late_marks))
-  }
-
-  for name, _ in design.transitions {
-    invariant if found.is_empty() {
-      (every done, _ in design.layouts { passes(design, :layout(done), late_marks) })
-        and every done, _ in design.transitions {
-          _rest.has(done) or passes(design, :transition(done), late_marks)
-        }
-    }
-
-    found.append(findings_in(design, :transition(name), late_marks))
+  found = film.cues(design).flat_map(cue => findings_in(design, cue, late_marks))
+  prove every cue: Cue {
+    if found.is_empty() and cue.is_in(design) { passes(design, cue, late_marks) }
   }
 
   found

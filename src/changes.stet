@@ -58,31 +58,13 @@ fn compare<T: Equal + Copy + Owned>(released: Map<Name, T>, draft: Map<Name, T>)
   }
 }
 
-// In the order of the draft's findings. This compares the frames themselves, since a changed part
-// may be cropped away, and so change nothing.
+// This compares the frames themselves, since a changed part may be cropped away, and so change
+// nothing.
 fn affected(released: Design, draft: Design) -> List<Affected> {
   claim every item in result { is_affected(released, draft, item.of, item.edition) }
   claim every cue: Cue { is_listed(result, released, draft, cue) }
 
-  var found = List<Affected>()
-  for name, _ in draft.layouts {
-    invariant every done, _ in draft.layouts {
-      _rest.has(done) or is_listed(found, released, draft, :layout(done))
-    }
-
-    found.append(affected_in(released, draft, :layout(name)))
-  }
-
-  for name, _ in draft.transitions {
-    invariant every done, _ in draft.layouts { is_listed(found, released, draft, :layout(done)) }
-    invariant every done, _ in draft.transitions {
-      _rest.has(done) or is_listed(found, released, draft, :transition(done))
-    }
-
-    found.append(affected_in(released, draft, :transition(name)))
-  }
-
-  found
+  film.cues(draft).flat_map(cue => affected_in(released, draft, cue))
 }
 
 fn affected_in(released: Design, draft: Design, cue: Cue) -> List<Affected> {

@@ -26,6 +26,15 @@ pub fn Cue.is_in(self, design: Design) -> Bool {
   }
 }
 
+// The layouts and then the transitions, each in the design's order. Findings, affected editions and
+// withheld ones are all listed in this order.
+pub fn cues(design: Design) -> List<Cue> {
+  claim every cue: Cue { result.has(cue) == cue.is_in(design) }
+
+  layouts = design.layouts.keys().map(name => Cue.layout(name))
+  layouts + design.transitions.keys().map(name => Cue.transition(name))
+}
+
 // These are all the frames of the cue. Each asks for the right captions on the right screen, and
 // has no opaque piece where the design has a translucent layer.
 pub spec fn is_film_of(design: Design, cue: Cue, edition: Edition, all: [Frame]) -> Bool {

@@ -101,29 +101,13 @@ pub fn Live.withheld(self, request: Request) -> List<Withheld> {
   if @late_marks.is_empty() { [] } else { request.compute(() => @find_withheld()) }
 }
 
-// In the order of findings.
 fn Live.find_withheld(self) -> List<Withheld> {
   claim every item in result { @is_withheld(item.of, item.edition) }
   claim every cue: Cue { @is_listed(result, cue) }
 
-  var found = List<Withheld>()
-  for name, _ in @release.design.layouts {
-    invariant every done, _ in @release.design.layouts {
-      _rest.has(done) or @is_listed(found, :layout(done))
-    }
-
-    found.append(@withheld_of(:layout(name)))
-  }
-
-  for name, _ in @release.design.transitions {
-    invariant every done, _ in @release.design.layouts { @is_listed(found, :layout(done)) }
-    invariant every done, _ in @release.design.transitions {
-      _rest.has(done) or @is_listed(found, :transition(done))
-    }
-
-    found.append(@withheld_of(:transition(name)))
-  }
-
+  cues = film.cues(@release.design)
+  found = cues.flat_map(cue => @withheld_of(cue))
+  prove every cue in cues { @is_listed(found, cue) }
   found
 }
 
