@@ -9,9 +9,9 @@ import server/saved_state { Tx }
 import ./arrivals { Arrival }
 import ./audit { Approved }
 import ./design { Name }
+import ./held_names
 import ./live { Live }
 import ./marks
-import ./renames
 import ./state { Draft, Kept, Release, State }
 
 // Someone who works in a studio: its streamer or a helper.
@@ -79,9 +79,9 @@ pub fn Crew.save_draft(self, edit state: State, take draft: Draft, consent: Cons
   claim succeeds
     == ((marks.edit_keeps_marks(was, old draft)
         or (is_streamer and consent.unmark_from == was.revision))
-      and (marks.displaces_no_marked(was, (old draft).design) or is_streamer)
+      and (held_names.displaces_no_marked(was, (old draft).design) or is_streamer)
       and (consent.reuse
-        or every holder: Name { not renames.displaces(was, (old draft).design, holder) }))
+        or every holder: Name { not held_names.displaces(was, (old draft).design, holder) }))
 
   claim if fails { identical(state, old state) }
   claim if succeeds {
@@ -90,8 +90,9 @@ pub fn Crew.save_draft(self, edit state: State, take draft: Draft, consent: Cons
   }
 
   before = @draft(state)
-  if not marks.edit_keeps_held_names(before, draft) { @permit(:reuse_marked_name) }
-  if not consent.reuse and renames.displaced_holders(before, draft.design).first() is some(holder) {
+  if not held_names.spares_marked_holders(before, draft) { @permit(:reuse_marked_name) }
+  if not consent.reuse
+      and held_names.displaced_holders(before, draft.design).first() is some(holder) {
     fail Unasked.was_renamed(holder)
   }
 

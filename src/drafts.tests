@@ -1,7 +1,7 @@
 import ./design { Content, Layer, Region, View }
+import ./draft_marks
 import ./film { Edition }
 import ./grid { rect }
-import ./marks
 import ./state { Release }
 
 // Every kind of part has the same three names, so that parts often refer to each other.
@@ -156,7 +156,7 @@ test "a source's marks apply under each name that it has had since a release, an
       marked.design.sources[life.name.name] = source_of(true)
       for revision in 1..=draft.revision {
         release = Release { id: "r", revision, released_at: Moment.epoch(), design: unmarked }
-        added = marks.added_since(release, marked)
+        added = draft_marks.added_since(release, marked)
         for part in Part.all {
           expect added.has(part.name) == life.had.any(((had, at)) => had == part and at >= revision)
         }

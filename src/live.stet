@@ -5,6 +5,7 @@ import json { Json }
 import server/http { Request }
 import ./audit
 import ./design { Name }
+import ./draft_marks
 import ./film { Cue, Edition }
 import ./flatten { Piece }
 import ./marks
@@ -18,14 +19,14 @@ pub type Live { pub readonly release: Release, late_marks: Marks }
 pub fn Live.new(take release: Release, draft: Draft) -> Live {
   claim identical(result.release, old release) and result.heeds(draft)
 
-  late_marks = marks.added_since(release, draft)
+  late_marks = draft_marks.added_since(release, draft)
   Live { release, late_marks }
 }
 
 // It counts as private just the pixels that the release or this draft does.
 pub spec fn Live.heeds(self, draft: Draft) -> Bool {
   every name: Name, u: Int, v: Int {
-    @is_private(name, u, v) == marks.is_private_in_either(@release, draft, name, u, v)
+    @is_private(name, u, v) == draft_marks.is_private_in_either(@release, draft, name, u, v)
   }
 }
 
@@ -49,7 +50,7 @@ pub spec fn Live.is_withheld(self, cue: Cue, edition: Edition) -> Bool {
 pub fn Live.is_up_to_date(self, draft: Draft) -> Bool {
   claim if result { @heeds(draft) }
 
-  @late_marks == marks.added_since(@release, draft)
+  @late_marks == draft_marks.added_since(@release, draft)
 }
 
 fn Live.exposes_late_mark(self, frames: [Frame]) -> Bool {

@@ -1,12 +1,7 @@
-import ./design { Design, Region, Source }
+import ./design { Design }
 import ./geometry { Rect }
 import ./grid { rect }
-
-fn desktop(private: [Rect]) -> Design {
-  regions = private.map(area => Region { name: "panel", area })
-  source = Source { width: 100, height: 100, private: regions }
-  Design { sources: Map.of_pairs([("desktop", source)]) }
-}
+import ./sketch { desktop }
 
 fn released(private: [Rect]) -> Release {
   Release { id: "r", revision: 1, released_at: Moment.epoch(), design: desktop(private) }

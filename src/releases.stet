@@ -8,9 +8,9 @@ import ./access
 import ./arrivals { Arrival, Arrivals }
 import ./audit { Finding, Verdict }
 import ./design { Design, Name, Transition }
+import ./draft_marks
 import ./film { Cue, Edition }
 import ./live { Withheld }
-import ./marks
 import ./safety { Frame, Marks }
 import ./state { database, Draft, Release, State }
 
@@ -255,17 +255,17 @@ fn rechecked_for(original: Release, draft: Draft, layouts: List<Name>?) -> Reche
   claim if succeeds {
     identical(result.original, original)
       and result.layouts == layouts
-      and result.late_marks == marks.added_since(original, draft)
+      and result.late_marks == draft_marks.added_since(original, draft)
   }
 
   chosen = selection(original.design, layouts, if_unknown: "That release has no such layout.")
-  late_marks = marks.added_since(original, draft)
+  late_marks = draft_marks.added_since(original, draft)
   Rechecked { original, layouts, late_marks, verdict: audit.judge(chosen, late_marks) }
 }
 
 spec fn frame_exposes_nothing(live: Release, draft: Draft, frame: Frame) -> Bool {
   every name: Name, u: Int, v: Int {
-    if marks.is_private_in_either(live, draft, name, u, v) {
+    if draft_marks.is_private_in_either(live, draft, name, u, v) {
       safety.hides_pixel(frame.pieces, name, u, v)
     }
   }
@@ -289,7 +289,7 @@ proof fn late_marks_are_enough(part: Release, whole: Release, draft: Draft, late
     part.design.sources.get(name) == whole.design.sources.get(name)
   }
 
-  require marks.are_added_since(late_marks, whole, draft)
+  require draft_marks.are_added_since(late_marks, whole, draft)
   require audit.is_safe(part.design), audit.hides(part.design, late_marks)
   claim exposes_nothing(part, draft)
 
@@ -311,7 +311,7 @@ spec fn is_still_so(
 ) -> Bool {
   opaque
   state.kept_of(studio, id) == original
-    and late_marks == marks.added_since(original, state.draft_of(studio))
+    and late_marks == draft_marks.added_since(original, state.draft_of(studio))
 }
 
 proof fn selection_is_part(part: Design, checked: Design, kept: Design, layouts: List<Name>?) {
@@ -372,7 +372,7 @@ fn put_back(
   Rechecked { original, layouts, late_marks, verdict } = try checked
   if kept.release != original { return none }
   draft = crew.draft(state)
-  if marks.added_since(original, draft) != late_marks { return none }
+  if draft_marks.added_since(original, draft) != late_marks { return none }
   match verdict {
     :refused(findings) => :refused(findings)
     :approved(approved) => {

@@ -1,6 +1,7 @@
 // Giving a source a new name. Releases keep the old one, so the draft remembers it.
 import error
 import ./design { Design, Layer, Name, Scene }
+import ./held_names
 import ./state { Draft }
 
 // The source that's called `now` was called `name`, and `until` is the last revision at which it
@@ -59,9 +60,9 @@ pub spec fn remembers_names(before: Draft, after: Draft, from: Name, to: Name) -
 // The old name is now held, and each other one that's still unused is held by the same source.
 pub spec fn keeps_holds(before: Draft, after: Draft, from: Name, to: Name) -> Bool {
   opaque
-  holds(after, to, from) and every holder: Name, name: Name {
-    if name != to and holds(before, holder, name) {
-      holds(after, if holder == from { to } else { holder }, name)
+  held_names.holds(after, to, from) and every holder: Name, name: Name {
+    if name != to and held_names.holds(before, holder, name) {
+      held_names.holds(after, if holder == from { to } else { holder }, name)
     }
   }
 }
@@ -175,36 +176,4 @@ pub fn names_now(draft: Draft, name: Name, since: Int) -> List<Name> {
   }
 
   names
-}
-
-// No source has this name, and `holder` is in the draft and was the last to be renamed from it.
-pub spec fn holds(draft: Draft, holder: Name, name: Name) -> Bool {
-  names = draft.former_names
-  not draft.design.sources.has(name)
-    and draft.design.sources.has(holder)
-    and any i in 0..names.size {
-      (names[i].name, names[i].now, names[i].is_set_aside) == (name, holder, false)
-        and every later in i + 1..names.size { names[later].name != name }
-    }
-}
-
-fn holder_of(draft: Draft, name: Name) -> Name? {
-  claim every holder: Name { (result == holder) == holds(draft, holder, name) }
-
-  if draft.design.sources.has(name) { return none }
-  latest = try draft.former_names.last_where(former => former.name == name)
-  if not latest.is_set_aside and draft.design.sources.has(latest.now) { latest.now } else { none }
-}
-
-// `after` gives a name that `holder` held to another source. A holder that's renamed back is no
-// longer there under its own.
-pub spec fn displaces(before: Draft, after: Design, holder: Name) -> Bool {
-  after.sources.has(holder) and any name, _ in after.sources { holds(before, holder, name) }
-}
-
-pub fn displaced_holders(before: Draft, after: Design) -> List<Name> {
-  claim every holder: Name { result.has(holder) == displaces(before, after, holder) }
-
-  holders = after.sources.keys().filter_map(name => holder_of(before, name))
-  holders.filter(holder => after.sources.has(holder))
 }

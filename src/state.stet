@@ -7,6 +7,7 @@ import server/store
 import ./arrivals { Arrival }
 import ./audit { Approved }
 import ./design { Design }
+import ./held_names
 import ./marks
 import ./renames { FormerName }
 
@@ -246,7 +247,7 @@ pub State is saved_state.Stored {
       reader = private_rows.read_as(studio)
       was = old_row?.read(reader) else return true
       now = row?.read(reader) else return true
-      studio == tx.user_id or marks.edit_keeps_held_names(was, now)
+      studio == tx.user_id or held_names.spares_marked_holders(was, now)
     })
 
     kept_stays_held =
