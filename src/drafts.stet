@@ -45,10 +45,8 @@ type Edit =
 
 fn apply(edit draft: Draft, name: Name, change: Edit) {
   match change {
-    :source(source) => {
-      if source is not none { renames.bring_back(edit draft, name) }
-      put_or_delete(edit draft.design.sources, name, source)
-    }
+    :source(some(source)) => renames.put_source(edit draft, name, source)
+    :source(none) => delete(edit draft.design.sources, name)
     :scene(scene) => put_or_delete(edit draft.design.scenes, name, scene)
     :layout(layout) => put_or_delete(edit draft.design.layouts, name, layout)
     :transition(transition) => put_or_delete(edit draft.design.transitions, name, transition)
@@ -57,12 +55,12 @@ fn apply(edit draft: Draft, name: Name, change: Edit) {
 }
 
 fn put_or_delete<T: Copy + Owned>(edit parts: Map<Name, T>, name: Name, part: T?) {
-  if part is some(value) {
-    parts[name] = value
-  } else {
-    if not parts.has(name) { fail error.not_found() }
-    parts.retain((other, _) => other != name)
-  }
+  if part is some(value) { parts[name] = value } else { delete(edit parts, name) }
+}
+
+fn delete<T: Copy + Owned>(edit parts: Map<Name, T>, name: Name) {
+  if not parts.has(name) { fail error.not_found() }
+  parts.retain((other, _) => other != name)
 }
 
 data Recheck { checked: List<Cue>, findings: List<Finding> }

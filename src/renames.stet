@@ -1,6 +1,6 @@
 // Giving a source a new name. Releases keep the old one, so the draft remembers it.
 import error
-import ./design { Design, Layer, Name, Scene }
+import ./design { Design, Layer, Name, Scene, Source }
 import ./held_names
 import ./state { Draft }
 
@@ -139,12 +139,15 @@ fn former_name_after(former: FormerName, from: Name, to: Name) -> FormerName {
   if former.now == to { FormerName { ..former, is_set_aside: true } } else { former }
 }
 
-// Call this before saving a source. If it was deleted, it gets its former names back.
-pub fn bring_back(edit draft: Draft, source: Name) {
-  if draft.design.sources.has(source) { return }
-  for edit former in draft.former_names {
-    if former.now == source { former.is_set_aside = false }
+// Adds or replaces a source. One that was deleted gets its former names back.
+pub fn put_source(edit draft: Draft, name: Name, take source: Source) {
+  if not draft.design.sources.has(name) {
+    for edit former in draft.former_names {
+      if former.now == name { former.is_set_aside = false }
+    }
   }
+
+  draft.design.sources[name] = source
 }
 
 // Whether the former names are the same, except that a deleted source may have got its own back.

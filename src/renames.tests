@@ -1,6 +1,6 @@
 import json
 import ./audit
-import ./design { Caption, Content, Layout, Region, Source, Transition, View }
+import ./design { Caption, Content, Layout, Region, Transition, View }
 import ./film { Cue, Edition }
 import ./flatten { Picture, Piece }
 import ./grid { Small, rect }
