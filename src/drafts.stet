@@ -10,6 +10,7 @@ import ./audit { Finding }
 import ./design { Design, Layout, Name, Scene, Source, Transition }
 import ./film { Cue }
 import ./impact
+import ./refusals { Refusal }
 import ./renames
 import ./state { database, Draft }
 
@@ -110,7 +111,9 @@ fn save(
     draft.revision += 1
     saved = Saved { revision: draft.revision, recheck: if is_as_seen { recheck } else { none } }
     fits = draft.design.is_within_quota()
-    crew.save_draft(edit state, draft, consent) catch Unasked(why) { return refusal(why, name) }
+    crew.save_draft(edit state, draft, consent) catch Unasked(why) {
+      return refusal(why, name).reply(409)
+    }
 
     // This comes last, so that a full draft doesn't hide that a name is held.
     if not fits {
@@ -121,11 +124,9 @@ fn save(
   })
 }
 
-data Refusal is Json { error: Text, message: Text, now: Name? = none }
-
 // This isn't an error.Error, whose message would put a draft's name in the log.
-fn refusal(why: Unasked, source: Name) -> Response {
-  http.json(409, json.encode(match why {
+fn refusal(why: Unasked, source: Name) -> Refusal {
+  match why {
     :would_unmark => Refusal {
       error: "would_unmark",
       message: "This takes a mark off the source {source}. If you mean to, add "
@@ -136,7 +137,7 @@ fn refusal(why: Unasked, source: Name) -> Response {
       message: "That's the old name of the source {now}. To give it to another, add ?reuse=true.",
       now,
     }
-  }))
+  }
 }
 
 // A Bool would take other spellings too, such as "1".

@@ -10,6 +10,7 @@ import ./design { Name }
 import ./film { Cue, Edition }
 import ./flatten { Flaw, Piece }
 import ./geometry { Rect }
+import ./refusals { Refusal }
 import ./safety { Fault }
 import ./state { database, Draft }
 
@@ -33,7 +34,6 @@ fn check_draft(caller: SignedIn<Text>, request: Request, studio: Str) -> Report 
 
 data SeenPiece { piece: format.Flat<Piece>, visible: List<Rect> }
 data Preview is Json { revision: Int, safe: Bool, faults: List<Fault>, pieces: List<SeenPiece> }
-data Undrawable is Json { error: Text, message: Text, flaw: Flaw }
 
 fn preview_layout(
   caller: SignedIn<Text>,
@@ -72,9 +72,5 @@ fn preview(draft: Draft, cue: Cue, edition: Edition, number: Int) -> Response {
 }
 
 fn undrawable(flaw: Flaw) -> Response {
-  http.json(422, json.encode(Undrawable {
-    error: "undrawable",
-    message: "This can't be drawn.",
-    flaw,
-  }))
+  Refusal { error: "undrawable", message: "This can't be drawn.", flaw }.reply(422)
 }

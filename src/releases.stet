@@ -11,6 +11,7 @@ import ./design { Design, Name, Transition }
 import ./draft_marks
 import ./film { Cue, Edition }
 import ./live { Withheld }
+import ./refusals { Refusal }
 import ./safety { Frame, Marks }
 import ./state { database, Draft, Release, State }
 
@@ -51,7 +52,6 @@ fn show(caller: SignedIn<Text>, request: Request, studio: Str) -> Summary {
 
 // `revision` is the draft that the streamer looked at. `layouts` is all of them if it's left out.
 data Wanted is Json { revision: Int, layouts: List<Name>? = none }
-data Refusal is Json { error: Text, message: Text, findings: List<Finding> }
 
 // The check can take seconds, so it runs before the change, which then makes sure that the draft
 // is still the one that was checked.
@@ -98,10 +98,8 @@ fn Outcome.reply(self) -> Response {
   match self {
     // It was checked by all of the draft's private marks, so nothing is withheld.
     :live(live) => Created(summary(live, [])).respond()
-    :refused(findings) => {
-      refusal = Refusal { error: "unsafe", message: "Nothing was released.", findings }
-      http.json(422, json.encode(refusal))
-    }
+    :refused(findings) =>
+      Refusal { error: "unsafe", message: "Nothing was released.", findings }.reply(422)
   }
 }
 
