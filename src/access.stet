@@ -8,6 +8,7 @@ import server/private_rows { Private, Reader }
 import server/saved_state { Tx }
 import ./arrivals { Arrival }
 import ./audit { Approved }
+import ./consent { Reusing, Unasked, Unmarking }
 import ./design { Name }
 import ./held_names
 import ./live { Live }
@@ -65,23 +66,24 @@ pub fn Crew.draft(self, state: State) -> Draft {
   opened(row, @reader)
 }
 
-// What the sender of an edit has asked to let through. `unmark_from` is the revision whose marks
-// they've looked at, and are willing to lose.
-pub data Consent { unmark_from: Int? = none, reuse: Bool = false }
-
-// The edit takes a mark off, or a name that the source `now` holds, and its sender could have asked
-// for that but didn't.
-pub type Unasked = would_unmark | was_renamed(now: Name)
-
-pub fn Crew.save_draft(self, edit state: State, take draft: Draft, consent: Consent) {
+// The one way to store a draft. It refuses a held name, then a mark that comes off, and then a full
+// draft, whose refusal would otherwise hide that a name is held.
+pub fn Crew.save_draft(
+  self,
+  edit state: State,
+  take draft: Draft,
+  unmarking: Unmarking,
+  reusing: Reusing,
+) {
   spec was = (old state).draft_of(@reader.owner)
   spec is_streamer = @member == @reader.owner
   claim succeeds
     == ((marks.edit_keeps_marks(was, old draft)
-        or (is_streamer and consent.unmark_from == was.revision))
+        or (is_streamer and unmarking.unmark == "true" and unmarking.revision == was.revision))
       and (held_names.displaces_no_marked(was, (old draft).design) or is_streamer)
-      and (consent.reuse
-        or every holder: Name { not held_names.displaces(was, (old draft).design, holder) }))
+      and (reusing.reuse == "true"
+        or every holder: Name { not held_names.displaces(was, (old draft).design, holder) })
+      and (old draft).design.is_within_quota())
 
   claim if fails { identical(state, old state) }
   claim if succeeds {
@@ -90,19 +92,28 @@ pub fn Crew.save_draft(self, edit state: State, take draft: Draft, consent: Cons
   }
 
   before = @draft(state)
-  if not held_names.spares_marked_holders(before, draft) { @permit(:reuse_marked_name) }
-  if not consent.reuse
-      and held_names.displaced_holders(before, draft.design).first() is some(holder) {
-    fail Unasked.was_renamed(holder)
-  }
-
-  if not marks.edit_keeps_marks(before, draft) {
-    @permit(:unmark)
-    seen = consent.unmark_from else fail Unasked.would_unmark
-    if seen != before.revision { fail stale() }
+  @permit_held_names(before, draft, reusing)
+  @permit_unmarking(before, draft, unmarking)
+  if not draft.design.is_within_quota() {
+    fail error.conflict("The draft has as many of those as it can hold.", code: "over_quota")
   }
 
   state.drafts.put(@reader.owner, Private(@reader.owner, draft))
+}
+
+fn Crew.permit_held_names(self, before: Draft, after: Draft, reusing: Reusing) {
+  if not held_names.spares_marked_holders(before, after) { @permit(:reuse_marked_name) }
+  if reusing.reuse == "true" { return }
+  if held_names.displaced_holders(before, after.design).first() is some(holder) {
+    fail Unasked.was_renamed(holder)
+  }
+}
+
+fn Crew.permit_unmarking(self, before: Draft, after: Draft, unmarking: Unmarking) {
+  if marks.edit_keeps_marks(before, after) { return }
+  @permit(:unmark)
+  if unmarking.unmark != "true" or unmarking.revision is none { fail Unasked.would_unmark }
+  if unmarking.revision != before.revision { fail stale() }
 }
 
 pub fn stale() -> error.Error {

@@ -5,14 +5,11 @@ import json { Json }
 import tasks
 import server/http { Request, Response, SignedIn }
 import server/verbs { Verbs }
-import ./access { Consent, Unasked }
-import ./audit { Finding }
+import ./access
+import ./consent { Reusing, Unasked, Unmarking }
 import ./design { Design, Layout, Name, Scene, Source, Transition }
-import ./film { Cue }
-import ./impact
-import ./refusals { Refusal }
-import ./renames
-import ./state { database, Draft }
+import ./edits { Edit, Recheck }
+import ./state { database }
 
 pub fn add_routes(edit router: http.Router<Text>) {
   router.read("GET /studios/:studio/draft", show)
@@ -36,52 +33,7 @@ fn show(caller: SignedIn<Text>, request: Request, studio: Str) -> DraftReply {
   })
 }
 
-// A part's new value, or none to delete it. Or a source's new name.
-type Edit =
-  | source(Source?)
-  | scene(Scene?)
-  | layout(Layout?)
-  | transition(Transition?)
-  | rename_source(Name)
-
-fn apply(edit draft: Draft, name: Name, change: Edit) {
-  match change {
-    :source(some(source)) => renames.put_source(edit draft, name, source)
-    :source(none) => delete(edit draft.design.sources, name)
-    :scene(scene) => put_or_delete(edit draft.design.scenes, name, scene)
-    :layout(layout) => put_or_delete(edit draft.design.layouts, name, layout)
-    :transition(transition) => put_or_delete(edit draft.design.transitions, name, transition)
-    :rename_source(to) => renames.rename(edit draft, name, to)
-  }
-}
-
-fn put_or_delete<T: Copy + Owned>(edit parts: Map<Name, T>, name: Name, part: T?) {
-  if part is some(value) { parts[name] = value } else { delete(edit parts, name) }
-}
-
-fn delete<T: Copy + Owned>(edit parts: Map<Name, T>, name: Name) {
-  if not parts.has(name) { fail error.not_found() }
-  parts.retain((other, _) => other != name)
-}
-
-data Recheck { checked: List<Cue>, findings: List<Finding> }
-
 const recheck_time = 2s
-
-// Checks all that the edit would change. Returns none if the edit can't be made.
-fn recheck_after(take draft: Draft, name: Name, change: Edit) -> Recheck? {
-  apply(edit draft, name, change) catch _ { return none }  // Saving it will say why.
-  design = draft.design
-  checked: List<Cue> = match change {
-    :source(_) => impact.of_content(design, :source(name))
-    :scene(_) => impact.of_content(design, :scene(name))
-    :layout(_) => impact.of_layouts(design, [name])
-    :transition(transition) => if transition is none { [] } else { [:transition(name)] }
-    :rename_source(to) => impact.of_content(design, :source(to))
-  }
-
-  Recheck { checked, findings: checked.flat_map(cue => audit.findings_in(design, cue)) }
-}
 
 data Saved { revision: Int, recheck: Recheck? }
 Saved is Json { writes_null = true }
@@ -94,65 +46,30 @@ fn save(
   studio: Str,
   name: Name,
   change: Edit,
-  consent: Consent = Consent {},
+  unmarking: Unmarking = Unmarking {},
+  reusing: Reusing = Reusing {},
 ) -> Response {
   // A retry skips the change, so this is also what keeps a dismissed helper from their old reply.
   seen = database.read(request, state => access.crew_for(state, caller, studio).draft(state))
   recheck = tasks.limit_waits(
     recheck_time,
-    () => cores.compute(() => recheck_after(seen, name, change)),
+    () => cores.compute(() => edits.recheck_after(seen, name, change)),
   ) else none
 
   database.write(request, caller, (state, tx) => {
     crew = access.crew_in_change(state, tx, studio)
     var draft = crew.draft(state)
     is_as_seen = draft.revision == seen.revision
-    apply(edit draft, name, change)
+    edits.apply(edit draft, name, change)
     draft.revision += 1
     saved = Saved { revision: draft.revision, recheck: if is_as_seen { recheck } else { none } }
-    fits = draft.design.is_within_quota()
-    crew.save_draft(edit state, draft, consent) catch Unasked(why) {
-      return refusal(why, name).reply(409)
-    }
-
-    // This comes last, so that a full draft doesn't hide that a name is held.
-    if not fits {
-      fail error.conflict("The draft has as many of those as it can hold.", code: "over_quota")
+    crew.save_draft(edit state, draft, unmarking, reusing) catch Unasked(why) {
+      return why.reply(name)
     }
 
     http.json_of(200, saved)
   })
 }
-
-// This isn't an error.Error, whose message would put a draft's name in the log.
-fn refusal(why: Unasked, source: Name) -> Refusal {
-  match why {
-    :would_unmark => Refusal {
-      error: "would_unmark",
-      message: "This takes a mark off the source {source}. If you mean to, add "
-        + "?unmark=true&revision=N, where N is the revision that you looked at.",
-    }
-    :was_renamed(now) => Refusal {
-      error: "was_renamed",
-      message: "That's the old name of the source {now}. To give it to another, add ?reuse=true.",
-      now,
-    }
-  }
-}
-
-// A Bool would take other spellings too, such as "1".
-type Flag = Text where it == "true" or it == "false", "must be true or false"
-
-type Revision = Int where it >= 0, "must be a whole number"
-
-data Unmarking { unmark: Flag = "false", revision: Revision? = none }
-Unmarking is http.Query { null_is_none = false }
-
-fn Unmarking.asked_from(self) -> Int? {
-  if @unmark == "true" { @revision } else { none }
-}
-
-data Reusing is http.Query { reuse: Flag = "false" }
 
 fn put_source(
   caller: SignedIn<Text>,
@@ -163,8 +80,7 @@ fn put_source(
   reusing: Reusing,
   source: Source,
 ) -> Response {
-  consent = Consent { unmark_from: unmarking.asked_from(), reuse: reusing.reuse == "true" }
-  save(caller, request, studio, name, :source(source), consent)
+  save(caller, request, studio, name, :source(source), unmarking, reusing)
 }
 
 fn put_scene(
@@ -204,9 +120,7 @@ fn delete_source(
   name: Name,
   unmarking: Unmarking,
 ) -> Response {
-  save(caller, request, studio, name, :source(none), Consent {
-    unmark_from: unmarking.asked_from(),
-  })
+  save(caller, request, studio, name, :source(none), unmarking)
 }
 
 fn delete_scene(caller: SignedIn<Text>, request: Request, studio: Str, name: Name) -> Response {
@@ -237,6 +151,6 @@ fn rename_source(
   reusing: Reusing,
   renaming: Renaming,
 ) -> Response {
-  consent = Consent { reuse: reusing.reuse == "true" }
-  save(caller, request, studio, error.found(Name.of(name)), :rename_source(renaming.to), consent)
+  from = error.found(Name.of(name))
+  save(caller, request, studio, from, :rename_source(renaming.to), reusing: reusing)
 }

@@ -1,4 +1,4 @@
-import ./design { Content, Layer, Region, View }
+import ./design { Content, Design, Layer, Region, View }
 import ./draft_marks
 import ./film { Edition }
 import ./grid { rect }
