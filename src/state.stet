@@ -157,7 +157,7 @@ pub fn State.go_live(
   arrival: Arrival,
   edit tx: Tx,
 ) -> Release {
-  require not @is_superseded(reader.owner, arrival)
+  proved require not @is_superseded(reader.owner, arrival)
   claim audit.is_safe(result.design)
   claim identical(result.design, approved.design) and result.revision == revision
   claim @has_released(old self, reader.owner, result, restored_from)
