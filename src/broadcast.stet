@@ -11,9 +11,9 @@ import ./flatten { Piece, leaves }
 import ./geometry
 import ./live { Live }
 import ./outline { has_source }
-import ./releases { Summary }
 import ./safety { Frame }
 import ./state { database }
+import ./summaries { Summary }
 
 pub fn add_routes(edit router: http.Router<Text>) {
   claim never uses access.Crew.draft
@@ -32,7 +32,7 @@ fn live_for(caller: SignedIn<Text>) -> Live {
 
 fn show_release(caller: SignedIn<Text>, request: Request) -> Summary {
   live = live_for(caller)
-  releases.summary(live.release, live.withheld(request))
+  summaries.of_live(live.release, live.withheld(request))
 }
 
 fn show_layout(caller: SignedIn<Text>, request: Request, name: Name, edition: Edition) -> Response {

@@ -6,8 +6,9 @@ import server/http { Request, SignedIn }
 import server/verbs { Verbs }
 import ./access
 import ./changes { Changes }
-import ./design { Design, Name, Transition }
+import ./design { Design }
 import ./state { database, Kept }
+import ./summaries { Heading }
 
 pub fn add_routes(edit router: http.Router<Text>) {
   router.read("GET /studios/:studio/releases", list)
@@ -15,27 +16,11 @@ pub fn add_routes(edit router: http.Router<Text>) {
   router.read("GET /studios/:studio/draft/changes", compare)
 }
 
-data Entry {
-  release: Text,
-  revision: Int,
-  released_at: Moment,
-  layouts: List<Name>,
-  transitions: Map<Name, Transition>,
-  live: Bool,
-  restored_from: Text?,
-}
+data Entry { heading: format.Flat<Heading>, live: Bool, restored_from: Text? }
 
 fn entry(kept: Kept, live_id: Text?) -> Entry {
   Kept { release, restored_from } = kept
-  Entry {
-    release: release.id,
-    revision: release.revision,
-    released_at: release.released_at,
-    layouts: release.design.layouts.keys(),
-    transitions: release.design.transitions,
-    live: live_id == release.id,
-    restored_from,
-  }
+  Entry { heading: summaries.heading(release), live: live_id == release.id, restored_from }
 }
 
 data Entries is Json { releases: List<Entry> }

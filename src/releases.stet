@@ -7,13 +7,13 @@ import server/verbs { Verbs }
 import ./access
 import ./arrivals { Arrival, Arrivals }
 import ./audit { Finding, Verdict }
-import ./design { Design, Name, Transition }
+import ./design { Design, Name }
 import ./draft_marks
 import ./film { Cue, Edition }
-import ./live { Withheld }
 import ./refusals { Refusal }
 import ./safety { Frame, Marks }
 import ./state { database, Draft, Release, State }
+import ./summaries { Summary }
 
 pub fn add_routes(edit router: http.Router<Text>) {
   router.read("GET /studios/:studio/release", show)
@@ -22,32 +22,12 @@ pub fn add_routes(edit router: http.Router<Text>) {
   router.write("POST /studios/:studio/releases/:id/restore", restore)
 }
 
-pub data Summary is Json {
-  release: Text,
-  revision: Int,
-  released_at: Moment,
-  layouts: List<Name>,
-  transitions: Map<Name, Transition>,
-  withheld: List<Withheld>,
-}
-
-pub fn summary(live: Release, withheld: [Withheld]) -> Summary {
-  Summary {
-    release: live.id,
-    revision: live.revision,
-    released_at: live.released_at,
-    layouts: live.design.layouts.keys(),
-    transitions: live.design.transitions,
-    withheld,
-  }
-}
-
 fn show(caller: SignedIn<Text>, request: Request, studio: Str) -> Summary {
   live = database.read(request, state => {
     error.found(access.crew_for(state, caller, studio).live(state))
   })
 
-  summary(live.release, live.withheld(request))
+  summaries.of_live(live.release, live.withheld(request))
 }
 
 // `revision` is the draft that the streamer looked at. `layouts` is all of them if it's left out.
@@ -97,7 +77,7 @@ type Outcome = live(Release) | refused(List<Finding>)
 fn Outcome.reply(self) -> Response {
   match self {
     // It was checked by all of the draft's private marks, so nothing is withheld.
-    :live(live) => Created(summary(live, [])).respond()
+    :live(live) => Created(summaries.of_live(live, [])).respond()
     :refused(findings) =>
       Refusal { error: "unsafe", message: "Nothing was released.", findings }.reply(422)
   }
