@@ -7,9 +7,8 @@ import server/store
 import ./arrivals { Arrival }
 import ./audit { Approved }
 import ./design { Design }
-import ./held_names
-import ./marks
 import ./renames { FormerName }
+import ./rules
 
 // Every edit adds 1 to `revision`, so a studio's revision names one exact design.
 pub data Draft {
@@ -24,7 +23,7 @@ pub data Release { id: Text, revision: Int, released_at: Moment, design: Design 
 // A release that the crew can look back at. A broadcasting client is never given one of these.
 pub data Kept { release: Release, restored_from: Text? = none }
 
-const max_kept = 10
+pub const max_kept = 10
 
 pub data HelperIndexes { member: store.Index<Text> }
 
@@ -224,121 +223,84 @@ pub State is saved_state.Stored {
   keeps_members = true
 
   // This runs after every change, whichever route made it. If a rule is broken, nothing is saved.
-  // It's also proved that no route or job breaks one that has a `proved require`.
+  // It's also proved that no route or job breaks one that has a `proved require`, which has to be
+  // in this function for that.
   fn rules(before: State, after: State, edit tx: Tx) {
     // A new table won't compile until it's listed here.
-    State { drafts, releases, kept, last_obeyed, helpers } = after
+    State { drafts: _, releases: _, kept: _, last_obeyed: _, helpers: _ } = after
 
-    by_crew =
-      drafts.all_changes(before.drafts, (studio, _, _) => before.is_crew(tx.user_id, studio))
-    kept_by_crew = tx.keeps_rule("only a studio's crew changes its draft", by_crew)
-    proved require kept_by_crew
-
-    stays_marked = drafts.all_changes(before.drafts, (studio, old_row, row) => {
-      reader = private_rows.read_as(studio)
-      was = old_row?.read(reader) else return true
-      studio == tx.user_id or (row?.read(reader) is some(now) and marks.edit_keeps_marks(was, now))
-    })
-
-    kept_stays_marked = tx.keeps_rule("only the streamer takes a mark off", stays_marked)
-    proved require kept_stays_marked
-
-    stays_held = drafts.all_changes(before.drafts, (studio, old_row, row) => {
-      reader = private_rows.read_as(studio)
-      was = old_row?.read(reader) else return true
-      now = row?.read(reader) else return true
-      studio == tx.user_id or held_names.spares_marked_holders(was, now)
-    })
-
-    kept_stays_held =
-      tx.keeps_rule("only the streamer reuses a name that a marked source holds", stays_held)
-    proved require kept_stays_held
-
-    // A draft that was removed would start counting again, so it goes only with its streamer.
-    is_numbered = drafts.all_changes(before.drafts, (studio, old_row, row) => {
-      if row is none { return tx.members.get(studio) is none }
-      reader = private_rows.read_as(studio)
-      now = row?.read(reader) else return true
-      now.revision == (old_row?.read(reader)?.revision else 0) + 1
-    })
-
-    kept_is_numbered = tx.keeps_rule("each change to a draft takes the next revision", is_numbered)
-    proved require kept_is_numbered
-
-    by_streamer = helpers.all_changes(before.helpers, ((studio, member), _, row) => {
-      tx.user_id == studio or (tx.user_id == member and row is none)
-    })
-
-    kept_by_streamer =
-      tx.keeps_rule("only the streamer chooses helpers, though one may leave", by_streamer)
-    proved require kept_by_streamer
-
-    released_by_streamer =
-      releases.all_changes(before.releases, (studio, _, _) => studio == tx.user_id)
-    kept_released_by_streamer =
-      tx.keeps_rule("only the streamer changes what's live", released_by_streamer)
-    proved require kept_released_by_streamer
-
-    is_in_turn = releases.all_changes(before.releases, (studio, _, row) => {
-      (row is none and tx.members.get(studio) is none)
-        or last_obeyed.get(studio) != before.last_obeyed.get(studio)
-    })
-      and last_obeyed.all_changes(before.last_obeyed, (studio, was, now) => {
-        arrival = now else return tx.members.get(studio) is none
-        studio == tx.user_id and not (was is some(last) and last.number >= arrival.number)
-      })
-
-    kept_is_in_turn =
-      tx.keeps_rule("only the streamer's later request changes what's live", is_in_turn)
-    proved require kept_is_in_turn
-
-    is_current =
-      releases.all_changes(before.releases, (studio, _, _) => after.is_current(before, studio))
-    kept_is_current =
-      tx.keeps_rule("a release is of the draft as it is now, or of the one it restores", is_current)
-    proved require kept_is_current
-
-    history_by_streamer = kept.all_changes(before.kept, ((studio, _), _, _) => studio == tx.user_id)
-    kept_history_by_streamer =
-      tx.keeps_rule("only the streamer adds or drops a kept release", history_by_streamer)
-    proved require kept_history_by_streamer
-
-    is_fixed = kept.all_changes(before.kept, (_, old_row, row) => old_row is none or row is none)
-    kept_is_fixed = tx.keeps_rule("a kept release never changes", is_fixed)
-    proved require kept_is_fixed
-
-    stays_kept = kept.all_changes(before.kept, ((studio, _), _, row) => {
-      row is not none or kept.count_under(studio) >= max_kept or tx.members.get(studio) is none
-    })
-
-    kept_stays_kept =
-      tx.keeps_rule("a release is dropped only while ten others are kept", stays_kept)
-    proved require kept_stays_kept
-
-    was_live = kept.all_changes(before.kept, ((studio, id), _, row) => {
-      reader = private_rows.read_as(studio)
-      release = row?.read(reader)?.release else return true
-      release.id == id
-        and (releases.get(studio)?.read(reader) == release
-          or before.releases.get(studio)?.read(reader) == release)
-    })
-
-    tx.guard_rule("only what has been live is kept", was_live)
-
-    true_owner = drafts.all_changes(
-      before.drafts,
-      (studio, _, row) => row is none or row?.owner == studio,
+    var is_met = tx.keeps_rule(
+      "only a studio's crew changes its draft",
+      rules.only_crew_changes_draft(before, after, tx),
     )
-      and releases.all_changes(
-        before.releases,
-        (studio, _, row) => row is none or row?.owner == studio,
-      )
-      and kept.all_changes(
-        before.kept,
-        ((studio, _), _, row) => row is none or row?.owner == studio,
-      )
+    proved require is_met
 
-    kept_true_owner = tx.keeps_rule("a row is private to its own studio", true_owner)
-    proved require kept_true_owner
+    is_met = tx.keeps_rule(
+      "only the streamer takes a mark off",
+      rules.only_streamer_unmarks(before, after, tx),
+    )
+    proved require is_met
+
+    is_met = tx.keeps_rule(
+      "only the streamer reuses a name that a marked source holds",
+      rules.only_streamer_reuses_marked_name(before, after, tx),
+    )
+    proved require is_met
+
+    is_met = tx.keeps_rule(
+      "each change to a draft takes the next revision",
+      rules.each_edit_takes_next_revision(before, after, tx),
+    )
+    proved require is_met
+
+    is_met = tx.keeps_rule(
+      "only the streamer chooses helpers, though one may leave",
+      rules.only_streamer_chooses_helpers(before, after, tx),
+    )
+    proved require is_met
+
+    is_met = tx.keeps_rule(
+      "only the streamer changes what's live",
+      rules.only_streamer_changes_live(before, after, tx),
+    )
+    proved require is_met
+
+    is_met = tx.keeps_rule(
+      "only the streamer's later request changes what's live",
+      rules.only_later_request_changes_live(before, after, tx),
+    )
+    proved require is_met
+
+    is_met = tx.keeps_rule(
+      "a release is of the draft as it is now, or of the one it restores",
+      rules.release_is_current(before, after),
+    )
+    proved require is_met
+
+    is_met = tx.keeps_rule(
+      "only the streamer adds or drops a kept release",
+      rules.only_streamer_changes_kept(before, after, tx),
+    )
+    proved require is_met
+
+    is_met =
+      tx.keeps_rule("a kept release never changes", rules.kept_release_never_changes(before, after))
+    proved require is_met
+
+    is_met = tx.keeps_rule(
+      "a release is dropped only while ten others are kept",
+      rules.release_is_dropped_only_for_room(before, after, tx),
+    )
+    proved require is_met
+
+    is_met = tx.keeps_rule(
+      "a row is private to its own studio",
+      rules.rows_belong_to_their_studio(before, after),
+    )
+    proved require is_met
+
+    // This one is only guarded. It compares whole releases, and the prover finds no proof of that
+    // through a release or a restore. `has_released` claims as much of the rows that they add.
+    tx.guard_rule("only what has been live is kept", rules.kept_release_was_live(before, after))
   }
 }
