@@ -50,12 +50,26 @@ fn two_studios() -> State {
   state
 }
 
-fn is_allowed(user_id: Str, make_edit: fn(edit State)) -> Bool {
-  before = two_studios()
-  var after = copy before, tx = saved_state.fake_tx(user_id, Moment.epoch())
+// The name of the rule that this edit of `before` breaks, if it breaks one.
+fn broken_rule(take tx: Tx, before: State, make_edit: fn(edit State)) -> Text? {
+  var after = copy before
   make_edit(edit after)
   saved_state.run_rules(before, after, edit tx)
-  tx.broken_rule is none
+  (tx.broken_rule?.text()).map(line => copy Str(line))
+}
+
+fn is_allowed(user_id: Str, make_edit: fn(edit State), before: State = two_studios()) -> Bool {
+  broken_rule(saved_state.fake_tx(user_id, Moment.epoch()), before, make_edit) is none
+}
+
+// A change by someone who has an account. Those in `two_studios` have none, so the rules take them
+// for removed members.
+fn member_tx() -> Tx {
+  var joining = saved_state.fake_tx("", Moment.epoch())
+  id = members.add_account(edit joining, "di", members.no_password(), database).to_member().id
+  var tx = saved_state.fake_tx(id, Moment.epoch())
+  tx.members = joining.members
+  tx
 }
 
 test "only a studio's crew changes its draft" {
@@ -106,22 +120,21 @@ test "a helper may rename a source, but not take a mark off under cover of that"
 
 test "only the streamer makes a draft forget a former name" {
   user_id = each("ann", "hal")
-  var before = two_studios(), tx = saved_state.fake_tx(user_id, Moment.epoch())
+  var before = two_studios()
   former_names: List<FormerName> = [FormerName { name: "screen", now: "desktop", until: 0 }]
   before.drafts.put("ann", Private("ann", Draft { revision: 1, design: desk(), former_names }))
-  var after = copy before, draft = Draft { revision: 2, design: desk() }
+  var draft = Draft { revision: 2, design: desk() }
   if each(true, false) {
     draft.former_names = [FormerName { ..former_names[0], is_set_aside: true }]
   }
 
-  after.drafts.put("ann", Private("ann", draft))
-  saved_state.run_rules(before, after, edit tx)
-  expect (tx.broken_rule is none) == (user_id == "ann")
+  expect is_allowed(user_id, state => state.drafts.put("ann", Private("ann", draft)), before)
+    == (user_id == "ann")
 }
 
 test "only the streamer reuses a name that a marked source holds" {
   (user_id, is_marked) = (each("ann", "hal"), each(true, false))
-  var before = two_studios(), tx = saved_state.fake_tx(user_id, Moment.epoch())
+  var before = two_studios()
   var draft = Draft { revision: 1, design: desk() }
   if not is_marked {
     draft.design.sources["desktop"] = Source { width: 9, height: 9 }
@@ -130,12 +143,10 @@ test "only the streamer reuses a name that a marked source holds" {
   renames.rename(edit draft, "desktop", "pc")
   before.drafts.put("ann", Private("ann", draft))
 
-  var after = copy before
   draft.design.sources["desktop"] = Source { width: 9, height: 9 }
   draft.revision = 2
-  after.drafts.put("ann", Private("ann", draft))
-  saved_state.run_rules(before, after, edit tx)
-  expect (tx.broken_rule is none) == (user_id == "ann" or not is_marked)
+  expect is_allowed(user_id, state => state.drafts.put("ann", Private("ann", draft)), before)
+    == (user_id == "ann" or not is_marked)
 }
 
 test "each change to a draft takes the next revision" {
@@ -148,15 +159,12 @@ test "each change to a draft takes the next revision" {
 }
 
 test "a draft can't be removed while its streamer is a member" {
-  var tx = saved_state.fake_tx("", Moment.epoch())
-  id = members.add_account(edit tx, "di", members.no_password(), database).to_member().id
-  var before = State {}, as_di = saved_state.fake_tx(id, Moment.epoch())
-  as_di.members = tx.members
+  tx = member_tx()
+  id = copy tx.user_id
+  var before = State {}
   put_draft(edit before, id, 1)
-  var after = copy before
-  after.drafts.remove(id)
-  saved_state.run_rules(before, after, edit as_di)
-  expect as_di.broken_rule?.text() == "each change to a draft takes the next revision"
+  expect broken_rule(tx, before, state => state.drafts.remove(id))
+    == "each change to a draft takes the next revision"
 }
 
 test "only the streamer chooses helpers, though one may leave" {
@@ -258,16 +266,11 @@ test "a kept release never changes" {
 }
 
 test "a release is dropped only while ten others are kept" {
-  var tx = saved_state.fake_tx("", Moment.epoch())
-  id = members.add_account(edit tx, "di", members.no_password(), database).to_member().id
-  var before = State {}, as_di = saved_state.fake_tx(id, Moment.epoch())
-  as_di.members = tx.members
-  others = each(9, 10)
+  (tx, others) = (member_tx(), each(9, 10))
+  id = copy tx.user_id
+  var before = State {}
   for number in 0..=others { put_kept(edit before, id, "{number}", owner: id) }
-  var after = copy before
-  after.kept.remove((id, "0"))
-  saved_state.run_rules(before, after, edit as_di)
-  expect (as_di.broken_rule is none) == (others == 10)
+  expect (broken_rule(tx, before, state => state.kept.remove((id, "0"))) is none) == (others == 10)
 }
 
 test "only what has been live is kept" {
