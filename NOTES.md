@@ -65,7 +65,7 @@
 - Ten minutes after logging in, making a key or deleting the account takes the password.
 - Deleting an account deletes its studio, its releases and its keys.
 - A retry under the same `Idempotency-Key` gets the first reply while its sender is in that studio,
-  whatever happens in others. A reply of up to 1 MiB is kept for a day, but once half of the server's
-  memory is in use, nobody's replies of over 2,000 bytes are. If the reply wasn't kept, the retry
-  gets 409 `already_done`.
+  whatever happens in others. A reply of up to 1 MiB is kept for a day, but once half of the
+  server's memory is in use, nobody's replies of over 2,000 bytes are. If the reply wasn't kept, the
+  retry gets 409 `already_done`.
 - A request's body may be 256 KiB, and an account may have 16 requests open at once.
