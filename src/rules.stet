@@ -6,7 +6,7 @@ import ./marks
 import ./state { State, max_kept }
 
 pub fn only_crew_changes_draft(before: State, after: State, tx: Tx) -> Bool {
-  after.drafts.all_changes(before.drafts, (studio, _, _) => { before.is_crew(tx.user_id, studio) })
+  after.drafts.all_changes(before.drafts, (studio, _, _) => before.is_crew(tx.user_id, studio))
 }
 
 pub fn only_streamer_unmarks(before: State, after: State, tx: Tx) -> Bool {

@@ -55,7 +55,7 @@ fn broken_rule(take tx: Tx, before: State, make_edit: fn(edit State)) -> Text? {
   var after = copy before
   make_edit(edit after)
   saved_state.run_rules(before, after, edit tx)
-  (tx.broken_rule?.text()).map(line => copy Str(line))
+  copy Str((try tx.broken_rule).text())
 }
 
 fn is_allowed(user_id: Str, make_edit: fn(edit State), before: State = two_studios()) -> Bool {
