@@ -89,7 +89,9 @@ fn State.live_without_row(self, reader: Reader) -> Kept? {
 pub fn State.find_kept(self, reader: Reader, id: Str) -> Kept? {
   claim identical(result?.release, @kept_of(reader.owner, id))
 
-  if @kept.get((reader.owner, id)) is some(row) { return row.read(reader) }
+  // The row may be megabytes, and `get` would copy it a second time.
+  key = (reader.owner, id)
+  if @kept.has(key) { return try @kept.read(key, row => copy row.read(reader)) }
   found = try @live_without_row(reader)
   if found.release.id == id { found } else { none }
 }
